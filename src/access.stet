@@ -1,5 +1,6 @@
 // Who may do what. Handlers don't test the caller themselves.
 import error
+import json { Json }
 
 // `rank` is what the accounts library stores as a member's role, so it must never change.
 pub table Role | rank: Int {
@@ -9,12 +10,15 @@ pub table Role | rank: Int {
   admin        | 3
 }
 
-pub type Action = define_offers
+pub Role is Json
+
+pub type Action = define_offers | find_members | set_roles
 
 // A higher rank doesn't include the lower ones: agents and product staff have different jobs.
 table role_may(role: Role, action: Action) -> Bool {
   :admin   | _              => true
   :product | :define_offers => true
+  :agent   | :find_members  => true
   _        | _              => false
 }
 
@@ -33,6 +37,8 @@ pub fn may(rank: Int, action: Action) -> Bool {
   claim if action is :define_offers {
     result == (rank == Role.product.rank or rank == Role.admin.rank)
   }
+
+  claim if action is :set_roles { result == (rank == Role.admin.rank) }
 
   role_may(role_of(rank), action)
 }

@@ -1,11 +1,18 @@
-// Signing up and logging in. Nobody can delete their account, since it holds their commitments.
-import server/http { Anyone, NoLimit, Request, Response, SignedIn }
+// Signing up, logging in and roles. Nobody can delete their account, since it holds their
+// commitments.
+import error
+import json { Json }
+import server/http { Anyone, NoLimit, Request, Response, SignedIn, Staff }
 import server/members
 import server/verbs { Verbs }
+import ./access { Role }
 import ./state { database }
 
 pub fn add_routes(edit router: http.Router<Text>) {
   router.write("POST /logout", log_out)
+  router.read("GET /me", show_caller)
+  router.read("GET /members", find_member)
+  router.write("PUT /members/:id/role", set_role)
 
   // These hash a password, so they get a longer time limit.
   router.with(members.slow, group => {
@@ -25,4 +32,35 @@ fn log_in(_: Anyone<NoLimit>, request: Request) -> Response {
 
 fn log_out(caller: SignedIn<Text>, request: Request) -> Response {
   members.log_out(request, caller, database)
+}
+
+data MemberView is Json { id: Text, name: Text, role: Role }
+
+fn view_of(member: members.Member) -> MemberView {
+  MemberView { id: member.id, name: member.name, role: access.role_of(member.role) }
+}
+
+fn show_caller(caller: SignedIn<Text>) -> MemberView {
+  view_of(error.found(database.members().get(caller.id)))
+}
+
+data Named is http.Query { name: Text }
+
+fn find_member(caller: Staff<Text>, wanted: Named) -> MemberView {
+  access.permit(caller.role, :find_members)
+  view_of(error.found(database.members().by_name(wanted.name)))
+}
+
+data NewRole is Json { role: Role }
+
+fn set_role(caller: Staff<Text>, request: Request, id: Str, new: NewRole) -> Response {
+  permission = members.as_staff(caller)
+  database.write(request, caller, (_, tx) => {
+    access.permit(tx.role, :set_roles)
+    members.set_role(edit tx, id, new.role.rank, permission, database)
+
+    // Otherwise they could repeat an idempotency key to see what their old role was shown.
+    tx.withhold_stored_responses(id)
+    http.json_of(200, view_of(error.found(tx.members.get(id))))
+  })
 }

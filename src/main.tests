@@ -16,6 +16,44 @@ fn log_in(name: Str) -> TestClient {
     .with_login(anonymous().post("/login", "name={name}&password={name}+password", :form))
 }
 
+fn give_role(admin: TestClient, member: TestClient, role: Str) -> Int {
+  id = member.get("/me").text_at("id")
+  admin.put("/members/{id}/role", json.object().put("role", role).finish()).status()
+}
+
+fn hire(name: Str, role: Str) -> TestClient {
+  member = sign_up(name)
+  expect give_role(log_in("boss"), member, role) == 200
+  member
+}
+
+test "only an admin gives roles, and they apply at once" with scenarios {
+  with_server(() => {
+    (agent, product, ann) = (hire("al", "agent"), hire("pat", "product"), sign_up("ann"))
+    for client in [agent, product, ann] { expect give_role(client, ann, "agent") == 403 }
+    expect agent.get("/members?name=ann").text_at("role") == "customer"
+    expect agent.get("/members?name=nobody").status() == 404
+    expect product.get("/members?name=ann").status() == 403
+
+    expect give_role(log_in("boss"), agent, "customer") == 200
+    expect agent.get("/members?name=ann").status() == 403
+  })
+}
+
+test "an offer is listed until product staff withdraw it" with scenarios {
+  with_server(() => {
+    (agent, product, ann) = (hire("al", "agent"), hire("pat", "product"), sign_up("ann"))
+    expect agent.post("/offers", json.encode(samples.phone())).status() == 403
+    id = product.post("/offers", json.encode(samples.phone())).text_at("id")
+    expect ann.get("/offers").text_at("offers.0.id") == id
+
+    expect agent.delete("/offers/{id}").status() == 403
+    expect product.delete("/offers/{id}").status() == 204
+    expect product.delete("/offers/{id}").status() == 404
+    expect ann.get("/offers").int_at("offers.size") == 0
+  })
+}
+
 test "staff define an offer, and customers can't" with scenarios {
   with_server(() => {
     offer = json.encode(samples.phone())
