@@ -1,0 +1,42 @@
+// How suspensions extend a commitment. A minimum term is a number of days to serve, and a suspended
+// day isn't served.
+import ./calendar { Day }
+
+// Both days are suspended.
+pub data Suspension { first: Day, last: Day } where first <= last
+
+// In order of date, with no day suspended twice.
+pub fn are_in_order(suspensions: [Suspension]) -> Bool {
+  every j in 0..suspensions.size {
+    every i in 0..j { suspensions[i].last < suspensions[j].first }
+  }
+}
+
+spec fn overlap(suspension: Suspension, from: Int, to: Int) -> Int {
+  max(min(suspension.last + 1, to) - max(suspension.first, from), 0)
+}
+
+// How many of the days `from..to` are suspended.
+pub spec fn suspended_in(suspensions: [Suspension], from: Int, to: Int) -> Int {
+  suspensions.sum(suspension => overlap(suspension, from, to))
+}
+
+// Returns the first day that's no longer committed, for a term of `term_days` from `start`.
+pub fn end_of(start: Day, term_days: Size, suspensions: [Suspension]) -> Int {
+  proved require are_in_order(suspensions)
+
+  // It's extended by exactly the days that are suspended before it ends.
+  claim result == start + term_days + suspended_in(suspensions, start, result)
+
+  // Nobody is held by a suspension that comes after they've served their term.
+  claim result == start
+    or every suspension in suspensions { not (suspension.first <= result - 1 <= suspension.last) }
+
+  var end = start + term_days
+  for suspension in suspensions {
+    first = max(suspension.first, start)
+    if first < end and first <= suspension.last { end += suspension.last + 1 - first }
+  }
+
+  end
+}
