@@ -1,6 +1,12 @@
 // Who may do what. Handlers don't test the caller themselves.
 import error
 import json { Json }
+import server/http
+import server/members { Members }
+import server/private_rows { Reader }
+import server/saved_state { Tx }
+import ./service { Service }
+import ./state { State }
 
 // `rank` is what the accounts library stores as a member's role, so it must never change.
 pub table Role | rank: Int {
@@ -12,14 +18,14 @@ pub table Role | rank: Int {
 
 pub Role is Json
 
-pub type Action = define_offers | find_members | set_roles
+pub type Action = define_offers | find_members | serve_households | set_roles
 
 // A higher rank doesn't include the lower ones: agents and product staff have different jobs.
 table role_may(role: Role, action: Action) -> Bool {
-  :admin   | _              => true
-  :product | :define_offers => true
-  :agent   | :find_members  => true
-  _        | _              => false
+  :admin   | _                                  => true
+  :product | :define_offers                     => true
+  :agent   | :find_members or :serve_households => true
+  _        | _                                  => false
 }
 
 pub fn role_of(rank: Int) -> Role {
@@ -38,6 +44,10 @@ pub fn may(rank: Int, action: Action) -> Bool {
     result == (rank == Role.product.rank or rank == Role.admin.rank)
   }
 
+  claim if action is :serve_households {
+    result == (rank == Role.agent.rank or rank == Role.admin.rank)
+  }
+
   claim if action is :set_roles { result == (rank == Role.admin.rank) }
 
   role_may(role_of(rank), action)
@@ -49,4 +59,41 @@ pub fn permit(rank: Int, action: Action) {
   if not may(rank, action) {
     fail error.forbidden("your role can't do that", code: "not_allowed")
   }
+}
+
+// The right to read one household's services.
+pub check Viewer { reader: Reader }
+
+// Someone else's household gets 404, as if it didn't exist.
+pub fn viewer_for(caller: http.SignedIn<Text>, members: Members, household: Str) -> Viewer {
+  claim if succeeds {
+    result.reader.owner == caller.id or may(caller.role, :serve_households)
+  }
+
+  if household != caller.id and not may(caller.role, :serve_households) { fail error.not_found() }
+  _ = error.found(members.get(household))
+  Viewer { reader: private_rows.read_as(household) }
+}
+
+pub fn writer_for(tx: Tx, household: Str) -> Viewer {
+  claim if succeeds {
+    may(tx.role, :serve_households) and result.reader.owner == household
+  }
+
+  permit(tx.role, :serve_households)
+  _ = error.found(tx.members.get(household))
+  Viewer { reader: private_rows.read_as(household) }
+}
+
+pub fn Viewer.key(self, id: Str) -> (Text, Text) { (@reader.owner, id) }
+
+pub fn service(state: State, viewer: Viewer, id: Str) -> Service {
+  stored = error.found(state.services.get(viewer.key(id)))
+  stored.read(viewer.reader) else panic("a service is kept under its owner")
+}
+
+// The household's services with their ids, oldest record first.
+pub fn services(state: State, viewer: Viewer) -> List<(Text, Service)> {
+  keys = state.services.all().under(viewer.reader.owner).keys()
+  keys.map(((_, id)) => (id, service(state, viewer, id)))
 }

@@ -2,6 +2,9 @@
 //
 // What must never happen, and what stops it:
 // - Someone other than product staff defines an offer. `State.rules` refuses that.
+// - Someone other than an agent changes a household. `State.rules` refuses that.
+// - Someone reads a household that isn't theirs, and isn't an agent. The claim below rules that
+//   out.
 
 import cores
 import settings
@@ -10,15 +13,21 @@ import server/auth
 import server/config
 import server/http
 import server/members
+import server/private_rows
 import server/saved_state
 import ./access { Role }
 import ./accounts
 import ./offer_routes
+import ./service_routes
 import ./state { database }
+
+// These two are the only ways to look inside a saved service, and each claims whom it lets in.
+claim never uses private_rows.read_as except [access.viewer_for, access.writer_for]
 
 fn add_routes(edit router: http.Router<Text>) {
   accounts.add_routes(edit router)
   offer_routes.add_routes(edit router)
+  service_routes.add_routes(edit router)
   router.health("/healthz", () => true)
 }
 
@@ -30,7 +39,11 @@ fn main() {
   system.private_file_modes()  // so that this machine's other users can't read what it saves
   host = settings.host("HOST") else "127.0.0.1"
   port = settings.port("PORT") else 8080
-  http_config = http.Config { max_body: 65_536, staff_role: Role.agent.rank, logged_params: ["id"] }
+  http_config = http.Config {
+    max_body: 65_536,
+    staff_role: Role.agent.rank,
+    logged_params: ["household", "id"],
+  }
 
   // Check the settings first, since opening the data may upgrade it, and that can't be undone.
   http_config.validate(host)

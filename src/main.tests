@@ -1,6 +1,7 @@
 // These tests run the real server on a simulated network, disk and clock, from 2027-03-01.
 import json
-import server/scenarios { TestClient, anonymous, as_user }
+import server/scenarios { Reply, TestClient, anonymous, as_user }
+import ./offer { Offer }
 import ./samples
 
 fn with_server(scene: fn()) {
@@ -68,5 +69,67 @@ test "an offer that's out of range is refused, with the field at fault" with sce
   with_server(() => {
     refused = log_in("boss").post("/offers", json.encode(samples.phone()).replace("2000", "-1"))
     expect refused.status() == 400 and refused.text_at("field") == "monthly_cents"
+  })
+}
+
+// A customer, the path of their household, and the staff who serve them.
+data Shop { customer: TestClient, home: Text, agent: TestClient, product: TestClient }
+
+fn open_shop(name: Str = "ann") -> Shop {
+  customer = sign_up(name)
+  id = customer.get("/me").text_at("id")
+  Shop {
+    customer,
+    home: "/households/{id}",
+    agent: hire("agent-of-{name}", "agent"),
+    product: hire("product-of-{name}", "product"),
+  }
+}
+
+fn Shop.define(self, offer: Offer) -> Text {
+  @product.post("/offers", json.encode(offer)).text_at("id")
+}
+
+fn new_service(label: Str, offer_id: Str, starts_on: Str = "2027-01-01") -> Text {
+  json.object().put("label", label).put("offer", offer_id).put("starts_on", starts_on).finish()
+}
+
+// Returns the new service's path.
+fn Shop.sell(self, offer: Offer) -> Text {
+  id = @agent.post("{@home}/services", new_service(offer.name, @define(offer))).text_at("id")
+  "{@home}/services/{id}"
+}
+
+fn Shop.services(self) -> Reply { @customer.get("{@home}/services") }
+
+test "a deal stays as it was signed when its offer is withdrawn" with scenarios {
+  with_server(() => {
+    shop = open_shop()
+    offer_id = shop.define(samples.phone())
+    expect shop.agent.post("{shop.home}/services", new_service("Mine", offer_id)).status() == 201
+    before = shop.services()
+    expect before.text_at("services.0.deals.0.committed_through") == "2027-12-31"
+
+    expect shop.product.delete("/offers/{offer_id}").status() == 204
+    expect shop.services().body == before.body
+    late = shop.agent.post("{shop.home}/services", new_service("Late", offer_id))
+    expect late.status() == 409 and late.text_at("error") == "not_on_sale"
+  })
+}
+
+test "a household is shown to its customer and to agents, and only agents change it"
+    with scenarios {
+  with_server(() => {
+    shop = open_shop()
+    line = shop.sell(samples.phone())
+    expect shop.agent.get("{shop.home}/services").body == shop.services().body
+    expect shop.agent.get("/households/nobody/services").status() == 404
+    for other in [sign_up("bo"), shop.product] {
+      expect other.get("{shop.home}/services").status() == 404
+    }
+
+    for other in [shop.customer, shop.product] { expect other.delete(line).status() == 403 }
+    expect shop.agent.delete(line).status() == 204
+    expect shop.services().int_at("services.size") == 0
   })
 }

@@ -1,5 +1,16 @@
 // Values that several files of tests share.
+import time { Date }
+import ./calendar { Day }
 import ./offer { Offer }
+import ./service { Deal, Service }
+
+pub fn day(date: Str) -> Day {
+  (Date.parse(date) else panic("that's not a date")).day_number()
+}
+
+pub fn started(offer: Offer, on: Str = "2027-01-01") -> Service {
+  Service(offer.name, Deal { start: day(on), offer })
+}
 
 // 20.00 a month for 12 months, with 30 days' notice and an exit fee of 15.00 a month.
 pub fn phone() -> Offer {

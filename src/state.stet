@@ -1,10 +1,16 @@
 // The stored data, and the rules that every change to it follows.
+import server/private_rows { Private }
 import server/saved_state { Tx }
 import server/store
 import ./access
 import ./offer { Offer }
+import ./service { Service }
 
-pub type State { pub offers: store.Table<Text, Offer> = store.Table() }
+pub type State {
+  pub offers: store.Table<Text, Offer> = store.Table(),
+  pub services: store.Table<(Text, Text), Private<Service>> = store.Table(),  // by household and id
+}
+
 pub State is store.Tables
 
 pub const database = saved_state.Database<State>.new()
@@ -13,11 +19,34 @@ pub State is saved_state.Stored {
   keeps_members = true
 
   fn rules(before: State, after: State, edit tx: Tx) {
-    State { offers } = after  // A new table won't compile until it's listed here.
+    State { offers, services } = after  // A new table won't compile until it's listed here.
 
     by_product_staff =
       offers.all_changes(before.offers, (_, _, _) => access.may(tx.role, :define_offers))
     kept_by_product_staff = tx.keeps_rule("only product staff define offers", by_product_staff)
     proved require kept_by_product_staff
+
+    by_agents =
+      services.all_changes(before.services, (_, _, _) => access.may(tx.role, :serve_households))
+    kept_by_agents = tx.keeps_rule("only agents change a household", by_agents)
+    proved require kept_by_agents
+
+    // A row's owner decides who can read it.
+    under_owner = services.all_changes(before.services, ((household, _), _, row) => {
+      row is none or row?.owner == household
+    })
+
+    kept_under_owner = tx.keeps_rule("a service is kept under its owner", under_owner)
+    proved require kept_under_owner
+
+    within_limit = services.all_changes(before.services, ((household, _), _, _) => {
+      services.count_under(household) <= 50
+    })
+
+    tx.guard_rule(
+      "a household has at most 50 services",
+      within_limit,
+      message: "a household can have at most 50 services",
+    )
   }
 }

@@ -15,3 +15,33 @@ test "only product staff define offers" {
   allowed = is_allowed(role, State {}, state => state.offers.insert("1", samples.phone()))
   expect allowed == (role is :product | :admin)
 }
+
+fn add_service(edit state: State, household: Str, id: Int, owner: Str = "bo") {
+  state.services.put((household, "{id}"), Private(owner, samples.started(samples.phone())))
+}
+
+test "only agents change a household, even if it's the caller's own" {
+  role = each(Role.all)
+  var before = State {}
+  add_service(edit before, "ann", 1, owner: "ann")
+  is_agent = role is :agent | :admin
+  expect is_allowed(role, before, state => add_service(edit state, "bo", 1)) == is_agent
+  expect is_allowed(role, before, state => state.services.remove(("ann", "1"))) == is_agent
+}
+
+test "a service is kept under its owner" {
+  expect not is_allowed(:agent, State {}, state => add_service(edit state, "cy", 1))
+}
+
+test "a household has at most 50 services" {
+  expect is_allowed(
+    :agent,
+    State {},
+    state => for id in 0..50 { add_service(edit state, "bo", id) },
+  )
+  expect not is_allowed(
+    :agent,
+    State {},
+    state => for id in 0..51 { add_service(edit state, "bo", id) },
+  )
+}
