@@ -1,5 +1,6 @@
 // These tests run the real server on a simulated network, disk and clock, from 2027-03-01.
 import json
+import tasks
 import server/scenarios { Reply, TestClient, anonymous, as_user }
 import ./offer { Offer }
 import ./samples
@@ -108,7 +109,7 @@ test "a deal stays as it was signed when its offer is withdrawn" with scenarios 
     offer_id = shop.define(samples.phone())
     expect shop.agent.post("{shop.home}/services", new_service("Mine", offer_id)).status() == 201
     before = shop.services()
-    expect before.text_at("services.0.deals.0.committed_through") == "2027-12-31"
+    expect before.text_at("services.0.committed_through") == "2027-12-31"
 
     expect shop.product.delete("/offers/{offer_id}").status() == 204
     expect shop.services().body == before.body
@@ -131,5 +132,48 @@ test "a household is shown to its customer and to agents, and only agents change
     for other in [shop.customer, shop.product] { expect other.delete(line).status() == 403 }
     expect shop.agent.delete(line).status() == 204
     expect shop.services().int_at("services.size") == 0
+  })
+}
+
+fn new_upgrade(offer_id: Str, starts_on: Str) -> Text {
+  json.object().put("offer", offer_id).put("starts_on", starts_on).finish()
+}
+
+const fortnight = `{"first_day":"2027-07-01","last_day":"2027-07-14"}`
+
+test "agents record upgrades and suspensions, and remove mistaken ones" with scenarios {
+  with_server(() => {
+    shop = open_shop()
+    (agent, line) = (shop.agent, shop.sell(samples.phone()))
+    expect agent.post("{line}/suspensions", fortnight).text_at("committed_through") == "2028-01-14"
+    upgraded =
+      agent.post("{line}/upgrades", new_upgrade(shop.define(samples.phone()), "2027-04-01"))
+    expect upgraded.text_at("committed_through") == "2028-04-14"
+
+    expect agent.delete("{line}/suspensions/2027-07-01").text_at("committed_through")
+      == "2028-03-31"
+    expect agent.delete("{line}/upgrades/2027-04-01").text_at("committed_through") == "2027-12-31"
+    expect agent.delete("{line}/upgrades/2027-04-01").status() == 404
+
+    for last_day in ["2027-06-30", "2027-07-32", "9999-12-31"] {
+      expect agent.post("{line}/suspensions", fortnight.replace("2027-07-14", last_day)).status()
+        == 400
+    }
+  })
+}
+
+test "when two agents record the same suspension at once, it counts once" with scenarios {
+  with_server(() => {
+    shop = open_shop()
+    (agents, line) = ([shop.agent, hire("al", "agent")], shop.sell(samples.phone()))
+    replies = simulate(
+      only: [],
+      () => tasks.map_index(2, i => agents[i].post("{line}/suspensions", fortnight)),
+    )
+    expect replies.count(reply => reply.status() == 200) == 1
+    expect replies.any(
+      reply => reply.status() == 409 and reply.text_at("error") == "already_suspended"
+    )
+    expect shop.services().text_at("services.0.committed_through") == "2028-01-14"
   })
 }

@@ -1,11 +1,16 @@
 // Values that several files of tests share.
 import time { Date }
 import ./calendar { Day }
+import ./commitment { Suspension }
 import ./offer { Offer }
 import ./service { Deal, Service }
 
 pub fn day(date: Str) -> Day {
   (Date.parse(date) else panic("that's not a date")).day_number()
+}
+
+pub fn suspension(first: Str, last: Str) -> Suspension {
+  Suspension { first: day(first), last: day(last) }
 }
 
 pub fn started(offer: Offer, on: Str = "2027-01-01") -> Service {

@@ -4,6 +4,19 @@ import ./calendar { Day }
 import ./commitment { Suspension }
 import ./offer { Kind, Name, Offer }
 
+// How many records of each kind a service can have.
+const max_records = 100
+
+// Why a change can't be recorded. A client is sent the case's name as its code.
+pub table Refusal   | message: Literal {
+  not_running       | "the service isn't running on that date"
+  already_suspended | "some of those days are already suspended"
+  wrong_kind        | "that offer is for another kind of service"
+  out_of_order      | "an upgrade has to start after the latest deal did"
+  too_many          | "the service has too many records of that kind"
+  not_recorded      | "there is no such record"
+}
+
 // A deal has its own copy of the offer, so that it stays as it was signed.
 pub data Deal { start: Day, offer: Offer }
 
@@ -14,7 +27,7 @@ pub fn Deal.term_days(self) -> Size {
 
 pub type Service {
   pub readonly label: Name,
-  pub readonly deals: List<Deal>,
+  pub readonly deals: List<Deal>,  // the first deal, and then each upgrade
   pub readonly suspensions: List<Suspension> = [],
 }
   claim @deals.size >= 1
@@ -30,10 +43,50 @@ pub fn Service.kind(self) -> Kind { @deals[0].offer.kind }
 
 pub fn Service.start(self) -> Day { @deals[0].start }
 
+pub fn Service.latest_deal(self) -> read Deal { @deals[@deals.size - 1] }
+
+// Before the service starts, this is its first deal.
+pub fn Service.deal_on(self, day: Day) -> read Deal {
+  @deals[@deals.find_last_where(deal => deal.start <= day) else 0]
+}
+
+pub fn Service.runs_on(self, day: Day) -> Bool { @start() <= day }
+
 // The first day on which a deal's commitment no longer applies.
 pub fn Service.commitment_end(self, deal: Deal) -> Int {
   claim result
     == deal.start + deal.term_days() + commitment.suspended_in(@suspensions, deal.start, result)
 
   commitment.end_of(deal.start, deal.term_days(), @suspensions)
+}
+
+// The new deal replaces the old one's price, discounts and commitment.
+pub fn Service.upgrade(edit self, deal: Deal) {
+  if deal.offer.kind != @kind() { fail Refusal.wrong_kind }
+  if deal.start <= @latest_deal().start { fail Refusal.out_of_order }
+  if @deals.size > max_records { fail Refusal.too_many }
+  @deals.push(deal)
+}
+
+pub fn Service.remove_upgrade(edit self, start: Day) {
+  at = @deals[1..].find_where(deal => deal.start == start) else fail Refusal.not_recorded
+  _ = @deals.remove(at + 1)
+}
+
+pub fn Service.suspend(edit self, new: Suspension) {
+  claim if succeeds { is_permutation(@suspensions, old @suspensions + [new]) }
+
+  if not @runs_on(new.first) { fail Refusal.not_running }
+  if @suspensions.any(other => other.first <= new.last and new.first <= other.last) {
+    fail Refusal.already_suspended
+  }
+
+  if @suspensions.size >= max_records { fail Refusal.too_many }
+  at = @suspensions.find_where(other => other.first > new.last) else @suspensions.size
+  @suspensions.insert(at, new)
+}
+
+pub fn Service.remove_suspension(edit self, first: Day) {
+  at = @suspensions.find_where(other => other.first == first) else fail Refusal.not_recorded
+  _ = @suspensions.remove(at)
 }

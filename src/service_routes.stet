@@ -4,11 +4,13 @@ import error
 import json { Json }
 import server/http { Created, Reply, Request, Response, SignedIn, Staff }
 import server/private_rows { Private }
+import server/saved_state { Tx }
 import server/verbs { Verbs }
 import ./access
 import ./calendar { SentDate }
+import ./commitment { Suspension }
 import ./offer { Name, Offer }
-import ./service { Deal, Service }
+import ./service { Deal, Refusal, Service }
 import ./service_view { ServiceView }
 import ./state { State, database }
 
@@ -16,6 +18,10 @@ pub fn add_routes(edit router: http.Router<Text>) {
   router.read("GET /households/:household/services", list)
   router.write("POST /households/:household/services", create)
   router.write("DELETE /households/:household/services/:id", delete)
+  router.write("POST /households/:household/services/:id/upgrades", upgrade)
+  router.write("DELETE /households/:household/services/:id/upgrades/:on", remove_upgrade)
+  router.write("POST /households/:household/services/:id/suspensions", suspend)
+  router.write("DELETE /households/:household/services/:id/suspensions/:on", remove_suspension)
 }
 
 data ServicesView is Json { services: List<ServiceView> }
@@ -51,5 +57,80 @@ fn delete(caller: Staff<Text>, request: Request, household: Str, id: Str) -> Res
     _ = access.service(state, viewer, id)
     state.services.remove(viewer.key(id))
     http.empty(204)
+  })
+}
+
+pub fn error_for(refusal: Refusal) -> error.Error {
+  if refusal is :not_recorded { return error.not_found("{refusal.message}") }
+  error.conflict("{refusal.message}", code: "{refusal}")
+}
+
+// Changes one service, and replies with all of it.
+fn record(
+  edit state: State,
+  tx: Tx,
+  household: Str,
+  id: Str,
+  change: fn(edit Service) fails Refusal,
+) -> Response {
+  viewer = access.writer_for(tx, household)
+  var service = access.service(state, viewer, id)
+  change(edit service) catch refusal { fail error_for(refusal) }
+  state.services.put(viewer.key(id), Private(household, service))
+  http.json_of(200, service_view.of(id, service))
+}
+
+data NewUpgrade is Json { offer: Text, starts_on: SentDate }
+
+fn upgrade(
+  caller: Staff<Text>,
+  request: Request,
+  household: Str,
+  id: Str,
+  new: NewUpgrade,
+) -> Response {
+  database.write(request, caller, (state, tx) => {
+    deal = Deal { start: new.starts_on.day_number(), offer: offer_on_sale(state, new.offer) }
+    record(edit state, tx, household, id, service => service.upgrade(deal))
+  })
+}
+
+fn remove_upgrade(
+  caller: Staff<Text>,
+  request: Request,
+  household: Str,
+  id: Str,
+  on: SentDate,
+) -> Response {
+  database.write(request, caller, (state, tx) => {
+    record(edit state, tx, household, id, service => service.remove_upgrade(on.day_number()))
+  })
+}
+
+data NewSuspension is Json { first_day: SentDate, last_day: SentDate }
+
+fn suspend(
+  caller: Staff<Text>,
+  request: Request,
+  household: Str,
+  id: Str,
+  new: NewSuspension,
+) -> Response {
+  (first, last) = (new.first_day.day_number(), new.last_day.day_number())
+  error.check(first <= last, "last_day can't be before first_day")
+  database.write(request, caller, (state, tx) => {
+    record(edit state, tx, household, id, service => service.suspend(Suspension { first, last }))
+  })
+}
+
+fn remove_suspension(
+  caller: Staff<Text>,
+  request: Request,
+  household: Str,
+  id: Str,
+  on: SentDate,
+) -> Response {
+  database.write(request, caller, (state, tx) => {
+    record(edit state, tx, household, id, service => service.remove_suspension(on.day_number()))
   })
 }

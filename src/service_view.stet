@@ -3,27 +3,37 @@ import json { Json }
 import time { Date }
 import ./calendar { date_of }
 import ./offer { Kind, Offer }
-import ./service { Deal, Service }
+import ./service { Service }
 
-data DealView { starts_on: Date, committed_through: Date?, offer: Offer }
+data DealView { starts_on: Date, offer: Offer }
+data SuspensionView { first_day: Date, last_day: Date }
 
-pub data ServiceView { id: Text, label: Text, kind: Kind, deals: List<DealView> }
+pub data ServiceView {
+  id: Text,
+  label: Text,
+  kind: Kind,
+  committed_through: Date?,
+  deals: List<DealView>,
+  suspensions: List<SuspensionView>,
+}
+
 pub ServiceView is Json { writes_null = true }
 
 pub fn of(id: Str, service: Service) -> ServiceView {
+  latest = service.latest_deal()
+  end = service.commitment_end(latest)
   ServiceView {
     id,
     label: service.label,
     kind: service.kind(),
-    deals: service.deals.map(deal => deal_view(service, deal)),
-  }
-}
-
-fn deal_view(service: Service, deal: Deal) -> DealView {
-  end = service.commitment_end(deal)
-  DealView {
-    starts_on: date_of(deal.start),
-    committed_through: if end > deal.start { date_of(end - 1) } else { none },
-    offer: deal.offer,
+    committed_through: if end > latest.start { date_of(end - 1) } else { none },
+    deals: service.deals.map(deal => DealView {
+      starts_on: date_of(deal.start),
+      offer: deal.offer,
+    }),
+    suspensions: service.suspensions.map(suspension => SuspensionView {
+      first_day: date_of(suspension.first),
+      last_day: date_of(suspension.last),
+    }),
   }
 }

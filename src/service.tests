@@ -1,0 +1,60 @@
+import ./samples { day, phone, started, suspension }
+
+fn Service.end_of_latest(self) -> Int { @commitment_end(@latest_deal()) }
+
+test "a term runs to the same day of a later month, or to the end of a short one" {
+  expect started(phone(), on: "2027-03-15").end_of_latest() == day("2028-03-15")
+  expect started(phone(), on: "2028-02-29").end_of_latest() == day("2029-02-28")
+}
+
+test "suspensions extend the commitment in whatever order they're recorded, until removed" {
+  var line = started(phone())
+  line.suspend(suspension("2027-12-25", "2028-01-03"))
+  line.suspend(suspension("2027-02-01", "2027-02-28"))
+  expect line.end_of_latest() == day("2028-01-01") + 38
+
+  line.remove_suspension(day("2027-02-01"))
+  expect line.end_of_latest() == day("2028-01-01") + 10
+  expect line.remove_suspension(day("2027-02-01")) fails :not_recorded
+}
+
+test "no day is suspended twice, or before the service starts" {
+  var line = started(phone())
+  line.suspend(suspension("2027-02-01", "2027-02-28"))
+  expect line.suspend(suspension("2027-02-28", "2027-03-05")) fails :already_suspended
+  expect line.suspend(suspension("2027-01-20", "2027-02-01")) fails :already_suspended
+  expect line.suspend(suspension("2027-01-20", "2027-03-05")) fails :already_suspended
+  expect line.suspend(suspension("2026-12-31", "2027-01-05")) fails :not_running
+  line.suspend(suspension("2027-03-01", "2027-03-01"))
+}
+
+test "an upgrade starts a new term, which only the days suspended since then extend" {
+  var line = started(phone())
+  line.suspend(suspension("2027-05-20", "2027-06-03"))
+  line.upgrade(Deal { start: day("2027-06-01"), offer: phone() })
+  expect line.end_of_latest() == day("2028-06-04")
+  expect line.deal_on(day("2027-05-31")).start == day("2027-01-01")
+  expect line.deal_on(day("2027-06-01")).start == day("2027-06-01")
+
+  line.remove_upgrade(day("2027-06-01"))
+  expect line.end_of_latest() == day("2028-01-16")
+  expect line.remove_upgrade(day("2027-01-01")) fails :not_recorded
+}
+
+test "an upgrade is to the same kind of service, after the latest deal began" {
+  var line = started(phone())
+  broadband = Offer { ..phone(), kind: :broadband }
+  expect line.upgrade(Deal { start: day("2027-06-01"), offer: broadband }) fails :wrong_kind
+  expect line.upgrade(Deal { start: day("2027-01-01"), offer: phone() }) fails :out_of_order
+}
+
+test "a service's history has a limit" {
+  var line = started(phone())
+  for next in line.start() + 1..=line.start() + max_records {
+    line.suspend(Suspension { first: next, last: next })
+    line.upgrade(Deal { start: next, offer: phone() })
+  }
+
+  expect line.suspend(suspension("2030-01-01", "2030-01-01")) fails :too_many
+  expect line.upgrade(Deal { start: day("2030-01-01"), offer: phone() }) fails :too_many
+}
