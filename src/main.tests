@@ -1,7 +1,7 @@
 // These tests run the real server on a simulated network, disk and clock, from 2027-03-01.
 import json
 import tasks
-import server/scenarios { Reply, TestClient, anonymous, as_user }
+import server/scenarios { Reply, TestClient, anonymous, as_user, day, wait }
 import ./offer { Offer }
 import ./samples
 
@@ -175,5 +175,23 @@ test "when two agents record the same suspension at once, it counts once" with s
       reply => reply.status() == 409 and reply.text_at("error") == "already_suspended"
     )
     expect shop.services().text_at("services.0.committed_through") == "2028-01-14"
+  })
+}
+
+const increase = `{"monthly_cents":300,"effective_on":"2027-04-01"}`
+
+test "a price increase opens a window for 30 days, unless the agent says otherwise" with scenarios {
+  with_server(() => {
+    shop = open_shop()
+    path = "{shop.sell(samples.phone())}/price-increases"
+    expect shop.agent.post(path, increase).text_at("free_to_cancel_through") == "2027-03-31"
+    expect shop.agent.delete("{path}/2027-03-01").json_at("free_to_cancel_through") == "null"
+
+    short = increase.replace("}", `,"announced_on":"2027-02-20","free_through":"2027-03-01"}`)
+    expect shop.agent.post(path, short.replace("2027-03-01", "2027-02-19")).status() == 400
+    expect shop.agent.post(path, short.replace("2027-04-01", "2027-02-19")).status() == 400
+    expect shop.agent.post(path, short).text_at("free_to_cancel_through") == "2027-03-01"
+    wait(day)
+    expect shop.services().json_at("services.0.free_to_cancel_through") == "null"
   })
 }

@@ -3,7 +3,7 @@ import time { Date }
 import ./calendar { Day }
 import ./commitment { Suspension }
 import ./offer { Offer }
-import ./service { Deal, Service }
+import ./service { Deal, PriceIncrease, Service }
 
 pub fn day(date: Str) -> Day {
   (Date.parse(date) else panic("that's not a date")).day_number()
@@ -11,6 +11,16 @@ pub fn day(date: Str) -> Day {
 
 pub fn suspension(first: Str, last: Str) -> Suspension {
   Suspension { first: day(first), last: day(last) }
+}
+
+// 3.00 a month more, from the day after its window closes.
+pub fn increase(announced: Str, free_through: Str) -> PriceIncrease {
+  PriceIncrease {
+    announced: day(announced),
+    effective: day(free_through) + 1,
+    free_through: day(free_through),
+    monthly_cents: 300,
+  }
 }
 
 pub fn started(offer: Offer, on: Str = "2027-01-01") -> Service {

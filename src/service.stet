@@ -2,7 +2,7 @@
 import server/store
 import ./calendar { Day }
 import ./commitment { Suspension }
-import ./offer { Kind, Name, Offer }
+import ./offer { Kind, Name, Offer, PositiveCents }
 
 // How many records of each kind a service can have.
 const max_records = 100
@@ -13,6 +13,8 @@ pub table Refusal   | message: Literal {
   already_suspended | "some of those days are already suspended"
   wrong_kind        | "that offer is for another kind of service"
   out_of_order      | "an upgrade has to start after the latest deal did"
+  in_the_future     | "that can't be recorded before it has happened"
+  already_announced | "a price increase was already announced on that date"
   too_many          | "the service has too many records of that kind"
   not_recorded      | "there is no such record"
 }
@@ -25,10 +27,19 @@ pub fn Deal.term_days(self) -> Size {
   calendar.months_after(@start, @offer.minimum_term_months) - @start
 }
 
+// Its free cancellation window is from `announced` through `free_through`.
+pub data PriceIncrease {
+  announced: Day,
+  effective: Day,
+  free_through: Day,
+  monthly_cents: PositiveCents,
+} where announced <= effective, announced <= free_through
+
 pub type Service {
   pub readonly label: Name,
   pub readonly deals: List<Deal>,  // the first deal, and then each upgrade
   pub readonly suspensions: List<Suspension> = [],
+  pub readonly increases: List<PriceIncrease> = [],
 }
   claim @deals.size >= 1
   claim commitment.are_in_order(@suspensions)
@@ -51,6 +62,15 @@ pub fn Service.deal_on(self, day: Day) -> read Deal {
 }
 
 pub fn Service.runs_on(self, day: Day) -> Bool { @start() <= day }
+
+// If a free cancellation window is open on `day`, returns the last day of the one that lasts
+// longest.
+pub fn Service.free_through(self, day: Day) -> Day? {
+  @increases
+    .filter(increase => increase.announced <= day <= increase.free_through)
+    .map(increase => increase.free_through)
+    .max()
+}
 
 // The first day on which a deal's commitment no longer applies.
 pub fn Service.commitment_end(self, deal: Deal) -> Int {
@@ -89,4 +109,19 @@ pub fn Service.suspend(edit self, new: Suspension) {
 pub fn Service.remove_suspension(edit self, first: Day) {
   at = @suspensions.find_where(other => other.first == first) else fail Refusal.not_recorded
   _ = @suspensions.remove(at)
+}
+
+pub fn Service.raise_price(edit self, new: PriceIncrease, today: Day) {
+  claim if succeeds { @increases == old @increases + [new] }
+
+  if new.announced > today { fail Refusal.in_the_future }
+  if not @runs_on(new.announced) { fail Refusal.not_running }
+  if @increases.any(other => other.announced == new.announced) { fail Refusal.already_announced }
+  if @increases.size >= max_records { fail Refusal.too_many }
+  @increases.push(new)
+}
+
+pub fn Service.remove_increase(edit self, announced: Day) {
+  at = @increases.find_where(other => other.announced == announced) else fail Refusal.not_recorded
+  _ = @increases.remove(at)
 }

@@ -1,4 +1,4 @@
-import ./samples { day, phone, started, suspension }
+import ./samples { day, increase, phone, started, suspension }
 
 fn Service.end_of_latest(self) -> Int { @commitment_end(@latest_deal()) }
 
@@ -48,13 +48,36 @@ test "an upgrade is to the same kind of service, after the latest deal began" {
   expect line.upgrade(Deal { start: day("2027-01-01"), offer: phone() }) fails :out_of_order
 }
 
+const today = day("2027-06-01")
+
+test "a price increase opens a window, which includes its first and last days" {
+  var line = started(phone())
+  line.raise_price(increase("2027-03-01", "2027-03-31"), today)
+  line.raise_price(increase("2027-03-10", "2027-03-12"), today)
+  expect line.free_through(day(each("2027-02-28", "2027-04-01"))) is none
+  expect line.free_through(day(each("2027-03-01", "2027-03-11", "2027-03-31"))) == day("2027-03-31")
+}
+
+test "a price increase is recorded once, after it has been announced" {
+  var line = started(phone())
+  line.raise_price(increase("2027-06-01", "2027-06-30"), today)
+  expect line.raise_price(increase("2027-06-01", "2027-06-30"), today) fails :already_announced
+  expect line.raise_price(increase("2027-06-02", "2027-06-30"), today) fails :in_the_future
+  expect line.raise_price(increase("2026-12-31", "2027-06-30"), today) fails :not_running
+}
+
 test "a service's history has a limit" {
   var line = started(phone())
   for next in line.start() + 1..=line.start() + max_records {
     line.suspend(Suspension { first: next, last: next })
     line.upgrade(Deal { start: next, offer: phone() })
+    line.raise_price(
+      PriceIncrease { ..increase("2027-01-01", "2027-12-31"), announced: next },
+      today,
+    )
   }
 
+  expect line.raise_price(increase("2027-06-01", "2027-06-30"), today) fails :too_many
   expect line.suspend(suspension("2030-01-01", "2030-01-01")) fails :too_many
   expect line.upgrade(Deal { start: day("2030-01-01"), offer: phone() }) fails :too_many
 }

@@ -7,10 +7,10 @@ import server/private_rows { Private }
 import server/saved_state { Tx }
 import server/verbs { Verbs }
 import ./access
-import ./calendar { SentDate }
+import ./calendar { Day, SentDate, day_of }
 import ./commitment { Suspension }
-import ./offer { Name, Offer }
-import ./service { Deal, Refusal, Service }
+import ./offer { Name, Offer, PositiveCents }
+import ./service { Deal, PriceIncrease, Refusal, Service }
 import ./service_view { ServiceView }
 import ./state { State, database }
 
@@ -22,15 +22,17 @@ pub fn add_routes(edit router: http.Router<Text>) {
   router.write("DELETE /households/:household/services/:id/upgrades/:on", remove_upgrade)
   router.write("POST /households/:household/services/:id/suspensions", suspend)
   router.write("DELETE /households/:household/services/:id/suspensions/:on", remove_suspension)
+  router.write("POST /households/:household/services/:id/price-increases", raise_price)
+  router.write("DELETE /households/:household/services/:id/price-increases/:on", remove_increase)
 }
 
 data ServicesView is Json { services: List<ServiceView> }
 
 fn list(caller: SignedIn<Text>, request: Request, household: Str) -> ServicesView {
-  members = database.members()
+  (members, today) = (database.members(), day_of(Clock.now()))
   database.read(request, state => {
     services = access.services(state, access.viewer_for(caller, members, household))
-    ServicesView { services: services.map(((id, service)) => service_view.of(id, service)) }
+    ServicesView { services: services.map(((id, service)) => service_view.of(id, service, today)) }
   })
 }
 
@@ -46,7 +48,7 @@ fn create(caller: Staff<Text>, request: Request, household: Str, new: NewService
     deal = Deal { start: new.starts_on.day_number(), offer: offer_on_sale(state, new.offer) }
     (id, service) = (tx.new_id(), Service(new.label, deal))
     state.services.insert(viewer.key(id), Private(household, service))
-    Created(service_view.of(id, service)).respond()
+    Created(service_view.of(id, service, day_of(tx.now))).respond()
   })
 }
 
@@ -77,7 +79,7 @@ fn record(
   var service = access.service(state, viewer, id)
   change(edit service) catch refusal { fail error_for(refusal) }
   state.services.put(viewer.key(id), Private(household, service))
-  http.json_of(200, service_view.of(id, service))
+  http.json_of(200, service_view.of(id, service, day_of(tx.now)))
 }
 
 data NewUpgrade is Json { offer: Text, starts_on: SentDate }
@@ -132,5 +134,49 @@ fn remove_suspension(
 ) -> Response {
   database.write(request, caller, (state, tx) => {
     record(edit state, tx, household, id, service => service.remove_suspension(on.day_number()))
+  })
+}
+
+data NewIncrease is Json {
+  monthly_cents: PositiveCents,
+  effective_on: SentDate,
+  announced_on: SentDate? = none,
+  free_through: SentDate? = none,
+}
+
+const usual_window_days = 30
+
+fn NewIncrease.completed(self, today: Day) -> PriceIncrease {
+  announced = @announced_on?.day_number() else today
+  effective = @effective_on.day_number()
+  free_through = @free_through?.day_number() else (announced + usual_window_days)
+  error.check(announced <= effective, "effective_on can't be before announced_on")
+  error.check(announced <= free_through, "free_through can't be before announced_on")
+  PriceIncrease { announced, effective, free_through, monthly_cents: @monthly_cents }
+}
+
+fn raise_price(
+  caller: Staff<Text>,
+  request: Request,
+  household: Str,
+  id: Str,
+  new: NewIncrease,
+) -> Response {
+  database.write(request, caller, (state, tx) => {
+    today = day_of(tx.now)
+    increase = new.completed(today)
+    record(edit state, tx, household, id, service => service.raise_price(increase, today))
+  })
+}
+
+fn remove_increase(
+  caller: Staff<Text>,
+  request: Request,
+  household: Str,
+  id: Str,
+  on: SentDate,
+) -> Response {
+  database.write(request, caller, (state, tx) => {
+    record(edit state, tx, household, id, service => service.remove_increase(on.day_number()))
   })
 }

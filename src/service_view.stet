@@ -1,25 +1,28 @@
 // A service as replies show it.
 import json { Json }
 import time { Date }
-import ./calendar { date_of }
+import ./calendar { Day, date_of }
 import ./offer { Kind, Offer }
 import ./service { Service }
 
 data DealView { starts_on: Date, offer: Offer }
 data SuspensionView { first_day: Date, last_day: Date }
+data IncreaseView { announced_on: Date, effective_on: Date, free_through: Date, monthly_cents: Int }
 
 pub data ServiceView {
   id: Text,
   label: Text,
   kind: Kind,
   committed_through: Date?,
+  free_to_cancel_through: Date?,
   deals: List<DealView>,
   suspensions: List<SuspensionView>,
+  price_increases: List<IncreaseView>,
 }
 
 pub ServiceView is Json { writes_null = true }
 
-pub fn of(id: Str, service: Service) -> ServiceView {
+pub fn of(id: Str, service: Service, today: Day) -> ServiceView {
   latest = service.latest_deal()
   end = service.commitment_end(latest)
   ServiceView {
@@ -27,6 +30,7 @@ pub fn of(id: Str, service: Service) -> ServiceView {
     label: service.label,
     kind: service.kind(),
     committed_through: if end > latest.start { date_of(end - 1) } else { none },
+    free_to_cancel_through: service.free_through(today).map(day => date_of(day)),
     deals: service.deals.map(deal => DealView {
       starts_on: date_of(deal.start),
       offer: deal.offer,
@@ -34,6 +38,12 @@ pub fn of(id: Str, service: Service) -> ServiceView {
     suspensions: service.suspensions.map(suspension => SuspensionView {
       first_day: date_of(suspension.first),
       last_day: date_of(suspension.last),
+    }),
+    price_increases: service.increases.map(increase => IncreaseView {
+      announced_on: date_of(increase.announced),
+      effective_on: date_of(increase.effective),
+      free_through: date_of(increase.free_through),
+      monthly_cents: increase.monthly_cents,
     }),
   }
 }
