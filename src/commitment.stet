@@ -40,3 +40,31 @@ pub fn end_of(start: Day, term_days: Size, suspensions: [Suspension]) -> Int {
 
   end
 }
+
+// How many days of the term are still to be served when the service ends on `last_day`.
+pub fn days_left(start: Day, term_days: Size, suspensions: [Suspension], last_day: Day) -> Int {
+  proved require are_in_order(suspensions)
+  claim 0 <= result <= term_days
+  claim if last_day + 1 >= end_of(start, term_days, suspensions) { result == 0 }
+
+  (from, end) = (max(last_day + 1, start), end_of(start, term_days, suspensions))
+  if from >= end { return 0 }
+
+  proof at_most_every_day(suspensions, start, from)
+  proof at_most_every_day(suspensions, from, end)
+  prove suspended_in(suspensions, start, end)
+    == suspended_in(suspensions, start, from) + suspended_in(suspensions, from, end)
+  end - from - suspensions.sum(each => max(min(each.last + 1, end) - max(each.first, from), 0))
+}
+
+proof fn at_most_every_day(suspensions: [Suspension], from: Int, to: Int) {
+  require are_in_order(suspensions), from <= to
+  claim 0 <= suspended_in(suspensions, from, to) <= to - from
+
+  if suspensions.last() is some(latest) {
+    earlier = suspensions[..suspensions.size - 1]
+    cut = max(min(latest.first, to), from)
+    at_most_every_day(earlier, from, cut)
+    prove suspended_in(earlier, from, to) == suspended_in(earlier, from, cut)
+  }
+}

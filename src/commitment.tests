@@ -34,8 +34,10 @@ test "it agrees with counting off the days served" (
   var day: Int = start, served = 0
   while served < term_days {
     if not suspensions.any(suspension => suspension.first <= day <= suspension.last) { served += 1 }
+    expect days_left(start, term_days, suspensions, day) == term_days - served
     day += 1
   }
 
   expect end_of(start, term_days, suspensions) == day
+  expect days_left(start, term_days, suspensions, day - 1) == 0
 }

@@ -3,6 +3,7 @@
 // What must never happen, and what stops it:
 // - Someone other than product staff defines an offer. `State.rules` refuses that.
 // - Someone other than an agent changes a household. `State.rules` refuses that.
+// - Notice in a free window incurs an exit fee. See the claims on `Service` and its `exit_fee`.
 // - A suspension extends a commitment by more or less than its days. See `commitment.end_of`.
 // - Someone reads a household that isn't theirs, and isn't an agent. The claim below rules that
 //   out.

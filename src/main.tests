@@ -195,3 +195,15 @@ test "a price increase opens a window for 30 days, unless the agent says otherwi
     expect shop.services().json_at("services.0.free_to_cancel_through") == "null"
   })
 }
+
+test "notice given in a window is free, even if the increase is recorded afterward" with scenarios {
+  with_server(() => {
+    shop = open_shop()
+    (agent, line) = (shop.agent, shop.sell(samples.phone()))
+    expect agent.post("{line}/notice", `{}`).json_at("notice")
+      == `{"given_on":"2027-03-01","last_day":"2027-03-31","exit_fee_cents":13561}`
+    expect agent.post("{line}/price-increases", increase).int_at("notice.exit_fee_cents") == 0
+    expect agent.delete("{line}/price-increases/2027-03-01").text_at("error") == "relied_on"
+    expect agent.delete("{line}/notice").json_at("notice") == "null"
+  })
+}

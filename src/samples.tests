@@ -3,7 +3,7 @@ import time { Date }
 import ./calendar { Day }
 import ./commitment { Suspension }
 import ./offer { Offer }
-import ./service { Deal, PriceIncrease, Service }
+import ./service { Deal, Notice, PriceIncrease, Service }
 
 pub fn day(date: Str) -> Day {
   (Date.parse(date) else panic("that's not a date")).day_number()
@@ -11,6 +11,10 @@ pub fn day(date: Str) -> Day {
 
 pub fn suspension(first: Str, last: Str) -> Suspension {
   Suspension { first: day(first), last: day(last) }
+}
+
+pub fn notice(given: Str, last_day: Str) -> Notice {
+  Notice { given: day(given), last_day: day(last_day) }
 }
 
 // 3.00 a month more, from the day after its window closes.

@@ -15,6 +15,9 @@ pub table Refusal   | message: Literal {
   out_of_order      | "an upgrade has to start after the latest deal did"
   in_the_future     | "that can't be recorded before it has happened"
   already_announced | "a price increase was already announced on that date"
+  too_soon          | "that last day is inside the notice period, or before the service starts"
+  under_notice      | "notice has been given, and has to be withdrawn first"
+  relied_on         | "notice was given in that price increase's free window"
   too_many          | "the service has too many records of that kind"
   not_recorded      | "there is no such record"
 }
@@ -35,14 +38,32 @@ pub data PriceIncrease {
   monthly_cents: PositiveCents,
 } where announced <= effective, announced <= free_through
 
+fn PriceIncrease.is_open_on(self, day: Day) -> Bool { @announced <= day <= @free_through }
+
+// The service runs, and is billed, through `last_day`.
+pub data Notice { given: Day, last_day: Day }
+
 pub type Service {
   pub readonly label: Name,
   pub readonly deals: List<Deal>,  // the first deal, and then each upgrade
   pub readonly suspensions: List<Suspension> = [],
   pub readonly increases: List<PriceIncrease> = [],
+  pub readonly notice: Notice? = none,
 }
   claim @deals.size >= 1
   claim commitment.are_in_order(@suspensions)
+
+  // Nothing that's recorded or removed later takes a free window from a notice that was given in
+  // it.
+  claim every method {
+    if @notice is some(notice) and @notice == old @notice {
+      if is_in_window(old @increases, notice.given) { is_in_window(@increases, notice.given) }
+    }
+  }
+
+pub spec fn is_in_window(increases: [PriceIncrease], day: Int) -> Bool {
+  any increase in increases { increase.announced <= day <= increase.free_through }
+}
 
 pub Service is store.Row
 
@@ -54,20 +75,27 @@ pub fn Service.kind(self) -> Kind { @deals[0].offer.kind }
 
 pub fn Service.start(self) -> Day { @deals[0].start }
 
-pub fn Service.latest_deal(self) -> read Deal { @deals[@deals.size - 1] }
+// An upgrade that would start after the service has ended doesn't count.
+pub fn Service.latest_deal(self) -> read Deal {
+  if @notice is some(notice) { @deal_on(notice.last_day) } else { @deals[@deals.size - 1] }
+}
 
 // Before the service starts, this is its first deal.
 pub fn Service.deal_on(self, day: Day) -> read Deal {
   @deals[@deals.find_last_where(deal => deal.start <= day) else 0]
 }
 
-pub fn Service.runs_on(self, day: Day) -> Bool { @start() <= day }
+pub fn Service.runs_on(self, day: Day) -> Bool {
+  @start() <= day and not (@notice is some(notice) and notice.last_day < day)
+}
 
 // If a free cancellation window is open on `day`, returns the last day of the one that lasts
 // longest.
 pub fn Service.free_through(self, day: Day) -> Day? {
+  claim (result is not none) == is_in_window(@increases, day)
+
   @increases
-    .filter(increase => increase.announced <= day <= increase.free_through)
+    .filter(increase => increase.is_open_on(day))
     .map(increase => increase.free_through)
     .max()
 }
@@ -80,8 +108,31 @@ pub fn Service.commitment_end(self, deal: Deal) -> Int {
   commitment.end_of(deal.start, deal.term_days(), @suspensions)
 }
 
+// The notice period is that of the deal in force on the day that notice is given.
+pub fn Service.earliest_last_day(self, given: Day) -> Day {
+  max(given + @deal_on(given).offer.notice_days, @start())
+}
+
+// The fee for the whole term, in proportion to the days that are left of it, rounded down.
+pub fn Service.exit_fee(self, notice: Notice) -> Int {
+  spec last_deal = @deal_on(notice.last_day)
+  claim if is_in_window(@increases, notice.given) { result == 0 }
+  claim if notice.last_day + 1 >= @commitment_end(last_deal) { result == 0 }
+  claim 0
+    <= result
+    <= last_deal.offer.exit_fee_per_month_cents * last_deal.offer.minimum_term_months
+
+  if @free_through(notice.given) is not none { return 0 }
+  deal = @deal_on(notice.last_day)
+  term_days = deal.term_days()
+  days_left = commitment.days_left(deal.start, term_days, @suspensions, notice.last_day)
+  if days_left == 0 { return 0 }
+  deal.offer.exit_fee_per_month_cents * deal.offer.minimum_term_months * days_left / term_days
+}
+
 // The new deal replaces the old one's price, discounts and commitment.
 pub fn Service.upgrade(edit self, deal: Deal) {
+  if @notice is not none { fail Refusal.under_notice }
   if deal.offer.kind != @kind() { fail Refusal.wrong_kind }
   if deal.start <= @latest_deal().start { fail Refusal.out_of_order }
   if @deals.size > max_records { fail Refusal.too_many }
@@ -90,6 +141,7 @@ pub fn Service.upgrade(edit self, deal: Deal) {
 
 pub fn Service.remove_upgrade(edit self, start: Day) {
   at = @deals[1..].find_where(deal => deal.start == start) else fail Refusal.not_recorded
+  if @notice is not none { fail Refusal.under_notice }
   _ = @deals.remove(at + 1)
 }
 
@@ -123,5 +175,27 @@ pub fn Service.raise_price(edit self, new: PriceIncrease, today: Day) {
 
 pub fn Service.remove_increase(edit self, announced: Day) {
   at = @increases.find_where(other => other.announced == announced) else fail Refusal.not_recorded
-  _ = @increases.remove(at)
+  var remaining = copy @increases
+  _ = remaining.remove(at)
+  if @notice is some(notice)
+      and @free_through(notice.given) is not none
+      and not remaining.any(other => other.is_open_on(notice.given)) {
+    fail Refusal.relied_on
+  }
+
+  @increases = remaining
+}
+
+pub fn Service.give_notice(edit self, new: Notice, today: Day) {
+  claim if succeeds { @notice == new }
+
+  if @notice is not none { fail Refusal.under_notice }
+  if new.given > today { fail Refusal.in_the_future }
+  if new.last_day < @earliest_last_day(new.given) { fail Refusal.too_soon }
+  @notice = new
+}
+
+pub fn Service.withdraw_notice(edit self) {
+  if @notice is none { fail Refusal.not_recorded }
+  @notice = none
 }

@@ -1,4 +1,4 @@
-import ./samples { day, increase, phone, started, suspension }
+import ./samples { day, increase, notice, phone, started, suspension }
 
 fn Service.end_of_latest(self) -> Int { @commitment_end(@latest_deal()) }
 
@@ -80,4 +80,59 @@ test "a service's history has a limit" {
   expect line.raise_price(increase("2027-06-01", "2027-06-30"), today) fails :too_many
   expect line.suspend(suspension("2030-01-01", "2030-01-01")) fails :too_many
   expect line.upgrade(Deal { start: day("2030-01-01"), offer: phone() }) fails :too_many
+}
+
+test "the exit fee shrinks with each day served, and suspended days aren't served" {
+  var line = started(phone())
+  expect line.exit_fee(notice("2027-03-01", "2027-03-31")) == 13561  // 180.00 * 275 / 365
+  expect line.exit_fee(notice("2027-03-01", "2027-12-30")) == 49
+  expect line.exit_fee(notice("2027-03-01", "2027-12-31")) == 0
+
+  line.suspend(suspension("2027-07-01", "2027-07-10"))
+  expect line.exit_fee(notice("2027-03-01", "2027-03-31")) == 13561
+  expect line.exit_fee(notice("2027-03-01", "2027-12-31")) == 493
+  expect line.exit_fee(notice("2027-03-01", "2028-01-10")) == 0
+}
+
+test "notice in a window is free, even after an upgrade, and a day outside it isn't" {
+  var line = started(phone())
+  line.raise_price(increase("2027-03-01", "2027-03-31"), today)
+  if each(false, true) {
+    line.upgrade(Deal { start: day("2027-03-15"), offer: phone() })
+  }
+
+  expect line.exit_fee(notice(each("2027-03-01", "2027-03-31"), "2027-08-01")) == 0
+  expect line.exit_fee(notice(each("2027-02-28", "2027-04-01"), "2027-08-01")) > 0
+}
+
+test "a price increase can't be removed from under a notice that relies on it" {
+  var line = started(phone())
+  line.raise_price(increase("2027-03-01", "2027-03-31"), today)
+  line.raise_price(increase("2027-03-10", "2027-03-31"), today)
+  line.give_notice(notice("2027-03-20", "2027-04-19"), today)
+  line.remove_increase(day("2027-03-01"))
+  expect line.remove_increase(day("2027-03-10")) fails :relied_on
+}
+
+test "notice is given once, for a date after the notice period" {
+  var line = started(phone())
+  expect line.give_notice(notice("2027-03-01", "2027-03-30"), today) fails :too_soon
+  expect line.give_notice(notice("2026-10-01", "2026-12-31"), today) fails :too_soon
+  expect line.give_notice(notice("2027-06-02", "2027-12-31"), today) fails :in_the_future
+  line.give_notice(notice("2027-03-01", "2027-03-31"), today)
+  expect line.give_notice(notice("2027-03-01", "2027-04-30"), today) fails :under_notice
+  expect line.suspend(suspension("2027-04-01", "2027-04-02")) fails :not_running
+}
+
+test "the deals stay as they are until notice is withdrawn" {
+  var line = started(phone())
+  line.upgrade(Deal { start: day("2027-09-01"), offer: phone() })
+  line.give_notice(notice("2027-03-01", "2027-03-31"), today)
+  expect line.end_of_latest() == day("2028-01-01")
+  expect line.upgrade(Deal { start: day("2027-10-01"), offer: phone() }) fails :under_notice
+  expect line.remove_upgrade(day("2027-09-01")) fails :under_notice
+
+  line.withdraw_notice()
+  expect line.end_of_latest() == day("2028-09-01")
+  expect line.withdraw_notice() fails :not_recorded
 }

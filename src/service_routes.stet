@@ -10,7 +10,7 @@ import ./access
 import ./calendar { Day, SentDate, day_of }
 import ./commitment { Suspension }
 import ./offer { Name, Offer, PositiveCents }
-import ./service { Deal, PriceIncrease, Refusal, Service }
+import ./service { Deal, Notice, PriceIncrease, Refusal, Service }
 import ./service_view { ServiceView }
 import ./state { State, database }
 
@@ -24,6 +24,8 @@ pub fn add_routes(edit router: http.Router<Text>) {
   router.write("DELETE /households/:household/services/:id/suspensions/:on", remove_suspension)
   router.write("POST /households/:household/services/:id/price-increases", raise_price)
   router.write("DELETE /households/:household/services/:id/price-increases/:on", remove_increase)
+  router.write("POST /households/:household/services/:id/notice", give_notice)
+  router.write("DELETE /households/:household/services/:id/notice", withdraw_notice)
 }
 
 data ServicesView is Json { services: List<ServiceView> }
@@ -178,5 +180,30 @@ fn remove_increase(
 ) -> Response {
   database.write(request, caller, (state, tx) => {
     record(edit state, tx, household, id, service => service.remove_increase(on.day_number()))
+  })
+}
+
+data NewNotice is Json { given_on: SentDate? = none, last_day: SentDate? = none }
+
+fn give_notice(
+  caller: Staff<Text>,
+  request: Request,
+  household: Str,
+  id: Str,
+  new: NewNotice,
+) -> Response {
+  database.write(request, caller, (state, tx) => {
+    today = day_of(tx.now)
+    given = new.given_on?.day_number() else today
+    record(edit state, tx, household, id, service => {
+      last_day = new.last_day?.day_number() else service.earliest_last_day(given)
+      service.give_notice(Notice { given, last_day }, today)
+    })
+  })
+}
+
+fn withdraw_notice(caller: Staff<Text>, request: Request, household: Str, id: Str) -> Response {
+  database.write(request, caller, (state, tx) => {
+    record(edit state, tx, household, id, service => service.withdraw_notice())
   })
 }

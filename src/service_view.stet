@@ -8,6 +8,7 @@ import ./service { Service }
 data DealView { starts_on: Date, offer: Offer }
 data SuspensionView { first_day: Date, last_day: Date }
 data IncreaseView { announced_on: Date, effective_on: Date, free_through: Date, monthly_cents: Int }
+data NoticeView { given_on: Date, last_day: Date, exit_fee_cents: Int }
 
 pub data ServiceView {
   id: Text,
@@ -18,6 +19,7 @@ pub data ServiceView {
   deals: List<DealView>,
   suspensions: List<SuspensionView>,
   price_increases: List<IncreaseView>,
+  notice: NoticeView?,
 }
 
 pub ServiceView is Json { writes_null = true }
@@ -44,6 +46,11 @@ pub fn of(id: Str, service: Service, today: Day) -> ServiceView {
       effective_on: date_of(increase.effective),
       free_through: date_of(increase.free_through),
       monthly_cents: increase.monthly_cents,
+    }),
+    notice: service.notice.map(notice => NoticeView {
+      given_on: date_of(notice.given),
+      last_day: date_of(notice.last_day),
+      exit_fee_cents: service.exit_fee(notice),
     }),
   }
 }
