@@ -2,7 +2,7 @@
 import time { Date }
 import ./calendar { Day }
 import ./commitment { Suspension }
-import ./offer { Offer }
+import ./offer { Condition, Discount, Offer }
 import ./service { Deal, Notice, PriceIncrease, Service }
 
 pub fn day(date: Str) -> Day {
@@ -40,5 +40,21 @@ pub fn phone() -> Offer {
     minimum_term_months: 12,
     notice_days: 30,
     exit_fee_per_month_cents: 1500,
+  }
+}
+
+// 40.00 a month for 18 months, less 10.00 for the first six, and less 5.00 with a phone line.
+pub fn broadband() -> Offer {
+  Offer {
+    name: "Fiber",
+    kind: :broadband,
+    monthly_cents: 4000,
+    minimum_term_months: 18,
+    notice_days: 14,
+    exit_fee_per_month_cents: 3800,
+    discounts: [
+      Discount { name: "Welcome", monthly_cents: 1000, months: 6 },
+      Discount { name: "Bundle", monthly_cents: 500, requires: Condition { kind: :phone } },
+    ],
   }
 }

@@ -81,8 +81,14 @@ pub fn Service.latest_deal(self) -> read Deal {
 }
 
 // Before the service starts, this is its first deal.
-pub fn Service.deal_on(self, day: Day) -> read Deal {
-  @deals[@deals.find_last_where(deal => deal.start <= day) else 0]
+pub fn Service.deal_index_on(self, day: Day) -> Size {
+  @deals.find_last_where(deal => deal.start <= day) else 0
+}
+
+pub fn Service.deal_on(self, day: Day) -> read Deal { @deals[@deal_index_on(day)] }
+
+pub fn Service.is_suspended_on(self, day: Day) -> Bool {
+  @suspensions.any(suspension => suspension.first <= day <= suspension.last)
 }
 
 pub fn Service.runs_on(self, day: Day) -> Bool {
