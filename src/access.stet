@@ -5,6 +5,7 @@ import server/http
 import server/members { Members }
 import server/private_rows { Reader }
 import server/saved_state { Tx }
+import ./household { Household }
 import ./service { Service }
 import ./state { State }
 
@@ -92,8 +93,8 @@ pub fn service(state: State, viewer: Viewer, id: Str) -> Service {
   stored.read(viewer.reader) else panic("a service is kept under its owner")
 }
 
-// The household's services with their ids, oldest record first.
-pub fn services(state: State, viewer: Viewer) -> List<(Text, Service)> {
+// Its services are in the order that they were recorded.
+pub fn household(state: State, viewer: Viewer) -> Household {
   keys = state.services.all().under(viewer.reader.owner).keys()
-  keys.map(((_, id)) => (id, service(state, viewer, id)))
+  Household { services: keys.map(((_, id)) => (id, service(state, viewer, id))) }
 }

@@ -20,6 +20,7 @@ import server/saved_state
 import ./access { Role }
 import ./accounts
 import ./offer_routes
+import ./projection_routes
 import ./service_routes
 import ./state { database }
 
@@ -30,6 +31,7 @@ fn add_routes(edit router: http.Router<Text>) {
   accounts.add_routes(edit router)
   offer_routes.add_routes(edit router)
   service_routes.add_routes(edit router)
+  projection_routes.add_routes(edit router)
   router.health("/healthz", () => true)
 }
 

@@ -207,3 +207,21 @@ test "notice given in a window is free, even if the increase is recorded afterwa
     expect agent.delete("{line}/notice").json_at("notice") == "null"
   })
 }
+
+test "a customer sees the coming bills, from this month or from one that they choose"
+    with scenarios {
+  with_server(() => {
+    shop = open_shop()
+    for offer in [samples.broadband(), samples.phone()] { _ = shop.sell(offer) }
+    coming = shop.customer.get("{shop.home}/bills")
+    expect coming.int_at("bills.size") == 24
+    expect coming.text_at("bills.0.month") == "2027-03"
+      and coming.int_at("bills.0.total_cents") == 4500
+
+    july = shop.customer.get("{shop.home}/bills?from=2027-07&months=1")
+    expect july.int_at("bills.size") == 1 and july.int_at("bills.0.total_cents") == 5500
+    for query in ["months=0", "months=121", "from=9999-12", "from=July"] {
+      expect shop.customer.get("{shop.home}/bills?{query}").status() == 400
+    }
+  })
+}

@@ -2,6 +2,7 @@
 import time { Date }
 import ./calendar { Day }
 import ./commitment { Suspension }
+import ./household { Household }
 import ./offer { Condition, Discount, Offer }
 import ./service { Deal, Notice, PriceIncrease, Service }
 
@@ -29,6 +30,11 @@ pub fn increase(announced: Str, free_through: Str) -> PriceIncrease {
 
 pub fn started(offer: Offer, on: Str = "2027-01-01") -> Service {
   Service(offer.name, Deal { start: day(on), offer })
+}
+
+// Each service's id is its position.
+pub fn household_of(services: [Service]) -> Household {
+  Household { services: List.filled_by(services.size, at => ("{at}", services[at])) }
 }
 
 // 20.00 a month for 12 months, with 30 days' notice and an exit fee of 15.00 a month.

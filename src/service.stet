@@ -1,6 +1,6 @@
 // A phone line or a broadband connection, and all that has been recorded about it.
 import server/store
-import ./calendar { Day }
+import ./calendar { Day, Month }
 import ./commitment { Suspension }
 import ./offer { Kind, Name, Offer, PositiveCents }
 
@@ -134,6 +134,12 @@ pub fn Service.exit_fee(self, notice: Notice) -> Int {
   days_left = commitment.days_left(deal.start, term_days, @suspensions, notice.last_day)
   if days_left == 0 { return 0 }
   deal.offer.exit_fee_per_month_cents * deal.offer.minimum_term_months * days_left / term_days
+}
+
+// An exit fee is on the bill for the service's last day.
+pub fn Service.exit_fee_in(self, month: Month) -> Int {
+  notice = @notice else return 0
+  if month.first <= notice.last_day < month.end { @exit_fee(notice) } else { 0 }
 }
 
 // The new deal replaces the old one's price, discounts and commitment.

@@ -33,7 +33,7 @@ data ServicesView is Json { services: List<ServiceView> }
 fn list(caller: SignedIn<Text>, request: Request, household: Str) -> ServicesView {
   (members, today) = (database.members(), day_of(Clock.now()))
   database.read(request, state => {
-    services = access.services(state, access.viewer_for(caller, members, household))
+    services = access.household(state, access.viewer_for(caller, members, household)).services
     ServicesView { services: services.map(((id, service)) => service_view.of(id, service, today)) }
   })
 }
