@@ -3,6 +3,7 @@ import json { Json }
 import time { YearMonth }
 import ./calendar { Month }
 import ./household { Household }
+import ./jump { Reason }
 import ./rate { Rate }
 import ./service { Service }
 
@@ -11,20 +12,40 @@ pub type LineKind = plan | price_increase | discount | exit_fee
 // `days` is how many of the month's days it's for. A discount's cents are negative.
 pub data Line { service: Text, kind: LineKind, name: Text, days: Int?, cents: Int }
 
-pub data Bill { month: YearMonth, total_cents: Int, lines: List<Line> }
+// `change_cents` is how much more it is than the previous month's bill.
+pub data Bill {
+  month: YearMonth,
+  total_cents: Int,
+  lines: List<Line>,
+  change_cents: Int,
+  reasons: List<Reason>,
+} where reasons.sum(reason => reason.cents) == change_cents
+
 pub Bill is Json
 
 pub fn for_month(household: Household, month: Month) -> Bill {
   claim result.total_cents == result.lines.sum(line => line.cents)
 
-  kept = List.filled_by(month.days(), at => household.kept_on(month.first + at))
-  var lines = List<Line>()
+  previous = month.previous()
+  kept = List.filled_by(month.end - previous.first, at => household.kept_on(previous.first + at))
+  var lines = List<Line>(), reasons = List<Reason>(), previous_total = 0
   for (id, service) in household.services {
-    rates = List.filled_by(month.days(), at => rate.on(month.first + at, service, kept[at]))
-    lines.append(lines_for(id, service, month, rates))
+    rates = List.filled_by(kept.size, at => rate.on(previous.first + at, service, kept[at]))
+    previous_total += lines_for(id, service, previous, rates[..previous.days()])
+      .sum(line => line.cents)
+    lines.append(lines_for(id, service, month, rates[previous.days()..]))
+    reasons.append(jump.reasons_for(id, service, month, rates))
   }
 
-  Bill { month: month.name(), total_cents: lines.sum(line => line.cents), lines }
+  reasons.sort_by(reason => reason.on)
+  total_cents = lines.sum(line => line.cents)
+  Bill {
+    month: month.name(),
+    total_cents,
+    lines,
+    change_cents: total_cents - previous_total,
+    reasons,
+  }
 }
 
 // The part of a deal's price that a line is for.

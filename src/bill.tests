@@ -1,3 +1,4 @@
+import ./offer { Offer }
 import ./samples { broadband, day, household_of, increase, notice, phone, started, suspension }
 import ./service { Deal }
 
@@ -36,4 +37,47 @@ test "the last bill has the exit fee, and the others' discounts end with the ser
   expect bill_for(services, "2027-04").summary()
     == "Fiber 4000, Welcome -1000, Bundle -250, Talk 1000, Exit fee 12821 = 16571"
   expect bill_for(services, "2027-05").summary() == "Fiber 4000, Welcome -1000 = 3000"
+}
+
+fn Bill.causes(self) -> Text {
+  @reasons.map(reason => "{reason.cause} {reason.cents}").join(", ")
+}
+
+test "a promotion that ends in mid-month explains two jumps, and then the bill is steady" {
+  services = [started(broadband(), on: "2026-10-19")]
+  april = bill_for(services, "2027-04")
+  expect april.change_cents == 400 and april.causes() == "discount_expired 400"
+  expect april.reasons[0].explanation
+    == "From 2027-04-19, Fiber reaches the end of its Welcome discount. The next bill has the rest of this change."
+  expect bill_for(services, "2027-05").causes() == "discount_expired 600"
+  expect bill_for(services, "2027-06").causes() == ""
+}
+
+test "a service that comes and goes is explained, with its effect on the others" {
+  var line = started(phone(), on: "2027-02-01")
+  line.give_notice(notice("2027-03-01", "2027-04-15"), day("2027-03-01"))
+  services = [started(broadband()), line]
+  expect bill_for(services, "2027-02").causes() == "discount_gained -500, started 2000"
+  april = bill_for(services, "2027-04")
+  expect april.causes() == "exit_fee_charged 14350, discount_lost 250, ended -1000"
+  expect april.reasons[1].explanation.contains(
+    "loses its Bundle discount, which needs 1 other phone service."
+  )
+  expect bill_for(services, "2027-05").causes()
+    == "exit_fee_not_repeated -14350, discount_lost 250, ended -1000"
+}
+
+test "suspensions, increases and upgrades are explained, even when they cancel out" {
+  var line = started(phone())
+  line.suspend(suspension("2027-02-01", "2027-02-07"))
+  line.raise_price(increase("2027-03-01", "2027-03-31"), day("2027-03-01"))
+  line.upgrade(Deal { start: day("2027-06-01"), offer: Offer { ..phone(), monthly_cents: 3000 } })
+  expect bill_for([line], "2027-02").causes() == "suspended -2000, resumed 1500"
+  expect bill_for([line], "2027-03").causes() == "resumed 500"
+  expect bill_for([line], "2027-04").causes() == "price_increased 300"
+  expect bill_for([line], "2027-06").causes() == "upgraded 700"
+
+  // The Bundle discount takes up what the Welcome discount leaves.
+  cheap = [started(Offer { ..broadband(), monthly_cents: 400 }), started(phone())]
+  expect bill_for(cheap, "2027-07").causes() == "discount_expired 400, discount_resized -400"
 }

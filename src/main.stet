@@ -5,6 +5,7 @@
 // - Someone other than an agent changes a household. `State.rules` refuses that.
 // - Notice in a free window incurs an exit fee. See the claims on `Service` and its `exit_fee`.
 // - A suspension extends a commitment by more or less than its days. See `commitment.end_of`.
+// - A bill jumps with no reason given. A `Bill` can't be made unless its reasons add up.
 // - Someone reads a household that isn't theirs, and isn't an agent. The claim below rules that
 //   out.
 

@@ -220,6 +220,7 @@ test "a customer sees the coming bills, from this month or from one that they ch
 
     july = shop.customer.get("{shop.home}/bills?from=2027-07&months=1")
     expect july.int_at("bills.size") == 1 and july.int_at("bills.0.total_cents") == 5500
+    expect july.text_at("bills.0.reasons.0.cause") == "discount_expired"
     for query in ["months=0", "months=121", "from=9999-12", "from=July"] {
       expect shop.customer.get("{shop.home}/bills?{query}").status() == 400
     }
