@@ -6,6 +6,7 @@
 // - Notice in a free window incurs an exit fee. See the claims on `Service` and its `exit_fee`.
 // - A suspension extends a commitment by more or less than its days. See `commitment.end_of`.
 // - A bill jumps with no reason given. A `Bill` can't be made unless its reasons add up.
+// - A quote doesn't add up, or the cheapest isn't. See the claims on `quote.compare`.
 // - Someone reads a household that isn't theirs, and isn't an agent. The claim below rules that
 //   out.
 

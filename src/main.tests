@@ -226,3 +226,26 @@ test "a customer sees the coming bills, from this month or from one that they ch
     }
   })
 }
+
+fn Shop.two_years_of_bills(self) -> Int {
+  bills = @customer.get("{@home}/bills?months=24")
+  var total = 0
+  for at in 0..24 { total += bills.int_at("bills.{at}.total_cents") }
+  total
+}
+
+test "a customer who takes a quote is billed just what it said" with scenarios {
+  with_server(() => {
+    shop = open_shop()
+    (line, _) = (shop.sell(samples.phone()), shop.sell(samples.broadband()))
+    found = shop.customer.get("{line}/quotes")
+    expect found.text_at("costs_through") == "2029-02-28"
+    expect found.text_at("quotes.17.last_day") == "2027-04-17"
+    expect shop.customer.get("{shop.home}/services/unknown/quotes").status() == 404
+
+    others = shop.two_years_of_bills() - found.int_at("staying_cents")
+    expect shop.agent.post("{line}/notice", `{"last_day":"2027-04-17"}`).status() == 200
+    expect shop.two_years_of_bills() == others + found.int_at("quotes.17.total_cents")
+    expect shop.customer.get("{line}/quotes").text_at("error") == "under_notice"
+  })
+}

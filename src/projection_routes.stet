@@ -6,10 +6,12 @@ import ./access
 import ./bill { Bill }
 import ./calendar { SentMonth, day_of, month_of }
 import ./household { MonthCount }
+import ./quote { Comparison }
 import ./state { database }
 
 pub fn add_routes(edit router: http.Router<Text>) {
   router.read("GET /households/:household/bills", list_bills)
+  router.read("GET /households/:household/services/:id/quotes", list_quotes)
 }
 
 data WantedBills is http.Query { from: SentMonth? = none, months: MonthCount? = none }
@@ -28,5 +30,23 @@ fn list_bills(
     BillsView {
       bills: home.months_from(first, wanted.months).map(month => bill.for_month(home, month)),
     }
+  })
+}
+
+data WantedQuotes is http.Query { months: MonthCount? = none }
+
+fn list_quotes(
+  caller: SignedIn<Text>,
+  request: Request,
+  household: Str,
+  id: Str,
+  wanted: WantedQuotes,
+) -> Comparison {
+  (members, today) = (database.members(), day_of(Clock.now()))
+  database.read(request, state => {
+    viewer = access.viewer_for(caller, members, household)
+    (home, leaving) = (access.household(state, viewer), access.service(state, viewer, id))
+    months = home.months_from(month_of(today), wanted.months)
+    quote.compare(home, id, leaving, today, months) catch refusal { fail refusal.to_error() }
   })
 }

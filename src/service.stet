@@ -1,4 +1,5 @@
 // A phone line or a broadband connection, and all that has been recorded about it.
+import error
 import server/store
 import ./calendar { Day, Month }
 import ./commitment { Suspension }
@@ -7,7 +8,7 @@ import ./offer { Kind, Name, Offer, PositiveCents }
 // How many records of each kind a service can have.
 const max_records = 100
 
-// Why a change can't be recorded. A client is sent the case's name as its code.
+// Why a change or a quote is refused. A client is sent the case's name as its code.
 pub table Refusal   | message: Literal {
   not_running       | "the service isn't running on that date"
   already_suspended | "some of those days are already suspended"
@@ -19,7 +20,13 @@ pub table Refusal   | message: Literal {
   under_notice      | "notice has been given, and has to be withdrawn first"
   relied_on         | "notice was given in that price increase's free window"
   too_many          | "the service has too many records of that kind"
+  too_few_months    | "the service can't end within those months"
   not_recorded      | "there is no such record"
+}
+
+pub fn Refusal.to_error(self) -> error.Error {
+  if self is :not_recorded { return error.not_found("{@message}") }
+  error.conflict("{@message}", code: "{self}")
 }
 
 // A deal has its own copy of the offer, so that it stays as it was signed.
@@ -114,9 +121,16 @@ pub fn Service.commitment_end(self, deal: Deal) -> Int {
   commitment.end_of(deal.start, deal.term_days(), @suspensions)
 }
 
-// The notice period is that of the deal in force on the day that notice is given.
+// The notice period is that of the deal in force on the day that notice is given. But giving it
+// sooner never keeps a customer longer than waiting for an upgrade with a shorter period would.
 pub fn Service.earliest_last_day(self, given: Day) -> Day {
-  max(given + @deal_on(given).offer.notice_days, @start())
+  at = @deal_index_on(given)
+  var earliest = max(given + @deals[at].offer.notice_days, @start())
+  for coming in @deals[at + 1..] {
+    earliest = min(earliest, coming.start + coming.offer.notice_days)
+  }
+
+  earliest
 }
 
 // The fee for the whole term, in proportion to the days that are left of it, rounded down.

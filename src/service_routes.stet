@@ -64,11 +64,6 @@ fn delete(caller: Staff<Text>, request: Request, household: Str, id: Str) -> Res
   })
 }
 
-pub fn error_for(refusal: Refusal) -> error.Error {
-  if refusal is :not_recorded { return error.not_found("{refusal.message}") }
-  error.conflict("{refusal.message}", code: "{refusal}")
-}
-
 // Changes one service, and replies with all of it.
 fn record(
   edit state: State,
@@ -79,7 +74,7 @@ fn record(
 ) -> Response {
   viewer = access.writer_for(tx, household)
   var service = access.service(state, viewer, id)
-  change(edit service) catch refusal { fail error_for(refusal) }
+  change(edit service) catch refusal { fail refusal.to_error() }
   state.services.put(viewer.key(id), Private(household, service))
   http.json_of(200, service_view.of(id, service, day_of(tx.now)))
 }

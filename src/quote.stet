@@ -1,0 +1,160 @@
+// What it would cost to drop one service, for each day that could be its last.
+import json { Json }
+import time { Date }
+import ./calendar { Day, Month, date_of }
+import ./household { Household }
+import ./rate
+import ./service { Notice, Refusal, Service }
+
+// How much more one of the remaining services will cost.
+pub data Loss { service: Text, cents: Int }
+
+// A quote holds for notice that's given from today through `give_notice_by`. `charges_cents` is the
+// service's own bills until it ends, from the start of this month, which hasn't been billed yet.
+pub data Quote {
+  last_day: Date,
+  give_notice_by: Date,
+  total_cents: Int,
+  charges_cents: Int,
+  exit_fee_cents: Int,
+  discounts_lost_cents: Int,
+  discounts_lost: List<Loss>,
+}
+
+pub Quote is Json
+
+// Every quote counts costs over the same days, so that they can be compared.
+pub data Comparison {
+  costs_from: Date,
+  costs_through: Date,
+  staying_cents: Int,
+  cheapest: Quote,
+  first_without_exit_fee: Quote?,
+  quotes: List<Quote>,
+}
+
+pub Comparison is Json { writes_null = true }
+
+// `months` begins with today's month.
+pub fn compare(
+  household: Household,
+  id: Str,
+  leaving: Service,
+  today: Day,
+  months: [Month],
+) -> Comparison {
+  require months.size >= 1, months[0].first <= today
+
+  claim if succeeds {
+    every quote in result.quotes {
+      quote.total_cents == quote.charges_cents + quote.exit_fee_cents + quote.discounts_lost_cents
+        and quote.discounts_lost_cents == quote.discounts_lost.sum(loss => loss.cents)
+    }
+  }
+
+  claim if succeeds and service.is_in_window(leaving.increases, today) {
+    every quote in result.quotes { quote.exit_fee_cents == 0 }
+  }
+
+  claim if succeeds {
+    result.quotes.has(result.cheapest)
+      and every quote in result.quotes { result.cheapest.total_cents <= quote.total_cents }
+  }
+
+  if leaving.notice is not none { fail Refusal.under_notice }
+  (first, end) = (months[0].first, months[months.size - 1].end)
+  costs = costs_of_dropping(household, id, leaving, months)
+  var quotes = List<Quote>(), latest_notice = today
+  for last_day in leaving.earliest_last_day(today)..end {
+    while leaving.earliest_last_day(latest_notice + 1) <= last_day { latest_notice += 1 }
+    quotes.push(
+      quote_for(leaving, Notice { given: today, last_day }, latest_notice, costs, last_day - first)
+    )
+  }
+
+  cheapest = quotes.min_by(quote => quote.total_cents) else fail Refusal.too_few_months
+  Comparison {
+    costs_from: date_of(first),
+    costs_through: date_of(end - 1),
+    staying_cents: costs.own[costs.own.size - 1],
+    cheapest,
+    first_without_exit_fee: quotes.first_where(quote => quote.exit_fee_cents == 0),
+    quotes,
+  }
+}
+
+// `at` is the last day's position in `costs`, and `latest_notice` is what the notice period allows.
+fn quote_for(
+  leaving: Service,
+  notice: Notice,
+  latest_notice: Day,
+  costs: Costs,
+  at: Size,
+) -> Quote {
+  discounts_lost = costs.others
+    .map(((service, bills)) => Loss { service, cents: bills[at] - bills[bills.size - 1] })
+    .filter(loss => loss.cents != 0)
+  (charges_cents, exit_fee_cents) = (costs.own[at], leaving.exit_fee(notice))
+  discounts_lost_cents = discounts_lost.sum(loss => loss.cents)
+  Quote {
+    last_day: date_of(notice.last_day),
+    give_notice_by: date_of(deadline(leaving, notice, latest_notice)),
+    total_cents: charges_cents + exit_fee_cents + discounts_lost_cents,
+    charges_cents,
+    exit_fee_cents,
+    discounts_lost_cents,
+    discounts_lost,
+  }
+}
+
+// If it's a free window that waives the fee, notice can't wait until that has closed.
+fn deadline(leaving: Service, notice: Notice, latest_notice: Day) -> Day {
+  closes = leaving.free_through(notice.given) else return latest_notice
+  is_waived = leaving.exit_fee(Notice { ..notice, given: closes + 1 }) > 0
+  if is_waived { min(closes, latest_notice) } else { latest_notice }
+}
+
+// Each list has an item for each day of the months: what a service's bills for all those months
+// come to, if that's the leaving service's last day. So its last item is what they come to if it
+// stays.
+data Costs { own: List<Int>, others: List<(Text, List<Int>)> }
+
+fn costs_of_dropping(household: Household, id: Str, leaving: Service, months: [Month]) -> Costs {
+  (first, days) = (months[0].first, months[months.size - 1].end - months[0].first)
+  remaining = Household { services: household.services.filter(((other, _)) => other != id) }
+  kept_before = List.filled_by(days, at => household.kept_on(first + at))
+  kept_after = List.filled_by(days, at => remaining.kept_on(first + at))
+  Costs {
+    own: bills_by_last_day(months, daily_rates(leaving, first, kept_before), List.filled(days, 0)),
+    others: remaining.services.map(((other, service)) => {
+      before = daily_rates(service, first, kept_before)
+      (other, bills_by_last_day(months, before, daily_rates(service, first, kept_after)))
+    }),
+  }
+}
+
+fn daily_rates(service: Service, first: Day, kept: [rate.Kept]) -> List<Int> {
+  List.filled_by(kept.size, at => rate.on(first + at, service, kept[at]).cents())
+}
+
+// For each day, the sum of the months' bills at the rates in `before` through that day, and at
+// those in `after` from then on. Each month is rounded by itself, just as its bill will be.
+fn bills_by_last_day(months: [Month], before: [Int], after: [Int]) -> List<Int> {
+  first = months[0].first
+  sums_after = months.map(month => after[month.first - first..month.end - first].sum())
+  var total = 0, totals = List<Int>()
+  for at, month in months { total += month.prorate(sums_after[at]) }
+
+  // Move the last day on by one at a time, which changes only its own month's bill.
+  for at, month in months {
+    var rate_days = sums_after[at]
+    for day in month.first - first..month.end - first {
+      moved = rate_days + before[day] - after[day]
+      total += month.prorate(moved) - month.prorate(rate_days)
+      rate_days = moved
+      totals.push(total)
+    }
+  }
+
+  totals
+}

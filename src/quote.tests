@@ -1,0 +1,60 @@
+import ./offer { Offer }
+import ./samples { broadband, day, household_of, increase, notice, phone, started }
+import ./service { Deal }
+
+const today = day("2027-03-01")
+
+// The quotes for dropping the first of the services.
+fn dropping(services: [Service], months: Size = 24) -> Comparison {
+  compare(household_of(services), "0", services[0], today, calendar.month_of(today).onward(months))
+}
+
+fn Comparison.on(self, last_day: Str) -> Quote {
+  @quotes.first_where(quote => "{quote.last_day}" == last_day) else panic("there's no such quote")
+}
+
+test "a quote has the charges, the exit fee and the discounts lost on other services" {
+  found = dropping([started(phone()), started(broadband())])
+  expect found.quotes.size == day("2029-03-01") - day("2027-03-31")
+  expect found.staying_cents == 24 * 2000
+  expect json.encode(found.on("2027-04-15"))
+    == `{"last_day":"2027-04-15","give_notice_by":"2027-03-16","total_cents":27071,"charges_cents":3000,"exit_fee_cents":12821,"discounts_lost_cents":11250,"discounts_lost":[{"service":"1","cents":11250}]}`
+  expect found.first_without_exit_fee == found.on("2027-12-31")
+}
+
+test "no discount is lost if another line still earns it" {
+  found = dropping([started(phone()), started(broadband()), started(phone())])
+  expect found.quotes.all(quote => quote.discounts_lost.is_empty())
+}
+
+test "it's cheapest to stay while the promotional price is below the exit fee" {
+  expect "{dropping([started(broadband())]).cheapest.last_day}" == "2027-06-30"
+}
+
+test "of dates that cost the same, the earliest is the cheapest" {
+  found = dropping([started(Offer { ..phone(), monthly_cents: 0, minimum_term_months: 0 })])
+  expect found.cheapest == found.quotes[0]
+}
+
+test "in a free window there's no fee, so long as notice is given before it closes" {
+  var line = started(phone())
+  line.raise_price(increase("2027-02-20", "2027-03-20"), today)
+  found = dropping([line])
+  expect found.quotes.all(quote => quote.exit_fee_cents == 0)
+  expect "{found.on("2027-04-05").give_notice_by}" == "2027-03-06"
+  expect "{found.on("2027-12-30").give_notice_by}" == "2027-03-20"
+  expect "{found.on("2027-12-31").give_notice_by}" == "2027-12-01"
+}
+
+test "a coming upgrade's shorter notice period gives earlier dates" {
+  var line = started(phone())
+  line.upgrade(Deal { start: day("2027-03-05"), offer: Offer { ..phone(), notice_days: 2 } })
+  expect "{dropping([line]).quotes[0].last_day}" == "2027-03-07"
+}
+
+test "there's no quote if no date is possible" {
+  expect dropping([started(phone(), on: "2027-04-01")], months: 1) fails :too_few_months
+  var line = started(phone())
+  line.give_notice(notice("2027-03-01", "2027-04-15"), today)
+  expect dropping([line]) fails :under_notice
+}
