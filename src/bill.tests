@@ -1,3 +1,4 @@
+import ./model
 import ./offer { Offer }
 import ./samples { broadband, day, household_of, increase, notice, phone, started, suspension }
 import ./service { Deal }
@@ -80,4 +81,23 @@ test "suspensions, increases and upgrades are explained, even when they cancel o
   // The Bundle discount takes up what the Welcome discount leaves.
   cheap = [started(Offer { ..broadband(), monthly_cents: 400 }), started(phone())]
   expect bill_for(cheap, "2027-07").causes() == "discount_expired 400, discount_resized -400"
+}
+
+test "each service's lines and reasons agree with the model" (seed: u64) {
+  services = model.any_services(seed)
+  for month in calendar.month_of(model.today - 120).onward(11) {
+    bill = for_month(household_of(services), month)
+    expect bill.lines.all(line => if line.kind is :discount {
+      line.cents <= 0
+    } else {
+      line.cents >= 0
+    })
+
+    for at in 0..services.size {
+      billed = model.billed(services, at, month.first)
+      expect bill.lines.filter(line => line.service == "{at}").sum(line => line.cents) == billed
+      expect bill.reasons.filter(reason => reason.service == "{at}").sum(reason => reason.cents)
+        == billed - model.billed(services, at, month.previous().first)
+    }
+  }
 }

@@ -1,3 +1,4 @@
+import ./model
 import ./offer { Offer }
 import ./samples { broadband, day, household_of, increase, notice, phone, started }
 import ./service { Deal }
@@ -57,4 +58,50 @@ test "there's no quote if no date is possible" {
   var line = started(phone())
   line.give_notice(notice("2027-03-01", "2027-04-15"), today)
   expect dropping([line]) fails :under_notice
+}
+
+fn billed_in(months: [Month], services: [Service], which: Int) -> Int {
+  months.sum(month => model.billed(services, which, month.first))
+}
+
+// The services once the first has been given notice, or none if that's refused.
+fn after_notice(services: [Service], given: Day, last_day: Day) -> List<Service>? {
+  var changed = copy services
+  changed[0].give_notice(Notice { given, last_day }, given) catch _ { return none }
+  changed
+}
+
+test "taking any quote leads to just the bills that it promised, by the model" (
+  seed: u64,
+  pick: u8,
+) {
+  var services = model.any_services(seed)
+  if services[0].notice is not none { services[0].withdraw_notice() }
+  months = calendar.month_of(model.today).onward(8)
+  found = compare(household_of(services), "0", services[0], model.today, months)
+  expect found.staying_cents == billed_in(months, services, 0)
+
+  // There's a quote for every day on which the service could end.
+  earliest = found.quotes[0].last_day.day_number()
+  expect after_notice(services, model.today, earliest - 1) is none
+  expect found.quotes.map(quote => quote.last_day) == date_of(earliest).through(found.costs_through)
+
+  for quote in [found.quotes[0], found.cheapest, found.quotes[Int(pick) % found.quotes.size]] {
+    (last_day, by) = (quote.last_day.day_number(), quote.give_notice_by.day_number())
+    for given in [model.today, (model.today + by) / 2, by] {
+      after = after_notice(services, given, last_day) else panic("the quote's notice was refused")
+      expect quote.exit_fee_cents == model.exit_fee(after[0])
+      expect quote.charges_cents + quote.exit_fee_cents == billed_in(months, after, 0)
+      for at in 1..services.size {
+        lost = quote.discounts_lost.first_where(loss => loss.service == "{at}")?.cents else 0
+        expect lost >= 0 and lost == billed_in(months, after, at) - billed_in(months, services, at)
+      }
+    }
+
+    // A day later is too late.
+    expect by >= model.today
+    if after_notice(services, by + 1, last_day) is some(late) {
+      expect model.exit_fee(late[0]) > quote.exit_fee_cents
+    }
+  }
 }

@@ -1,0 +1,147 @@
+// Random households, and a slow, plain model of what they pay. The model reads what was recorded,
+// and calls none of the code that works out rates, fees or bills.
+import random
+import time { Date }
+import ./commitment { Suspension }
+import ./offer { Condition, Discount, Kind, Offer }
+import ./samples
+import ./service { Deal, Notice, PriceIncrease, Service }
+
+// A leap day is coming, and every service's history is packed into the months around it.
+pub const today = samples.day("2028-01-20")
+
+fn any_kind(edit rng: random.Rng) -> Kind {
+  if rng.below(2) == 0 { :phone } else { :broadband }
+}
+
+fn any_offer(edit rng: random.Rng, kind: Kind) -> Offer {
+  var discounts = List<Discount>()
+  for number in 0..rng.below(4) {
+    condition = Condition { kind: any_kind(edit rng), count: 1 + rng.below(3) / 2 }
+    discounts.push(Discount {
+      name: "Discount {number}",
+      monthly_cents: 1 + rng.below(1500),
+      months: if rng.below(2) == 0 { 1 + rng.below(5) } else { none },
+      requires: if rng.below(3) > 0 { condition } else { none },
+    })
+  }
+
+  Offer {
+    name: "Offer",
+    kind,
+    monthly_cents: rng.below(4000),
+    minimum_term_months: rng.below(7),
+    notice_days: rng.below(40),
+    exit_fee_per_month_cents: rng.below(4000),
+    discounts,
+  }
+}
+
+fn record_anything(edit rng: random.Rng, edit line: Service) {
+  (near, past) = (today - 90 + rng.below(180), today - rng.below(60))
+  match rng.below(8) {
+    0 | 1 => line.upgrade(Deal { start: near, offer: any_offer(edit rng, line.kind()) })
+    2..=4 => line.suspend(Suspension { first: near, last: near + rng.below(40) })
+    5 | 6 => {
+      increase = PriceIncrease {
+        announced: past,
+        effective: past + rng.below(60),
+        free_through: past + rng.below(60),
+        monthly_cents: 1 + rng.below(500),
+      }
+
+      line.raise_price(increase, today)
+    }
+    else => line.give_notice(Notice { given: past, last_day: past + rng.below(120) }, today)
+  }
+}
+
+pub fn any_services(seed: u64) -> List<Service> {
+  var rng = random.new(seed), services = List<Service>()
+  for _ in 0..=rng.below(4) {
+    kind = any_kind(edit rng)
+    var line = Service("Line", Deal {
+      start: today - 120 + rng.below(150),
+      offer: any_offer(edit rng, kind),
+    })
+
+    // What's refused leaves the service as it was.
+    for _ in 0..rng.below(7) {
+      record_anything(edit rng, edit line) catch _ {}
+    }
+
+    services.push(line)
+  }
+
+  services
+}
+
+fn plus_months(day: Int, months: Int) -> Int {
+  (Date.from_day_number(day).plus_months(months) else panic("too late")).day_number()
+}
+
+fn is_kept(line: Service, day: Int) -> Bool {
+  line.deals[0].start <= day <= (line.notice?.last_day else day)
+}
+
+fn is_served(line: Service, day: Int) -> Bool {
+  is_kept(line, day) and line.suspensions.all(pause => day < pause.first or day > pause.last)
+}
+
+fn deal_of(line: Service, day: Int) -> Deal {
+  line.deals.filter(deal => deal.start <= day).max_by(deal => deal.start) else panic("too early")
+}
+
+fn monthly_rate(services: [Service], which: Int, day: Int) -> Int {
+  line = services[which]
+  if not is_served(line, day) { return 0 }
+  deal = deal_of(line, day)
+  var cents: Int = deal.offer.monthly_cents
+  for increase in line.increases {
+    if increase.effective <= day and deal_of(line, increase.announced) == deal {
+      cents += increase.monthly_cents
+    }
+  }
+
+  for discount in deal.offer.discounts {
+    if discount.months is some(months) and plus_months(deal.start, months) <= day { continue }
+    if discount.requires is some(condition) {
+      var others = 0
+      for at, other in services {
+        if at != which and is_kept(other, day) and other.deals[0].offer.kind == condition.kind {
+          others += 1
+        }
+      }
+
+      if others < condition.count { continue }
+    }
+
+    cents -= discount.monthly_cents
+  }
+
+  max(cents, 0)
+}
+
+pub fn exit_fee(line: Service) -> Int {
+  notice = line.notice else return 0
+  if line.increases.any(rise => rise.announced <= notice.given <= rise.free_through) { return 0 }
+  deal = deal_of(line, notice.last_day)
+  term = plus_months(deal.start, deal.offer.minimum_term_months) - deal.start
+  var left = term
+  for day in deal.start..=notice.last_day {
+    if is_served(line, day) { left -= 1 }
+  }
+
+  if left <= 0 { return 0 }
+  deal.offer.exit_fee_per_month_cents * deal.offer.minimum_term_months * left / term
+}
+
+// What one service is billed for the month that begins on `first`, with any exit fee.
+pub fn billed(services: [Service], which: Int, first: Int) -> Int {
+  end = plus_months(first, 1)
+  var sum = 0
+  for day in first..end { sum += monthly_rate(services, which, day) }
+  is_last_bill = services[which].notice is some(notice) and first <= notice.last_day < end
+  fee = if is_last_bill { exit_fee(services[which]) } else { 0 }
+  (sum.mul_div(1, end - first, :half_up) else panic("too large")) + fee
+}
