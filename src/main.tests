@@ -1,6 +1,8 @@
 // These tests run the real server on a simulated network, disk and clock, from 2027-03-01.
 import json
 import tasks
+import server/access_test { Customer }
+import server/request_search
 import server/scenarios { Reply, TestClient, anonymous, as_user, day, wait }
 import ./offer { Offer }
 import ./samples
@@ -122,12 +124,17 @@ test "a household is shown to its customer and to agents, and only agents change
     with scenarios {
   with_server(() => {
     shop = open_shop()
-    line = shop.sell(samples.phone())
-    expect shop.agent.get("{shop.home}/services").body == shop.services().body
-    expect shop.agent.get("/households/nobody/services").status() == 404
-    for other in [sign_up("bo"), shop.product] {
-      expect other.get("{shop.home}/services").status() == 404
+    (line, bo) = (shop.sell(samples.phone()), sign_up("bo"))
+    for path in ["{shop.home}/services", "{shop.home}/bills", "{line}/quotes"] {
+      shown = shop.customer.get(path)
+      expect shown.status() == 200 and shop.agent.get(path).body == shown.body
+      for other in [bo, shop.product] { expect other.get(path).status() == 404 }
     }
+
+    expect shop.agent.get("/households/nobody/services").status() == 404
+    expect bo.get(line.replace(shop.home, "/households/{bo.get("/me").text_at("id")}") + "/quotes")
+        .status()
+      == 404
 
     for other in [shop.customer, shop.product] { expect other.delete(line).status() == 403 }
     expect shop.agent.delete(line).status() == 204
@@ -247,5 +254,104 @@ test "a customer who takes a quote is billed just what it said" with scenarios {
     expect shop.agent.post("{line}/notice", `{"last_day":"2027-04-17"}`).status() == 200
     expect shop.two_years_of_bills() == others + found.int_at("quotes.17.total_cents")
     expect shop.customer.get("{line}/quotes").text_at("error") == "under_notice"
+  })
+}
+
+// This runs many times, with a crash, a power loss or a bad disk at each write in turn.
+test "whatever fails, an acknowledged record is kept and a retry doesn't save it twice"
+    with scenarios {
+  set_time_limit(5m)
+  with_server(() => {
+    shop = open_shop()
+    line = shop.sell(samples.phone())
+    requests = [
+      ("{line}/suspensions", copy fortnight),
+      ("{line}/price-increases", copy increase),
+      ("{shop.home}/services", new_service("Second", shop.define(samples.phone()))),
+    ]
+
+    replies = simulate(() => send_at_once(shop.agent, requests))
+    saved = shop.services()
+    for at, path in ["services.0.suspensions.size", "services.0.price_increases.size"] {
+      if replies[at].end is :status(200) { expect saved.int_at(path) == 1 }
+    }
+
+    if replies[2].end is :status(201) { expect saved.int_at("services.size") == 2 }
+
+    expect send_at_once(shop.agent, requests).map(reply => reply.status()) == [200, 200, 201]
+    after = shop.services()
+    expect after.int_at("services.size") == 2
+      and after.int_at("services.0.price_increases.size") == 1
+    expect after.text_at("services.0.committed_through") == "2028-01-14"
+  })
+}
+
+fn send_at_once(agent: TestClient, requests: [(Text, Text)]) -> List<Reply> {
+  tasks.map_index(requests.size, i => {
+    agent.with_header("idempotency-key", "key-{i}").post(requests[i].0, requests[i].1)
+  })
+}
+
+// The next two tests find each route by themselves, and copy the requests that are sent here.
+fn set_up_customer(name: Str) -> Customer {
+  shop = open_shop(name)
+  (agent, offer_id) = (shop.agent, shop.define(samples.phone()))
+  id = agent.post("{shop.home}/services", new_service("{name}'s line", offer_id)).text_at("id")
+  line = "{shop.home}/services/{id}"
+  for is_mistake in [true, false] {
+    expect agent.post("{line}/upgrades", new_upgrade(offer_id, "2027-04-01")).status() == 200
+    expect agent.post("{line}/suspensions", fortnight).status() == 200
+    if is_mistake {
+      expect agent.delete("{line}/upgrades/2027-04-01").status() == 200
+      expect agent.delete("{line}/suspensions/2027-07-01").status() == 200
+    }
+  }
+
+  expect agent.post("{line}/price-increases", increase).status() == 200
+  expect agent.post("{shop.sell(samples.broadband())}/notice", `{"given_on":"2027-02-27"}`).status()
+    == 200
+  expect shop.customer.get("{shop.home}/bills?from=2027-02&months=2").status() == 200
+  expect shop.customer.get("{line}/quotes?months=2").status() == 200
+
+  spare = log_in(name)
+  Customer {
+    people: [shop.customer],
+    staff: [log_in("boss"), agent, shop.product],
+    staff_only: ["/members/*", "POST DELETE /offers/*", "POST DELETE /households/*"],
+    refused: [(shop.product, "/households/*"), (agent, "POST DELETE /offers/*")],
+    leavers: [(spare, spare.new_request("POST", "/logout", ""))],
+  }
+}
+
+test "each route keeps customers apart" with scenarios {
+  set_time_limit(5m)
+  access_test.run(with_server, set_up_customer, [:shared_reply("GET /offers")])
+}
+
+test "no sequence of requests breaks a rule or panics" (seed: request_search.Seed) with scenarios {
+  request_search.run(with_server, seed, set_up_customer)
+}
+
+// server/two_worlds would find the routes by itself, but it keeps every reply, and the bills and
+// quotes are more than it can hold.
+test "an outsider can't tell a real household or service from a made-up one" with scenarios {
+  with_server(() => {
+    shop = open_shop()
+    (line, bo) = (shop.sell(samples.phone()), sign_up("bo"))
+    pairs = [
+      ("{shop.home}/services", "/households/nobody/services"),
+      ("{shop.home}/bills", "/households/nobody/bills"),
+      ("{line}/quotes", "{shop.home}/services/nothing/quotes"),
+      (copy line, "{shop.home}/services/nothing"),
+    ]
+
+    for outsider in [bo, shop.product, anonymous()] {
+      for (real, made_up) in pairs {
+        for method in ["GET", "DELETE"] {
+          (first, second) = (outsider.call(method, real, ""), outsider.call(method, made_up, ""))
+          expect first.status() == second.status() and first.body == second.body
+        }
+      }
+    }
   })
 }

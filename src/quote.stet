@@ -25,6 +25,7 @@ pub Quote is Json
 
 // Every quote counts costs over the same days, so that they can be compared.
 pub data Comparison {
+  label: Text,
   costs_from: Date,
   costs_through: Date,
   staying_cents: Int,
@@ -74,6 +75,7 @@ pub fn compare(
 
   cheapest = quotes.min_by(quote => quote.total_cents) else fail Refusal.too_few_months
   Comparison {
+    label: leaving.label,
     costs_from: date_of(first),
     costs_through: date_of(end - 1),
     staying_cents: costs.own[costs.own.size - 1],
