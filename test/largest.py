@@ -1,0 +1,118 @@
+#!/usr/bin/env python3
+"""Runs the built server with the largest household that its limits allow, and then kills it."""
+import concurrent.futures
+import datetime
+import json
+import os
+import subprocess
+import time
+import urllib.request
+
+SERVICES, RECORDS, MONTHS, DISCOUNTS, MOST_CENTS = 50, 100, 120, 10, 100_000_000
+TODAY = datetime.datetime.now(datetime.timezone.utc).date()
+opener = urllib.request.build_opener(urllib.request.ProxyHandler({}))
+
+
+def start():
+    settings = {**os.environ, "ADMIN_NAME": "boss", "ADMIN_PASSWORD": "a long password"}
+    with open("server.log", "a") as log:
+        server = subprocess.Popen([os.environ["PROGRAM"]], env=settings, stdout=subprocess.PIPE, stderr=log)
+    assert server.stdout.readline(), "the server didn't start"
+    return server
+
+
+def send(token, path, body=None):
+    headers = {"Content-Type": "application/json"}
+    if token:
+        headers["Authorization"] = f"Bearer {token}"
+    data = None if body is None else json.dumps(body).encode()
+    began = time.monotonic()
+    with opener.open(urllib.request.Request(os.environ["URL"] + path, data, headers), timeout=60) as reply:
+        text = reply.read()
+    if len(text) > 1_000_000:
+        print(f"{path.split('/')[-1]}: {len(text) / 1e6:.0f} MB in {time.monotonic() - began:.1f} s")
+    return text
+
+
+def call(token, path, body=None):
+    return json.loads(send(token, path, body))
+
+
+def day(offset):
+    return str(TODAY + datetime.timedelta(days=offset))
+
+
+def largest_offer(kind):
+    # Each discount needs the only broadband service, and makes a jump in the bills when it expires.
+    discounts = [
+        {
+            "name": "\N{GRINNING FACE}" * 80,
+            "monthly_cents": MOST_CENTS // 11,
+            "months": 1,
+            "requires": {"kind": "broadband"},
+        }
+    ] * DISCOUNTS
+    return {
+        "name": "\N{GRINNING FACE}" * 80,
+        "kind": kind,
+        "monthly_cents": MOST_CENTS,
+        "minimum_term_months": 60,
+        "notice_days": 0,
+        "exit_fee_per_month_cents": MOST_CENTS,
+        "discounts": discounts,
+    }
+
+
+def add_busy_service(admin, home, offer):
+    new = {"label": "\N{GRINNING FACE}" * 80, "offer": offer, "starts_on": day(-200)}
+    path = f"{home}/services/" + call(admin, f"{home}/services", new)["id"]
+    for n in range(RECORDS):
+        send(admin, f"{path}/suspensions", {"first_day": day(n * 36 + 9), "last_day": day(n * 36 + 10)})
+        send(admin, f"{path}/price-increases", {
+            "monthly_cents": MOST_CENTS,
+            "announced_on": day(-n - 2),
+            "free_through": day(-n - 2),
+            "effective_on": day(n),
+        })
+    for n in range(RECORDS):
+        send(admin, f"{path}/upgrades", {"offer": offer, "starts_on": day(n * 36 + 50)})
+    return path
+
+
+def total_billed(token, home):
+    bills = call(token, f"{home}/bills?from={TODAY:%Y-%m}&months={MONTHS}")["bills"]
+    assert len(bills) == MONTHS
+    for before, bill in zip(bills, bills[1:]):
+        assert sum(reason["cents"] for reason in bill["reasons"]) == bill["total_cents"] - before["total_cents"]
+    return sum(bill["total_cents"] for bill in bills)
+
+
+server = start()
+try:
+    admin = call(None, "/login", {"name": "boss", "password": "a long password"})["token"]
+    ann = call(None, "/join", {"name": "ann", "password": "another long password"})["token"]
+    home = "/households/" + call(ann, "/me")["id"]
+    broadband, phone = (call(admin, "/offers", largest_offer(kind))["id"] for kind in ["broadband", "phone"])
+    leaving = add_busy_service(admin, home, broadband)
+    with concurrent.futures.ThreadPoolExecutor(8) as agents:
+        list(agents.map(lambda _: add_busy_service(admin, home, phone), range(SERVICES - 1)))
+
+    found = call(ann, f"{leaving}/quotes?months={MONTHS}")
+    quote = found["quotes"][1000]
+    assert len(quote["discounts_lost"]) == SERVICES - 1 and quote["exit_fee_cents"] > 0
+
+    # The two are compared over the same months, unless a new month has begun since the start.
+    is_same_month = found["costs_from"] == f"{TODAY:%Y-%m}-01"
+    others = total_billed(ann, home) - found["staying_cents"]
+    call(admin, f"{leaving}/notice", {"last_day": quote["last_day"]})
+
+    server.kill()
+    server.wait()
+    server = start()
+    assert len(call(ann, f"{home}/services")["services"]) == SERVICES
+    assert total_billed(ann, home) == others + quote["total_cents"] or not is_same_month
+
+    server.terminate()
+    assert server.wait(10) == 0, "the server didn't stop cleanly"
+finally:
+    server.kill()
