@@ -29,3 +29,30 @@ The spec is a short brief. Each of these has the answer that the program takes f
 6. The deal that I signed doesn't change when the offers do.
 7. Only I and the agents can see my household, only agents can change it, and only product staff
    can define offers. An admin counts as both kinds of staff.
+
+## Other rules
+- Today is the date in UTC. There's one currency, and prices include any tax.
+- A term or a discount of N months stops before the same day N months on, or before that month's
+  last day if it's too short.
+- Each service's charge for a month is rounded once, to the nearest cent, with a half going up. An
+  exit fee is rounded down, and is on the bill for the service's last day.
+- Discounts apply in the offer's order, and stop when the price reaches zero.
+- The exit fee is that of the deal in force on the last day. An upgrade that's due later is ignored.
+- The notice period is that of the deal in force when notice is given. If waiting for a recorded
+  upgrade would let the customer leave sooner, that sooner date is allowed.
+- Notice can be given before a service starts, but it runs for at least its first day.
+- Among dates that cost the same, the earliest is the cheapest.
+- A price increase belongs to the deal in force on the day that it's announced, and ends with it.
+  Its window opens on that day. A service can have one announcement a day.
+- Agents can backdate anything, and bills for past months change to match: they're worked out when
+  asked for, and aren't invoices. An announcement or a notice can't be dated in the future.
+- Suspensions can't overlap, and need an end date. To change one, remove it and record it again.
+- An upgrade is to an offer of the same kind that's on sale, and starts after the latest deal did.
+- While a notice stands, the service gets no quotes, its upgrades can't be added or removed, and a
+  price increase can't be removed if the notice needs its window.
+- Offers can't be edited. Product staff withdraw one and define another.
+- Nobody can delete their account, since it holds their commitments.
+- A household has at most 50 services, counting those that have ended. A service has at most 100
+  each of upgrades, suspensions and price increases, and an offer at most 10 discounts.
+- An amount is at most 1,000,000.00, a term or a timed discount 60 months, a notice period 365 days,
+  a discount's condition 20 services, and a name 80 characters. Dates are from 1970 to 2999.

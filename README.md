@@ -1,4 +1,105 @@
 # When My Deal Ends
 
 An HTTP service that shows phone and broadband customers how their commitments and discounts change
-their bills, and when leaving would cost least.
+their bills, and when leaving would cost least. Product staff define offers, agents record what
+happens to each service, and customers see their coming bills and ask for quotes.
+
+## Running it
+
+    stet build
+    ADMIN_NAME=boss ADMIN_PASSWORD='a long password' tmp/main
+
+It listens on `HOST` (127.0.0.1) and `PORT` (8080), and keeps its data in the folder `DATA` (data).
+The admin is added on the first start. Then, in another shell:
+
+```sh
+api() { curl -s "127.0.0.1:8080$2" -H "Authorization: Bearer $1" ${3:+--json "$3"}; }
+field() { python3 -c 'import json, sys; print(json.load(sys.stdin)[sys.argv[1]])' "$1"; }
+
+boss=$(curl -s 127.0.0.1:8080/login --json '{"name":"boss","password":"a long password"}' | field token)
+ann=$(curl -s 127.0.0.1:8080/join --json '{"name":"ann","password":"her own password"}' | field token)
+home=/households/$(api $ann /me | field id)
+
+talk=$(api $boss /offers '{"name":"Talk","kind":"phone","monthly_cents":2000,
+  "minimum_term_months":12,"notice_days":30,"exit_fee_per_month_cents":1500}' | field id)
+fiber=$(api $boss /offers '{"name":"Fiber","kind":"broadband","monthly_cents":4000,
+  "minimum_term_months":18,"notice_days":14,"exit_fee_per_month_cents":3800,"discounts":[
+  {"name":"Welcome","monthly_cents":1000,"months":6},
+  {"name":"Bundle","monthly_cents":500,"requires":{"kind":"phone"}}]}' | field id)
+
+line=$(api $boss $home/services '{"label":"Mobile","offer":"'$talk'","starts_on":"2027-01-01"}' | field id)
+api $boss $home/services '{"label":"Home","offer":"'$fiber'","starts_on":"2026-10-19"}'
+
+api $ann "$home/bills?from=2027-04&months=2"             # the Welcome discount runs out
+api $ann $home/services/$line/quotes | field cheapest    # includes the lost Bundle discount
+```
+
+## Routes
+
+Money is in whole cents, dates are like 2027-03-01, and a range includes both of its ends. A field
+with `?` may be left out. A refusal looks like `{"error":"too_soon","message":"…"}`. A write that
+repeats an `Idempotency-Key` header gets the first reply.
+
+Whoever joins is a `customer`, with a household whose id is their own. An `admin` can make them an
+`agent` or `product` staff, and may also do all that those two can. Below, `H` stands for
+`/households/:household` and `S` for `H/services/:id`.
+
+| Route | Who | Takes |
+|-|-|-|
+| `POST /join`, `POST /login` | anyone | `name`, `password` |
+| `POST /logout`, `GET /me` | members | |
+| `GET /members` | agents | `name` |
+| `PUT /members/:id/role` | admins | `role` |
+| `GET /offers` | members | `limit?`, and `from?`, which is the last page's `next` |
+| `POST /offers`, `DELETE /offers/:id` | product | an offer, as above |
+| `GET H/services` | its customer, agents | |
+| `GET H/bills` | its customer, agents | `from?` (this month), `months?` |
+| `GET S/quotes` | its customer, agents | `months?` |
+| `POST H/services` | agents | `label`, `offer`, `starts_on` |
+| `POST S/upgrades` | agents | `offer`, `starts_on` |
+| `POST S/suspensions` | agents | `first_day`, `last_day` |
+| `POST S/price-increases` | agents | `monthly_cents` (the rise), `effective_on`, `announced_on?` (today), `free_through?` (30 days after that) |
+| `POST S/notice` | agents | `given_on?` (today), `last_day?` (the earliest allowed) |
+
+To undo a mistake, an agent sends `DELETE` to `S`, `S/notice`, `S/upgrades/:starts_on`,
+`S/suspensions/:first_day` or `S/price-increases/:announced_on`.
+
+**A discount** lasts for `months?` from the start of the deal, and applies while the household keeps
+`requires?.count` (1 by default) other services of `requires.kind`.
+
+**A bill** covers a calendar month, charged by the day. It has `lines` that add up to `total_cents`,
+and dated `reasons` that add up to `change_cents`, its difference from the month before.
+
+**The quotes** are one for each possible last day, along with the `cheapest`, the
+`first_without_exit_fee`, and `staying_cents` for keeping the service. Each holds if notice is given
+by its `give_notice_by`. Its `total_cents` is the service's own `charges_cents`, its
+`exit_fee_cents` and the other services' `discounts_lost_cents`, all counted from `costs_from` (the
+start of this month) to `costs_through`.
+
+Without `months`, bills and quotes run for two years, or until a month after the household's last
+known change if that's later, up to 120 months. NOTES.md has the finer rules.
+
+## What's proved, and what's only tested
+
+Proved:
+- The exit fee for notice given in a free window is zero, and so is the fee in every quote made
+  during one. While such a notice stands, no edit to the service takes its window away.
+- A commitment lasts for its term plus exactly the days suspended before it ends. There's no fee
+  once it has been served, and the fee is never more than that of the whole term.
+- A quote's total is the sum of its parts, and no quote costs less than the one called cheapest.
+- A bill's total is the sum of its lines, and discounts never take a service's rate below zero.
+- Only product staff and admins change offers, and only agents and admins change services. Only
+  they and the household's own customer can read a saved service. This trusts the server library's
+  sign-in and storage.
+
+Checked on every bill as it's made: its reasons add up to its change.
+
+Only tested:
+- The amounts themselves: which deal is in force, a term's length in days, the size of a fee and its
+  place on the bill, a month's charges, and the discounts lost. On random households, the bills
+  match a separate plain model, every possible date has a quote, and taking a quote gives the bills
+  that it promised.
+- The causes and wording of the reasons, that a signed deal outlasts its offer, and who may give
+  roles.
+- Crashes, disk faults, retries and agents who act at once, in simulation. test/largest.py runs the
+  largest household through the built server, where each reply takes under a second.

@@ -54,7 +54,7 @@ fn create(caller: Staff<Text>, request: Request, household: Str, new: NewService
   })
 }
 
-// This is for a service that was recorded by mistake.
+// This is for a service that was recorded by mistake. One that the customer drops gets a notice.
 fn delete(caller: Staff<Text>, request: Request, household: Str, id: Str) -> Response {
   database.write(request, caller, (state, tx) => {
     viewer = access.writer_for(tx, household)
