@@ -65,6 +65,5 @@ proof fn at_most_every_day(suspensions: [Suspension], from: Int, to: Int) {
     earlier = suspensions[..suspensions.size - 1]
     cut = max(min(latest.first, to), from)
     at_most_every_day(earlier, from, cut)
-    prove suspended_in(earlier, from, to) == suspended_in(earlier, from, cut)
   }
 }
