@@ -5,6 +5,7 @@ import server/http
 import server/members { Members }
 import server/private_rows { Reader }
 import server/saved_state { Tx }
+import server/verbs
 import ./household { Household }
 import ./service { Service }
 import ./state { State }
@@ -59,6 +60,18 @@ pub fn permit(rank: Int, action: Action) {
 
   if not may(rank, action) {
     fail error.forbidden("your role can't do that", code: "not_allowed")
+  }
+}
+
+// The caller of a route that changes a household. Anyone else gets 403 before their request is
+// read. A role can be lost while a request waits, so `writer_for` tests it again inside the change.
+pub check Agent { pub readonly staff: http.Staff<Text> }
+
+pub Agent is verbs.Caller<Text> {
+  checks = ["agent"]
+  fn admit(take staff: http.Staff<Text>, _given: (), edit _tx: verbs.NoDatabase) -> Agent {
+    permit(staff.role, :serve_households)
+    Agent { staff }
   }
 }
 

@@ -203,6 +203,26 @@ test "a price increase opens a window for 30 days, unless the agent says otherwi
   })
 }
 
+test "a write to a household by anyone but an agent gets 403, whatever else is wrong with it"
+    with scenarios {
+  with_server(() => {
+    shop = open_shop()
+    line = shop.sell(samples.phone())
+    mistakes: List<(Text, Text, Int)> = [
+      ("{shop.home}/services", new_service("Mine", "unknown"), 409),
+      ("{line}/upgrades", new_upgrade("unknown", "2027-04-01"), 409),
+      ("{line}/suspensions", fortnight.replace("2027-07-14", "2027-06-30"), 400),
+      ("{line}/price-increases", increase.replace("2027-04-01", "2027-02-01"), 400),
+      ("{line}/notice", `{"last_day":"soon"}`, 400),
+    ]
+
+    for (path, body, status_for_agent) in mistakes {
+      expect shop.agent.post(path, body).status() == status_for_agent
+      for other in [shop.product, shop.customer] { expect other.post(path, body).status() == 403 }
+    }
+  })
+}
+
 test "notice given in a window is free, even if the increase is recorded afterward" with scenarios {
   with_server(() => {
     shop = open_shop()

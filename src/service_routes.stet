@@ -2,11 +2,11 @@
 // member has one household, whose id is their own.
 import error
 import json { Json }
-import server/http { Created, Reply, Request, Response, SignedIn, Staff }
+import server/http { Created, Reply, Request, Response, SignedIn }
 import server/private_rows { Private }
 import server/saved_state { Tx }
 import server/verbs { Verbs }
-import ./access
+import ./access { Agent }
 import ./calendar { Day, SentDate, day_of }
 import ./commitment { Suspension }
 import ./offer { Name, Offer, PositiveCents }
@@ -44,8 +44,8 @@ fn offer_on_sale(state: State, id: Str) -> Offer {
 
 data NewService is Json { label: Name, offer: Text, starts_on: SentDate }
 
-fn create(caller: Staff<Text>, request: Request, household: Str, new: NewService) -> Response {
-  database.write(request, caller, (state, tx) => {
+fn create(agent: Agent, request: Request, household: Str, new: NewService) -> Response {
+  database.write(request, agent.staff, (state, tx) => {
     viewer = access.writer_for(tx, household)
     deal = Deal { start: new.starts_on.day_number(), offer: offer_on_sale(state, new.offer) }
     (id, service) = (tx.new_id(), Service(new.label, deal))
@@ -55,8 +55,8 @@ fn create(caller: Staff<Text>, request: Request, household: Str, new: NewService
 }
 
 // This is for a service that was recorded by mistake. One that the customer drops gets a notice.
-fn delete(caller: Staff<Text>, request: Request, household: Str, id: Str) -> Response {
-  database.write(request, caller, (state, tx) => {
+fn delete(agent: Agent, request: Request, household: Str, id: Str) -> Response {
+  database.write(request, agent.staff, (state, tx) => {
     viewer = access.writer_for(tx, household)
     _ = access.service(state, viewer, id)
     state.services.remove(viewer.key(id))
@@ -81,27 +81,21 @@ fn record(
 
 data NewUpgrade is Json { offer: Text, starts_on: SentDate }
 
-fn upgrade(
-  caller: Staff<Text>,
-  request: Request,
-  household: Str,
-  id: Str,
-  new: NewUpgrade,
-) -> Response {
-  database.write(request, caller, (state, tx) => {
+fn upgrade(agent: Agent, request: Request, household: Str, id: Str, new: NewUpgrade) -> Response {
+  database.write(request, agent.staff, (state, tx) => {
     deal = Deal { start: new.starts_on.day_number(), offer: offer_on_sale(state, new.offer) }
     record(edit state, tx, household, id, service => service.upgrade(deal))
   })
 }
 
 fn remove_upgrade(
-  caller: Staff<Text>,
+  agent: Agent,
   request: Request,
   household: Str,
   id: Str,
   on: SentDate,
 ) -> Response {
-  database.write(request, caller, (state, tx) => {
+  database.write(request, agent.staff, (state, tx) => {
     record(edit state, tx, household, id, service => service.remove_upgrade(on.day_number()))
   })
 }
@@ -109,7 +103,7 @@ fn remove_upgrade(
 data NewSuspension is Json { first_day: SentDate, last_day: SentDate }
 
 fn suspend(
-  caller: Staff<Text>,
+  agent: Agent,
   request: Request,
   household: Str,
   id: Str,
@@ -117,19 +111,19 @@ fn suspend(
 ) -> Response {
   (first, last) = (new.first_day.day_number(), new.last_day.day_number())
   error.check(first <= last, "last_day can't be before first_day")
-  database.write(request, caller, (state, tx) => {
+  database.write(request, agent.staff, (state, tx) => {
     record(edit state, tx, household, id, service => service.suspend(Suspension { first, last }))
   })
 }
 
 fn remove_suspension(
-  caller: Staff<Text>,
+  agent: Agent,
   request: Request,
   household: Str,
   id: Str,
   on: SentDate,
 ) -> Response {
-  database.write(request, caller, (state, tx) => {
+  database.write(request, agent.staff, (state, tx) => {
     record(edit state, tx, household, id, service => service.remove_suspension(on.day_number()))
   })
 }
@@ -153,13 +147,13 @@ fn NewIncrease.completed(self, today: Day) -> PriceIncrease {
 }
 
 fn raise_price(
-  caller: Staff<Text>,
+  agent: Agent,
   request: Request,
   household: Str,
   id: Str,
   new: NewIncrease,
 ) -> Response {
-  database.write(request, caller, (state, tx) => {
+  database.write(request, agent.staff, (state, tx) => {
     today = day_of(tx.now)
     increase = new.completed(today)
     record(edit state, tx, household, id, service => service.raise_price(increase, today))
@@ -167,13 +161,13 @@ fn raise_price(
 }
 
 fn remove_increase(
-  caller: Staff<Text>,
+  agent: Agent,
   request: Request,
   household: Str,
   id: Str,
   on: SentDate,
 ) -> Response {
-  database.write(request, caller, (state, tx) => {
+  database.write(request, agent.staff, (state, tx) => {
     record(edit state, tx, household, id, service => service.remove_increase(on.day_number()))
   })
 }
@@ -181,13 +175,13 @@ fn remove_increase(
 data NewNotice is Json { given_on: SentDate? = none, last_day: SentDate? = none }
 
 fn give_notice(
-  caller: Staff<Text>,
+  agent: Agent,
   request: Request,
   household: Str,
   id: Str,
   new: NewNotice,
 ) -> Response {
-  database.write(request, caller, (state, tx) => {
+  database.write(request, agent.staff, (state, tx) => {
     today = day_of(tx.now)
     given = new.given_on?.day_number() else today
     record(edit state, tx, household, id, service => {
@@ -197,8 +191,8 @@ fn give_notice(
   })
 }
 
-fn withdraw_notice(caller: Staff<Text>, request: Request, household: Str, id: Str) -> Response {
-  database.write(request, caller, (state, tx) => {
+fn withdraw_notice(agent: Agent, request: Request, household: Str, id: Str) -> Response {
+  database.write(request, agent.staff, (state, tx) => {
     record(edit state, tx, household, id, service => service.withdraw_notice())
   })
 }
