@@ -3,7 +3,7 @@ import error
 import json { Json }
 import server/http
 import server/members { Members }
-import server/private_rows { Reader }
+import server/private_rows { Private, Reader }
 import server/saved_state { Tx }
 import server/verbs
 import ./household { Household }
@@ -95,15 +95,17 @@ pub fn writer_for(tx: Tx, household: Str) -> Viewer {
   }
 
   permit(tx.role, :serve_households)
-  _ = error.found(tx.members.get(household))
   Viewer { reader: private_rows.read_as(household) }
 }
 
 pub fn Viewer.key(self, id: Str) -> (Text, Text) { (@reader.owner, id) }
 
+// Returns none for another household's service.
+pub fn Viewer.open(self, stored: Private<Service>) -> read Service? { stored.read(@reader) }
+
 pub fn service(state: State, viewer: Viewer, id: Str) -> Service {
   stored = error.found(state.services.get(viewer.key(id)))
-  stored.read(viewer.reader) else panic("a service is kept under its owner")
+  viewer.open(stored) else panic("a service is kept under its owner")
 }
 
 // Its services are in the order that they were recorded.

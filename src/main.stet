@@ -3,6 +3,7 @@
 // What must never happen, and what stops it:
 // - Someone other than product staff defines an offer. `State.rules` refuses that.
 // - Someone other than an agent changes a household. `State.rules` refuses that.
+// - A signed deal is rewritten. `State.rules` refuses that, and see the claims on `Service`.
 // - Notice in a free window incurs an exit fee. See the claims on `Service` and its `exit_fee`.
 // - A suspension extends a commitment by more or less than its days. See `commitment.end_of`.
 // - A bill jumps with no reason given. A `Bill` can't be made unless its reasons add up.

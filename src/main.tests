@@ -132,6 +132,8 @@ test "a household is shown to its customer and to agents, and only agents change
     }
 
     expect shop.agent.get("/households/nobody/services").status() == 404
+    sale = new_service("Stray", shop.define(samples.phone()))
+    expect shop.agent.post("/households/nobody/services", sale).status() == 404
     expect bo.get(line.replace(shop.home, "/households/{bo.get("/me").text_at("id")}") + "/quotes")
         .status()
       == 404

@@ -58,7 +58,19 @@ pub type Service {
   pub readonly notice: Notice? = none,
 }
   claim @deals.size >= 1
+  // allow(slow-guard): `max_records` limits the deals.
+  claim every j in 0..@deals.size {
+    every i in 0..j { @deals[i].start < @deals[j].start }
+  }
   claim commitment.are_in_order(@suspensions)
+
+  claim every method { are_as_signed(old @deals, @deals) }
+
+  // Recording or removing one kind of thing leaves the other kinds alone.
+  claim every method except [upgrade, remove_upgrade] { @deals == old @deals }
+  claim every method except [suspend, remove_suspension] { @suspensions == old @suspensions }
+  claim every method except [raise_price, remove_increase] { @increases == old @increases }
+  claim every method except [give_notice, withdraw_notice] { @notice == old @notice }
 
   // Nothing that's recorded or removed later takes a free window from a notice that was given in
   // it.
@@ -67,6 +79,12 @@ pub type Service {
       if is_in_window(old @increases, notice.given) { is_in_window(@increases, notice.given) }
     }
   }
+
+// Upgrades may come and go, but the first deal stays, and no deal gets other terms.
+pub fn are_as_signed(signed: [Deal], deals: [Deal]) -> Bool {
+  deals.first() == signed.first()
+    and deals.all(now => signed.all(was => now.start != was.start or now == was))
+}
 
 pub spec fn is_in_window(increases: [PriceIncrease], day: Int) -> Bool {
   any increase in increases { increase.announced <= day <= increase.free_through }
@@ -158,6 +176,8 @@ pub fn Service.exit_fee_in(self, month: Month) -> Int {
 
 // The new deal replaces the old one's price, discounts and commitment.
 pub fn Service.upgrade(edit self, deal: Deal) {
+  claim @deals == if succeeds { old @deals + [deal] } else { old @deals }
+
   if @notice is not none { fail Refusal.under_notice }
   if deal.offer.kind != @kind() { fail Refusal.wrong_kind }
   if deal.start <= @latest_deal().start { fail Refusal.out_of_order }
@@ -166,6 +186,10 @@ pub fn Service.upgrade(edit self, deal: Deal) {
 }
 
 pub fn Service.remove_upgrade(edit self, start: Day) {
+  claim @deals[0] == (old @deals)[0]
+  claim @deals
+    == if succeeds { (old @deals).filter(deal => deal.start != start) } else { old @deals }
+
   at = @deals[1..].find_where(deal => deal.start == start) else fail Refusal.not_recorded
   if @notice is not none { fail Refusal.under_notice }
   _ = @deals.remove(at + 1)

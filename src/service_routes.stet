@@ -47,6 +47,7 @@ data NewService is Json { label: Name, offer: Text, starts_on: SentDate }
 fn create(agent: Agent, request: Request, household: Str, new: NewService) -> Response {
   database.write(request, agent.staff, (state, tx) => {
     viewer = access.writer_for(tx, household)
+    _ = error.found(tx.members.get(household))
     deal = Deal { start: new.starts_on.day_number(), offer: offer_on_sale(state, new.offer) }
     (id, service) = (tx.new_id(), Service(new.label, deal))
     state.services.insert(viewer.key(id), Private(household, service))

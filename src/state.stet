@@ -39,6 +39,17 @@ pub State is saved_state.Stored {
     kept_under_owner = tx.keeps_rule("a service is kept under its owner", under_owner)
     proved require kept_under_owner
 
+    as_signed = services.all_changes(before.services, ((household, _), was, now) => {
+      if was is some(old_row) and now is some(new_row) {
+        keeps_deals(tx, household, old_row, new_row)
+      } else {
+        true
+      }
+    })
+
+    kept_as_signed = tx.keeps_rule("a signed deal is never rewritten", as_signed)
+    proved require kept_as_signed
+
     within_limit = services.all_changes(before.services, ((household, _), _, _) => {
       services.count_under(household) <= 50
     })
@@ -49,4 +60,16 @@ pub State is saved_state.Stored {
       message: "a household can have at most 50 services",
     )
   }
+}
+
+fn keeps_deals(
+  tx: Tx,
+  household: Str,
+  old_row: Private<Service>,
+  new_row: Private<Service>,
+) -> Bool {
+  viewer = access.writer_for(tx, household) catch _ { return false }
+  was = viewer.open(old_row) else return false
+  now = viewer.open(new_row) else return false
+  service.are_as_signed(was.deals, now.deals)
 }

@@ -2,6 +2,7 @@
 // would notice if a rule were weakened or removed.
 import ./access { Role }
 import ./samples
+import ./service { Deal }
 
 fn is_allowed(role: Role, before: State, make_edit: fn(edit State)) -> Bool {
   var after = copy before, tx = saved_state.fake_tx("ann", Moment.epoch(), role.rank)
@@ -31,6 +32,28 @@ test "only agents change a household, even if it's the caller's own" {
 
 test "a service is kept under its owner" {
   expect not is_allowed(:agent, State {}, state => add_service(edit state, "cy", 1))
+}
+
+fn may_replace(was: Service, now: Service) -> Bool {
+  var before = State {}
+  before.services.put(("bo", "1"), Private("bo", was))
+  is_allowed(:agent, before, state => state.services.put(("bo", "1"), Private("bo", now)))
+}
+
+fn upgraded_to(offer: Offer) -> Service {
+  var line = samples.started(samples.phone())
+  line.upgrade(Deal { start: samples.day("2027-06-01"), offer })
+  line
+}
+
+test "a signed deal is never rewritten, though an upgrade can be added or removed" {
+  (phone, dearer) = (samples.phone(), Offer { ..samples.phone(), monthly_cents: 2001 })
+  expect may_replace(samples.started(phone), upgraded_to(dearer))
+  expect may_replace(upgraded_to(dearer), samples.started(phone))
+
+  expect not may_replace(samples.started(phone), samples.started(dearer))
+  expect not may_replace(samples.started(phone), samples.started(phone, on: "2027-01-02"))
+  expect not may_replace(upgraded_to(phone), upgraded_to(dearer))
 }
 
 test "a household has at most 50 services" {
