@@ -1,12 +1,13 @@
-// The routes that look ahead.
+// The routes that look ahead. A large household's replies are many megabytes, so they're encoded
+// inside `database.read`, which shares the core. Outside it, they could pass the limit on CPU time.
 import json { Json }
-import server/http { Request, SignedIn }
+import server/http { Request, Response, SignedIn }
 import server/verbs { Verbs }
 import ./access
 import ./bill { Bill }
 import ./calendar { SentMonth, day_of, month_of }
 import ./household { MonthCount }
-import ./quote { Comparison }
+import ./quote
 import ./state { database }
 
 pub fn add_routes(edit router: http.Router<Text>) {
@@ -22,14 +23,13 @@ fn list_bills(
   request: Request,
   household: Str,
   wanted: WantedBills,
-) -> BillsView {
+) -> Response {
   (members, today) = (database.members(), day_of(Clock.now()))
   first = month_of(wanted.from?.first_day().day_number() else today)
   database.read(request, state => {
     home = access.household(state, access.viewer_for(caller, members, household))
-    BillsView {
-      bills: home.months_from(first, wanted.months).map(month => bill.for_month(home, month)),
-    }
+    bills = home.months_from(first, wanted.months).map(month => bill.for_month(home, month))
+    http.json_of(200, BillsView { bills })
   })
 }
 
@@ -41,12 +41,16 @@ fn list_quotes(
   household: Str,
   id: Str,
   wanted: WantedQuotes,
-) -> Comparison {
+) -> Response {
   (members, today) = (database.members(), day_of(Clock.now()))
   database.read(request, state => {
     viewer = access.viewer_for(caller, members, household)
     (home, leaving) = (access.household(state, viewer), access.service(state, viewer, id))
     months = home.months_from(month_of(today), wanted.months)
-    quote.compare(home, id, leaving, today, months) catch refusal { fail refusal.to_error() }
+    found = quote.compare(home, id, leaving, today, months) catch refusal {
+      fail refusal.to_error()
+    }
+
+    http.json_of(200, found)
   })
 }

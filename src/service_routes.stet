@@ -30,11 +30,12 @@ pub fn add_routes(edit router: http.Router<Text>) {
 
 data ServicesView is Json { services: List<ServiceView> }
 
-fn list(caller: SignedIn<Text>, request: Request, household: Str) -> ServicesView {
+fn list(caller: SignedIn<Text>, request: Request, household: Str) -> Response {
   (members, today) = (database.members(), day_of(Clock.now()))
   database.read(request, state => {
     services = access.household(state, access.viewer_for(caller, members, household)).services
-    ServicesView { services: services.map(((id, service)) => service_view.of(id, service, today)) }
+    views = services.map(((id, service)) => service_view.of(id, service, today))
+    http.json_of(200, ServicesView { services: views })
   })
 }
 
