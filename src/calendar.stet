@@ -9,11 +9,24 @@ pub type SentDate = Date where 1970 <= it.year <= 2999, "must be in the years 19
 
 pub fn day_of(moment: Moment) -> Day { time.date(moment).day_number() }
 
-pub fn date_of(day: Day) -> Date { Date.from_day_number(day) }
+pub fn date_of(day: Day) -> Date {
+  claim result.day_number() == day
+
+  proof time.date_round_trip_from_day(day)
+  Date.from_day_number(day)
+}
+
+// Numbers the months in order, across years.
+pub spec fn month_number(day: Day) -> Int { date_of(day).year * 12 + date_of(day).month }
 
 // The same day of a later month, or that month's last day if it's too short.
 pub fn months_after(day: Day, months: Int) -> Day {
+  claim month_number(result) == month_number(day) + months
+  claim date_of(result).day
+    == min(date_of(day).day, time.days_in_month(date_of(result).year, date_of(result).month))
+
   later = date_of(day).plus_months(months) else panic("dates stay far from the year 9999")
+  proof time.epoch_day_round_trip(later)
   later.day_number()
 }
 

@@ -102,11 +102,16 @@ pub fn Service.start(self) -> Day { @deals[0].start }
 
 // An upgrade that would start after the service has ended doesn't count.
 pub fn Service.latest_deal(self) -> read Deal {
+  claim result == @deal_on(@notice?.last_day else @deals[@deals.size - 1].start)
+
   if @notice is some(notice) { @deal_on(notice.last_day) } else { @deals[@deals.size - 1] }
 }
 
 // Before the service starts, this is its first deal.
 pub fn Service.deal_index_on(self, day: Day) -> Size {
+  claim result < @deals.size and (result == 0 or @deals[result].start <= day)
+  claim every deal in @deals { deal.start <= @deals[result].start or deal.start > day }
+
   @deals.find_last_where(deal => deal.start <= day) else 0
 }
 
@@ -160,6 +165,17 @@ pub fn Service.exit_fee(self, notice: Notice) -> Int {
     <= result
     <= last_deal.offer.exit_fee_per_month_cents * last_deal.offer.minimum_term_months
 
+  // Otherwise it's owed for each day of the term that hasn't been served.
+  spec unserved =
+    last_deal.term_days() - commitment.served_in(@suspensions, last_deal.start, notice.last_day + 1)
+  claim if not is_in_window(@increases, notice.given) and unserved > 0 {
+    result
+      == last_deal.offer.exit_fee_per_month_cents * last_deal.offer.minimum_term_months * unserved
+        / last_deal.term_days()
+  }
+
+  claim if unserved <= 0 { result == 0 }
+
   if @free_through(notice.given) is not none { return 0 }
   deal = @deal_on(notice.last_day)
   term_days = deal.term_days()
@@ -197,6 +213,11 @@ pub fn Service.remove_upgrade(edit self, start: Day) {
 
 pub fn Service.suspend(edit self, new: Suspension) {
   claim if succeeds { is_permutation(@suspensions, old @suspensions + [new]) }
+  claim if fails { @suspensions == old @suspensions }
+  claim succeeds
+    == ((old self).runs_on(new.first)
+      and (old @suspensions).size < 100
+      and every other in old @suspensions { other.last < new.first or new.last < other.first })
 
   if not @runs_on(new.first) { fail Refusal.not_running }
   if @suspensions.any(other => other.first <= new.last and new.first <= other.last) {
@@ -209,6 +230,9 @@ pub fn Service.suspend(edit self, new: Suspension) {
 }
 
 pub fn Service.remove_suspension(edit self, first: Day) {
+  claim succeeds == (old @suspensions).any(other => other.first == first)
+  claim @suspensions == (old @suspensions).filter(other => other.first != first)
+
   at = @suspensions.find_where(other => other.first == first) else fail Refusal.not_recorded
   _ = @suspensions.remove(at)
 }

@@ -12,7 +12,7 @@ import ./commitment { Suspension }
 import ./offer { Name, Offer, PositiveCents }
 import ./service { Deal, Notice, PriceIncrease, Refusal, Service }
 import ./service_view { ServiceView }
-import ./state { State, database }
+import ./state { State, database, is_as_signed }
 
 pub fn add_routes(edit router: http.Router<Text>) {
   router.read("GET /households/:household/services", list)
@@ -77,7 +77,11 @@ fn record(
   viewer = access.writer_for(tx, household)
   var service = access.service(state, viewer, id)
   change(edit service) catch refusal { fail refusal.to_error() }
-  state.services.put(viewer.key(id), Private(household, service))
+  changed = Private(household, service)
+
+  // This shortens the proof of `State.rules`.
+  prove state.services.row(viewer.key(id)) is some(saved) and is_as_signed(saved, changed)
+  state.services.put(viewer.key(id), changed)
   http.json_of(200, service_view.of(id, service, day_of(tx.now)))
 }
 

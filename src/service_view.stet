@@ -2,6 +2,7 @@
 import json { Json }
 import time { Date }
 import ./calendar { Day, date_of }
+import ./commitment
 import ./offer { Kind, Offer }
 import ./service { Service }
 
@@ -25,8 +26,20 @@ pub data ServiceView {
 pub ServiceView is Json { writes_null = true }
 
 pub fn of(id: Str, service: Service, today: Day) -> ServiceView {
+  // The customer is committed through the day on which they serve the last day of their term.
+  spec signed = service.latest_deal()
+  claim (result.committed_through is none) == (signed.term_days() == 0)
+  claim if result.committed_through is some(date) {
+    commitment.served_in(service.suspensions, signed.start, date.day_number() + 1)
+        == signed.term_days()
+      and not commitment.is_suspended(service.suspensions, date.day_number())
+  }
+
+  claim result.notice?.exit_fee_cents == service.notice.map(notice => service.exit_fee(notice))
+
   latest = service.latest_deal()
   end = service.commitment_end(latest)
+  proof commitment.served_or_suspended(service.suspensions, latest.start, end)
   ServiceView {
     id,
     label: service.label,

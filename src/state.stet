@@ -39,9 +39,9 @@ pub State is saved_state.Stored {
     kept_under_owner = tx.keeps_rule("a service is kept under its owner", under_owner)
     proved require kept_under_owner
 
-    as_signed = services.all_changes(before.services, ((household, _), was, now) => {
+    as_signed = services.all_changes(before.services, (_, was, now) => {
       if was is some(old_row) and now is some(new_row) {
-        keeps_deals(tx, household, old_row, new_row)
+        keeps_deals(tx, old_row, new_row)
       } else {
         true
       }
@@ -62,13 +62,18 @@ pub State is saved_state.Stored {
   }
 }
 
-fn keeps_deals(
-  tx: Tx,
-  household: Str,
-  old_row: Private<Service>,
-  new_row: Private<Service>,
-) -> Bool {
-  viewer = access.writer_for(tx, household) catch _ { return false }
+pub spec fn is_as_signed(old_row: Private<Service>, new_row: Private<Service>) -> Bool {
+  opaque
+  reader = private_rows.read_as(new_row.owner)
+  old_row.read(reader) is some(was)
+    and new_row.read(reader) is some(now)
+    and service.are_as_signed(was.deals, now.deals)
+}
+
+fn keeps_deals(tx: Tx, old_row: Private<Service>, new_row: Private<Service>) -> Bool {
+  claim result == (access.may(tx.role, :serve_households) and is_as_signed(old_row, new_row))
+
+  viewer = access.writer_for(tx, new_row.owner) catch _ { return false }
   was = viewer.open(old_row) else return false
   now = viewer.open(new_row) else return false
   service.are_as_signed(was.deals, now.deals)
