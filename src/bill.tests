@@ -40,6 +40,13 @@ test "the last bill has the exit fee, and the others' discounts end with the ser
   expect bill_for(services, "2027-05").summary() == "Fiber 4000, Welcome -1000 = 3000"
 }
 
+test "the last bill has no exit fee if notice was given on the last day of a free window" {
+  var line = started(phone())
+  line.raise_price(increase("2027-02-01", "2027-03-01"), day("2027-03-01"))
+  line.give_notice(notice("2027-03-01", "2027-04-15"), day("2027-03-01"))
+  expect bill_for([line], "2027-04").summary() == "Talk 1000, Price increase 150 = 1150"
+}
+
 fn Bill.causes(self) -> Text {
   @reasons.map(reason => "{reason.cause} {reason.cents}").join(", ")
 }

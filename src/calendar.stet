@@ -16,14 +16,26 @@ pub fn date_of(day: Day) -> Date {
   Date.from_day_number(day)
 }
 
-// Numbers the months in order, across years.
-pub spec fn month_number(day: Day) -> Int { date_of(day).year * 12 + date_of(day).month }
+// Numbers the months in order, from 0 for January of the year 0.
+pub spec fn month_number(day: Int) -> Int {
+  time.date_of_epoch_day(day).year * 12 + time.date_of_epoch_day(day).month - 1
+}
+
+pub spec fn day_of_month(day: Int) -> Int { time.date_of_epoch_day(day).day }
+
+// What `months_after` returns, for claims that can't assume that it won't panic.
+pub spec fn months_later(day: Int, months: Size) -> Int {
+  opaque
+  date = time.date_of_epoch_day(day)
+  time.epoch_day(date.plus_months(months) else date)
+}
 
 // The same day of a later month, or that month's last day if it's too short.
-pub fn months_after(day: Day, months: Int) -> Day {
+pub fn months_after(day: Day, months: Size) -> Day {
+  claim result == months_later(day, months)
   claim month_number(result) == month_number(day) + months
-  claim date_of(result).day
-    == min(date_of(day).day, time.days_in_month(date_of(result).year, date_of(result).month))
+  claim day_of_month(result)
+    == min(day_of_month(day), time.days_in_month(date_of(result).year, date_of(result).month))
 
   later = date_of(day).plus_months(months) else panic("dates stay far from the year 9999")
   proof time.epoch_day_round_trip(later)
@@ -34,25 +46,61 @@ pub fn months_after(day: Day, months: Int) -> Day {
 pub type SentMonth = YearMonth where 1970 <= it.year <= 2999, "must be in the years 1970 to 2999"
 
 // A calendar month, which is what a bill covers. Its days are `first..end`.
-pub data Month { first: Day, end: Day } where first < end
+pub type Month { pub readonly first: Day, pub readonly end: Day } where first < end
+  claim day_of_month(@first) == 1 and day_of_month(@end) == 1
+  claim month_number(@end) == month_number(@first) + 1
 
 pub fn month_of(day: Day) -> Month {
+  claim result.first <= day < result.end and month_number(result.first) == month_number(day)
+
   first = date_of(day).with_day(1).day_number()
-  Month { first, end: months_after(first, 1) }
+  end = months_after(first, 1)
+  proof time.epoch_day_round_trip(date_of(day).with_day(1))
+  proof days_are_in_calendar_order(day, first)
+  proof days_are_in_calendar_order(day, end)
+  Month { first, end }
 }
 
 pub fn Month.days(self) -> Size { @end - @first }
 
 pub fn Month.name(self) -> YearMonth { date_of(@first).year_month() }
 
-pub fn Month.previous(self) -> Month { month_of(@first - 1) }
+pub fn Month.previous(self) -> Month {
+  claim result.end == @first
+
+  earlier = month_of(@first - 1)
+  proof days_are_in_calendar_order(earlier.first, @first)
+  proof days_are_in_calendar_order(earlier.end, @first)
+  earlier
+}
 
 // This month and those after it, `count` in all.
 pub fn Month.onward(self, count: Size) -> List<Month> {
   List.filled_by(count, later => month_of(months_after(@first, later)))
 }
 
+// The average of a month's daily rates, to the nearest cent.
+pub spec fn Month.average(self, rate_days: Int) -> Int {
+  opaque
+  (2 * rate_days + @end - @first).floor_div(2 * (@end - @first))
+}
+
 // Turns a sum of monthly rates, one for each day charged, into cents. A half rounds up.
 pub fn Month.prorate(self, rate_days: Int) -> Int {
+  claim result == @average(rate_days)
+  claim -@days() < 2 * (result * @days() - rate_days) <= @days()
+
   (2 * rate_days + @days()).floor_div(2 * @days())
+}
+
+pub proof fn days_are_in_calendar_order(a: Day, b: Day) {
+  claim (a < b)
+    == (month_number(a) < month_number(b)
+      or month_number(a) == month_number(b) and day_of_month(a) < day_of_month(b))
+  claim (a == b) == (month_number(a) == month_number(b) and day_of_month(a) == day_of_month(b))
+
+  time.date_round_trip_from_day(a)
+  time.date_round_trip_from_day(b)
+  time.epoch_day_is_monotonic(time.date_of_epoch_day(a), time.date_of_epoch_day(b))
+  time.epoch_day_is_monotonic(time.date_of_epoch_day(b), time.date_of_epoch_day(a))
 }

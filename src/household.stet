@@ -1,5 +1,6 @@
 // A household's services, which are billed together and can earn each other discounts.
 import ./calendar { Day, Month }
+import ./owed
 import ./rate { Kept }
 import ./service { Service }
 
@@ -10,12 +11,28 @@ pub type MonthCount = Int where 1 <= it <= max_months
 pub data Household { services: List<(Text, Service)> }
 
 pub fn Household.kept_on(self, day: Day) -> Kept {
+  claim result.phones == owed.count_kept(@services, :phone, day)
+  claim result.broadband == owed.count_kept(@services, :broadband, day)
+
   var kept = Kept {}
   for (_, service) in @services {
     if service.runs_on(day) { kept = kept.plus(service.kind(), 1) }
   }
 
   kept
+}
+
+pub spec fn are_kept_from(services: [(Text, Service)], first: Int, kept: [Kept]) -> Bool {
+  every at, count in kept {
+    count.phones == owed.count_kept(services, :phone, first + at)
+      and count.broadband == owed.count_kept(services, :broadband, first + at)
+  }
+}
+
+pub fn Household.kept_from(self, first: Day, days: Size) -> List<Kept> {
+  claim result.size == days and are_kept_from(@services, first, result)
+
+  List.filled_by(days, at => @kept_on(first + at))
 }
 
 // The months to project from `first`. Unless the customer says how many, that's at least two years,

@@ -4,7 +4,7 @@
 // - Someone other than product staff defines an offer. `State.rules` refuses that.
 // - Someone other than an agent changes a household. `State.rules` refuses that.
 // - A signed deal is rewritten. `State.rules` refuses that, and see the claims on `Service`.
-// - Notice in a free window incurs an exit fee. See the claims on `Service` and its `exit_fee`.
+// - Notice in a free window incurs an exit fee. See the claims on `Service` and `bill.for_month`.
 // - A suspension extends a commitment by more or less than its days. See `commitment.end_of`.
 // - A bill jumps with no reason given. A `Bill` can't be made unless its reasons add up.
 // - A quote doesn't add up, or the cheapest isn't. See the claims on `quote.compare`.

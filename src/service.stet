@@ -4,6 +4,7 @@ import server/store
 import ./calendar { Day, Month }
 import ./commitment { Suspension }
 import ./offer { Kind, Name, Offer, PositiveCents }
+import ./owed
 
 // How many records of each kind a service can have.
 const max_records = 100
@@ -90,6 +91,10 @@ pub spec fn is_in_window(increases: [PriceIncrease], day: Int) -> Bool {
   any increase in increases { increase.announced <= day <= increase.free_through }
 }
 
+pub spec fn Service.has_free_notice(self) -> Bool {
+  @notice is some(notice) and is_in_window(@increases, notice.given)
+}
+
 pub Service is store.Row
 
 pub fn Service.new(label: Name, first_deal: Deal) -> Service {
@@ -164,28 +169,30 @@ pub fn Service.exit_fee(self, notice: Notice) -> Int {
   claim 0
     <= result
     <= last_deal.offer.exit_fee_per_month_cents * last_deal.offer.minimum_term_months
-
-  // Otherwise it's owed for each day of the term that hasn't been served.
-  spec unserved =
-    last_deal.term_days() - commitment.served_in(@suspensions, last_deal.start, notice.last_day + 1)
-  claim if not is_in_window(@increases, notice.given) and unserved > 0 {
-    result
-      == last_deal.offer.exit_fee_per_month_cents * last_deal.offer.minimum_term_months * unserved
-        / last_deal.term_days()
-  }
-
-  claim if unserved <= 0 { result == 0 }
+  claim result == owed.exit_fee(self, notice.given, notice.last_day)
 
   if @free_through(notice.given) is not none { return 0 }
   deal = @deal_on(notice.last_day)
   term_days = deal.term_days()
   days_left = commitment.days_left(deal.start, term_days, @suspensions, notice.last_day)
+  prove deal == owed.deal_in_force(self, notice.last_day)
+  prove term_days == calendar.months_later(deal.start, deal.offer.minimum_term_months) - deal.start
   if days_left == 0 { return 0 }
+  prove days_left == term_days - commitment.served_in(@suspensions, deal.start, notice.last_day + 1)
+  prove owed.exit_fee(self, notice.given, notice.last_day)
+      == deal.offer.exit_fee_per_month_cents * deal.offer.minimum_term_months * days_left
+        / term_days by {
+    unfold owed.exit_fee(self, notice.given, notice.last_day) 1
+  }
+
   deal.offer.exit_fee_per_month_cents * deal.offer.minimum_term_months * days_left / term_days
 }
 
 // An exit fee is on the bill for the service's last day.
 pub fn Service.exit_fee_in(self, month: Month) -> Int {
+  claim result == owed.exit_fee_in(self, month) and result >= 0
+  claim if @has_free_notice() { result == 0 }
+
   notice = @notice else return 0
   if month.first <= notice.last_day < month.end { @exit_fee(notice) } else { 0 }
 }
