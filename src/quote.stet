@@ -62,6 +62,41 @@ pub fn compare(
       and every quote in result.quotes { result.cheapest.total_cents <= quote.total_cents }
   }
 
+  // There's a quote for every last day that notice given today could name.
+  spec earliest = leaving.earliest_last_day(today)
+  claim succeeds == (leaving.notice is none and earliest < months[months.size - 1].end)
+  claim if succeeds {
+    result.quotes.size == months[months.size - 1].end - earliest
+      and every at, quote in result.quotes { quote.last_day.day_number() == earliest + at }
+  }
+
+  claim if succeeds {
+    result.costs_from.day_number() == months[0].first
+      and result.costs_through.day_number() == months[months.size - 1].end - 1
+  }
+
+  // Of the dates that cost least, it's the earliest.
+  claim if succeeds {
+    every quote in result.quotes {
+      if quote.total_cents == result.cheapest.total_cents {
+        result.cheapest.last_day.day_number() <= quote.last_day.day_number()
+      }
+    }
+  }
+
+  claim if succeeds and result.first_without_exit_fee is some(free) {
+    result.quotes.has(free) and free.exit_fee_cents == 0
+  }
+
+  claim if succeeds {
+    every quote in result.quotes {
+      if quote.exit_fee_cents == 0 {
+        result.first_without_exit_fee is some(free)
+          and free.last_day.day_number() <= quote.last_day.day_number()
+      }
+    }
+  }
+
   if leaving.notice is not none { fail Refusal.under_notice }
   (first, end) = (months[0].first, months[months.size - 1].end)
   costs = costs_of_dropping(household, id, leaving, months)
@@ -93,6 +128,8 @@ fn quote_for(
   costs: Costs,
   at: Size,
 ) -> Quote {
+  claim result.last_day.day_number() == notice.last_day
+
   discounts_lost = costs.others
     .map(((service, bills)) => Loss { service, cents: bills[at] - bills[bills.size - 1] })
     .filter(loss => loss.cents != 0)

@@ -152,6 +152,8 @@ pub fn Service.commitment_end(self, deal: Deal) -> Int {
 // The notice period is that of the deal in force on the day that notice is given. But giving it
 // sooner never keeps a customer longer than waiting for an upgrade with a shorter period would.
 pub fn Service.earliest_last_day(self, given: Day) -> Day {
+  claim max(given, @start()) <= result <= max(given + @deal_on(given).offer.notice_days, @start())
+
   at = @deal_index_on(given)
   var earliest = max(given + @deals[at].offer.notice_days, @start())
   for coming in @deals[at + 1..] {
@@ -269,6 +271,10 @@ pub fn Service.remove_increase(edit self, announced: Day) {
 
 pub fn Service.give_notice(edit self, new: Notice, today: Day) {
   claim if succeeds { @notice == new }
+  claim succeeds
+    == (old @notice is none
+      and new.given <= today
+      and new.last_day >= (old self).earliest_last_day(new.given))
 
   if @notice is not none { fail Refusal.under_notice }
   if new.given > today { fail Refusal.in_the_future }
