@@ -74,9 +74,26 @@ pub fn Month.previous(self) -> Month {
   earlier
 }
 
+pub spec fn are_consecutive(months: [Month]) -> Bool {
+  every at in 1..months.size { months[at].first == months[at - 1].end }
+}
+
 // This month and those after it, `count` in all.
 pub fn Month.onward(self, count: Size) -> List<Month> {
-  List.filled_by(count, later => month_of(months_after(@first, later)))
+  claim result.size == count and are_consecutive(result)
+  claim every at, month in result { month_number(month.first) == month_number(@first) + at }
+  claim count == 0 or result[0].first == @first
+
+  months = List.filled_by(count, later => month_of(months_after(@first, later)))
+  prove every at in 1..count { months[at].first == months[at - 1].end } by {
+    days_are_in_calendar_order(months[at].first, months[at - 1].end)
+  }
+
+  prove if count > 0 { months[0].first == @first } by {
+    days_are_in_calendar_order(months[0].first, @first)
+  }
+
+  months
 }
 
 // The average of a month's daily rates, to the nearest cent.

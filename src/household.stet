@@ -38,6 +38,9 @@ pub fn Household.kept_from(self, first: Day, days: Size) -> List<Kept> {
 // The months to project from `first`. Unless the customer says how many, that's at least two years,
 // and enough to show a whole month after the last thing that's due to happen.
 pub fn Household.months_from(self, first: Month, count: MonthCount?) -> List<Month> {
+  claim if count is some(chosen) { result.size == chosen } else { 24 <= result.size <= 120 }
+  claim result[0].first == first.first and calendar.are_consecutive(result)
+
   if count is some(chosen) { return first.onward(chosen) }
   settled = @services.map(((_, service)) => settled_on(service)).max() else first.first
   needed = first.name().months_until(calendar.month_of(settled).name()) + 2
