@@ -121,3 +121,16 @@ pub proof fn days_are_in_calendar_order(a: Day, b: Day) {
   time.epoch_day_is_monotonic(time.date_of_epoch_day(a), time.date_of_epoch_day(b))
   time.epoch_day_is_monotonic(time.date_of_epoch_day(b), time.date_of_epoch_day(a))
 }
+
+pub proof fn consecutive_months_are_in_order(months: [Month]) {
+  require are_consecutive(months)
+  claim every j in 0..months.size {
+    every i in 0..j { months[i].end <= months[j].first }
+  }
+
+  claim every month in months {
+    months[0].first <= month.first and month.end <= months[months.size - 1].end
+  }
+
+  if months.size > 1 { consecutive_months_are_in_order(months[..months.size - 1]) }
+}

@@ -96,3 +96,59 @@ pub spec fn billed(services: [(Text, Service)], service: Service, month: Month) 
 pub spec fn total(services: [(Text, Service)], month: Month) -> Int {
   services.sum(((_, service)) => billed(services, service, month))
 }
+
+pub spec fn charges(services: [(Text, Service)], service: Service, months: [Month]) -> Int {
+  opaque
+  months.sum(month => charge(services, service, month))
+}
+
+// A month's charge for a service, if it were to end on `last_day`.
+pub spec fn charge_through(
+  services: [(Text, Service)],
+  service: Service,
+  month: Month,
+  last_day: Int,
+) -> Int {
+  month.average(range_list(month.first, month.end).sum(day => {
+    if day <= last_day { rate_among(services, service, day) } else { 0 }
+  }))
+}
+
+pub spec fn charges_through(
+  services: [(Text, Service)],
+  service: Service,
+  months: [Month],
+  last_day: Int,
+) -> Int {
+  opaque
+  months.sum(month => charge_through(services, service, month, last_day))
+}
+
+// A month's charge for `other`, if only the `remaining` services were kept after `last_day`.
+pub spec fn charge_if_left(
+  services: [(Text, Service)],
+  remaining: [(Text, Service)],
+  other: Service,
+  month: Month,
+  last_day: Int,
+) -> Int {
+  month.average(range_list(month.first, month.end).sum(day => {
+    if day <= last_day {
+      rate_among(services, other, day)
+    } else {
+      rate_among(remaining, other, day)
+    }
+  }))
+}
+
+pub spec fn discounts_lost(
+  services: [(Text, Service)],
+  remaining: [(Text, Service)],
+  other: Service,
+  months: [Month],
+  last_day: Int,
+) -> Int {
+  opaque
+  months.sum(month => charge_if_left(services, remaining, other, month, last_day))
+    - charges(services, other, months)
+}

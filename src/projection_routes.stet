@@ -1,5 +1,6 @@
 // The routes that look ahead. A large household's replies are many megabytes, so they're encoded
 // inside `database.read`, which shares the core. Outside it, they could pass the limit on CPU time.
+import error
 import json { Json }
 import server/http { Request, Response, SignedIn }
 import server/verbs { Verbs }
@@ -44,13 +45,10 @@ fn list_quotes(
 ) -> Response {
   (members, today) = (database.members(), day_of(Clock.now()))
   database.read(request, state => {
-    viewer = access.viewer_for(caller, members, household)
-    (home, leaving) = (access.household(state, viewer), access.service(state, viewer, id))
+    home = access.household(state, access.viewer_for(caller, members, household))
+    which = error.found(home.services.find_where(((each, _)) => each == id))
     months = home.months_from(month_of(today), wanted.months)
-    found = quote.compare(home, id, leaving, today, months) catch refusal {
-      fail refusal.to_error()
-    }
-
+    found = quote.compare(home, which, today, months) catch refusal { fail refusal.to_error() }
     http.json_of(200, found)
   })
 }

@@ -1,8 +1,11 @@
 // What it would cost to drop one service, for each day that could be its last.
+part proofs/quote
+
 import json { Json }
 import time { Date }
-import ./calendar { Day, Month, date_of }
-import ./household { Household }
+import ./calendar { Day, Month, are_consecutive, date_of }
+import ./household { Household, are_kept_from }
+import ./owed
 import ./rate
 import ./service { Notice, Refusal, Service }
 
@@ -36,15 +39,51 @@ pub data Comparison {
 
 pub Comparison is Json { writes_null = true }
 
-// `months` begins with today's month.
-pub fn compare(
-  household: Household,
-  id: Str,
-  leaving: Service,
-  today: Day,
+// The quote has the right charges, and lists just what each of the other services would lose.
+pub spec fn has_right_costs(
+  quote: Quote,
+  services: [(Text, Service)],
+  which: Int,
   months: [Month],
-) -> Comparison {
-  require months.size >= 1, months[0].first <= today
+) -> Bool {
+  opaque
+  if not (0 <= which < services.size) { return false }
+  (last_day, remaining) = (quote.last_day.day_number(), services.without(which))
+  quote.charges_cents == owed.charges_through(services, services[which].1, months, last_day)
+    and quote.discounts_lost_cents == remaining.sum(
+      ((_, other)) => owed.discounts_lost(services, remaining, other, months, last_day)
+    )
+    and every (id, other) in remaining {
+      owed.discounts_lost(services, remaining, other, months, last_day) == 0
+        or any loss in quote.discounts_lost {
+          loss.service == id
+            and loss.cents == owed.discounts_lost(services, remaining, other, months, last_day)
+        }
+    }
+    and every loss in quote.discounts_lost {
+      any (id, other) in remaining {
+        loss.service == id
+          and loss.cents == owed.discounts_lost(services, remaining, other, months, last_day)
+      }
+    }
+}
+
+// Quotes for dropping the service at position `which`. `months` begins with today's month.
+pub fn compare(household: Household, which: Size, today: Day, months: [Month]) -> Comparison {
+  require which < household.services.size, months.size >= 1, months[0].first <= today
+  proved require are_consecutive(months)
+  spec dropped = household.services[which].1
+
+  claim if succeeds {
+    every quote in result.quotes {
+      has_right_costs(quote, household.services, which, months)
+        and quote.exit_fee_cents == owed.exit_fee(dropped, today, quote.last_day.day_number())
+    }
+  }
+
+  claim if succeeds {
+    result.staying_cents == owed.charges(household.services, dropped, months)
+  }
 
   claim if succeeds {
     every quote in result.quotes {
@@ -53,7 +92,7 @@ pub fn compare(
     }
   }
 
-  claim if succeeds and service.is_in_window(leaving.increases, today) {
+  claim if succeeds and service.is_in_window(dropped.increases, today) {
     every quote in result.quotes { quote.exit_fee_cents == 0 }
   }
 
@@ -63,8 +102,8 @@ pub fn compare(
   }
 
   // There's a quote for every last day that notice given today could name.
-  spec earliest = leaving.earliest_last_day(today)
-  claim succeeds == (leaving.notice is none and earliest < months[months.size - 1].end)
+  spec earliest = dropped.earliest_last_day(today)
+  claim succeeds == (dropped.notice is none and earliest < months[months.size - 1].end)
   claim if succeeds {
     result.quotes.size == months[months.size - 1].end - earliest
       and every at, quote in result.quotes { quote.last_day.day_number() == earliest + at }
@@ -97,15 +136,17 @@ pub fn compare(
     }
   }
 
+  leaving = household.services[which].1
   if leaving.notice is not none { fail Refusal.under_notice }
   (first, end) = (months[0].first, months[months.size - 1].end)
-  costs = costs_of_dropping(household, id, leaving, months)
+  costs = costs_of_dropping(household, which, months)
   var quotes = List<Quote>(), latest_notice = today
   for last_day in leaving.earliest_last_day(today)..end {
     while leaving.earliest_last_day(latest_notice + 1) <= last_day { latest_notice += 1 }
-    quotes.push(
+    quote =
       quote_for(leaving, Notice { given: today, last_day }, latest_notice, costs, last_day - first)
-    )
+    proof right_costs_make_a_right_quote(quote, costs, household, which, months)
+    quotes.push(quote)
   }
 
   cheapest = quotes.min_by(quote => quote.total_cents) else fail Refusal.too_few_months
@@ -128,7 +169,8 @@ fn quote_for(
   costs: Costs,
   at: Size,
 ) -> Quote {
-  claim result.last_day.day_number() == notice.last_day
+  claim result.last_day.day_number() == notice.last_day and is_read_from(result, costs, at)
+  claim result.exit_fee_cents == owed.exit_fee(leaving, notice.given, notice.last_day)
 
   discounts_lost = costs.others
     .map(((service, bills)) => Loss { service, cents: bills[at] - bills[bills.size - 1] })
@@ -158,36 +200,96 @@ fn deadline(leaving: Service, notice: Notice, latest_notice: Day) -> Day {
 // stays.
 data Costs { own: List<Int>, others: List<(Text, List<Int>)> }
 
-fn costs_of_dropping(household: Household, id: Str, leaving: Service, months: [Month]) -> Costs {
+fn costs_of_dropping(household: Household, which: Size, months: [Month]) -> Costs {
+  proved require which < household.services.size, months.size >= 1, are_consecutive(months)
+  claim are_right(result, household.services, which, months)
+
   (first, days) = (months[0].first, months[months.size - 1].end - months[0].first)
-  remaining = Household { services: household.services.filter(((other, _)) => other != id) }
-  kept_before = List.filled_by(days, at => household.kept_on(first + at))
-  kept_after = List.filled_by(days, at => remaining.kept_on(first + at))
-  Costs {
-    own: bills_by_last_day(months, daily_rates(leaving, first, kept_before), List.filled(days, 0)),
-    others: remaining.services.map(((other, service)) => {
-      before = daily_rates(service, first, kept_before)
-      (other, bills_by_last_day(months, before, daily_rates(service, first, kept_after)))
-    }),
+  var remaining = copy household
+  (_, leaving) = remaining.services.remove(which)
+  (kept_before, kept_after) = (household.kept_from(first, days), remaining.kept_from(first, days))
+  (own_rates, no_rates) = (daily_rates(leaving, first, kept_before), List.filled(days, 0))
+  own = bills_by_last_day(months, own_rates, no_rates)
+  proof rates_follow_counts(household.services, leaving, first, kept_before, own_rates)
+  proof own_bills_are_right(household.services, leaving, months, own_rates, no_rates, own)
+
+  var others = List<(Text, List<Int>)>()
+  for done, (id, other) in remaining.services {
+    invariant others.size == done and every at in 0..done {
+      others[at].0 == remaining.services[at].0
+        and shows_losses(
+          others[at].1,
+          household.services,
+          remaining.services,
+          remaining.services[at].1,
+          months,
+        )
+    }
+
+    (before, after) =
+      (daily_rates(other, first, kept_before), daily_rates(other, first, kept_after))
+    bills = bills_by_last_day(months, before, after)
+    proof rates_follow_counts(household.services, other, first, kept_before, before)
+    proof rates_follow_counts(remaining.services, other, first, kept_after, after)
+    proof other_bills_are_right(
+      household.services, remaining.services, other, months, before, after, bills,
+    )
+    others.push((id, bills))
   }
+
+  Costs { own, others }
 }
 
 fn daily_rates(service: Service, first: Day, kept: [rate.Kept]) -> List<Int> {
+  claim are_rates_with(result, service, first, kept)
+
   List.filled_by(kept.size, at => rate.on(first + at, service, kept[at]).cents())
 }
 
 // For each day, the sum of the months' bills at the rates in `before` through that day, and at
 // those in `after` from then on. Each month is rounded by itself, just as its bill will be.
 fn bills_by_last_day(months: [Month], before: [Int], after: [Int]) -> List<Int> {
+  proved require months.size >= 1, are_consecutive(months)
+  proved require before.size == after.size == months[months.size - 1].end - months[0].first
+  claim are_bills_by_last_day(result, months, before, after)
+
   first = months[0].first
+  proof calendar.consecutive_months_are_in_order(months)
   sums_after = months.map(month => after[month.first - first..month.end - first].sum())
+  prove every at, month in months {
+    sums_after[at] == rate_days_in(month, first, before, after, first - 1)
+      and sums_after[at] == rate_days_in(month, first, before, after, month.first - 1)
+  } by {
+    month_after_last_day(month, first, before, after, first - 1)
+    month_after_last_day(month, first, before, after, month.first - 1)
+  }
+
   var total = 0, totals = List<Int>()
-  for at, month in months { total += month.prorate(sums_after[at]) }
+  for at, month in months {
+    invariant total
+      == months[..at].sum(each => each.average(rate_days_in(each, first, before, after, first - 1)))
+
+    total += month.prorate(sums_after[at])
+  }
 
   // Move the last day on by one at a time, which changes only its own month's bill.
   for at, month in months {
+    invariant totals.size == if at == 0 { 0 } else { months[at - 1].end - first }
+    invariant total == bills_for(months, first, before, after, first + totals.size - 1)
+    invariant every day, each in totals {
+      each == bills_for(months, first, before, after, first + day)
+    }
+
     var rate_days = sums_after[at]
     for day in month.first - first..month.end - first {
+      invariant totals.size == day
+      invariant rate_days == rate_days_in(month, first, before, after, first + day - 1)
+      invariant total == bills_for(months, first, before, after, first + day - 1)
+      invariant every earlier, each in totals {
+        each == bills_for(months, first, before, after, first + earlier)
+      }
+
+      proof one_day_later(months, at, first, before, after, first + day)
       moved = rate_days + before[day] - after[day]
       total += month.prorate(moved) - month.prorate(rate_days)
       rate_days = moved

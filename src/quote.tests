@@ -7,7 +7,7 @@ const today = day("2027-03-01")
 
 // The quotes for dropping the first of the services.
 fn dropping(services: [Service], months: Size = 24) -> Comparison {
-  compare(household_of(services), "0", services[0], today, calendar.month_of(today).onward(months))
+  compare(household_of(services), 0, today, calendar.month_of(today).onward(months))
 }
 
 fn Comparison.on(self, last_day: Str) -> Quote {
@@ -78,7 +78,7 @@ test "taking any quote leads to just the bills that it promised, by the model" (
   var services = model.any_services(seed)
   if services[0].notice is not none { services[0].withdraw_notice() }
   months = calendar.month_of(model.today).onward(8)
-  found = compare(household_of(services), "0", services[0], model.today, months)
+  found = compare(household_of(services), 0, model.today, months)
   expect found.staying_cents == billed_in(months, services, 0)
 
   // There's a quote for every day on which the service could end.

@@ -1,0 +1,300 @@
+// Why the running totals in quote.stet give the amounts in owed.stet.
+part of quote
+
+// The lists have a rate for each day from `first`. Those in `before` apply through `last_day`.
+spec fn rate_on(day: Int, first: Int, before: [Int], after: [Int], last_day: Int) -> Int {
+  if day <= last_day { before.get(day - first) else 0 } else { after.get(day - first) else 0 }
+}
+
+spec fn rate_days_in(month: Month, first: Int, before: [Int], after: [Int], last_day: Int) -> Int {
+  opaque
+  range_list(month.first, month.end).sum(day => rate_on(day, first, before, after, last_day))
+}
+
+spec fn bills_for(months: [Month], first: Int, before: [Int], after: [Int], last_day: Int) -> Int {
+  opaque
+  months.sum(month => month.average(rate_days_in(month, first, before, after, last_day)))
+}
+
+spec fn has_each_day(items: [Int], months: [Month]) -> Bool {
+  months.size >= 1
+    and items.size >= 1
+    and items.size == months[months.size - 1].end - months[0].first
+}
+
+spec fn are_bills_by_last_day(bills: [Int], months: [Month], before: [Int], after: [Int]) -> Bool {
+  has_each_day(bills, months)
+    and before.size == after.size == bills.size
+    and every at, cents in bills {
+      cents == bills_for(months, months[0].first, before, after, months[0].first + at)
+    }
+}
+
+proof fn month_after_last_day(
+  month: Month,
+  first: Int,
+  before: [Int],
+  after: [Int],
+  last_day: Int,
+) {
+  require last_day < month.first, first <= month.first, month.end <= first + after.size
+  claim rate_days_in(month, first, before, after, last_day)
+    == after[month.first - first..month.end - first].sum()
+
+  prove range_list(month.first, month.end).sum(day => rate_on(day, first, before, after, last_day))
+    == after[month.first - first..month.end - first].sum()
+}
+
+proof fn one_day_later(
+  months: [Month],
+  at: Int,
+  first: Int,
+  before: [Int],
+  after: [Int],
+  day: Int,
+) {
+  require are_consecutive(months), 0 <= at < months.size, months[at].first <= day < months[at].end
+  require 0 <= day - first < before.size, before.size == after.size
+
+  spec was = rate_days_in(months[at], first, before, after, day - 1)
+  spec now = rate_days_in(months[at], first, before, after, day)
+  claim now == was + before[day - first] - after[day - first]
+  claim bills_for(months, first, before, after, day)
+    == bills_for(months, first, before, after, day - 1)
+      + months[at].average(now)
+      - months[at].average(was)
+
+  calendar.consecutive_months_are_in_order(months)
+  sum_differs_at(
+    range_list(months[at].first, months[at].end),
+    day - months[at].first,
+    each => rate_on(each, first, before, after, day),
+    each => rate_on(each, first, before, after, day - 1),
+  )
+  prove every i, month in months {
+    if i != at {
+      rate_days_in(month, first, before, after, day)
+        == rate_days_in(month, first, before, after, day - 1)
+    }
+  } by {
+    sum_same(
+      range_list(month.first, month.end),
+      each => rate_on(each, first, before, after, day),
+      each => rate_on(each, first, before, after, day - 1),
+    )
+  }
+
+  sum_differs_at(
+    months,
+    at,
+    month => month.average(rate_days_in(month, first, before, after, day)),
+    month => month.average(rate_days_in(month, first, before, after, day - 1)),
+  )
+}
+
+spec fn are_rates_with(rates: [Int], service: Service, first: Int, kept: [rate.Kept]) -> Bool {
+  rates.size == kept.size and every at, cents in rates {
+    cents == owed.rate_with(service, first + at, kept[at].phones, kept[at].broadband)
+  }
+}
+
+spec fn are_rates_among(
+  rates: [Int],
+  services: [(Text, Service)],
+  service: Service,
+  first: Int,
+) -> Bool {
+  every at, cents in rates { cents == owed.rate_among(services, service, first + at) }
+}
+
+proof fn rates_follow_counts(
+  services: [(Text, Service)],
+  service: Service,
+  first: Int,
+  kept: [rate.Kept],
+  rates: [Int],
+) {
+  require are_kept_from(services, first, kept), are_rates_with(rates, service, first, kept)
+  claim are_rates_among(rates, services, service, first)
+}
+
+spec fn shows_charges(
+  bills: [Int],
+  services: [(Text, Service)],
+  leaving: Service,
+  months: [Month],
+) -> Bool {
+  has_each_day(bills, months)
+    and bills[bills.size - 1] == owed.charges(services, leaving, months)
+    and every at, cents in bills {
+      cents == owed.charges_through(services, leaving, months, months[0].first + at)
+    }
+}
+
+proof fn own_bills_are_right(
+  services: [(Text, Service)],
+  leaving: Service,
+  months: [Month],
+  before: [Int],
+  after: [Int],
+  bills: [Int],
+) {
+  require are_consecutive(months), are_bills_by_last_day(bills, months, before, after)
+  require are_rates_among(before, services, leaving, months[0].first),
+    every cents in after { cents == 0 }
+  claim shows_charges(bills, services, leaving, months)
+
+  first = months[0].first
+  calendar.consecutive_months_are_in_order(months)
+  last_bills_are_for_staying(services, leaving, months, before, after, bills)
+  prove every at, cents in bills {
+    cents == owed.charges_through(services, leaving, months, first + at)
+  } by {
+    prove every month in months {
+      month.average(rate_days_in(month, first, before, after, first + at))
+        == owed.charge_through(services, leaving, month, first + at)
+    } by {
+      sum_same(
+        range_list(month.first, month.end),
+        day => rate_on(day, first, before, after, first + at),
+        day => if day <= first + at { owed.rate_among(services, leaving, day) } else { 0 },
+      )
+    }
+
+    sum_same(
+      months,
+      month => month.average(rate_days_in(month, first, before, after, first + at)),
+      month => owed.charge_through(services, leaving, month, first + at),
+    )
+  }
+}
+
+proof fn last_bills_are_for_staying(
+  services: [(Text, Service)],
+  service: Service,
+  months: [Month],
+  before: [Int],
+  after: [Int],
+  bills: [Int],
+) {
+  require are_consecutive(months), are_bills_by_last_day(bills, months, before, after)
+  require are_rates_among(before, services, service, months[0].first)
+  claim bills[bills.size - 1] == owed.charges(services, service, months)
+
+  first = months[0].first
+  calendar.consecutive_months_are_in_order(months)
+  prove every month in months {
+    rate_days_in(month, first, before, after, first + bills.size - 1)
+      == range_list(month.first, month.end).sum(day => owed.rate_among(services, service, day))
+  }
+
+  sum_same(
+    months,
+    month => month.average(rate_days_in(month, first, before, after, first + bills.size - 1)),
+    month => owed.charge(services, service, month),
+  )
+}
+
+spec fn shows_losses(
+  bills: [Int],
+  services: [(Text, Service)],
+  remaining: [(Text, Service)],
+  other: Service,
+  months: [Month],
+) -> Bool {
+  opaque
+  has_each_day(bills, months) and every at, cents in bills {
+    cents - bills[bills.size - 1]
+      == owed.discounts_lost(services, remaining, other, months, months[0].first + at)
+  }
+}
+
+proof fn other_bills_are_right(
+  services: [(Text, Service)],
+  remaining: [(Text, Service)],
+  other: Service,
+  months: [Month],
+  before: [Int],
+  after: [Int],
+  bills: [Int],
+) {
+  require are_consecutive(months), are_bills_by_last_day(bills, months, before, after)
+  require are_rates_among(before, services, other, months[0].first)
+  require are_rates_among(after, remaining, other, months[0].first)
+  claim shows_losses(bills, services, remaining, other, months)
+
+  first = months[0].first
+  calendar.consecutive_months_are_in_order(months)
+  last_bills_are_for_staying(services, other, months, before, after, bills)
+  prove every at, cents in bills {
+    cents - bills[bills.size - 1]
+      == owed.discounts_lost(services, remaining, other, months, first + at)
+  } by {
+    prove every month in months {
+      month.average(rate_days_in(month, first, before, after, first + at))
+        == owed.charge_if_left(services, remaining, other, month, first + at)
+    } by {
+      sum_same(
+        range_list(month.first, month.end),
+        day => rate_on(day, first, before, after, first + at),
+        day => if day <= first + at {
+          owed.rate_among(services, other, day)
+        } else {
+          owed.rate_among(remaining, other, day)
+        },
+      )
+    }
+
+    sum_same(
+      months,
+      month => month.average(rate_days_in(month, first, before, after, first + at)),
+      month => owed.charge_if_left(services, remaining, other, month, first + at),
+    )
+  }
+}
+
+spec fn are_right(costs: Costs, services: [(Text, Service)], which: Int, months: [Month]) -> Bool {
+  if not (0 <= which < services.size) { return false }
+  remaining = services.without(which)
+  shows_charges(costs.own, services, services[which].1, months)
+    and costs.others.size == remaining.size
+    and every at in 0..remaining.size {
+      costs.others[at].0 == remaining[at].0
+        and shows_losses(costs.others[at].1, services, remaining, remaining[at].1, months)
+    }
+}
+
+spec fn loss_at(bills: [Int], at: Int) -> Int { (bills.get(at) else 0) - (bills.last() else 0) }
+
+spec fn is_read_from(quote: Quote, costs: Costs, at: Int) -> Bool {
+  opaque
+  costs.own.get(at) == quote.charges_cents
+    and quote.discounts_lost_cents == costs.others.sum(((_, bills)) => loss_at(bills, at))
+    and every (id, bills) in costs.others {
+      loss_at(bills, at) == 0 or any loss in quote.discounts_lost {
+        loss.service == id and loss.cents == loss_at(bills, at)
+      }
+    }
+    and every loss in quote.discounts_lost {
+      any (id, bills) in costs.others { loss.service == id and loss.cents == loss_at(bills, at) }
+    }
+}
+
+proof fn right_costs_make_a_right_quote(
+  quote: Quote,
+  costs: Costs,
+  household: Household,
+  which: Int,
+  months: [Month],
+) {
+  require are_right(costs, household.services, which, months)
+  require is_read_from(quote, costs, quote.last_day.day_number() - months[0].first)
+  claim has_right_costs(quote, household.services, which, months)
+
+  (last_day, remaining) = (quote.last_day.day_number(), household.services.without(which))
+  prove 0 <= last_day - months[0].first < costs.own.size
+  prove every at in 0..remaining.size {
+    loss_at(costs.others[at].1, last_day - months[0].first)
+      == owed.discounts_lost(household.services, remaining, remaining[at].1, months, last_day)
+  }
+}
