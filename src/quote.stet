@@ -68,6 +68,20 @@ pub spec fn has_right_costs(
     }
 }
 
+// Notice on any day through `give_notice_by` is soon enough, and has the fee that was quoted.
+pub spec fn holds_until_its_deadline(quote: Quote, leaving: Service, today: Int) -> Bool {
+  opaque
+  (last_day, latest) = (quote.last_day.day_number(), quote.give_notice_by.day_number())
+  today <= latest and every given in today..=latest {
+    leaving.allows(given, last_day)
+      and if leaving.has_no_announcement_after(today) {
+        owed.exit_fee(leaving, given, last_day) == quote.exit_fee_cents
+      } else {
+        true
+      }
+  }
+}
+
 // Quotes for dropping the service at position `which`. `months` begins with today's month.
 pub fn compare(household: Household, which: Size, today: Day, months: [Month]) -> Comparison {
   require which < household.services.size, months.size >= 1, months[0].first <= today
@@ -79,6 +93,10 @@ pub fn compare(household: Household, which: Size, today: Day, months: [Month]) -
       has_right_costs(quote, household.services, which, months)
         and quote.exit_fee_cents == owed.exit_fee(dropped, today, quote.last_day.day_number())
     }
+  }
+
+  claim if succeeds {
+    every quote in result.quotes { holds_until_its_deadline(quote, dropped, today) }
   }
 
   claim if succeeds {
@@ -142,7 +160,18 @@ pub fn compare(household: Household, which: Size, today: Day, months: [Month]) -
   costs = costs_of_dropping(household, which, months)
   var quotes = List<Quote>(), latest_notice = today
   for last_day in leaving.earliest_last_day(today)..end {
-    while leaving.earliest_last_day(latest_notice + 1) <= last_day { latest_notice += 1 }
+    invariant latest_notice >= today
+      and every given in today..=latest_notice { leaving.allows(given, last_day) }
+    invariant every earlier in quotes { holds_until_its_deadline(earlier, leaving, today) }
+
+    while leaving.earliest_last_day(latest_notice + 1) <= last_day {
+      invariant latest_notice >= today
+        and every given in today..=latest_notice { leaving.allows(given, last_day) }
+
+      latest_notice += 1
+    }
+
+    prove every given in today..=latest_notice { leaving.allows(given, last_day + 1) }
     quote =
       quote_for(leaving, Notice { given: today, last_day }, latest_notice, costs, last_day - first)
     proof right_costs_make_a_right_quote(quote, costs, household, which, months)
@@ -171,10 +200,12 @@ fn quote_for(
 ) -> Quote {
   claim result.last_day.day_number() == notice.last_day and is_read_from(result, costs, at)
   claim result.exit_fee_cents == owed.exit_fee(leaving, notice.given, notice.last_day)
+  claim if notice.given <= latest_notice
+      and every given in notice.given..=latest_notice { leaving.allows(given, notice.last_day) } {
+    holds_until_its_deadline(result, leaving, notice.given)
+  }
 
-  discounts_lost = costs.others
-    .map(((service, bills)) => Loss { service, cents: bills[at] - bills[bills.size - 1] })
-    .filter(loss => loss.cents != 0)
+  discounts_lost = losses_at(costs, at)
   (charges_cents, exit_fee_cents) = (costs.own[at], leaving.exit_fee(notice))
   discounts_lost_cents = discounts_lost.sum(loss => loss.cents)
   Quote {
@@ -188,8 +219,24 @@ fn quote_for(
   }
 }
 
+fn losses_at(costs: Costs, at: Size) -> List<Loss> {
+  claim are_losses_at(result, costs, at)
+
+  costs.others
+    .map(((service, bills)) => Loss { service, cents: bills[at] - bills[bills.size - 1] })
+    .filter(loss => loss.cents != 0)
+}
+
 // If it's a free window that waives the fee, notice can't wait until that has closed.
 fn deadline(leaving: Service, notice: Notice, latest_notice: Day) -> Day {
+  claim min(notice.given, latest_notice) <= result <= latest_notice
+  claim if leaving.has_no_announcement_after(notice.given) {
+    every given in notice.given..=result {
+      owed.exit_fee(leaving, given, notice.last_day)
+        == owed.exit_fee(leaving, notice.given, notice.last_day)
+    }
+  }
+
   closes = leaving.free_through(notice.given) else return latest_notice
   is_waived = leaving.exit_fee(Notice { ..notice, given: closes + 1 }) > 0
   if is_waived { min(closes, latest_notice) } else { latest_notice }

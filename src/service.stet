@@ -95,6 +95,11 @@ pub spec fn Service.has_free_notice(self) -> Bool {
   @notice is some(notice) and is_in_window(@increases, notice.given)
 }
 
+// `raise_price` sees to this, unless the clock is set back.
+pub spec fn Service.has_no_announcement_after(self, today: Int) -> Bool {
+  every increase in @increases { increase.announced <= today }
+}
+
 pub Service is store.Row
 
 pub fn Service.new(label: Name, first_deal: Deal) -> Service {
@@ -134,6 +139,10 @@ pub fn Service.runs_on(self, day: Day) -> Bool {
 // longest.
 pub fn Service.free_through(self, day: Day) -> Day? {
   claim (result is not none) == is_in_window(@increases, day)
+  claim if result is some(last) {
+    @increases.any(each => each.is_open_on(day) and each.free_through == last)
+      and every each in @increases { not each.is_open_on(day) or each.free_through <= last }
+  }
 
   @increases
     .filter(increase => increase.is_open_on(day))
@@ -149,14 +158,29 @@ pub fn Service.commitment_end(self, deal: Deal) -> Int {
   commitment.end_of(deal.start, deal.term_days(), @suspensions)
 }
 
+// Whether `last_day` leaves enough notice.
+pub spec fn Service.allows(self, given: Int, last_day: Int) -> Bool {
+  opaque
+  at = @deals.find_last_where(deal => deal.start <= given) else 0
+  last_day >= max(given + @deals[at].offer.notice_days, @deals[0].start)
+    or any coming in @deals[at + 1..] { last_day >= coming.start + coming.offer.notice_days }
+}
+
 // The notice period is that of the deal in force on the day that notice is given. But giving it
 // sooner never keeps a customer longer than waiting for an upgrade with a shorter period would.
 pub fn Service.earliest_last_day(self, given: Day) -> Day {
   claim max(given, @start()) <= result <= max(given + @deal_on(given).offer.notice_days, @start())
+  claim every last_day: Day { (last_day >= result) == @allows(given, last_day) }
 
   at = @deal_index_on(given)
   var earliest = max(given + @deals[at].offer.notice_days, @start())
-  for coming in @deals[at + 1..] {
+  spec usual = earliest
+  for done, coming in @deals[at + 1..] {
+    invariant earliest <= usual
+      and every each in @deals[at + 1..][..done] { earliest <= each.start + each.offer.notice_days }
+    invariant earliest == usual
+      or any each in @deals[at + 1..] { earliest == each.start + each.offer.notice_days }
+
     earliest = min(earliest, coming.start + coming.offer.notice_days)
   }
 

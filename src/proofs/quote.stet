@@ -266,18 +266,22 @@ spec fn are_right(costs: Costs, services: [(Text, Service)], which: Int, months:
 
 spec fn loss_at(bills: [Int], at: Int) -> Int { (bills.get(at) else 0) - (bills.last() else 0) }
 
-spec fn is_read_from(quote: Quote, costs: Costs, at: Int) -> Bool {
+spec fn are_losses_at(losses: [Loss], costs: Costs, at: Int) -> Bool {
   opaque
-  costs.own.get(at) == quote.charges_cents
-    and quote.discounts_lost_cents == costs.others.sum(((_, bills)) => loss_at(bills, at))
+  losses.sum(loss => loss.cents) == costs.others.sum(((_, bills)) => loss_at(bills, at))
     and every (id, bills) in costs.others {
-      loss_at(bills, at) == 0 or any loss in quote.discounts_lost {
-        loss.service == id and loss.cents == loss_at(bills, at)
-      }
+      loss_at(bills, at) == 0
+        or any loss in losses { loss.service == id and loss.cents == loss_at(bills, at) }
     }
-    and every loss in quote.discounts_lost {
+    and every loss in losses {
       any (id, bills) in costs.others { loss.service == id and loss.cents == loss_at(bills, at) }
     }
+}
+
+spec fn is_read_from(quote: Quote, costs: Costs, at: Int) -> Bool {
+  costs.own.get(at) == quote.charges_cents
+    and are_losses_at(quote.discounts_lost, costs, at)
+    and quote.discounts_lost_cents == quote.discounts_lost.sum(loss => loss.cents)
 }
 
 proof fn right_costs_make_a_right_quote(
