@@ -8,6 +8,7 @@
 // - A suspension extends a commitment by more or less than its days. See `commitment.end_of`.
 // - A bill jumps with no reason given. A `Bill` can't be made unless its reasons add up.
 // - A quote doesn't add up, or the cheapest isn't. See the claims on `quote.compare`.
+// - A customer who takes a quote is billed something else. promises.stet rules that out.
 // - Someone reads a household that isn't theirs, and isn't an agent. The claim below rules that
 //   out.
 
@@ -24,6 +25,7 @@ import ./access { Role }
 import ./accounts
 import ./offer_routes
 import ./projection_routes
+import ./promises
 import ./service_routes
 import ./state { database }
 

@@ -97,6 +97,11 @@ pub spec fn total(services: [(Text, Service)], month: Month) -> Int {
   services.sum(((_, service)) => billed(services, service, month))
 }
 
+pub spec fn total_over(services: [(Text, Service)], months: [Month]) -> Int {
+  opaque
+  months.sum(month => total(services, month))
+}
+
 pub spec fn charges(services: [(Text, Service)], service: Service, months: [Month]) -> Int {
   opaque
   months.sum(month => charge(services, service, month))

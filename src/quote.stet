@@ -199,6 +199,8 @@ fn quote_for(
   at: Size,
 ) -> Quote {
   claim result.last_day.day_number() == notice.last_day and is_read_from(result, costs, at)
+  claim result.total_cents
+    == result.charges_cents + result.exit_fee_cents + result.discounts_lost_cents
   claim result.exit_fee_cents == owed.exit_fee(leaving, notice.given, notice.last_day)
   claim if notice.given <= latest_notice
       and every given in notice.given..=latest_notice { leaving.allows(given, notice.last_day) } {
