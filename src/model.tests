@@ -3,6 +3,7 @@
 import random
 import time { Date }
 import ./commitment { Suspension }
+import ./jump { Cause }
 import ./offer { Condition, Discount, Kind, Offer }
 import ./samples
 import ./service { Deal, Notice, PriceIncrease, Service }
@@ -92,9 +93,7 @@ fn deal_of(line: Service, day: Int) -> Deal {
   line.deals.filter(deal => deal.start <= day).max_by(deal => deal.start) else panic("too early")
 }
 
-fn monthly_rate(services: [Service], which: Int, day: Int) -> Int {
-  line = services[which]
-  if not is_served(line, day) { return 0 }
+fn price_before_discounts(line: Service, day: Int) -> Int {
   deal = deal_of(line, day)
   var cents: Int = deal.offer.monthly_cents
   for increase in line.increases {
@@ -103,23 +102,31 @@ fn monthly_rate(services: [Service], which: Int, day: Int) -> Int {
     }
   }
 
-  for discount in deal.offer.discounts {
-    if discount.months is some(months) and plus_months(deal.start, months) <= day { continue }
-    if discount.requires is some(condition) {
-      var others = 0
-      for at, other in services {
-        if at != which and is_kept(other, day) and other.deals[0].offer.kind == condition.kind {
-          others += 1
-        }
-      }
+  cents
+}
 
-      if others < condition.count { continue }
+fn has_expired(discount: Discount, deal: Deal, day: Int) -> Bool {
+  discount.months is some(months) and plus_months(deal.start, months) <= day
+}
+
+fn is_earned(services: [Service], which: Int, discount: Discount, day: Int) -> Bool {
+  if has_expired(discount, deal_of(services[which], day), day) { return false }
+  condition = discount.requires else return true
+  var others = 0
+  for at, other in services {
+    if at != which and is_kept(other, day) and other.deals[0].offer.kind == condition.kind {
+      others += 1
     }
-
-    cents -= discount.monthly_cents
   }
 
-  max(cents, 0)
+  others >= condition.count
+}
+
+fn monthly_rate(services: [Service], which: Int, day: Int) -> Int {
+  line = services[which]
+  if not is_served(line, day) { return 0 }
+  earned = deal_of(line, day).offer.discounts.filter(each => is_earned(services, which, each, day))
+  max(price_before_discounts(line, day) - earned.sum(discount => discount.monthly_cents), 0)
 }
 
 pub fn exit_fee(line: Service) -> Int {
@@ -144,4 +151,54 @@ pub fn billed(services: [Service], which: Int, first: Int) -> Int {
   is_last_bill = services[which].notice is some(notice) and first <= notice.last_day < end
   fee = if is_last_bill { exit_fee(services[which]) } else { 0 }
   (sum.mul_div(1, end - first, :half_up) else panic("too large")) + fee
+}
+
+// Something that moves a monthly rate by `cents`. Its explanation has to have the `words`.
+pub data Event { cause: Cause, cents: Int, words: Text }
+
+// What the deal's first `count` discounts take off between them.
+fn saved_by(services: [Service], which: Int, count: Int, day: Int) -> Int {
+  earned = deal_of(services[which], day).offer.discounts[..count]
+    .filter(each => is_earned(services, which, each, day))
+  min(earned.sum(discount => discount.monthly_cents), price_before_discounts(services[which], day))
+}
+
+// Why a service's rate on `day` differs from the day before.
+pub fn events_on(services: [Service], which: Int, day: Int) -> List<Event> {
+  line = services[which]
+  cents = monthly_rate(services, which, day) - monthly_rate(services, which, day - 1)
+  if day == line.deals[0].start { return [Event { cause: :started, cents, words: "starts" }] }
+  if line.notice?.last_day == day - 1 {
+    return [Event { cause: :ended, cents, words: "has ended" }]
+  }
+
+  if not is_served(line, day) {
+    return [Event { cause: :suspended, cents, words: "is suspended" }]
+  }
+
+  if not is_served(line, day - 1) { return [Event { cause: :resumed, cents, words: "resumes" }] }
+  deal = deal_of(line, day)
+  if deal.start == day {
+    return [Event { cause: :upgraded, cents, words: "moves to" }]
+  }
+
+  rise = price_before_discounts(line, day) - price_before_discounts(line, day - 1)
+  var events: List<Event> = [Event { cause: :price_increased, cents: rise, words: "goes up" }]
+  for at, discount in deal.offer.discounts {
+    was = saved_by(services, which, at + 1, day - 1) - saved_by(services, which, at, day - 1)
+    now = saved_by(services, which, at + 1, day) - saved_by(services, which, at, day)
+    cause: Cause = if has_expired(discount, deal, day) {
+      :discount_expired
+    } else if not is_earned(services, which, discount, day) {
+      :discount_lost
+    } else if not is_earned(services, which, discount, day - 1) {
+      :discount_gained
+    } else {
+      :discount_resized
+    }
+
+    events.push(Event { cause, cents: was - now, words: discount.name })
+  }
+
+  events
 }
