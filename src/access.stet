@@ -84,6 +84,11 @@ pub fn viewer_for(caller: http.SignedIn<Text>, members: Members, household: Str)
     result.reader.owner == caller.id or may(caller.role, :serve_households)
   }
 
+  claim succeeds
+    == ((household == caller.id or may(caller.role, :serve_households))
+      and members.get(household) is not none)
+  claim if succeeds { result.reader.owner == household }
+
   if household != caller.id and not may(caller.role, :serve_households) { fail error.not_found() }
   _ = error.found(members.get(household))
   Viewer { reader: private_rows.read_as(household) }

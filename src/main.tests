@@ -3,7 +3,7 @@ import json
 import tasks
 import server/access_test { Customer }
 import server/request_search
-import server/scenarios { Reply, TestClient, anonymous, as_user, day, wait }
+import server/scenarios { Reply, TestClient, anonymous, as_user, day, served_routes, wait }
 import ./offer { Offer }
 import ./samples
 
@@ -355,26 +355,95 @@ test "no sequence of requests breaks a rule or panics" (seed: request_search.See
   request_search.run(with_server, seed, set_up_customer)
 }
 
-// server/two_worlds would find the routes by itself, but it keeps every reply, and the bills and
-// quotes are more than it can hold.
-test "an outsider can't tell a real household or service from a made-up one" with scenarios {
+// The ids of a household and of one of its services.
+data Ids { household: Text, service: Text }
+
+// Sells a service that has a record of each kind dated 2027-03-01.
+fn Shop.sell_with_history(self, offer: Offer, has_notice: Bool) -> Ids {
+  line = @sell(offer)
+  expect @agent.post("{line}/upgrades", new_upgrade(@define(offer), "2027-03-01")).status() == 200
+  expect @agent.post("{line}/suspensions", fortnight.replace("-07-", "-03-")).status() == 200
+  expect @agent.post("{line}/price-increases", increase).status() == 200
+  if has_notice { expect @agent.post("{line}/notice", `{}`).status() == 200 }
+  Ids {
+    household: @home.trim_prefix("/households/"),
+    service: line.trim_prefix("{@home}/services/"),
+  }
+}
+
+// Each way to fill in a route with the ids that are asked about, or with the asker's own.
+fn paths_for(route: Str, asked: Ids, own: Ids) -> List<Text> {
+  var paths: List<Text> = [""]
+  for segment in route.trim_prefix("/").split('/') {
+    values: List<Text> = match segment {
+      ":household" => [asked.household, own.household]
+      ":on" => ["2027-03-01"]
+      _ if segment.starts_with(":") => [asked.service, asked.household, own.service]
+      else => [segment]
+    }
+
+    paths = paths.flat_map(path => values.map(value => "{path}/{value}"))
+  }
+
+  paths
+}
+
+fn replies_to(clients: [TestClient], method: Str, paths: [Text], bodies: [Text]) -> List<Text> {
+  var replies = List<Text>()
+  for client in clients {
+    for path in paths {
+      for body in bodies {
+        reply = client.call(method, path, body)
+        replies.push("{reply.status()} {reply.body}")
+      }
+    }
+  }
+
+  replies
+}
+
+// This finds each route by itself. server/two_worlds would too, but with three ids in a path it
+// sends more requests than a test can hold.
+test "an outsider can't tell a real household or service from a made-up or deleted one"
+    with scenarios {
+  set_time_limit(5m)
+  has_notice = each(false, true)
   with_server(() => {
-    shop = open_shop()
-    (line, bo) = (shop.sell(samples.phone()), sign_up("bo"))
-    pairs = [
-      ("{shop.home}/services", "/households/nobody/services"),
-      ("{shop.home}/bills", "/households/nobody/bills"),
-      ("{line}/quotes", "{shop.home}/services/nothing/quotes"),
-      (copy line, "{shop.home}/services/nothing"),
+    // Bo's Bundle discount would apply if it counted Ann's phone line.
+    (ann, bo) = (open_shop("ann"), open_shop("bo"))
+    own = bo.sell_with_history(samples.broadband(), has_notice)
+    outsiders = [bo.customer, ann.product, anonymous()]
+    made_up = Ids { household: "nobody", service: "nothing" }
+    offer_id = ann.define(samples.phone())
+    samples_to_send: List<Text> = [
+      new_service("New", offer_id),
+      new_upgrade(offer_id, "2027-04-01"),
+      fortnight,
+      increase,
+      `{"role":"agent"}`,
+      `{}`,
     ]
 
-    for outsider in [bo, shop.product, anonymous()] {
-      for (real, made_up) in pairs {
-        for method in ["GET", "DELETE"] {
-          (first, second) = (outsider.call(method, real, ""), outsider.call(method, made_up, ""))
-          expect first.status() == second.status() and first.body == second.body
-        }
+    for (method, route) in served_routes() {
+      if method != "GET" and not route.has(':') { continue }
+      bodies: List<Text> = if method is "GET" | "DELETE" { [""] } else { samples_to_send }
+      real = ann.sell_with_history(samples.phone(), has_notice)
+      (real_paths, made_up_paths) = (paths_for(route, real, own), paths_for(route, made_up, own))
+      seen = replies_to(outsiders, method, real_paths, bodies)
+      expect replies_to(outsiders, method, made_up_paths, bodies) == seen
+
+      // An agent can tell. If this fails for a new route, add a body for it above.
+      if route.contains(":household") {
+        expect replies_to([ann.agent], method, real_paths[..1], bodies)
+          != replies_to([ann.agent], method, made_up_paths[..1], bodies)
       }
+
+      while ann.services().int_at("services.size") > 0 {
+        id = ann.services().text_at("services.0.id")
+        expect ann.agent.delete("{ann.home}/services/{id}").status() == 204
+      }
+
+      expect replies_to(outsiders, method, real_paths, bodies) == seen
     }
   })
 }
