@@ -279,6 +279,37 @@ test "a customer who takes a quote is billed just what it said" with scenarios {
   })
 }
 
+test "a window's last day is free in the quotes and on the bill, and the next day isn't"
+    with scenarios {
+  // 180.00 * 264 / 365
+  (days_waited, last_day, fee) = each((10, "2027-04-10", 0), (11, "2027-04-11", 13019))
+  with_server(() => {
+    shop = open_shop()
+    line = shop.sell(samples.phone())
+    short = increase.replace("}", `,"free_through":"2027-03-11"}`)
+    expect shop.agent.post("{line}/price-increases", short).status() == 200
+    wait(day * days_waited)
+
+    found = shop.customer.get("{line}/quotes?months=2")
+    expect found.text_at("costs_from") == "2027-03-01"
+      and found.text_at("costs_through") == "2027-04-30"
+    expect found.text_at("quotes.0.last_day") == last_day
+    expect found.int_at("quotes.0.exit_fee_cents") == fee
+
+    expect shop.agent.post("{line}/notice", `{}`).int_at("notice.exit_fee_cents") == fee
+    expect shop.two_years_of_bills() == found.int_at("quotes.0.charges_cents") + fee
+  })
+}
+
+test "the quotes are for the service in the path" with scenarios {
+  with_server(() => {
+    shop = open_shop()
+    (line, fiber) = (shop.sell(samples.phone()), shop.sell(samples.broadband()))
+    expect shop.customer.get("{line}/quotes?months=1").text_at("label") == "Talk"
+    expect shop.customer.get("{fiber}/quotes?months=1").text_at("label") == "Fiber"
+  })
+}
+
 // This runs many times, with a crash, a power loss or a bad disk at each write in turn.
 test "whatever fails, an acknowledged record is kept and a retry doesn't save it twice"
     with scenarios {

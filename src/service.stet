@@ -35,6 +35,8 @@ pub data Deal { start: Day, offer: Offer }
 
 // The length of the minimum term, before any suspension.
 pub fn Deal.term_days(self) -> Size {
+  claim @start + result == calendar.months_later(@start, @offer.minimum_term_months)
+
   calendar.months_after(@start, @offer.minimum_term_months) - @start
 }
 
@@ -281,6 +283,13 @@ pub fn Service.raise_price(edit self, new: PriceIncrease, today: Day) {
 }
 
 pub fn Service.remove_increase(edit self, announced: Day) {
+  claim if fails { @increases == old @increases }
+  claim if succeeds {
+    any at, removed in old @increases {
+      removed.announced == announced and @increases == (old @increases).without(at)
+    }
+  }
+
   at = @increases.find_where(other => other.announced == announced) else fail Refusal.not_recorded
   var remaining = copy @increases
   _ = remaining.remove(at)
