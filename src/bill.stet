@@ -45,10 +45,6 @@ pub fn for_month(household: Household, month: Month) -> Bill {
       == household.services[..done].sum(((_, each)) => owed.billed(household.services, each, month))
 
     rates = List.filled_by(kept.size, at => rate.on(previous.first + at, service, kept[at]))
-    prove every at in 0..rates.size {
-      rates[at].exact_cents() == owed.rate_among(household.services, service, previous.first + at)
-    }
-
     proof rates_make_the_bill(household, service, month, rates[previous.days()..])
     previous_total += lines_for(id, service, previous, rates[..previous.days()])
       .sum(line => line.cents)
@@ -118,7 +114,6 @@ fn lines_for(id: Str, service: Service, month: Month, rates: [Rate]) -> List<Lin
 
   var lines = List<Line>(), rate_days = 0
   tallies = tallies_of(rates)
-  prove month.average(0) == 0
   for (deal, part), tally in tallies {
     invariant lines.sum(line => line.cents) == month.average(rate_days)
 
@@ -151,7 +146,4 @@ proof fn rates_make_the_bill(household: Household, service: Service, month: Mont
 
   claim month.average(rates.sum(rate => rate.exact_cents())) + owed.exit_fee_in(service, month)
     == owed.billed(household.services, service, month)
-
-  prove rates.sum(rate => rate.exact_cents()) == range_list(month.first, month.end)
-    .sum(day => owed.rate_among(household.services, service, day))
 }

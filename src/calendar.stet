@@ -12,7 +12,6 @@ pub fn day_of(moment: Moment) -> Day { time.date(moment).day_number() }
 pub fn date_of(day: Day) -> Date {
   claim result.day_number() == day
 
-  proof time.date_round_trip_from_day(day)
   Date.from_day_number(day)
 }
 
@@ -38,7 +37,6 @@ pub fn months_after(day: Day, months: Size) -> Day {
     == min(day_of_month(day), time.days_in_month(date_of(result).year, date_of(result).month))
 
   later = date_of(day).plus_months(months) else panic("dates stay far from the year 9999")
-  proof time.epoch_day_round_trip(later)
   later.day_number()
 }
 
@@ -55,9 +53,6 @@ pub fn month_of(day: Day) -> Month {
 
   first = date_of(day).with_day(1).day_number()
   end = months_after(first, 1)
-  proof time.epoch_day_round_trip(date_of(day).with_day(1))
-  proof days_are_in_calendar_order(day, first)
-  proof days_are_in_calendar_order(day, end)
   Month { first, end }
 }
 
@@ -68,10 +63,7 @@ pub fn Month.name(self) -> YearMonth { date_of(@first).year_month() }
 pub fn Month.previous(self) -> Month {
   claim result.end == @first
 
-  earlier = month_of(@first - 1)
-  proof days_are_in_calendar_order(earlier.first, @first)
-  proof days_are_in_calendar_order(earlier.end, @first)
-  earlier
+  month_of(@first - 1)
 }
 
 pub spec fn are_consecutive(months: [Month]) -> Bool {
@@ -84,16 +76,7 @@ pub fn Month.onward(self, count: Size) -> List<Month> {
   claim every at, month in result { month_number(month.first) == month_number(@first) + at }
   claim count == 0 or result[0].first == @first
 
-  months = List.filled_by(count, later => month_of(months_after(@first, later)))
-  prove every at in 1..count { months[at].first == months[at - 1].end } by {
-    days_are_in_calendar_order(months[at].first, months[at - 1].end)
-  }
-
-  prove if count > 0 { months[0].first == @first } by {
-    days_are_in_calendar_order(months[0].first, @first)
-  }
-
-  months
+  List.filled_by(count, later => month_of(months_after(@first, later)))
 }
 
 // The average of a month's daily rates, to the nearest cent.
@@ -108,18 +91,6 @@ pub fn Month.prorate(self, rate_days: Int) -> Int {
   claim -@days() < 2 * (result * @days() - rate_days) <= @days()
 
   (2 * rate_days + @days()).floor_div(2 * @days())
-}
-
-pub proof fn days_are_in_calendar_order(a: Day, b: Day) {
-  claim (a < b)
-    == (month_number(a) < month_number(b)
-      or month_number(a) == month_number(b) and day_of_month(a) < day_of_month(b))
-  claim (a == b) == (month_number(a) == month_number(b) and day_of_month(a) == day_of_month(b))
-
-  time.date_round_trip_from_day(a)
-  time.date_round_trip_from_day(b)
-  time.epoch_day_is_monotonic(time.date_of_epoch_day(a), time.date_of_epoch_day(b))
-  time.epoch_day_is_monotonic(time.date_of_epoch_day(b), time.date_of_epoch_day(a))
 }
 
 pub proof fn consecutive_months_are_in_order(months: [Month]) {

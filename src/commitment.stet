@@ -121,8 +121,5 @@ pub proof fn one_suspension_adds_its_days(
       prove suspended_in(others, start, end_without)
         == suspended_in(others, start, end) + suspended_in(others, end, end_without - 1)
     }
-
-    prove end >= end_without
-    prove suspended_in(others, start, end) == suspended_in(others, start, end_without)
   }
 }

@@ -54,8 +54,6 @@ pub proof fn each_loss_is_a_cost(
   require has_right_costs(quote, services, which, months)
   claim every loss in quote.discounts_lost { loss.cents >= 0 }
 
-  prove which < services.size
-
   (remaining, last_day) = (services.without(which), quote.last_day.day_number())
   prove every (_, other) in remaining {
     owed.discounts_lost(services, remaining, other, months, last_day) >= 0

@@ -278,8 +278,6 @@ fn costs_of_dropping(household: Household, which: Size, months: [Month]) -> Cost
     (before, after) =
       (daily_rates(other, first, kept_before), daily_rates(other, first, kept_after))
     bills = bills_by_last_day(months, before, after)
-    proof rates_follow_counts(household.services, other, first, kept_before, before)
-    proof rates_follow_counts(remaining.services, other, first, kept_after, after)
     proof other_bills_are_right(
       household.services, remaining.services, other, months, before, after, bills,
     )
@@ -303,14 +301,12 @@ fn bills_by_last_day(months: [Month], before: [Int], after: [Int]) -> List<Int> 
   claim are_bills_by_last_day(result, months, before, after)
 
   first = months[0].first
-  proof calendar.consecutive_months_are_in_order(months)
   sums_after = months.map(month => after[month.first - first..month.end - first].sum())
   prove every at, month in months {
     sums_after[at] == rate_days_in(month, first, before, after, first - 1)
       and sums_after[at] == rate_days_in(month, first, before, after, month.first - 1)
   } by {
     month_after_last_day(month, first, before, after, first - 1)
-    month_after_last_day(month, first, before, after, month.first - 1)
   }
 
   var total = 0, totals = List<Int>()
@@ -334,9 +330,6 @@ fn bills_by_last_day(months: [Month], before: [Int], after: [Int]) -> List<Int> 
       invariant totals.size == day
       invariant rate_days == rate_days_in(month, first, before, after, first + day - 1)
       invariant total == bills_for(months, first, before, after, first + day - 1)
-      invariant every earlier, each in totals {
-        each == bills_for(months, first, before, after, first + earlier)
-      }
 
       proof one_day_later(months, at, first, before, after, first + day)
       moved = rate_days + before[day] - after[day]

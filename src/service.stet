@@ -204,7 +204,6 @@ pub fn Service.exit_fee(self, notice: Notice) -> Int {
   term_days = deal.term_days()
   days_left = commitment.days_left(deal.start, term_days, @suspensions, notice.last_day)
   prove deal == owed.deal_in_force(self, notice.last_day)
-  prove term_days == calendar.months_later(deal.start, deal.offer.minimum_term_months) - deal.start
   if days_left == 0 { return 0 }
   prove days_left == term_days - commitment.served_in(@suspensions, deal.start, notice.last_day + 1)
   prove owed.exit_fee(self, notice.given, notice.last_day)

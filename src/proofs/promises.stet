@@ -45,19 +45,6 @@ proof fn notice_changes_a_count(
     }
 }
 
-proof fn notice_ends_a_rate(
-  was: Service,
-  now: Service,
-  notice: Notice,
-  day: Int,
-  phones: Int,
-  broadband: Int,
-) {
-  require gains_notice(was, now, notice)
-  claim owed.rate_with(now, day, phones, broadband)
-    == if day <= notice.last_day { owed.rate_with(was, day, phones, broadband) } else { 0 }
-}
-
 proof fn notice_changes_its_own_bill(
   before: [(Text, Service)],
   after: [(Text, Service)],
@@ -80,21 +67,7 @@ proof fn notice_changes_its_own_bill(
   } by {
     notice_changes_a_count(before, after, which, notice, :phone, day)
     notice_changes_a_count(before, after, which, notice, :broadband, day)
-    notice_ends_a_rate(
-      was,
-      now,
-      notice,
-      day,
-      owed.count_kept(after, :phone, day),
-      owed.count_kept(after, :broadband, day),
-    )
   }
-
-  sum_same(
-    days,
-    day => owed.rate_among(after, now, day),
-    day => if day <= notice.last_day { owed.rate_among(before, was, day) } else { 0 },
-  )
 }
 
 proof fn notice_changes_another_bill(
@@ -124,16 +97,6 @@ proof fn notice_changes_another_bill(
     notice_changes_a_count(before, after, which, notice, :phone, day)
     notice_changes_a_count(before, after, which, notice, :broadband, day)
   }
-
-  sum_same(
-    days,
-    day => owed.rate_among(after, other, day),
-    day => if day <= notice.last_day {
-      owed.rate_among(before, other, day)
-    } else {
-      owed.rate_among(remaining, other, day)
-    },
-  )
 }
 
 proof fn a_fee_is_billed_once(was: Service, now: Service, notice: Notice, months: [Month]) {

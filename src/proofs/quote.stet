@@ -40,9 +40,6 @@ proof fn month_after_last_day(
   require last_day < month.first, first <= month.first, month.end <= first + after.size
   claim rate_days_in(month, first, before, after, last_day)
     == after[month.first - first..month.end - first].sum()
-
-  prove range_list(month.first, month.end).sum(day => rate_on(day, first, before, after, last_day))
-    == after[month.first - first..month.end - first].sum()
 }
 
 proof fn one_day_later(
@@ -83,13 +80,6 @@ proof fn one_day_later(
       each => rate_on(each, first, before, after, day - 1),
     )
   }
-
-  sum_differs_at(
-    months,
-    at,
-    month => month.average(rate_days_in(month, first, before, after, day)),
-    month => month.average(rate_days_in(month, first, before, after, day - 1)),
-  )
 }
 
 spec fn are_rates_with(rates: [Int], service: Service, first: Int, kept: [rate.Kept]) -> Bool {
@@ -244,12 +234,6 @@ proof fn other_bills_are_right(
         },
       )
     }
-
-    sum_same(
-      months,
-      month => month.average(rate_days_in(month, first, before, after, first + at)),
-      month => owed.charge_if_left(services, remaining, other, month, first + at),
-    )
   }
 }
 
