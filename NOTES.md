@@ -26,7 +26,7 @@ The spec is a short brief. Each of these has the answer that the program takes f
    leave on that date, my bills come to just what it said.
 4. The date that I'm told is cheapest is the cheapest.
 5. Every jump in my bill is explained, to the cent.
-6. The deal that I signed doesn't change when the offers do.
+6. The deal that I signed doesn't change when the offers do, or when anything else is recorded.
 7. Only I and the agents can see my household, only agents can change it, and only product staff
    can define offers. An admin counts as both kinds of staff.
 

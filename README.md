@@ -81,25 +81,53 @@ known change if that's later, up to 120 months. NOTES.md has the finer rules.
 
 ## What's proved, and what's only tested
 
-Proved:
-- The exit fee for notice given in a free window is zero, and so is the fee in every quote made
-  during one. While such a notice stands, no edit to the service takes its window away.
-- A commitment lasts for its term plus exactly the days suspended before it ends. There's no fee
-  once it has been served, and the fee is never more than that of the whole term.
-- A quote's total is the sum of its parts, and no quote costs less than the one called cheapest.
-- A bill's total is the sum of its lines, and discounts never take a service's rate below zero.
-- Only product staff and admins change offers, and only agents and admins change services. Only
-  they and the household's own customer can read a saved service. This trusts the server library's
-  sign-in and storage.
+src/owed.stet says in plain terms what a household owes. Bills and quotes are worked out in
+different ways, and both are proved to match it.
 
-Checked on every bill as it's made: its reasons add up to its change.
+**Proved:**
+- *Free windows.* Notice given in a free window has no exit fee, whether in a quote, on the service
+  as it's shown, or on any bill. While such a notice stands, no edit to the service takes its window
+  away. Any other fee is in proportion to the days of the term that weren't served.
+- *Suspensions.* A commitment lasts for its term plus exactly the days suspended before it ends, and
+  `committed_through` is the day on which the term's last day is served. Removing a suspension
+  removes just that one. If they all begin within the term that's left, it takes back just its days.
+- *Quotes.* Each has the right charges and exit fee, lists what each other service would lose, and
+  adds up. No loss is negative. If notice is given on any day through `give_notice_by`, it's
+  accepted, and the household's bills have the quote's total in place of `staying_cents`, to the
+  cent (src/promises.stet). That's if nothing else is recorded meanwhile, and the clock hasn't been
+  set back past the announcement of a price increase.
+- *Dates.* There's a quote for every last day in the months that notice given today could name.
+  Quotes are refused only if there's no such day, or notice has been given. `cheapest` is the
+  earliest of those that cost least, and `first_without_exit_fee` the earliest with no fee, if any.
+- *Bills.* A bill's total is what's owed for the month, and is the sum of its lines. Discounts never
+  take a service's rate below zero. A projection skips no month.
+- *Signed deals.* No route changes a service's first deal or the terms of an upgrade. Recording or
+  removing a suspension, a price increase or a notice leaves the deals alone. An agent can still
+  remove an upgrade or a whole service, and record another.
+- *Access.* Only product staff and admins change offers, and only agents and admins change services.
+  Only agents, admins and the household's own customer can read a saved service.
 
-Only tested:
-- The amounts themselves: which deal is in force, a term's length in days, the size of a fee and its
-  place on the bill, a month's charges, and the discounts lost. On random households, the bills
-  match a separate plain model, every possible date has a quote, and taking a quote gives the bills
-  that it promised.
-- The causes and wording of the reasons, that a signed deal outlasts its offer, and who may give
-  roles.
+The proofs stop at the functions that the routes call, except those of signed deals and access,
+which cover every route and trust the server library's sign-in and storage. They rely on the
+standard library's calendar, and say nothing of a call that panics.
+
+**Checked as it runs:** each bill's reasons add up to its change, and a household has at most 50
+services.
+
+**Only tested:**
+- That a route finds all of a household's services, passes on the right service, date and months,
+  and writes the answer as JSON.
+- That src/owed.stet has the rules in NOTES.md. On random households, bills and quotes match a
+  separate plain model.
+- How a bill's total is split into lines, and each reason's cause, date and amount. Each service's
+  share and each reason are compared with that model. The rest, and the wording, have examples.
+- That `give_notice_by` is as late as it can be, and that a projection's default length takes in the
+  last change.
+- That an outsider learns nothing from a reply's status or body. Every GET, and every write with an
+  id in its path, answers them the same for a real household or service as for a made-up or deleted
+  one. That leaves out query strings, headers and timing.
+- Who may give roles, and that a write to a household by any other member than an agent or an admin
+  gets 403.
 - Crashes, disk faults, retries and agents who act at once, in simulation. test/largest.py runs the
-  largest household through the built server, where each reply takes under a second.
+  largest household through the built server. On an idle machine each reply takes under a second,
+  though the script doesn't insist on that.

@@ -7,7 +7,8 @@
 // - Notice in a free window incurs an exit fee. See the claims on `Service` and `bill.for_month`.
 // - A suspension extends a commitment by more or less than its days. See `commitment.end_of`.
 // - A bill jumps with no reason given. A `Bill` can't be made unless its reasons add up.
-// - A quote doesn't add up, or the cheapest isn't. See the claims on `quote.compare`.
+// - A quote doesn't add up, a lost discount or a date is left out, or the cheapest isn't. See the
+//   claims on `quote.compare`.
 // - A customer who takes a quote is billed something else. promises.stet rules that out.
 // - Someone reads a household that isn't theirs, and isn't an agent. The claim below rules that
 //   out.
