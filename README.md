@@ -90,7 +90,8 @@ different ways, and both are proved to match it.
   away. Any other fee is in proportion to the days of the term that weren't served.
 - *Suspensions.* A commitment lasts for its term plus exactly the days suspended before it ends, and
   `committed_through` is the day on which the term's last day is served. Removing a suspension
-  removes just that one. If they all begin within the term that's left, it takes back just its days.
+  removes just that one. It shortens the commitment by just its own days, provided that it and the
+  others all begin within the shortened commitment.
 - *Quotes.* Each has the right charges and exit fee, lists what each other service would lose, and
   adds up. No loss is negative. If notice is given on any day through `give_notice_by`, it's
   accepted, and the household's bills have the quote's total in place of `staying_cents`, to the
@@ -129,5 +130,5 @@ services.
 - Who may give roles, and that a write to a household by any other member than an agent or an admin
   gets 403.
 - Crashes, disk faults, retries and agents who act at once, in simulation. test/largest.py runs the
-  largest household through the built server. On an idle machine each reply takes under a second,
+  largest household through the built server. On an idle machine each reply takes a second or less,
   though the script doesn't insist on that.
