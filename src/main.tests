@@ -171,6 +171,21 @@ test "agents record upgrades and suspensions, and remove mistaken ones" with sce
   })
 }
 
+test "a customer who's due to move to a plan with no term is shown as committed until then"
+    with scenarios {
+  (moves_on, committed_through) = each(("2028-03-01", "2027-12-31"), ("2027-09-01", "2027-09-01"))
+  with_server(() => {
+    shop = open_shop()
+    line = shop.sell(samples.phone())
+    rolling = shop.define(Offer { ..samples.phone(), minimum_term_months: 0 })
+    expect shop.agent.post("{line}/upgrades", new_upgrade(rolling, moves_on)).status() == 200
+
+    found = shop.customer.get("{line}/quotes")
+    expect found.text_at("first_without_exit_fee.last_day") == committed_through
+    expect shop.services().json_at("services.0.committed_through") == json.quote(committed_through)
+  })
+}
+
 test "when two agents record the same suspension at once, it counts once" with scenarios {
   with_server(() => {
     shop = open_shop()
