@@ -1,4 +1,4 @@
-// What a quote promises, from the customer's side. Nothing calls this code: `stet prove` proves it.
+// What a customer is promised, from their side. Nothing calls this code: `stet prove` proves it.
 part proofs/promises
 
 import ./calendar { Day, Month, are_consecutive }
@@ -7,6 +7,7 @@ import ./offer { Kind }
 import ./owed
 import ./quote { Quote, compare, has_right_costs, holds_until_its_deadline }
 import ./service { Notice, Service }
+import ./service_view
 
 // If I take any quote, and give notice on any day until its deadline, the notice is accepted. My
 // household's bills then have the quote's total in place of the cost of staying, to the cent.
@@ -59,5 +60,15 @@ pub proof fn each_loss_is_a_cost(
     owed.discounts_lost(services, remaining, other, months, last_day) >= 0
   } by {
     no_discount_is_gained(services, which, other, months, last_day)
+  }
+}
+
+// If I stay through the `committed_through` that I'm shown, or I'm shown none, I pay no exit fee.
+pub proof fn no_fee_past_the_shown_commitment(service: Service, today: Day, notice: Notice) {
+  require service.runs_on(notice.last_day)
+
+  spec shown = service_view.of("", service, today).committed_through
+  claim if not (shown is some(date) and notice.last_day < date.day_number()) {
+    service.exit_fee(notice) == 0
   }
 }
