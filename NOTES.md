@@ -38,6 +38,8 @@ The spec is a short brief. Each of these has the answer that the program takes f
   exit fee is rounded down, and is on the bill for the service's last day.
 - Discounts apply in the offer's order, and stop when the price reaches zero.
 - The exit fee is that of the deal in force on the last day. An upgrade that's due later is ignored.
+- A service is committed through the last day of its latest term, counting upgrades that are still
+  to start. If an upgrade with no term cuts that term short, it's through that upgrade's first day.
 - The notice period is that of the deal in force when notice is given. If waiting for a recorded
   upgrade would let the customer leave sooner, that sooner date is allowed.
 - Notice can be given before a service starts, but it runs for at least its first day.

@@ -88,10 +88,11 @@ different ways, and both are proved to match it.
 - *Free windows.* Notice given in a free window has no exit fee, whether in a quote, on the service
   as it's shown, or on any bill. While such a notice stands, no edit to the service takes its window
   away. Any other fee is in proportion to the days of the term that weren't served.
-- *Suspensions.* A commitment lasts for its term plus exactly the days suspended before it ends, and
-  `committed_through` is the day on which the term's last day is served. Removing a suspension
-  removes just that one. It shortens the commitment by just its own days, provided that it and the
-  others all begin within the shortened commitment.
+- *Suspensions.* A commitment lasts for its term plus exactly the days suspended before it ends.
+  Removing a suspension removes just that one. It shortens the commitment by just its own days,
+  provided that it and the others all begin within the shortened commitment.
+- *Commitments.* Leaving on or after `committed_through`, or on any day if it's null, has no exit
+  fee. If the latest deal has a term, it's the day on which that term's last day is served.
 - *Quotes.* Each has the right charges and exit fee, lists what each other service would lose, and
   adds up. No loss is negative. If notice is given on any day through `give_notice_by`, it's
   accepted, and the household's bills have the quote's total in place of `staying_cents`, to the

@@ -40,6 +40,7 @@ pub fn end_of(start: Day, term_days: Size, suspensions: [Suspension]) -> Int {
   // Nobody is held by a suspension that comes after they've served their term.
   claim result == start
     or every suspension in suspensions { not (suspension.first <= result - 1 <= suspension.last) }
+  claim result >= start + term_days and (term_days > 0 or result == start)
 
   var end = start + term_days
   for suspension in suspensions {

@@ -6,6 +6,7 @@
 // - A signed deal is rewritten. `State.rules` refuses that, and see the claims on `Service`.
 // - Notice in a free window incurs an exit fee. See the claims on `Service` and `bill.for_month`.
 // - A suspension extends a commitment by more or less than its days. See `commitment.end_of`.
+// - A customer is shown as free to leave, and is charged an exit fee. promises.stet rules that out.
 // - A bill jumps with no reason given. A `Bill` can't be made unless its reasons add up.
 // - A quote doesn't add up, a lost discount or a date is left out, or the cheapest isn't. See the
 //   claims on `quote.compare`.

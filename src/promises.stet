@@ -64,11 +64,28 @@ pub proof fn each_loss_is_a_cost(
 }
 
 // If I stay through the `committed_through` that I'm shown, or I'm shown none, I pay no exit fee.
-pub proof fn no_fee_past_the_shown_commitment(service: Service, today: Day, notice: Notice) {
+pub fn no_fee_past_the_shown_commitment(
+  service: Service,
+  today: Day,
+  notice: Notice,
+) -> ProofOnly<Bool> {
   require service.runs_on(notice.last_day)
+  claim result
 
-  spec shown = service_view.of("", service, today).committed_through
-  claim if not (shown is some(date) and notice.last_day < date.day_number()) {
-    service.exit_fee(notice) == 0
+  shown = service_view.of("", service, today).committed_through
+  if shown is some(date) and notice.last_day < date.day_number() { return proof_only(true) }
+
+  (deal, fee) = (service.deal_on(notice.last_day), service.exit_fee(notice))
+  end = service.commitment_end(deal)
+  prove deal.start <= service.latest_deal().start
+  if deal.has_term() {
+    last = service.committed_through() else return proof_only(false)
+    prove last <= notice.last_day
+    prove last == end - 1
+  } else {
+    prove end == deal.start
+    prove deal.start <= notice.last_day
   }
+
+  proof_only(fee == 0)
 }

@@ -33,9 +33,12 @@ pub fn Refusal.to_error(self) -> error.Error {
 // A deal has its own copy of the offer, so that it stays as it was signed.
 pub data Deal { start: Day, offer: Offer }
 
+pub fn Deal.has_term(self) -> Bool { @offer.minimum_term_months > 0 }
+
 // The length of the minimum term, before any suspension.
 pub fn Deal.term_days(self) -> Size {
   claim @start + result == calendar.months_later(@start, @offer.minimum_term_months)
+  claim if @has_term() { result >= 28 } else { result == 0 }
 
   calendar.months_after(@start, @offer.minimum_term_months) - @start
 }
@@ -158,6 +161,25 @@ pub fn Service.commitment_end(self, deal: Deal) -> Int {
     == deal.start + deal.term_days() + commitment.suspended_in(@suspensions, deal.start, result)
 
   commitment.end_of(deal.start, deal.term_days(), @suspensions)
+}
+
+// The last day of the latest term. An upgrade that has no term only frees the customer once it has
+// started, so if one cuts that term short, this is the upgrade's first day.
+pub fn Service.committed_through(self) -> Day? {
+  spec signed = @latest_deal()
+  claim (result is none)
+    == every deal in @deals { deal.start > signed.start or not deal.has_term() }
+  claim if signed.has_term() { result == @commitment_end(signed) - 1 }
+
+  // Otherwise too, leaving a day sooner would leave some of a term unserved.
+  claim if not signed.has_term() and result is some(last) {
+    last < @commitment_end(@deal_on(last - 1))
+  }
+
+  latest = @deal_index_on(@latest_deal().start)
+  at = try @deals[..latest + 1].find_last_where(deal => deal.has_term())
+  last_of_term = @commitment_end(@deals[at]) - 1
+  if at == latest { last_of_term } else { min(last_of_term, @deals[at + 1].start) }
 }
 
 // Whether `last_day` leaves enough notice.

@@ -41,6 +41,22 @@ test "an upgrade starts a new term, which only the days suspended since then ext
   expect line.remove_upgrade(day("2027-01-01")) fails :not_recorded
 }
 
+test "a plan with no term has no commitment, but one that's still to start doesn't end the last" {
+  rolling = Offer { ..phone(), minimum_term_months: 0 }
+  expect started(rolling).committed_through() is none
+
+  var line = started(phone())
+  line.upgrade(Deal { start: day("2028-01-10"), offer: rolling })
+  line.upgrade(Deal { start: day("2028-02-01"), offer: rolling })
+  line.suspend(suspension("2027-02-01", "2027-02-05"))
+  expect line.committed_through() == day("2028-01-05")
+  line.suspend(suspension("2027-03-01", "2027-03-31"))
+  expect line.committed_through() == day("2028-01-10")
+
+  line.give_notice(notice("2027-06-01", "2027-07-01"), today)
+  expect line.committed_through() == day("2028-02-05")
+}
+
 test "an upgrade is to the same kind of service, after the latest deal began" {
   var line = started(phone())
   broadband = Offer { ..phone(), kind: :broadband }

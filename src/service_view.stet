@@ -28,23 +28,23 @@ pub ServiceView is Json { writes_null = true }
 pub fn of(id: Str, service: Service, today: Day) -> ServiceView {
   // The customer is committed through the day on which they serve the last day of their term.
   spec signed = service.latest_deal()
-  claim (result.committed_through is none) == (signed.term_days() == 0)
-  claim if result.committed_through is some(date) {
-    commitment.served_in(service.suspensions, signed.start, date.day_number() + 1)
+  claim result.committed_through?.day_number() == service.committed_through()
+  claim if signed.term_days() > 0 {
+    result.committed_through is some(date)
+      and commitment.served_in(service.suspensions, signed.start, date.day_number() + 1)
         == signed.term_days()
       and not commitment.is_suspended(service.suspensions, date.day_number())
   }
 
   claim result.notice?.exit_fee_cents == service.notice.map(notice => service.exit_fee(notice))
 
-  latest = service.latest_deal()
-  end = service.commitment_end(latest)
-  proof commitment.served_or_suspended(service.suspensions, latest.start, end)
+  spec end = service.commitment_end(signed)
+  proof commitment.served_or_suspended(service.suspensions, signed.start, end)
   ServiceView {
     id,
     label: service.label,
     kind: service.kind(),
-    committed_through: if end > latest.start { date_of(end - 1) } else { none },
+    committed_through: service.committed_through().map(day => date_of(day)),
     free_to_cancel_through: service.free_through(today).map(day => date_of(day)),
     deals: service.deals.map(deal => DealView {
       starts_on: date_of(deal.start),
