@@ -220,6 +220,23 @@ test "a price increase opens a window for 30 days, unless the agent says otherwi
   })
 }
 
+test "a customer who upgrades on hearing of a price increase doesn't pay it on their new deal"
+    with scenarios {
+  with_server(() => {
+    shop = open_shop()
+    (agent, line) = (shop.agent, shop.sell(samples.phone()))
+    plus = shop.define(Offer { ..samples.phone(), monthly_cents: 3000 })
+    expect agent.post("{line}/price-increases", increase).status() == 200
+
+    // The upgrade starts on the first day that's accepted.
+    if agent.post("{line}/upgrades", new_upgrade(plus, "2027-03-01")).status() != 200 {
+      expect agent.post("{line}/upgrades", new_upgrade(plus, "2027-03-02")).status() == 200
+    }
+
+    expect shop.customer.get("{shop.home}/bills?from=2027-04").int_at("bills.0.total_cents") == 3000
+  })
+}
+
 test "a write to a household by anyone but an agent gets 403, whatever else is wrong with it"
     with scenarios {
   with_server(() => {
