@@ -6,7 +6,8 @@ import ./household { Household }
 import ./offer { Kind }
 import ./owed
 import ./quote { Quote, compare, has_right_costs, holds_until_its_deadline }
-import ./service { Notice, Service }
+import ./rate
+import ./service { Deal, Notice, Service }
 import ./service_view
 
 // If I take any quote, and give notice on any day until its deadline, the notice is accepted. My
@@ -88,4 +89,21 @@ pub fn no_fee_past_the_shown_commitment(
   }
 
   proof_only(fee == 0)
+}
+
+// If I upgrade from today or later, nothing that was recorded before makes my new deal cost more
+// than the price that I signed for.
+pub fn an_upgrade_has_its_own_price(
+  edit service: Service,
+  today: Day,
+  deal: Deal,
+  day: Day,
+  kept: rate.Kept,
+) -> ProofOnly<Bool> fails nothing {
+  require today <= deal.start <= day
+  proved require service.has_no_announcement_after(today)
+  claim result
+
+  service.upgrade(deal) catch _ { return proof_only(true) }
+  proof_only(owed.rate_with(service, day, kept.phones, kept.broadband) <= deal.offer.monthly_cents)
 }
