@@ -15,6 +15,9 @@ The spec is a short brief. Each of these has the answer that the program takes f
   date, even if the customer has upgraded since the window opened. The notice period still applies.
 - **What does an upgrade do to the old commitment?** It replaces it, with no fee, even if the new
   term ends sooner.
+- **Can a customer upgrade on the day that a price increase is announced?** Not once the increase
+  is recorded, since dates alone can't say which deal it's for. The upgrade starts a day later, or
+  the agent removes the increase first.
 - **What else does a suspension do?** Its days aren't billed. It doesn't extend a promotion or a
   notice period, and the service still counts as kept for the others' discounts. One that begins
   after the commitment has ended doesn't bring the commitment back.
@@ -53,6 +56,8 @@ The spec is a short brief. Each of these has the answer that the program takes f
   asked for, and aren't invoices. An announcement or a notice can't be dated in the future.
 - Suspensions can't overlap, and need an end date. To change one, remove it and record it again.
 - An upgrade is to an offer of the same kind that's on sale, and starts after the latest deal did.
+  It can't start on the day that a recorded price increase was announced. One that's backdated to
+  before that day takes the increase over.
 - While a notice stands, the service gets no quotes, its upgrades can't be added or removed, and a
   price increase can't be removed if the notice needs its window.
 - Offers can't be edited. Product staff withdraw one and define another.

@@ -105,7 +105,8 @@ different ways, and both are proved to match it.
   take a service's rate below zero. A projection skips no month.
 - *Signed deals.* No route changes a service's first deal or the terms of an upgrade. Recording or
   removing a suspension, a price increase or a notice leaves the deals alone. An agent can still
-  remove an upgrade or a whole service, and record another.
+  remove an upgrade or a whole service, and record another. Nothing recorded before an upgrade
+  makes it cost more than its offer's price, unless it's backdated or the clock has been set back.
 - *Access.* Only product staff and admins change offers, and only agents and admins change services.
   Only agents, admins and the household's own customer can read a saved service.
 

@@ -4,6 +4,7 @@
 // - Someone other than product staff defines an offer. `State.rules` refuses that.
 // - Someone other than an agent changes a household. `State.rules` refuses that.
 // - A signed deal is rewritten. `State.rules` refuses that, and see the claims on `Service`.
+// - An upgrade pays the old deal's price increase. promises.stet rules that out.
 // - Notice in a free window incurs an exit fee. See the claims on `Service` and `bill.for_month`.
 // - A suspension extends a commitment by more or less than its days. See `commitment.end_of`.
 // - A customer is shown as free to leave, and is charged an exit fee. promises.stet rules that out.

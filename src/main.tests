@@ -228,11 +228,9 @@ test "a customer who upgrades on hearing of a price increase doesn't pay it on t
     plus = shop.define(Offer { ..samples.phone(), monthly_cents: 3000 })
     expect agent.post("{line}/price-increases", increase).status() == 200
 
-    // The upgrade starts on the first day that's accepted.
-    if agent.post("{line}/upgrades", new_upgrade(plus, "2027-03-01")).status() != 200 {
-      expect agent.post("{line}/upgrades", new_upgrade(plus, "2027-03-02")).status() == 200
-    }
-
+    same_day = agent.post("{line}/upgrades", new_upgrade(plus, "2027-03-01"))
+    expect same_day.status() == 409 and same_day.text_at("error") == "day_of_increase"
+    expect agent.post("{line}/upgrades", new_upgrade(plus, "2027-03-02")).status() == 200
     expect shop.customer.get("{shop.home}/bills?from=2027-04").int_at("bills.0.total_cents") == 3000
   })
 }

@@ -15,6 +15,7 @@ pub table Refusal   | message: Literal {
   already_suspended | "some of those days are already suspended"
   wrong_kind        | "that offer is for another kind of service"
   out_of_order      | "an upgrade has to start after the latest deal did"
+  day_of_increase   | "a price increase was announced that day, so start the upgrade a day later"
   in_the_future     | "that can't be recorded before it has happened"
   already_announced | "a price increase was already announced on that date"
   too_soon          | "that last day is inside the notice period, or before the service starts"
@@ -249,10 +250,19 @@ pub fn Service.exit_fee_in(self, month: Month) -> Int {
 // The new deal replaces the old one's price, discounts and commitment.
 pub fn Service.upgrade(edit self, deal: Deal) {
   claim @deals == if succeeds { old @deals + [deal] } else { old @deals }
+  claim succeeds
+    == (@notice is none
+      and deal.offer.kind == @deals[0].offer.kind
+      and (old @deals).size <= 100
+      and (old @deals).all(earlier => earlier.start < deal.start)
+      and @increases.all(increase => increase.announced != deal.start))
 
   if @notice is not none { fail Refusal.under_notice }
   if deal.offer.kind != @kind() { fail Refusal.wrong_kind }
   if deal.start <= @latest_deal().start { fail Refusal.out_of_order }
+
+  // An increase belongs to the deal in force on its day, so the new deal would take this one over.
+  if @increases.any(each => each.announced == deal.start) { fail Refusal.day_of_increase }
   if @deals.size > max_records { fail Refusal.too_many }
   @deals.push(deal)
 }
