@@ -44,6 +44,14 @@ test "only an admin gives roles, and they apply at once" with scenarios {
   })
 }
 
+test "an admin who was made by mistake can be removed" with scenarios {
+  with_server(() => {
+    (shop, al) = (open_shop(), hire("al", "admin"))
+    expect give_role(log_in("boss"), al, "customer") == 200
+    expect al.get("{shop.home}/services").status() == 404
+  })
+}
+
 test "an offer is listed until product staff withdraw it" with scenarios {
   with_server(() => {
     (agent, product, ann) = (hire("al", "agent"), hire("pat", "product"), sign_up("ann"))
