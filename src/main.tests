@@ -52,6 +52,35 @@ test "an admin who was made by mistake can be removed" with scenarios {
   })
 }
 
+test "an admin can change any other member's role, and their old rights end at once"
+    with scenarios {
+  (was, now) = (each(Role.all), each(Role.all))
+  with_server(() => {
+    (shop, al) = (open_shop(), hire("al", was.name))
+    expect give_role(log_in("boss"), al, now.name) == 200
+    expect al.get("/me").text_at("role") == now.name
+
+    expect al.get("{shop.home}/services").status() == if now is :agent | :admin { 200 } else { 404 }
+    expect al.post("/offers", json.encode(samples.phone())).status()
+      == if now is :product | :admin { 201 } else { 403 }
+    expect give_role(al, shop.customer, "agent") == if now is :admin { 200 } else { 403 }
+  })
+}
+
+test "one admin is always left, even when two demote each other at once" with scenarios {
+  with_server(() => {
+    admins = [log_in("boss"), hire("al", "admin")]
+    for admin in admins { expect give_role(admin, admin, "agent") == 403 }
+
+    statuses = simulate(
+      only: [],
+      () => tasks.map_index(2, i => give_role(admins[i], admins[1 - i], "agent")),
+    )
+    expect statuses.count(status => status == 200) == 1
+    expect admins.count(admin => admin.get("/me").text_at("role") == "admin") == 1
+  })
+}
+
 test "an offer is listed until product staff withdraw it" with scenarios {
   with_server(() => {
     (agent, product, ann) = (hire("al", "agent"), hire("pat", "product"), sign_up("ann"))
