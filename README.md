@@ -10,7 +10,8 @@ happens to each service, and customers see their coming bills and ask for quotes
     ADMIN_NAME=boss ADMIN_PASSWORD='a long password' tmp/main
 
 It listens on `HOST` (127.0.0.1) and `PORT` (8080), and keeps its data in the folder `DATA` (data).
-The admin is added on the first start. Then, in another shell:
+The admin is added on the first start, and starting with a new name adds another, who can demote the
+first. Then, in another shell:
 
 ```sh
 api() { curl -s "127.0.0.1:8080$2" -H "Authorization: Bearer $1" ${3:+--json "$3"}; }
@@ -41,8 +42,9 @@ with `?` may be left out. A refusal looks like `{"error":"too_soon","message":"â
 repeats an `Idempotency-Key` header gets the first reply.
 
 Whoever joins is a `customer`, with a household whose id is their own. An `admin` can make them an
-`agent` or `product` staff, and may also do all that those two can. Below, `H` stands for
-`/households/:household` and `S` for `H/services/:id`.
+`agent`, `product` staff or another admin, and can change anyone's role but their own. An admin may
+also do all that agents and product staff can. Below, `H` stands for `/households/:household` and
+`S` for `H/services/:id`.
 
 | Route | Who | Takes |
 |-|-|-|
@@ -129,8 +131,8 @@ services.
 - That an outsider learns nothing from a reply's status or body. Every GET, and every write with an
   id in its path, answers them the same for a real household or service as for a made-up or deleted
   one. That leaves out query strings, headers and timing.
-- Who may give roles, and that a write to a household by any other member than an agent or an admin
-  gets 403.
+- Who may give roles, that any role can be taken away, and that one admin is always left.
+- That a write to a household by any other member than an agent or an admin gets 403.
 - Crashes, disk faults, retries and agents who act at once, in simulation. test/largest.py runs the
   largest household through the built server. On an idle machine each reply takes a second or less,
   though the script doesn't insist on that.

@@ -63,6 +63,16 @@ pub fn permit(rank: Int, action: Action) {
   }
 }
 
+// Nobody changes their own role, so whoever demotes an admin is still one.
+pub fn permit_role_change(rank: Int, caller: Str, member: Str) {
+  claim succeeds == (rank == Role.admin.rank and member != caller)
+
+  permit(rank, :set_roles)
+  if member == caller {
+    fail error.forbidden("you can't change your own role", code: "not_allowed")
+  }
+}
+
 // The caller of a route that changes a household. Anyone else gets 403 before their request is
 // read. A role can be lost while a request waits, so `writer_for` tests it again inside the change.
 pub check Agent { pub readonly staff: http.Staff<Text> }

@@ -54,9 +54,9 @@ fn find_member(caller: Staff<Text>, wanted: Named) -> MemberView {
 data NewRole is Json { role: Role }
 
 fn set_role(caller: Staff<Text>, request: Request, id: Str, new: NewRole) -> Response {
-  permission = members.as_staff(caller)
+  permission = members.allowed_by_app()  // `as_staff` would never let an admin be demoted.
   database.write(request, caller, (_, tx) => {
-    access.permit(tx.role, :set_roles)
+    access.permit_role_change(tx.role, caller.id, id)
     members.set_role(edit tx, id, new.role.rank, permission, database)
 
     // Otherwise they could repeat an idempotency key to see what their old role was shown.

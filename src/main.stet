@@ -3,6 +3,8 @@
 // What must never happen, and what stops it:
 // - Someone other than product staff defines an offer. `State.rules` refuses that.
 // - Someone other than an agent changes a household. `State.rules` refuses that.
+// - Someone keeps a role that they should lose, or no admin is left. See
+//   `access.permit_role_change`.
 // - A signed deal is rewritten. `State.rules` refuses that, and see the claims on `Service`.
 // - An upgrade pays the old deal's price increase. promises.stet rules that out.
 // - Notice in a free window incurs an exit fee. See the claims on `Service` and `bill.for_month`.
