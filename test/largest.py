@@ -67,7 +67,8 @@ def add_busy_service(admin, home, offer):
     new = {"label": "\N{GRINNING FACE}" * 80, "offer": offer, "starts_on": day(-200)}
     path = f"{home}/services/" + call(admin, f"{home}/services", new)["id"]
     for n in range(RECORDS):
-        send(admin, f"{path}/suspensions", {"first_day": day(n * 36 + 9), "last_day": day(n * 36 + 10)})
+        # These keep clear of the days on which discounts expire, so that each has its own reasons.
+        send(admin, f"{path}/suspensions", {"first_day": day(n * 36 + 20), "last_day": day(n * 36 + 21)})
         send(admin, f"{path}/price-increases", {
             "monthly_cents": MOST_CENTS,
             "announced_on": day(-n - 2),
