@@ -9,6 +9,7 @@ import time
 import urllib.request
 
 SERVICES, RECORDS, MONTHS, DISCOUNTS, MOST_CENTS = 50, 100, 120, 10, 100_000_000
+LONGEST_NAME = "\x01" * 80  # No character takes more JSON than this one's six bytes.
 TODAY = datetime.datetime.now(datetime.timezone.utc).date()
 opener = urllib.request.build_opener(urllib.request.ProxyHandler({}))
 
@@ -46,14 +47,14 @@ def largest_offer(kind):
     # Each discount needs the only broadband service, and makes a jump in the bills when it expires.
     discounts = [
         {
-            "name": "\N{GRINNING FACE}" * 80,
+            "name": LONGEST_NAME,
             "monthly_cents": MOST_CENTS // 11,
             "months": 1,
             "requires": {"kind": "broadband"},
         }
     ] * DISCOUNTS
     return {
-        "name": "\N{GRINNING FACE}" * 80,
+        "name": LONGEST_NAME,
         "kind": kind,
         "monthly_cents": MOST_CENTS,
         "minimum_term_months": 60,
@@ -64,7 +65,7 @@ def largest_offer(kind):
 
 
 def add_busy_service(admin, home, offer):
-    new = {"label": "\N{GRINNING FACE}" * 80, "offer": offer, "starts_on": day(-200)}
+    new = {"label": LONGEST_NAME, "offer": offer, "starts_on": day(-200)}
     path = f"{home}/services/" + call(admin, f"{home}/services", new)["id"]
     for n in range(RECORDS):
         # These keep clear of the days on which discounts expire, so that each has its own reasons.
@@ -98,6 +99,9 @@ try:
     with concurrent.futures.ThreadPoolExecutor(8) as agents:
         list(agents.map(lambda _: add_busy_service(admin, home, phone), range(SERVICES - 1)))
 
+    # Whatever can be stored can be read, with the defaults and with the longest span.
+    for path in [f"{home}/services", f"{home}/bills", f"{leaving}/quotes"]:
+        send(ann, path)
     found = call(ann, f"{leaving}/quotes?months={MONTHS}")
     quote = found["quotes"][1000]
     assert len(quote["discounts_lost"]) == SERVICES - 1 and quote["exit_fee_cents"] > 0
