@@ -70,7 +70,8 @@ To undo a mistake, an agent sends `DELETE` to `S`, `S/notice`, `S/upgrades/:star
 `requires?.count` (1 by default) other services of `requires.kind`.
 
 **A bill** covers a calendar month, charged by the day. It has `lines` that add up to `total_cents`,
-and dated `reasons` that add up to `change_cents`, its difference from the month before.
+and dated `reasons` that add up to `change_cents`, its difference from the month before. Bills are
+sent one at a time, so a long reply breaks off if the server stops partway.
 
 **The quotes** are one for each possible last day, along with the `cheapest`, the
 `first_without_exit_fee`, and `staying_cents` for keeping the service. Each holds if notice is given
@@ -133,6 +134,6 @@ services.
   one. That leaves out query strings, headers and timing.
 - Who may give roles, that any role can be taken away, and that one admin is always left.
 - That a write to a household by any other member than an agent or an admin gets 403.
-- Crashes, disk faults, retries and agents who act at once, in simulation. test/largest.py runs the
-  largest household through the built server. On an idle machine each reply takes a second or less,
-  though the script doesn't insist on that.
+- Crashes, disk faults, retries and agents who act at once, in simulation. test/largest.py runs a
+  household with the most services and records, and the longest names, through the built server. On
+  an idle machine each reply takes under two seconds, though the script doesn't insist on that.

@@ -1,36 +1,46 @@
 // The routes that look ahead. A large household's replies are many megabytes, so they're encoded
-// inside `database.read`, which shares the core. Outside it, they could pass the limit on CPU time.
+// inside `database.read` or `request.compute`, which share the core. Outside those, they could pass
+// the limit on CPU time.
 import error
-import json { Json }
+import json
 import server/http { Request, Response, SignedIn }
 import server/verbs { Verbs }
 import ./access
-import ./bill { Bill }
+import ./bill
 import ./calendar { SentMonth, day_of, month_of }
 import ./household { MonthCount }
 import ./quote
 import ./state { database }
 
 pub fn add_routes(edit router: http.Router<Text>) {
-  router.read("GET /households/:household/bills", list_bills)
+  router.stream("GET /households/:household/bills", list_bills)
   router.read("GET /households/:household/services/:id/quotes", list_quotes)
 }
 
 data WantedBills is http.Query { from: SentMonth? = none, months: MonthCount? = none }
-data BillsView is Json { bills: List<Bill> }
 
+// Bills are sent one at a time, since all of them together may not fit in a request's memory.
 fn list_bills(
   caller: SignedIn<Text>,
+  edit out: http.Stream,
   request: Request,
   household: Str,
   wanted: WantedBills,
-) -> Response {
+) {
   (members, today) = (database.members(), day_of(Clock.now()))
   first = month_of(wanted.from?.first_day().day_number() else today)
-  database.read(request, state => {
-    home = access.household(state, access.viewer_for(caller, members, household))
-    bills = home.months_from(first, wanted.months).map(month => bill.for_month(home, month))
-    http.json_of(200, BillsView { bills })
+  home = database.read(request, state => {
+    access.household(state, access.viewer_for(caller, members, household))
+  })
+
+  out.send_with(http.json(200, ""), to => {
+    to.add(`{"bills":[`)
+    for at, month in home.months_from(first, wanted.months) {
+      if at > 0 { to.add(",") }
+      to.add(request.compute(() => json.encode(bill.for_month(home, month))))
+    }
+
+    to.add("]}")
   })
 }
 
