@@ -90,6 +90,13 @@ test "suspensions, increases and upgrades are explained, even when they cancel o
   expect bill_for(cheap, "2027-07").causes() == "discount_expired 400, discount_resized -400"
 }
 
+test "a promotion that ends during a suspension is named when the service resumes" {
+  var line = started(broadband())
+  line.suspend(suspension("2027-07-01", "2027-07-31"))
+  expect bill_for([line], "2027-07").causes() == "suspended -3000"
+  expect bill_for([line], "2027-08").causes() == "resumed 3000, discount_expired 1000"
+}
+
 test "each service's lines and reasons agree with the model" (seed: u64) {
   services = model.any_services(seed)
   for month in calendar.month_of(model.today - 120).onward(11) {
