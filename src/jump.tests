@@ -64,6 +64,22 @@ test "each reason has the model's cause, date and amount" (seed: u64) {
   _ = compare_with_model(seed)
 }
 
+// Any lasting change in a bill then needs a reason of its own, since the reasons add up.
+test "resuming adds back just what the suspension took off" (seed: u64) {
+  services = model.any_services(seed)
+  months = calendar.month_of(model.today - 120).onward(11)
+  reasons = months.flat_map(month => bill.for_month(household_of(services), month).reasons)
+  for at, line in services {
+    is_billed_first = not line.is_suspended_on(line.start())
+    is_billed_last = not (line.notice is some(notice) and line.is_suspended_on(notice.last_day))
+    if is_billed_first and is_billed_last {
+      pauses =
+        reasons.filter(each => each.service == "{at}" and each.cause is :suspended | :resumed)
+      expect pauses.sum(reason => reason.cents) == 0
+    }
+  }
+}
+
 test "random households have every cause" {
   var causes = Set<Cause>()
   for seed in 0..100 { causes.extend(compare_with_model(u64(seed))) }
