@@ -46,9 +46,10 @@ The spec is a short brief. Each of these has the answer that the program takes f
 - The notice period is that of the deal in force when notice is given. If waiting for a recorded
   upgrade would let the customer leave sooner, that sooner date is allowed.
 - Notice can be given before a service starts, but it runs for at least its first day.
-- When a service starts, ends, is suspended or resumes, that's the one reason given for the day's
-  whole change in its rate, including what changed while it was suspended. On another day, so is an
-  upgrade. A reason's amount is rounded up or down, so that a bill's reasons add up.
+- When a service starts, ends, is suspended or is upgraded, that's the one reason given for the
+  day's whole change in its rate. Resuming brings back the rate that was last billed, and what has
+  changed since then gets reasons of its own, dated the day that the service resumes.
+- A reason's amount is rounded up or down, so that a bill's reasons add up.
 - Among dates that cost the same, the earliest is the cheapest.
 - A price increase belongs to the deal in force on the day that it's announced, and ends with it.
   Its window opens on that day. A service can have one announcement a day.

@@ -49,7 +49,7 @@ pub fn for_month(household: Household, month: Month) -> Bill {
     previous_total += lines_for(id, service, previous, rates[..previous.days()])
       .sum(line => line.cents)
     lines.append(lines_for(id, service, month, rates[previous.days()..]))
-    reasons.append(jump.reasons_for(id, service, month, rates))
+    reasons.append(jump.reasons_for(household, id, service, month, rates))
   }
 
   reasons.sort_by(reason => reason.on)

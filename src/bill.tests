@@ -97,6 +97,23 @@ test "a promotion that ends during a suspension is named when the service resume
   expect bill_for([line], "2027-08").causes() == "resumed 3000, discount_expired 1000"
 }
 
+test "a service that resumes is compared with its last billed day, however long ago that was" {
+  var fiber = started(broadband()), line = started(phone())
+  fiber.suspend(suspension("2027-03-01", "2027-08-31"))
+  fiber.suspend(suspension("2027-09-01", "2027-12-31"))
+  fiber.raise_price(increase("2027-04-01", "2027-04-30"), day("2027-04-01"))
+  line.give_notice(notice("2027-03-01", "2027-04-15"), day("2027-03-01"))
+  january = bill_for([fiber, line], "2028-01")
+  expect january.causes()
+    == "resumed 2500, price_increased 300, discount_expired 1000, discount_lost 500"
+  expect january.reasons[0].explanation
+    == "From 2028-01-01, Fiber resumes, having cost 25.00 a month before its suspension."
+
+  fiber.suspend(suspension("2027-01-01", "2027-02-28"))
+  expect bill_for([fiber, line], "2028-01").reasons.map(reason => reason.explanation)
+    == ["From 2028-01-01, Fiber resumes, at 43.00 a month."]
+}
+
 test "each service's lines and reasons agree with the model" (seed: u64) {
   services = model.any_services(seed)
   for month in calendar.month_of(model.today - 120).onward(11) {

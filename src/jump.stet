@@ -1,6 +1,7 @@
 // Why a service costs more or less on one bill than on the bill before.
 import time { Date }
 import ./calendar { Day, Month, date_of }
+import ./household { Household }
 import ./offer { Discount }
 import ./rate { Price, Rate, Saving }
 import ./service { Service }
@@ -39,6 +40,22 @@ fn changes_between(before: Rate, after: Rate, service: Service, day: Day) -> Lis
   }
 
   [Change { cause, cents: after.cents() - before.cents(), what }]
+}
+
+// What changed during a suspension first reaches a bill on the day that the service resumes.
+fn changes_on_resuming(
+  now: Rate,
+  household: Household,
+  service: Service,
+  day: Day,
+) -> List<Change> {
+  last_billed = service.last_unsuspended_before(day)
+  was = rate.on(last_billed, service, household.kept_on(last_billed))
+  meanwhile = if was is :billed(_) { changes_between(was, now, service, day) } else { [] }
+  if meanwhile.is_empty() { return changes_between(:suspended, now, service, day) }
+
+  what = "resumes, having cost {money(was.cents())} a month before its suspension"
+  [Change { cause: :resumed, cents: was.cents(), what }] + meanwhile
 }
 
 fn changes_in_deal(was: Price, now: Price, service: Service) -> List<Change> {
@@ -87,12 +104,24 @@ data Step { day: Day, change: Change, first_cents: Int }
 
 // `rates` has one for each day of the month, and `opening` is the rate before them. As in a bill's
 // lines, it's the running total that's rounded, so the steps add up with nothing left over.
-fn steps_in(month: Month, opening: Rate, rates: [Rate], service: Service) -> List<Step> {
+fn steps_in(
+  month: Month,
+  opening: Rate,
+  rates: [Rate],
+  household: Household,
+  service: Service,
+) -> List<Step> {
   var steps = List<Step>(), rate_days = opening.cents() * month.days()
-  for at, rate in rates {
+  for at, now in rates {
     day = month.first + at
     before = if at == 0 { opening } else { rates[at - 1] }
-    for change in changes_between(before, rate, service, day) {
+    changes = if before is :suspended and now is :billed(_) {
+      changes_on_resuming(now, household, service, day)
+    } else {
+      changes_between(before, now, service, day)
+    }
+
+    for change in changes {
       moved = rate_days + change.cents * (month.end - day)
       steps.push(Step { day, change, first_cents: month.prorate(moved) - month.prorate(rate_days) })
       rate_days = moved
@@ -103,16 +132,22 @@ fn steps_in(month: Month, opening: Rate, rates: [Rate], service: Service) -> Lis
 }
 
 // `rates` has one for each day of the previous month, and then of `month`.
-pub fn reasons_for(id: Str, service: Service, month: Month, rates: [Rate]) -> List<Reason> {
+pub fn reasons_for(
+  household: Household,
+  id: Str,
+  service: Service,
+  month: Month,
+  rates: [Rate],
+) -> List<Reason> {
   previous = month.previous()
   (earlier, current) = (rates[..previous.days()], rates[previous.days()..])
   var reasons = List<Reason>()
-  for step in steps_in(previous, earlier[0], earlier, service) {
+  for step in steps_in(previous, earlier[0], earlier, household, service) {
     rest = step.change.cents - step.first_cents
     reasons.push(step.reason(id, service, rest, " The previous bill had only part of this change."))
   }
 
-  for step in steps_in(month, earlier[earlier.size - 1], current, service) {
+  for step in steps_in(month, earlier[earlier.size - 1], current, household, service) {
     note = if step.first_cents == step.change.cents {
       ""
     } else {

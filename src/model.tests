@@ -176,22 +176,38 @@ pub fn events_on(services: [Service], which: Int, day: Int) -> List<Event> {
     return [Event { cause: :suspended, cents, words: "is suspended" }]
   }
 
-  if not is_served(line, day - 1) { return [Event { cause: :resumed, cents, words: "resumes" }] }
+  if is_served(line, day - 1) { return events_between(services, which, day - 1, day) }
+  var before = day - 1
+  while is_kept(line, before) and not is_served(line, before) { before -= 1 }
+  if not is_kept(line, before) { return [Event { cause: :resumed, cents, words: "resumes" }] }
+  resumed = Event {
+    cause: :resumed,
+    cents: monthly_rate(services, which, before),
+    words: "resumes",
+  }
+
+  [resumed] + events_between(services, which, before, day)
+}
+
+// Why a service's rate on `day` differs from that on `before`, the last day that it was served.
+fn events_between(services: [Service], which: Int, before: Int, day: Int) -> List<Event> {
+  line = services[which]
+  cents = monthly_rate(services, which, day) - monthly_rate(services, which, before)
   deal = deal_of(line, day)
-  if deal.start == day {
+  if deal.start > before {
     return [Event { cause: :upgraded, cents, words: "moves to" }]
   }
 
-  rise = price_before_discounts(line, day) - price_before_discounts(line, day - 1)
+  rise = price_before_discounts(line, day) - price_before_discounts(line, before)
   var events: List<Event> = [Event { cause: :price_increased, cents: rise, words: "goes up" }]
   for at, discount in deal.offer.discounts {
-    was = saved_by(services, which, at + 1, day - 1) - saved_by(services, which, at, day - 1)
+    was = saved_by(services, which, at + 1, before) - saved_by(services, which, at, before)
     now = saved_by(services, which, at + 1, day) - saved_by(services, which, at, day)
     cause: Cause = if has_expired(discount, deal, day) {
       :discount_expired
     } else if not is_earned(services, which, discount, day) {
       :discount_lost
-    } else if not is_earned(services, which, discount, day - 1) {
+    } else if not is_earned(services, which, discount, before) {
       :discount_gained
     } else {
       :discount_resized

@@ -137,6 +137,16 @@ pub fn Service.is_suspended_on(self, day: Day) -> Bool {
   @suspensions.any(suspension => suspension.first <= day <= suspension.last)
 }
 
+// Suspensions may follow each other with no day between them.
+pub fn Service.last_unsuspended_before(self, day: Day) -> Day {
+  var last = day - 1
+  for suspension in reverse @suspensions {
+    if suspension.first <= last <= suspension.last { last = suspension.first - 1 }
+  }
+
+  last
+}
+
 pub fn Service.runs_on(self, day: Day) -> Bool {
   @start() <= day and not (@notice is some(notice) and notice.last_day < day)
 }
