@@ -104,8 +104,9 @@ different ways, and both are proved to match it.
 - *Dates.* There's a quote for every last day in the months that notice given today could name.
   Quotes are refused only if there's no such day, or notice has been given. `cheapest` is the
   earliest of those that cost least, and `first_without_exit_fee` the earliest with no fee, if any.
-- *Bills.* A bill's total is what's owed for the month, and is the sum of its lines. Discounts never
-  take a service's rate below zero. A projection skips no month.
+- *Bills.* A bill's total is what's owed for the month, and is the sum of its lines. Its change is
+  the difference from the month before. Discounts never take a service's rate below zero. The months
+  that are picked for a projection have no gap.
 - *Signed deals.* No route changes a service's first deal or the terms of an upgrade. Recording or
   removing a suspension, a price increase or a notice leaves the deals alone. An agent can still
   remove an upgrade or a whole service, and record another. Nothing recorded before an upgrade
@@ -122,7 +123,7 @@ services.
 
 **Only tested:**
 - That a route finds all of a household's services, passes on the right service, date and months,
-  and writes the answer as JSON.
+  and writes the answer as JSON, with a bill for each month.
 - That src/owed.stet has the rules in NOTES.md. On random households, bills and quotes match a
   separate plain model.
 - How a bill's total is split into lines, and each reason's cause, date and amount. Each service's

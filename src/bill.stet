@@ -27,6 +27,7 @@ pub Bill is Json
 pub fn for_month(household: Household, month: Month) -> Bill {
   claim result.total_cents == result.lines.sum(line => line.cents)
   claim result.total_cents == owed.total(household.services, month)
+  claim result.change_cents == result.total_cents - owed.total(household.services, month.previous())
 
   // An exit fee is only billed to a service whose notice was given outside every free window.
   claim every line in result.lines {
@@ -43,9 +44,13 @@ pub fn for_month(household: Household, month: Month) -> Bill {
   for done, (id, service) in household.services {
     invariant lines.sum(line => line.cents)
       == household.services[..done].sum(((_, each)) => owed.billed(household.services, each, month))
+    invariant previous_total == household.services[..done].sum(
+      ((_, each)) => owed.billed(household.services, each, previous)
+    )
 
     rates = List.filled_by(kept.size, at => rate.on(previous.first + at, service, kept[at]))
     proof rates_make_the_bill(household, service, month, rates[previous.days()..])
+    proof rates_make_the_bill(household, service, previous, rates[..previous.days()])
     previous_total += lines_for(id, service, previous, rates[..previous.days()])
       .sum(line => line.cents)
     lines.append(lines_for(id, service, month, rates[previous.days()..]))

@@ -314,7 +314,8 @@ pub fn Service.remove_suspension(edit self, first: Day) {
 }
 
 pub fn Service.raise_price(edit self, new: PriceIncrease, today: Day) {
-  claim if succeeds { @increases == old @increases + [new] }
+  claim @increases == if succeeds { old @increases + [new] } else { old @increases }
+  claim if succeeds { new.announced <= today }
 
   if new.announced > today { fail Refusal.in_the_future }
   if not @runs_on(new.announced) { fail Refusal.not_running }

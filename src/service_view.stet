@@ -36,6 +36,7 @@ pub fn of(id: Str, service: Service, today: Day) -> ServiceView {
       and not commitment.is_suspended(service.suspensions, date.day_number())
   }
 
+  claim result.free_to_cancel_through?.day_number() == service.free_through(today)
   claim result.notice?.exit_fee_cents == service.notice.map(notice => service.exit_fee(notice))
 
   spec end = service.commitment_end(signed)
