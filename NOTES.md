@@ -9,6 +9,8 @@ The spec is a short brief. Each of these has the answer that the program takes f
 - **What does "cost least" compare?** Money paid: the service's own bills until it ends, its exit
   fee, and the discounts that the others lose. The price of a replacement isn't known, so it's left
   out, which favors leaving early. The first date with no exit fee is given as well.
+- **What if staying costs least?** If a service earns more in discounts than it costs, `cheapest` is
+  just the last day that's quoted, and moves with the cut-off. The reply could say "stay" instead.
 - **What is the exit fee?** The offer's fee for each month of the minimum term, shrinking evenly
   with each day served.
 - **Does notice in a free window have to be for the earliest date?** No. It's free for any leaving
@@ -18,9 +20,13 @@ The spec is a short brief. Each of these has the answer that the program takes f
 - **Can a customer upgrade on the day that a price increase is announced?** Not once the increase
   is recorded, since dates alone can't say which deal it's for. The upgrade starts a day later, or
   the agent removes the increase first.
+- **Can a price rise on a deal that's signed but hasn't started?** No. For a new service it's
+  refused, so no window opens. For a booked upgrade it's taken as a rise on the current deal, so it
+  opens a window but isn't billed once the upgrade starts.
 - **What else does a suspension do?** Its days aren't billed. It doesn't extend a promotion or a
   notice period, and the service still counts as kept for the others' discounts. One that begins
   after the commitment has ended doesn't bring the commitment back.
+- **May an agent change their own household?** Yes, so they could waive their own exit fee.
 
 ## Rules that must always hold
 1. If I give notice within a free cancellation window, I never pay an exit fee.
