@@ -96,6 +96,7 @@ different ways, and both are proved to match it.
   provided that it and the others all begin within the shortened commitment.
 - *Commitments.* Leaving on or after `committed_through`, or on any day if it's null, has no exit
   fee. If the latest deal has a term, it's the day on which that term's last day is served.
+  Recording or removing an upgrade, a suspension or a notice can move it.
 - *Quotes.* Each has the right charges and exit fee, lists what each other service would lose, and
   adds up. No loss is negative. If notice is given on any day through `give_notice_by`, it's
   accepted, and the household's bills have the quote's total in place of `staying_cents`, to the
