@@ -3,29 +3,9 @@
 ## Open questions about the spec
 The spec is a short brief. Each of these has the answer that the program takes for now.
 
-- **How far ahead do lost discounts count?** A discount with no end is lost for ever, so a total
-  needs a cut-off. All of a reply's quotes share one, which the reply states and the customer can
-  change.
-- **What does "cost least" compare?** Money paid: the service's own bills until it ends, its exit
-  fee, and the discounts that the others lose. The price of a replacement isn't known, so it's left
-  out, which favors leaving early. The first date with no exit fee is given as well.
-- **What if staying costs least?** If a service earns more in discounts than it costs, `cheapest` is
-  just the last day that's quoted, and moves with the cut-off. The reply could say "stay" instead.
-- **What is the exit fee?** The offer's fee for each month of the minimum term, shrinking evenly
-  with each day served.
-- **Does notice in a free window have to be for the earliest date?** No. It's free for any leaving
-  date, even if the customer has upgraded since the window opened. The notice period still applies.
-- **What does an upgrade do to the old commitment?** It replaces it, with no fee, even if the new
-  term ends sooner.
 - **Can a customer upgrade on the day that a price increase is announced?** Not once the increase
   is recorded, since dates alone can't say which deal it's for. The upgrade starts a day later, or
   the agent removes the increase first.
-- **Can a price rise on a deal that's signed but hasn't started?** No. For a new service it's
-  refused, so no window opens. For a booked upgrade it's taken as a rise on the current deal, so it
-  opens a window but isn't billed once the upgrade starts.
-- **What else does a suspension do?** Its days aren't billed. It doesn't extend a promotion or a
-  notice period, and the service still counts as kept for the others' discounts. One that begins
-  after the commitment has ended doesn't bring the commitment back.
 - **May an agent change their own household?** Yes, so they could waive their own exit fee.
 
 ## Rules that must always hold
@@ -38,6 +18,7 @@ The spec is a short brief. Each of these has the answer that the program takes f
 6. The deal that I signed doesn't change when the offers do, or when anything else is recorded.
 7. Only I and the agents can see my household, only agents can change it, and only product staff
    can define offers. An admin counts as both kinds of staff.
+8. I'm told that staying costs least just when no leaving date costs less.
 
 ## Other rules
 - Today is the date in UTC. There's one currency, and prices include any tax.
@@ -46,7 +27,11 @@ The spec is a short brief. Each of these has the answer that the program takes f
 - Each service's charge for a month is rounded once, to the nearest cent, with a half going up. An
   exit fee is rounded down, and is on the bill for the service's last day.
 - Discounts apply in the offer's order, and stop when the price reaches zero.
-- The exit fee is that of the deal in force on the last day. An upgrade that's due later is ignored.
+- The exit fee is the offer's fee for each month of the minimum term, shrinking evenly with each day
+  served. It's that of the deal in force on the last day. An upgrade that's due later is ignored.
+- Notice in a free window is free for any leaving date, even if the customer has upgraded since the
+  window opened. The notice period still applies.
+- An upgrade replaces the old commitment, with no fee, even if the new term ends sooner.
 - A service is committed through the last day of its latest term, counting upgrades that are still
   to start. If an upgrade with no term cuts that term short, it's through that upgrade's first day.
 - The notice period is that of the deal in force when notice is given. If waiting for a recorded
@@ -56,11 +41,23 @@ The spec is a short brief. Each of these has the answer that the program takes f
   day's whole change in its rate. Resuming brings back the rate that was last billed, and what has
   changed since then gets reasons of its own, dated the day that the service resumes.
 - A reason's amount is rounded up or down, so that a bill's reasons add up.
-- Among dates that cost the same, the earliest is the cheapest.
+- Lost discounts count up to a cut-off, even those with no end. All of a reply's quotes share one,
+  which the reply states and the customer can change.
+- Quotes compare money paid: the service's own bills until it ends, its exit fee, and the discounts
+  that the others lose. The price of a replacement isn't known, so it's left out, which favors
+  leaving early.
+- Among dates that cost the same, the earliest is the cheapest. If staying costs the same as that,
+  staying costs least. `cheapest` names a leaving date either way.
 - A price increase belongs to the deal in force on the day that it's announced, and ends with it.
   Its window opens on that day. A service can have one announcement a day.
+- A price can't rise on a deal that hasn't started. For a new service it's refused, so no window
+  opens. For a booked upgrade it's taken as a rise on the current deal, so it opens a window but
+  isn't billed once the upgrade starts.
 - Agents can backdate anything, and bills for past months change to match: they're worked out when
   asked for, and aren't invoices. An announcement or a notice can't be dated in the future.
+- A suspension's days aren't billed. It doesn't extend a promotion or a notice period, and the
+  service still counts as kept for the others' discounts. One that begins after the commitment has
+  ended doesn't bring the commitment back.
 - Suspensions can't overlap, and need an end date. To change one, remove it and record it again.
 - An upgrade is to an offer of the same kind that's on sale, and starts after the latest deal did.
   It can't start on the day that a recorded price increase was announced. One that's backdated to
@@ -68,6 +65,7 @@ The spec is a short brief. Each of these has the answer that the program takes f
 - While a notice stands, the service gets no quotes, its upgrades can't be added or removed, and a
   price increase can't be removed if the notice needs its window.
 - Offers can't be edited. Product staff withdraw one and define another.
+- Admins can demote each other.
 - Nobody can delete their account, since it holds their commitments.
 - A household has at most 50 services, counting those that have ended. A service has at most 100
   each of upgrades, suspensions and price increases, and an offer at most 10 discounts.
