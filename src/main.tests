@@ -3,7 +3,9 @@ import json
 import tasks
 import server/access_test { Customer }
 import server/request_search
-import server/scenarios { Reply, TestClient, anonymous, as_user, day, served_routes, wait }
+import server/scenarios {
+  Reply, TestClient, anonymous, as_user, day, move_clock, served_routes, wait,
+}
 import ./offer { Offer }
 import ./samples
 
@@ -135,8 +137,9 @@ fn new_service(label: Str, offer_id: Str, starts_on: Str = "2027-01-01") -> Text
 }
 
 // Returns the new service's path.
-fn Shop.sell(self, offer: Offer) -> Text {
-  id = @agent.post("{@home}/services", new_service(offer.name, @define(offer))).text_at("id")
+fn Shop.sell(self, offer: Offer, starts_on: Str = "2027-01-01") -> Text {
+  sale = new_service(offer.name, @define(offer), starts_on)
+  id = @agent.post("{@home}/services", sale).text_at("id")
   "{@home}/services/{id}"
 }
 
@@ -269,6 +272,106 @@ test "a customer who upgrades on hearing of a price increase doesn't pay it on t
     expect same_day.status() == 409 and same_day.text_at("error") == "day_of_increase"
     expect agent.post("{line}/upgrades", new_upgrade(plus, "2027-03-02")).status() == 200
     expect shop.customer.get("{shop.home}/bills?from=2027-04").int_at("bills.0.total_cents") == 3000
+  })
+}
+
+fn on_january_8(scene: fn()) {
+  with_server(() => {
+    move_clock(day * -52)
+    scene()
+  })
+}
+
+const plus_offer = Offer {
+  ..samples.phone(),
+  name: "Plus",
+  monthly_cents: 3000,
+  minimum_term_months: 24,
+  exit_fee_per_month_cents: 2500,
+}
+
+fn rise_from_march(cents: Int, announced_on: Str) -> Text {
+  json.object()
+    .put("monthly_cents", cents)
+    .put("announced_on", announced_on)
+    .put("effective_on", "2027-03-01")
+    .finish()
+}
+
+fn Shop.march_bill(self) -> Int {
+  @customer.get("{@home}/bills?from=2027-03&months=1").int_at("bills.0.total_cents")
+}
+
+fn refusal(reply: Reply) -> Text { "{reply.status()} {reply.text_at("error")}" }
+
+test "a backdated upgrade doesn't take over the old deal's price increase" with scenarios {
+  on_january_8(() => {
+    shop = open_shop()
+    (agent, line) = (shop.agent, shop.sell(samples.phone(), "2026-06-01"))
+    plus = shop.define(plus_offer)
+    expect agent.post("{line}/price-increases", rise_from_march(300, "2027-01-05")).status() == 200
+
+    for starts_on in ["2027-01-01", "2027-01-05"] {
+      refused = agent.post("{line}/upgrades", new_upgrade(plus, starts_on))
+      expect shop.march_bill() == 2300
+      expect refusal(refused) == "409 day_of_increase"
+      expect refused.contains("after that day") and refused.contains("remove the increase first")
+    }
+
+    expect agent.post("{line}/upgrades", new_upgrade(plus, "2027-01-06")).status() == 200
+    expect shop.march_bill() == 3000
+  })
+}
+
+test "an increase is moved to a backdated upgrade by removing it and recording it again"
+    with scenarios {
+  on_january_8(() => {
+    shop = open_shop()
+    (agent, line) = (shop.agent, shop.sell(samples.phone(), "2026-06-01"))
+    (plus, rise) = (shop.define(plus_offer), rise_from_march(300, "2027-01-05"))
+    expect agent.post("{line}/price-increases", rise).status() == 200
+    expect agent.delete("{line}/price-increases/2027-01-05").status() == 200
+
+    expect agent.post("{line}/upgrades", new_upgrade(plus, "2027-01-01")).status() == 200
+    expect shop.march_bill() == 3000
+    expect agent.post("{line}/price-increases", rise).status() == 200
+    expect shop.march_bill() == 3300
+  })
+}
+
+test "removing an upgrade doesn't hand its price increase to the old deal" with scenarios {
+  on_january_8(() => {
+    shop = open_shop()
+    (agent, line) = (shop.agent, shop.sell(samples.phone(), "2026-06-01"))
+    plus = shop.define(plus_offer)
+    expect agent.post("{line}/upgrades", new_upgrade(plus, "2027-01-01")).status() == 200
+    expect agent.post("{line}/price-increases", rise_from_march(500, "2027-01-05")).status() == 200
+
+    refused = agent.delete("{line}/upgrades/2027-01-01")
+    expect shop.march_bill() == 3500
+    expect refusal(refused) == "409 has_increase" and refused.contains("remove the increase first")
+
+    expect agent.delete("{line}/price-increases/2027-01-05").status() == 200
+    expect agent.delete("{line}/upgrades/2027-01-01").status() == 200
+    expect shop.march_bill() == 2000
+  })
+}
+
+test "the upgrades before and after the one that has an increase can be removed" with scenarios {
+  on_january_8(() => {
+    shop = open_shop()
+    (agent, line) = (shop.agent, shop.sell(samples.phone(), "2026-06-01"))
+    (talk, plus) = (shop.define(samples.phone()), shop.define(plus_offer))
+    expect agent.post("{line}/upgrades", new_upgrade(talk, "2026-09-01")).status() == 200
+    expect agent.post("{line}/upgrades", new_upgrade(plus, "2026-12-01")).status() == 200
+    expect agent.post("{line}/price-increases", rise_from_march(500, "2026-12-01")).status() == 200
+    expect agent.post("{line}/upgrades", new_upgrade(talk, "2027-02-01")).status() == 200
+
+    expect agent.delete("{line}/upgrades/2027-02-01").status() == 200
+    expect agent.delete("{line}/upgrades/2026-09-01").status() == 200
+    refused = agent.delete("{line}/upgrades/2026-12-01")
+    expect shop.march_bill() == 3500
+    expect refusal(refused) == "409 has_increase"
   })
 }
 
