@@ -91,17 +91,15 @@ pub fn no_fee_past_the_shown_commitment(
   proof_only(fee == 0)
 }
 
-// If I upgrade from today or later, nothing that was recorded before makes my new deal cost more
-// than the price that I signed for.
+// Whenever my upgrade starts, nothing that was recorded before it makes my new deal cost more than
+// the price that I signed for.
 pub fn an_upgrade_has_its_own_price(
   edit service: Service,
-  today: Day,
   deal: Deal,
   day: Day,
   kept: rate.Kept,
 ) -> ProofOnly<Bool> fails nothing {
-  require today <= deal.start <= day
-  proved require service.has_no_announcement_after(today)
+  require deal.start <= day
   claim result
 
   service.upgrade(deal) catch _ { return proof_only(true) }

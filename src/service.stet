@@ -79,6 +79,14 @@ pub type Service {
   claim every method except [raise_price, remove_increase] { @increases == old @increases }
   claim every method except [give_notice, withdraw_notice] { @notice == old @notice }
 
+  // An increase belongs to the deal in force on the day that it's announced, and stays with it.
+  claim every method {
+    every increase in old @increases {
+      owed.deal_in_force(self, increase.announced)
+        == owed.deal_in_force(old self, increase.announced)
+    }
+  }
+
   // Nothing that's recorded or removed later takes a free window from a notice that was given in
   // it.
   claim every method {
