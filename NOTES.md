@@ -3,9 +3,6 @@
 ## Open questions about the spec
 The spec is a short brief. Each of these has the answer that the program takes for now.
 
-- **Can a customer upgrade on the day that a price increase is announced?** Not once the increase
-  is recorded, since dates alone can't say which deal it's for. The upgrade starts a day later, or
-  the agent removes the increase first.
 - **May an agent change their own household?** Yes, so they could waive their own exit fee.
 
 ## Rules that must always hold
@@ -19,6 +16,8 @@ The spec is a short brief. Each of these has the answer that the program takes f
 7. Only I and the agents can see my household, only agents can change it, and only product staff
    can define offers. An admin counts as both kinds of staff.
 8. I'm told that staying costs least just when no leaving date costs less.
+9. A price increase stays with the deal that it was recorded for, whatever is recorded or removed
+   afterwards.
 
 ## Other rules
 - Today is the date in UTC. There's one currency, and prices include any tax.
@@ -53,15 +52,13 @@ The spec is a short brief. Each of these has the answer that the program takes f
 - A price can't rise on a deal that hasn't started. For a new service it's refused, so no window
   opens. For a booked upgrade it's taken as a rise on the current deal, so it opens a window but
   isn't billed once the upgrade starts.
-- Agents can backdate anything, and bills for past months change to match: they're worked out when
+- Agents can backdate a record, and bills for past months change to match: they're worked out when
   asked for, and aren't invoices. An announcement or a notice can't be dated in the future.
 - A suspension's days aren't billed. It doesn't extend a promotion or a notice period, and the
   service still counts as kept for the others' discounts. One that begins after the commitment has
   ended doesn't bring the commitment back.
 - Suspensions can't overlap, and need an end date. To change one, remove it and record it again.
 - An upgrade is to an offer of the same kind that's on sale, and starts after the latest deal did.
-  It can't start on the day that a recorded price increase was announced. One that's backdated to
-  before that day takes the increase over.
 - While a notice stands, the service gets no quotes, its upgrades can't be added or removed, and a
   price increase can't be removed if the notice needs its window.
 - Offers can't be edited. Product staff withdraw one and define another.

@@ -66,6 +66,13 @@ also do all that agents and product staff can. Below, `H` stands for `/household
 To undo a mistake, an agent sends `DELETE` to `S`, `S/notice`, `S/upgrades/:starts_on`,
 `S/suspensions/:first_day` or `S/price-increases/:announced_on`.
 
+**A price increase** belongs to the deal in force on the day that it's announced, and stays with it.
+That puts two limits on upgrades:
+- One that would start on or before the day that any recorded increase was announced gets 409
+  `day_of_increase`. Start it after that day, or remove the increase first. If the increase was
+  meant for the new deal, record it again after the upgrade.
+- Removing one that an increase belongs to gets 409 `has_increase`. Remove the increase first.
+
 **A discount** lasts for `months?` from the start of the deal, and applies while the household keeps
 `requires?.count` (1 by default) other services of `requires.kind`.
 
@@ -111,7 +118,10 @@ different ways, and both are proved to match it.
 - *Signed deals.* No route changes a service's first deal or the terms of an upgrade. Recording or
   removing a suspension, a price increase or a notice leaves the deals alone. An agent can still
   remove an upgrade or a whole service, and record another. Nothing recorded before an upgrade
-  makes it cost more than its offer's price, unless it's backdated or the clock has been set back.
+  makes it cost more than its offer's price.
+- *Price increases.* No edit to a service changes which deal was in force when a recorded increase
+  was announced. An upgrade, or its removal, is refused just when it would, or when it breaks
+  another rule in NOTES.md. That an increase is billed on that deal alone is only tested.
 - *Access.* Only product staff and admins change offers, and only agents and admins change services.
   Only agents, admins and the household's own customer can read a saved service.
 

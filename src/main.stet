@@ -6,7 +6,7 @@
 // - Someone keeps a role that they should lose, or no admin is left. See
 //   `access.permit_role_change`.
 // - A signed deal is rewritten. `State.rules` refuses that, and see the claims on `Service`.
-// - An upgrade pays the old deal's price increase. promises.stet rules that out.
+// - A price increase moves to another deal. See the claims on `Service`, and promises.stet.
 // - Notice in a free window incurs an exit fee. See the claims on `Service` and `bill.for_month`.
 // - A suspension extends a commitment by more or less than its days. See `commitment.end_of`.
 // - A customer is shown as free to leave, and is charged an exit fee. promises.stet rules that out.

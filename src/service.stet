@@ -15,7 +15,8 @@ pub table Refusal   | message: Literal {
   already_suspended | "some of those days are already suspended"
   wrong_kind        | "that offer is for another kind of service"
   out_of_order      | "an upgrade has to start after the latest deal did"
-  day_of_increase   | "a price increase was announced that day, so start the upgrade a day later"
+  day_of_increase   | "the upgrade would cover the day that a price increase was announced, so start it after that day, or remove the increase first"
+  has_increase      | "a price increase belongs to that upgrade, so remove the increase first"
   in_the_future     | "that can't be recorded before it has happened"
   already_announced | "a price increase was already announced on that date"
   too_soon          | "that last day is inside the notice period, or before the service starts"
@@ -273,15 +274,17 @@ pub fn Service.upgrade(edit self, deal: Deal) {
       and deal.offer.kind == @deals[0].offer.kind
       and (old @deals).size <= 100
       and (old @deals).all(earlier => earlier.start < deal.start)
-      and @increases.all(increase => increase.announced != deal.start))
+      and @increases.all(increase => increase.announced < deal.start))
 
   if @notice is not none { fail Refusal.under_notice }
   if deal.offer.kind != @kind() { fail Refusal.wrong_kind }
   if deal.start <= @latest_deal().start { fail Refusal.out_of_order }
 
-  // An increase belongs to the deal in force on its day, so the new deal would take this one over.
+  // The new deal would take over any increase that was announced on or after its first day. These
+  // are two tests so that a full service's backdated upgrade gets `too_many`.
   if @increases.any(each => each.announced == deal.start) { fail Refusal.day_of_increase }
   if @deals.size > max_records { fail Refusal.too_many }
+  if @increases.any(each => each.announced > deal.start) { fail Refusal.day_of_increase }
   @deals.push(deal)
 }
 
@@ -289,9 +292,14 @@ pub fn Service.remove_upgrade(edit self, start: Day) {
   claim @deals[0] == (old @deals)[0]
   claim @deals
     == if succeeds { (old @deals).filter(deal => deal.start != start) } else { old @deals }
+  claim succeeds
+    == (@notice is none
+      and (old @deals)[1..].any(deal => deal.start == start)
+      and @increases.all(each => owed.deal_in_force(old self, each.announced).start != start))
 
   at = @deals[1..].find_where(deal => deal.start == start) else fail Refusal.not_recorded
   if @notice is not none { fail Refusal.under_notice }
+  if @increases.any(each => @deal_on(each.announced).start == start) { fail Refusal.has_increase }
   _ = @deals.remove(at + 1)
 }
 

@@ -98,6 +98,37 @@ test "a service's history has a limit" {
   expect line.upgrade(Deal { start: day("2030-01-01"), offer: phone() }) fails :too_many
 }
 
+test "an upgrade can't start on or before any announcement, in whatever order they were recorded" {
+  var line = started(phone())
+  line.raise_price(increase("2027-05-01", "2027-05-31"), today)
+  line.raise_price(increase("2027-03-01", "2027-03-31"), today)
+  start = day(each("2027-02-28", "2027-03-01", "2027-03-02", "2027-05-01"))
+  expect line.upgrade(Deal { start, offer: phone() }) fails :day_of_increase
+  line.upgrade(Deal { start: day("2027-05-02"), offer: phone() })
+}
+
+test "an upgrade's other refusals come before those for a price increase" {
+  var line = started(phone())
+  line.raise_price(increase("2027-01-01", "2027-01-31"), today)
+  for next in line.start() + 1..=line.start() + max_records {
+    line.upgrade(Deal { start: next, offer: phone() })
+  }
+
+  line.raise_price(increase("2027-06-01", "2027-06-30"), today)
+  latest = line.latest_deal().start
+  expect line.upgrade(Deal { start: latest, offer: phone() }) fails :out_of_order
+  expect line.upgrade(Deal { start: latest + 1, offer: phone() }) fails :too_many
+  expect line.remove_upgrade(line.start()) fails :not_recorded
+  expect line.remove_upgrade(latest) fails :has_increase
+
+  // The one exception is an upgrade on the very day.
+  expect line.upgrade(Deal { start: today, offer: phone() }) fails :day_of_increase
+
+  line.give_notice(notice("2027-06-01", "2027-07-01"), today)
+  expect line.upgrade(Deal { start: latest + 1, offer: phone() }) fails :under_notice
+  expect line.remove_upgrade(latest) fails :under_notice
+}
+
 test "the exit fee shrinks with each day served, and suspended days aren't served" {
   var line = started(phone())
   expect line.exit_fee(notice("2027-03-01", "2027-03-31")) == 13561  // 180.00 * 275 / 365
