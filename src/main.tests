@@ -395,6 +395,32 @@ test "a write to a household by anyone but an agent gets 403, whatever else is w
   })
 }
 
+// The customer is on the staff too.
+fn open_shop_for(role: Str) -> Shop {
+  shop = open_shop()
+  expect give_role(log_in("boss"), shop.customer, role) == 200
+  shop
+}
+
+test "agents and admins can't get out of their own exit fee, and a colleague still serves them"
+    with scenarios {
+  role = each("agent", "admin")
+  on_january_8(() => {
+    shop = open_shop_for(role)
+    (owner, line) = (shop.customer, shop.sell(samples.phone(), "2026-12-01"))
+    waiver = owner.post("{line}/price-increases", `{"monthly_cents":1,"effective_on":"2999-01-01"}`)
+    found = owner.get("{line}/quotes")
+    expect found.text_at("quotes.0.last_day") == "2027-02-07"
+    expect found.int_at("quotes.0.exit_fee_cents") == 14597
+    expect refusal(waiver) == "403 not_allowed"
+    expect refusal(owner.delete(line)) == "403 not_allowed"
+
+    expect owner.get("{shop.home}/bills").status() == 200
+    expect shop.agent.post("{line}/notice", `{}`).int_at("notice.exit_fee_cents") == 14597
+    expect log_in("boss").delete("{line}/notice").status() == 200
+  })
+}
+
 test "notice given in a window is free, even if the increase is recorded afterward" with scenarios {
   with_server(() => {
     shop = open_shop()
