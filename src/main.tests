@@ -629,6 +629,17 @@ fn replies_to(clients: [TestClient], method: Str, paths: [Text], bodies: [Text])
   replies
 }
 
+fn sample_bodies(offer_id: Str) -> List<Text> {
+  [
+    new_service("New", offer_id),
+    new_upgrade(offer_id, "2027-04-01"),
+    fortnight,
+    increase,
+    `{"role":"agent"}`,
+    `{}`,
+  ]
+}
+
 // This finds each route by itself. server/two_worlds would too, but with three ids in a path it
 // sends more requests than a test can hold.
 test "an outsider can't tell a real household or service from a made-up or deleted one"
@@ -642,14 +653,7 @@ test "an outsider can't tell a real household or service from a made-up or delet
     outsiders = [bo.customer, ann.product, anonymous()]
     made_up = Ids { household: "nobody", service: "nothing" }
     offer_id = ann.define(samples.phone())
-    samples_to_send: List<Text> = [
-      new_service("New", offer_id),
-      new_upgrade(offer_id, "2027-04-01"),
-      fortnight,
-      increase,
-      `{"role":"agent"}`,
-      `{}`,
-    ]
+    samples_to_send = sample_bodies(offer_id)
 
     for (method, route) in served_routes() {
       if method != "GET" and not route.has(':') { continue }
@@ -659,7 +663,7 @@ test "an outsider can't tell a real household or service from a made-up or delet
       seen = replies_to(outsiders, method, real_paths, bodies)
       expect replies_to(outsiders, method, made_up_paths, bodies) == seen
 
-      // An agent can tell. If this fails for a new route, add a body for it above.
+      // An agent can tell. If this fails for a new route, add a body for it to `sample_bodies`.
       if route.contains(":household") {
         expect replies_to([ann.agent], method, real_paths[..1], bodies)
           != replies_to([ann.agent], method, made_up_paths[..1], bodies)
@@ -672,5 +676,39 @@ test "an outsider can't tell a real household or service from a made-up or delet
 
       expect replies_to(outsiders, method, real_paths, bodies) == seen
     }
+  })
+}
+
+// This finds each route by itself too, and also tries services and offers that don't exist.
+test "every well-formed write to an agent's or an admin's own household gets 403" with scenarios {
+  set_time_limit(5m)
+  (role, has_notice) = (each("agent", "admin"), each(false, true))
+  with_server(() => {
+    shop = open_shop_for(role)
+    own = shop.sell_with_history(samples.phone(), has_notice)
+    samples_to_send = sample_bodies(shop.define(samples.phone())) + sample_bodies("unknown")
+    before = shop.services().body
+
+    for (method, route) in served_routes() {
+      if method == "GET" or not route.contains(":household") { continue }
+      bodies: List<Text> = if method == "DELETE" { [""] } else { samples_to_send }
+      var refused = 0
+      for path in Set.of(paths_for(route, own, own)) {
+        for body in bodies {
+          elsewhere = shop.customer.call(method, path.replace(own.household, "nobody"), body)
+          reply = shop.customer.call(method, path, body)
+          if elsewhere.status() == 400 {
+            expect reply.status() == 400
+          } else {
+            expect refusal(reply) == "403 not_allowed"
+            refused += 1
+          }
+        }
+      }
+
+      expect refused > 0
+    }
+
+    expect shop.services().body == before
   })
 }

@@ -31,6 +31,11 @@ pub State is saved_state.Stored {
     kept_by_agents = tx.keeps_rule("only agents change a household", by_agents)
     proved require kept_by_agents
 
+    by_others =
+      services.all_changes(before.services, ((household, _), _, _) => household != tx.user_id)
+    kept_by_others = tx.keeps_rule("nobody changes their own household", by_others)
+    proved require kept_by_others
+
     // A row's owner decides who can read it.
     under_owner = services.all_changes(before.services, ((household, _), _, row) => {
       row is none or row?.owner == household

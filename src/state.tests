@@ -21,13 +21,15 @@ fn add_service(edit state: State, household: Str, id: Int, owner: Str = "bo") {
   state.services.put((household, "{id}"), Private(owner, samples.started(samples.phone())))
 }
 
-test "only agents change a household, even if it's the caller's own" {
-  role = each(Role.all)
+test "only agents change a household, and nobody changes their own" {
+  (role, owner) = (each(Role.all), each("ann", "bo"))
   var before = State {}
-  add_service(edit before, "ann", 1, owner: "ann")
-  is_agent = role is :agent | :admin
-  expect is_allowed(role, before, state => add_service(edit state, "bo", 1)) == is_agent
-  expect is_allowed(role, before, state => state.services.remove(("ann", "1"))) == is_agent
+  add_service(edit before, owner, 1, owner)
+  may = role is :agent | :admin and owner != "ann"
+  upgraded = Private(owner, upgraded_to(samples.phone()))
+  expect is_allowed(role, before, state => add_service(edit state, owner, 2, owner)) == may
+  expect is_allowed(role, before, state => state.services.put((owner, "1"), upgraded)) == may
+  expect is_allowed(role, before, state => state.services.remove((owner, "1"))) == may
 }
 
 test "a service is kept under its owner" {
