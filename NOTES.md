@@ -1,9 +1,7 @@
 # Notes
 
 ## Open questions about the spec
-The spec is a short brief. Each of these has the answer that the program takes for now.
-
-- **May an agent change their own household?** Yes, so they could waive their own exit fee.
+None.
 
 ## Rules that must always hold
 1. If I give notice within a free cancellation window, I never pay an exit fee.
@@ -18,6 +16,7 @@ The spec is a short brief. Each of these has the answer that the program takes f
 8. I'm told that staying costs least just when no leaving date costs less.
 9. A price increase stays with the deal that it was recorded for, whatever is recorded or removed
    afterwards.
+10. Nobody can change their own household, whatever their role.
 
 ## Other rules
 - Today is the date in UTC. There's one currency, and prices include any tax.
@@ -63,6 +62,8 @@ The spec is a short brief. Each of these has the answer that the program takes f
   price increase can't be removed if the notice needs its window.
 - Offers can't be edited. Product staff withdraw one and define another.
 - Admins can demote each other.
+- A customer's write to any household, their own included, gets 403 `forbidden`. For staff, a 403 is
+  `not_allowed`.
 - Nobody can delete their account, since it holds their commitments.
 - A household has at most 50 services, counting those that have ended. A service has at most 100
   each of upgrades, suspensions and price increases, and an offer at most 10 discounts.

@@ -66,6 +66,9 @@ also do all that agents and product staff can. Below, `H` stands for `/household
 To undo a mistake, an agent sends `DELETE` to `S`, `S/notice`, `S/upgrades/:starts_on`,
 `S/suspensions/:first_day` or `S/price-increases/:announced_on`.
 
+Nobody can change their own household. An agent or an admin can read theirs, but every well-formed
+write to it gets 403 `not_allowed`, so another agent or admin has to make the change.
+
 **A price increase** belongs to the deal in force on the day that it's announced, and stays with it.
 That puts two limits on upgrades:
 - One that would start on or before the day that any recorded increase was announced gets 409
@@ -123,7 +126,8 @@ different ways, and both are proved to match it.
   was announced. An upgrade, or its removal, is refused just when it would, or when it breaks
   another rule in NOTES.md. That an increase is billed on that deal alone is only tested.
 - *Access.* Only product staff and admins change offers, and only agents and admins change services.
-  Only agents, admins and the household's own customer can read a saved service.
+  No account changes its own household's services, whatever its role. Only agents, admins and the
+  household's own customer can read a saved service.
 
 The proofs stop at the functions that the routes call, except those of signed deals and access,
 which cover every route and trust the server library's sign-in and storage. They rely on the
@@ -145,7 +149,8 @@ services.
   id in its path, answers them the same for a real household or service as for a made-up or deleted
   one. That leaves out query strings, headers and timing.
 - Who may give roles, that any role can be taken away, and that one admin is always left.
-- That a write to a household by any other member than an agent or an admin gets 403.
+- That a write to a household by any other member than an agent or an admin gets 403, as does a
+  well-formed one to the caller's own.
 - Crashes, disk faults, retries and agents who act at once, in simulation. test/largest.py runs a
   household with the most services and records, and the longest names, through the built server. On
   an idle machine each reply takes under two seconds, though the script doesn't insist on that.

@@ -105,11 +105,14 @@ pub fn viewer_for(caller: http.SignedIn<Text>, members: Members, household: Str)
 }
 
 pub fn writer_for(tx: Tx, household: Str) -> Viewer {
-  claim if succeeds {
-    may(tx.role, :serve_households) and result.reader.owner == household
-  }
+  claim succeeds == (may(tx.role, :serve_households) and household != tx.user_id)
+  claim if succeeds { result.reader.owner == household }
 
   permit(tx.role, :serve_households)
+  if household == tx.user_id {
+    fail error.forbidden("you can't change your own household", code: "not_allowed")
+  }
+
   Viewer { reader: private_rows.read_as(household) }
 }
 

@@ -3,6 +3,7 @@
 // What must never happen, and what stops it:
 // - Someone other than product staff defines an offer. `State.rules` refuses that.
 // - Someone other than an agent changes a household. `State.rules` refuses that.
+// - An agent or an admin changes their own household. `State.rules` refuses that.
 // - Someone keeps a role that they should lose, or no admin is left. See
 //   `access.permit_role_change`.
 // - A signed deal is rewritten. `State.rules` refuses that, and see the claims on `Service`.

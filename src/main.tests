@@ -390,7 +390,8 @@ test "a write to a household by anyone but an agent gets 403, whatever else is w
 
     for (path, body, status_for_agent) in mistakes {
       expect shop.agent.post(path, body).status() == status_for_agent
-      for other in [shop.product, shop.customer] { expect other.post(path, body).status() == 403 }
+      expect refusal(shop.product.post(path, body)) == "403 not_allowed"
+      expect refusal(shop.customer.post(path, body)) == "403 forbidden"
     }
   })
 }

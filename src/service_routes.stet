@@ -89,6 +89,7 @@ data NewUpgrade is Json { offer: Text, starts_on: SentDate }
 
 fn upgrade(agent: Agent, request: Request, household: Str, id: Str, new: NewUpgrade) -> Response {
   database.write(request, agent.staff, (state, tx) => {
+    _ = access.writer_for(tx, household)  // Its 403 comes before `not_on_sale`.
     deal = Deal { start: new.starts_on.day_number(), offer: offer_on_sale(state, new.offer) }
     record(edit state, tx, household, id, service => service.upgrade(deal))
   })

@@ -76,7 +76,10 @@ pub spec fn is_as_signed(old_row: Private<Service>, new_row: Private<Service>) -
 }
 
 fn keeps_deals(tx: Tx, old_row: Private<Service>, new_row: Private<Service>) -> Bool {
-  claim result == (access.may(tx.role, :serve_households) and is_as_signed(old_row, new_row))
+  claim result
+    == (access.may(tx.role, :serve_households)
+      and new_row.owner != tx.user_id
+      and is_as_signed(old_row, new_row))
 
   viewer = access.writer_for(tx, new_row.owner) catch _ { return false }
   was = viewer.open(old_row) else return false
