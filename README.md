@@ -87,7 +87,8 @@ sent one at a time, so a long reply breaks off if the server stops partway.
 `first_without_exit_fee`, and `staying_cents` for keeping the service. Each holds if notice is given
 by its `give_notice_by`. Its `total_cents` is the service's own `charges_cents`, its
 `exit_fee_cents` and the other services' `discounts_lost_cents`, all counted from `costs_from` (the
-start of this month) to `costs_through`.
+start of this month) to `costs_through`. `staying_costs_least` is true just when no quote's total is
+below `staying_cents`. Look at it first, since `cheapest` names a leaving date even then.
 
 Without `months`, bills and quotes run for two years, or until a month after the household's last
 known change if that's later, up to 120 months. NOTES.md has the finer rules.
@@ -115,6 +116,8 @@ different ways, and both are proved to match it.
 - *Dates.* There's a quote for every last day in the months that notice given today could name.
   Quotes are refused only if there's no such day, or notice has been given. `cheapest` is the
   earliest of those that cost least, and `first_without_exit_fee` the earliest with no fee, if any.
+- *Staying.* `staying_cents` is the service's own charges if it's kept, and `staying_costs_least` is
+  true just when no quote's total is below that. It says nothing of costs after `costs_through`.
 - *Bills.* A bill's total is what's owed for the month, and is the sum of its lines. Its change is
   the difference from the month before. Discounts never take a service's rate below zero. The months
   that are picked for a projection have no gap.

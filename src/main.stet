@@ -14,6 +14,8 @@
 // - A bill jumps with no reason given. A `Bill` can't be made unless its reasons add up.
 // - A quote doesn't add up, a lost discount or a date is left out, or the cheapest isn't. See the
 //   claims on `quote.compare`.
+// - A customer is told to stay when leaving costs less, or isn't when it doesn't. See the claims on
+//   `quote.compare`.
 // - A customer who takes a quote is billed something else. promises.stet rules that out.
 // - Someone reads a household that isn't theirs, and isn't an agent. The claim below rules that
 //   out.

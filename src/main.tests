@@ -6,7 +6,7 @@ import server/request_search
 import server/scenarios {
   Reply, TestClient, anonymous, as_user, day, move_clock, served_routes, wait,
 }
-import ./offer { Offer }
+import ./offer { Condition, Discount, Offer }
 import ./samples
 
 fn with_server(scene: fn()) {
@@ -495,6 +495,42 @@ test "a window's last day is free in the quotes and on the bill, and the next da
 
     expect shop.agent.post("{line}/notice", `{}`).int_at("notice.exit_fee_cents") == fee
     expect shop.two_years_of_bills() == found.int_at("quotes.0.charges_cents") + fee
+  })
+}
+
+// The cost of staying, the cheapest leaving date and its cost, and whether staying costs least.
+fn Shop.advice(self, line: Str, months: Int = 24) -> Text {
+  found = @customer.get("{line}/quotes?months={months}")
+  ["staying_cents", "cheapest.last_day", "cheapest.total_cents", "staying_costs_least"]
+    .map(path => found.json_at(path))
+    .join(" ")
+}
+
+test "staying costs least if a line earns at least as much in discounts as it costs"
+    with scenarios {
+  (sim_cents, advice) = each(
+    (600, `14400 "2028-12-31" 14400 true`),
+    (1000, `24000 "2027-02-07" 24000 true`),
+    (1001, `24024 "2027-02-07" 24001 false`),
+  )
+
+  on_january_8(() => {
+    shop = open_shop()
+    bundle = Discount { name: "Bundle", monthly_cents: 1000, requires: Condition { kind: :phone } }
+    fiber_offer = Offer { ..samples.broadband(), minimum_term_months: 0, discounts: [bundle] }
+    sim_offer = Offer { ..samples.phone(), minimum_term_months: 0, monthly_cents: sim_cents }
+    (fiber, line) = (shop.sell(fiber_offer, "2026-06-01"), shop.sell(sim_offer, "2026-06-01"))
+    expect shop.advice(line) == advice
+    expect shop.advice(fiber) == `72000 "2027-01-22" 2129 false`
+  })
+}
+
+test "whether staying costs least depends on the months that are compared" with scenarios {
+  on_january_8(() => {
+    shop = open_shop()
+    line = shop.sell(samples.phone(), "2026-12-01")
+    expect shop.advice(line, months: 2) == `4000 "2027-02-07" 17097 true`
+    expect shop.advice(line, months: 24) == `48000 "2027-02-07" 17097 false`
   })
 }
 

@@ -32,6 +32,7 @@ pub data Comparison {
   costs_from: Date,
   costs_through: Date,
   staying_cents: Int,
+  staying_costs_least: Bool,
   cheapest: Quote,
   first_without_exit_fee: Quote?,
   quotes: List<Quote>,
@@ -119,6 +120,12 @@ pub fn compare(household: Household, which: Size, today: Day, months: [Month]) -
       and every quote in result.quotes { result.cheapest.total_cents <= quote.total_cents }
   }
 
+  // A tie goes to staying.
+  claim if succeeds {
+    result.staying_costs_least
+      == not (any quote in result.quotes { quote.total_cents < result.staying_cents })
+  }
+
   // There's a quote for every last day that notice given today could name.
   spec earliest = dropped.earliest_last_day(today)
   claim succeeds == (dropped.notice is none and earliest < months[months.size - 1].end)
@@ -179,11 +186,13 @@ pub fn compare(household: Household, which: Size, today: Day, months: [Month]) -
   }
 
   cheapest = quotes.min_by(quote => quote.total_cents) else fail Refusal.too_few_months
+  staying_cents = costs.own[costs.own.size - 1]
   Comparison {
     label: leaving.label,
     costs_from: date_of(first),
     costs_through: date_of(end - 1),
-    staying_cents: costs.own[costs.own.size - 1],
+    staying_cents,
+    staying_costs_least: staying_cents <= cheapest.total_cents,
     cheapest,
     first_without_exit_fee: quotes.first_where(quote => quote.exit_fee_cents == 0),
     quotes,

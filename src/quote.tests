@@ -105,3 +105,27 @@ test "taking any quote leads to just the bills that it promised, by the model" (
     }
   }
 }
+
+test "staying costs least just when no leaving date lowers the household's bills, by the model" (
+  seed: u64,
+) {
+  var services = model.any_services(seed)
+  if services[0].notice is not none { services[0].withdraw_notice() }
+  months = calendar.month_of(model.today).onward(3)
+  found = compare(household_of(services), 0, model.today, months)
+
+  staying = household_bills(months, services)
+  var can_save = false
+  for last_day in model.today..months[2].end {
+    after = after_notice(services, model.today, last_day) else continue
+    if household_bills(months, after) < staying { can_save = true }
+  }
+
+  expect found.staying_costs_least == not can_save
+}
+
+fn household_bills(months: [Month], services: [Service]) -> Int {
+  var total = 0
+  for which in 0..services.size { total += billed_in(months, services, which) }
+  total
+}

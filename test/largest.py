@@ -105,6 +105,7 @@ try:
     found = call(ann, f"{leaving}/quotes?months={MONTHS}")
     quote = found["quotes"][1000]
     assert len(quote["discounts_lost"]) == SERVICES - 1 and quote["exit_fee_cents"] > 0
+    assert found["staying_costs_least"] == all(each["total_cents"] >= found["staying_cents"] for each in found["quotes"])
 
     # The two are compared over the same months, unless a new month has begun since the start.
     is_same_month = found["costs_from"] == f"{TODAY:%Y-%m}-01"
