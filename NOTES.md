@@ -17,6 +17,9 @@ None.
 9. A price increase stays with the deal that it was recorded for, whatever is recorded or removed
    afterwards.
 10. Nobody can change their own household, whatever their role.
+11. If I take a switch quote, my bills and the replacement come to just what it said, with each lost
+    discount counted once.
+12. Notice for a switch is recorded for all of its services, or for none.
 
 ## Other rules
 - Today is the date in UTC. There's one currency, and prices include any tax.
@@ -42,8 +45,15 @@ None.
 - Lost discounts count up to a cut-off, even those with no end. All of a reply's quotes share one,
   which the reply states and the customer can change.
 - Quotes compare money paid: the service's own bills until it ends, its exit fee, and the discounts
-  that the others lose. The price of a replacement isn't known, so it's left out, which favors
-  leaving early.
+  that the others lose. One service's quotes leave out any replacement, which favors leaving early.
+  A switch's quotes count the one that the customer gives.
+- In a switch, each service keeps its own notice period, commitment, suspensions and free window. A
+  window on one frees no other.
+- A replacement is charged by the day and rounded each month, as our services are, and earns none of
+  our discounts. Its setup charge is in every quote, even the one for the last day that's counted.
+- A switch is refused with 400 for no services, a repeated id or a bad amount, then with 404 for an
+  id that isn't in the household, and only then with a 409. A blank id, as after a stray comma, is
+  one that isn't in the household. For quotes, `under_notice` comes before `too_few_months`.
 - Among dates that cost the same, the earliest is the cheapest. If staying costs the same as that,
   staying costs least. `cheapest` names a leaving date either way.
 - A price increase belongs to the deal in force on the day that it's announced, and ends with it.
