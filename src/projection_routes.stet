@@ -10,7 +10,9 @@ import ./bill
 import ./calendar { SentMonth, day_of, month_of }
 import ./household { MonthCount }
 import ./quote
+import ./quote_view
 import ./state { database }
+import ./switch { Switch }
 
 pub fn add_routes(edit router: http.Router<Text>) {
   router.stream("GET /households/:household/bills", list_bills)
@@ -56,9 +58,9 @@ fn list_quotes(
   (members, today) = (database.members(), day_of(Clock.now()))
   database.read(request, state => {
     home = access.household(state, access.viewer_for(caller, members, household))
-    which = error.found(home.services.find_where(((each, _)) => each == id))
     months = home.months_from(month_of(today), wanted.months)
-    found = quote.compare(home, which, today, months) catch refusal { fail refusal.to_error() }
-    http.json_of(200, found)
+    switch = error.found(Switch.named(home, [copy id]))
+    found = quote.compare(switch, today, months) catch refusal { fail refusal.to_error() }
+    http.json_of(200, quote_view.of(switch.leaving[0].1.label, found))
   })
 }

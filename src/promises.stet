@@ -2,66 +2,52 @@
 part proofs/promises
 
 import ./calendar { Day, Month, are_consecutive }
-import ./household { Household }
 import ./offer { Kind }
 import ./owed
-import ./quote { Quote, compare, has_right_costs, holds_until_its_deadline }
+import ./quote { Quote, compare, has_right_losses }
+import ./quote_view
 import ./rate
 import ./service { Deal, Notice, Service }
 import ./service_view
+import ./switch { Switch }
 
-// If I take any quote, and give notice on any day until its deadline, the notice is accepted. My
-// household's bills then have the quote's total in place of the cost of staying, to the cent.
-// `bill.for_month` claims that each month's total is `owed.total`.
+// If I take any of a service's quotes, and give notice on any day until its deadline, the notice is
+// accepted. My household's bills then have the quote's total in place of the cost of staying, to
+// the cent. `bill.for_month` claims that each month's total is `owed.total`. `after` is the
+// household's services once notice has been given, in any order.
 pub fn a_quote_is_honored(
-  edit household: Household,
-  which: Size,
+  switch: Switch,
   today: Day,
   months: [Month],
   choice: Size,
   given: Day,
+  after: [(Text, Service)],
 ) -> ProofOnly<Bool> fails nothing {
-  require which < household.services.size, months.size >= 1, months[0].first <= today
-  proved require are_consecutive(months),
-    household.services[which].1.has_no_announcement_after(today)
+  require switch.leaving.size == 1, months.size >= 1, months[0].first <= today
+  proved require are_consecutive(months), switch.leaving[0].1.has_no_announcement_after(today)
   claim result
 
-  found = compare(household, which, today, months) catch _ { return proof_only(true) }
-  quote = found.quotes.get(choice) else return proof_only(true)
+  found = compare(switch, today, months) catch _ { return proof_only(true) }
+  shown = quote_view.of("", found)
+  quote = shown.quotes.get(choice) else return proof_only(true)
   if not (today <= given <= quote.give_notice_by.day_number()) { return proof_only(true) }
 
-  spec before = household.services
   notice = Notice { given, last_day: quote.last_day.day_number() }
-  prove has_right_costs(quote, before, which, months)
-  prove quote.charges_cents
-    == owed.charges_through(before, before[which].1, months, notice.last_day)
-  prove quote.total_cents == quote.charges_cents + quote.exit_fee_cents + quote.discounts_lost_cents
-  proof notice_is_in_time(quote, before[which].1, today, given)
-  household.services[which].1.give_notice(notice, given) catch _ { return proof_only(false) }
-
-  proof notice_changes_the_bills(before, household.services, which, notice, months)
+  var left = copy switch.leaving
+  left[0].1.give_notice(notice, given) catch _ { return proof_only(false) }
   proof_only(
-    owed.total_over(household.services, months)
-      == owed.total_over(before, months) - found.staying_cents + quote.total_cents
+    not is_permutation(after, left + switch.remaining.services)
+      or owed.total_over(after, months)
+        == owed.total_over(switch.household.services, months)
+          - shown.staying_cents
+          + quote.total_cents
   )
 }
 
-// Dropping one service never makes another cheaper, so no loss in a quote is really a gain.
-pub proof fn each_loss_is_a_cost(
-  quote: Quote,
-  services: [(Text, Service)],
-  which: Size,
-  months: [Month],
-) {
-  require has_right_costs(quote, services, which, months)
+// Dropping services never makes another cheaper, so no loss in a quote is really a gain.
+pub proof fn each_loss_is_a_cost(quote: Quote, switch: Switch, months: [Month]) {
+  require has_right_losses(quote, switch, months)
   claim every loss in quote.discounts_lost { loss.cents >= 0 }
-
-  (remaining, last_day) = (services.without(which), quote.last_day.day_number())
-  prove every (_, other) in remaining {
-    owed.discounts_lost(services, remaining, other, months, last_day) >= 0
-  } by {
-    no_discount_is_gained(services, which, other, months, last_day)
-  }
 }
 
 // If I stay through the `committed_through` that I'm shown, or I'm shown none, I pay no exit fee.

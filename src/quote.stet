@@ -1,19 +1,23 @@
-// What it would cost to drop one service, for each day that could be its last.
+// What it would cost to drop one or more services, for each day that could be their last.
 part proofs/quote
 
 import json { Json }
 import time { Date }
 import ./calendar { Day, Month, are_consecutive, date_of }
-import ./household { Household, are_kept_from }
+import ./household { are_kept_from }
 import ./owed
 import ./rate
 import ./service { Notice, Refusal, Service }
+import ./switch { Switch, earliest_last_day }
 
 // How much more one of the remaining services will cost.
 pub data Loss { service: Text, cents: Int }
 
-// A quote holds for notice that's given from today through `give_notice_by`. `charges_cents` is the
-// service's own bills until it ends, from the start of this month, which hasn't been billed yet.
+// One leaving service's part of a quote. `charges_cents` is its own bills until it ends, from the
+// start of this month, which hasn't been billed yet.
+pub data Share { service: Text, give_notice_by: Date, charges_cents: Int, exit_fee_cents: Int }
+
+// A quote holds for notice that's given from today through `give_notice_by`.
 pub data Quote {
   last_day: Date,
   give_notice_by: Date,
@@ -22,13 +26,13 @@ pub data Quote {
   exit_fee_cents: Int,
   discounts_lost_cents: Int,
   discounts_lost: List<Loss>,
+  services: List<Share>,
 }
 
 pub Quote is Json
 
 // Every quote counts costs over the same days, so that they can be compared.
 pub data Comparison {
-  label: Text,
   costs_from: Date,
   costs_through: Date,
   staying_cents: Int,
@@ -40,20 +44,57 @@ pub data Comparison {
 
 pub Comparison is Json { writes_null = true }
 
-// The quote has the right charges, and lists just what each of the other services would lose.
-pub spec fn has_right_costs(
-  quote: Quote,
-  services: [(Text, Service)],
-  which: Int,
-  months: [Month],
+// Notice on any day through `give_notice_by` is soon enough, and has the fee that was quoted.
+pub spec fn holds_until_its_deadline(
+  share: Share,
+  leaving: Service,
+  today: Int,
+  last_day: Int,
 ) -> Bool {
   opaque
-  if not (0 <= which < services.size) { return false }
-  (last_day, remaining) = (quote.last_day.day_number(), services.without(which))
-  quote.charges_cents == owed.charges_through(services, services[which].1, months, last_day)
-    and quote.discounts_lost_cents == remaining.sum(
-      ((_, other)) => owed.discounts_lost(services, remaining, other, months, last_day)
-    )
+  latest = share.give_notice_by.day_number()
+  today <= latest and every given in today..=latest {
+    leaving.allows(given, last_day)
+      and if leaving.has_no_announcement_after(today) {
+        owed.exit_fee(leaving, given, last_day) == share.exit_fee_cents
+      } else {
+        true
+      }
+  }
+}
+
+// A service's fee and deadline depend on that service alone, whatever leaves with it.
+pub spec fn is_right_share(
+  share: Share,
+  services: [(Text, Service)],
+  leaving: (Text, Service),
+  today: Int,
+  months: [Month],
+  last_day: Int,
+) -> Bool {
+  (id, service) = leaving
+  share.service == id
+    and share.charges_cents == owed.charges_through(services, service, months, last_day)
+    and share.exit_fee_cents == owed.exit_fee(service, today, last_day)
+    and holds_until_its_deadline(share, service, today, last_day)
+}
+
+pub spec fn has_right_shares(quote: Quote, switch: Switch, today: Int, months: [Month]) -> Bool {
+  opaque
+  (services, last_day) = (switch.household.services, quote.last_day.day_number())
+  quote.services.size == switch.leaving.size and every at, share in quote.services {
+    is_right_share(share, services, switch.leaving[at], today, months, last_day)
+  }
+}
+
+// The quote lists just what each service that stays would lose, with all of the leaving ones gone.
+pub spec fn has_right_losses(quote: Quote, switch: Switch, months: [Month]) -> Bool {
+  opaque
+  (services, remaining) = (switch.household.services, switch.remaining.services)
+  last_day = quote.last_day.day_number()
+  quote.discounts_lost_cents == remaining.sum(
+    ((_, other)) => owed.discounts_lost(services, remaining, other, months, last_day)
+  )
     and every (id, other) in remaining {
       owed.discounts_lost(services, remaining, other, months, last_day) == 0
         or any loss in quote.discounts_lost {
@@ -69,50 +110,42 @@ pub spec fn has_right_costs(
     }
 }
 
-// Notice on any day through `give_notice_by` is soon enough, and has the fee that was quoted.
-pub spec fn holds_until_its_deadline(quote: Quote, leaving: Service, today: Int) -> Bool {
+// Its amounts are the sums of their parts, and its deadline is the earliest of its services'.
+pub spec fn adds_up(quote: Quote) -> Bool {
   opaque
-  (last_day, latest) = (quote.last_day.day_number(), quote.give_notice_by.day_number())
-  today <= latest and every given in today..=latest {
-    leaving.allows(given, last_day)
-      and if leaving.has_no_announcement_after(today) {
-        owed.exit_fee(leaving, given, last_day) == quote.exit_fee_cents
-      } else {
-        true
-      }
-  }
+  latest = quote.give_notice_by.day_number()
+  quote.total_cents == quote.charges_cents + quote.exit_fee_cents + quote.discounts_lost_cents
+    and quote.charges_cents == quote.services.sum(share => share.charges_cents)
+    and quote.exit_fee_cents == quote.services.sum(share => share.exit_fee_cents)
+    and quote.discounts_lost_cents == quote.discounts_lost.sum(loss => loss.cents)
+    and (any share in quote.services { latest == share.give_notice_by.day_number() })
+    and every share in quote.services { latest <= share.give_notice_by.day_number() }
 }
 
-// Quotes for dropping the service at position `which`. `months` begins with today's month.
-pub fn compare(household: Household, which: Size, today: Day, months: [Month]) -> Comparison {
-  require which < household.services.size, months.size >= 1, months[0].first <= today
+// Quotes for dropping the services that are leaving. `months` begins with today's month.
+pub fn compare(switch: Switch, today: Day, months: [Month]) -> Comparison {
+  require months.size >= 1, months[0].first <= today
   proved require are_consecutive(months)
-  spec dropped = household.services[which].1
 
   claim if succeeds {
     every quote in result.quotes {
-      has_right_costs(quote, household.services, which, months)
-        and quote.exit_fee_cents == owed.exit_fee(dropped, today, quote.last_day.day_number())
+      has_right_shares(quote, switch, today, months)
+        and has_right_losses(quote, switch, months)
+        and adds_up(quote)
     }
   }
 
   claim if succeeds {
-    every quote in result.quotes { holds_until_its_deadline(quote, dropped, today) }
-  }
-
-  claim if succeeds {
-    result.staying_cents == owed.charges(household.services, dropped, months)
+    result.staying_cents
+      == switch.leaving.sum(((_, each)) => owed.charges(switch.household.services, each, months))
   }
 
   claim if succeeds {
     every quote in result.quotes {
-      quote.total_cents == quote.charges_cents + quote.exit_fee_cents + quote.discounts_lost_cents
-        and quote.discounts_lost_cents == quote.discounts_lost.sum(loss => loss.cents)
+      quote.services.size == switch.leaving.size and every at, (_, each) in switch.leaving {
+        if service.is_in_window(each.increases, today) { quote.services[at].exit_fee_cents == 0 }
+      }
     }
-  }
-
-  claim if succeeds and service.is_in_window(dropped.increases, today) {
-    every quote in result.quotes { quote.exit_fee_cents == 0 }
   }
 
   claim if succeeds {
@@ -126,9 +159,11 @@ pub fn compare(household: Household, which: Size, today: Day, months: [Month]) -
       == not (any quote in result.quotes { quote.total_cents < result.staying_cents })
   }
 
-  // There's a quote for every last day that notice given today could name.
-  spec earliest = dropped.earliest_last_day(today)
-  claim succeeds == (dropped.notice is none and earliest < months[months.size - 1].end)
+  // There's a quote for every last day that notice given today could name for all of them.
+  spec earliest = earliest_last_day(switch.leaving, today)
+  claim succeeds
+    == (earliest < months[months.size - 1].end
+      and every (_, each) in switch.leaving { each.notice is none })
   claim if succeeds {
     result.quotes.size == months[months.size - 1].end - earliest
       and every at, quote in result.quotes { quote.last_day.day_number() == earliest + at }
@@ -161,34 +196,23 @@ pub fn compare(household: Household, which: Size, today: Day, months: [Month]) -
     }
   }
 
-  leaving = household.services[which].1
-  if leaving.notice is not none { fail Refusal.under_notice }
+  if switch.leaving.any(((_, each)) => each.notice is not none) { fail Refusal.under_notice }
   (first, end) = (months[0].first, months[months.size - 1].end)
-  costs = costs_of_dropping(household, which, months)
-  var quotes = List<Quote>(), latest_notice = today
-  for last_day in leaving.earliest_last_day(today)..end {
-    invariant latest_notice >= today
-      and every given in today..=latest_notice { leaving.allows(given, last_day) }
-    invariant every earlier in quotes { holds_until_its_deadline(earlier, leaving, today) }
+  soonest = earliest_last_day(switch.leaving, today)
+  if soonest >= end { fail Refusal.too_few_months }
 
-    while leaving.earliest_last_day(latest_notice + 1) <= last_day {
-      invariant latest_notice >= today
-        and every given in today..=latest_notice { leaving.allows(given, last_day) }
-
-      latest_notice += 1
-    }
-
-    prove every given in today..=latest_notice { leaving.allows(given, last_day + 1) }
-    quote =
-      quote_for(leaving, Notice { given: today, last_day }, latest_notice, costs, last_day - first)
-    proof right_costs_make_a_right_quote(quote, costs, household, which, months)
-    quotes.push(quote)
+  kept = switch.household.kept_from(first, end - first)
+  departures = departures_of(switch, kept, today, months, soonest)
+  others = bills_of_remaining(switch, kept, months)
+  var quotes = List<Quote>()
+  for last_day in soonest..end {
+    shares = departures.map(departure => departure.shares[last_day - soonest])
+    quotes.push(quote_for(last_day, shares, losses_at(others, last_day - first)))
   }
 
-  cheapest = quotes.min_by(quote => quote.total_cents) else fail Refusal.too_few_months
-  staying_cents = costs.own[costs.own.size - 1]
+  cheapest = quotes.min_by(quote => quote.total_cents) else panic("there's at least one last day")
+  staying_cents = departures.sum(departure => departure.staying_cents)
   Comparison {
-    label: leaving.label,
     costs_from: date_of(first),
     costs_through: date_of(end - 1),
     staying_cents,
@@ -199,43 +223,100 @@ pub fn compare(household: Household, which: Size, today: Day, months: [Month]) -
   }
 }
 
-// `at` is the last day's position in `costs`, and `latest_notice` is what the notice period allows.
-fn quote_for(
-  leaving: Service,
-  notice: Notice,
-  latest_notice: Day,
-  costs: Costs,
-  at: Size,
-) -> Quote {
-  claim result.last_day.day_number() == notice.last_day and is_read_from(result, costs, at)
-  claim result.total_cents
-    == result.charges_cents + result.exit_fee_cents + result.discounts_lost_cents
-  claim result.exit_fee_cents == owed.exit_fee(leaving, notice.given, notice.last_day)
-  claim if notice.given <= latest_notice
-      and every given in notice.given..=latest_notice { leaving.allows(given, notice.last_day) } {
-    holds_until_its_deadline(result, leaving, notice.given)
-  }
+fn quote_for(last_day: Day, take shares: List<Share>, take losses: List<Loss>) -> Quote {
+  claim result.last_day.day_number() == last_day and adds_up(result)
+  claim result.services == old shares and result.discounts_lost == old losses
 
-  discounts_lost = losses_at(costs, at)
-  (charges_cents, exit_fee_cents) = (costs.own[at], leaving.exit_fee(notice))
-  discounts_lost_cents = discounts_lost.sum(loss => loss.cents)
+  latest = shares.map(share => share.give_notice_by.day_number()).min()
+    else panic("a switch has at least one service")
+  charges_cents = shares.sum(share => share.charges_cents)
+  exit_fee_cents = shares.sum(share => share.exit_fee_cents)
+  discounts_lost_cents = losses.sum(loss => loss.cents)
   Quote {
-    last_day: date_of(notice.last_day),
-    give_notice_by: date_of(deadline(leaving, notice, latest_notice)),
+    last_day: date_of(last_day),
+    give_notice_by: date_of(latest),
     total_cents: charges_cents + exit_fee_cents + discounts_lost_cents,
     charges_cents,
     exit_fee_cents,
     discounts_lost_cents,
-    discounts_lost,
+    discounts_lost: losses,
+    services: shares,
   }
 }
 
-fn losses_at(costs: Costs, at: Size) -> List<Loss> {
-  claim are_losses_at(result, costs, at)
+// A leaving service's charges if it's kept, and its share of the quote for each last day.
+data Departure { staying_cents: Int, shares: List<Share> }
 
-  costs.others
-    .map(((service, bills)) => Loss { service, cents: bills[at] - bills[bills.size - 1] })
-    .filter(loss => loss.cents != 0)
+// `kept` counts the whole household's services on each day of the months. The last days begin with
+// `soonest`.
+fn departures_of(
+  switch: Switch,
+  kept: [rate.Kept],
+  today: Day,
+  months: [Month],
+  soonest: Day,
+) -> List<Departure> {
+  proved require months.size >= 1, are_consecutive(months), counts_each_day(kept, switch, months)
+  proved require months[0].first <= soonest < months[months.size - 1].end
+  proved require every (_, each) in switch.leaving { each.earliest_last_day(today) <= soonest }
+  claim result.size == switch.leaving.size and every at, departure in result {
+    is_right_departure(
+      departure,
+      switch.household.services,
+      switch.leaving[at],
+      today,
+      months,
+      soonest,
+    )
+  }
+
+  (first, no_rates) = (months[0].first, List.filled(kept.size, 0))
+  var departures = List<Departure>()
+  for (id, leaving) in switch.leaving {
+    rates = daily_rates(leaving, first, kept)
+    bills = bills_by_last_day(months, rates, no_rates)
+    proof rates_follow_counts(switch.household.services, leaving, first, kept, rates)
+    proof own_bills_are_right(switch.household.services, leaving, months, rates, no_rates, bills)
+    shares = shares_of(id, leaving, today, soonest, bills[soonest - first..])
+    departures.push(Departure { staying_cents: bills[bills.size - 1], shares })
+  }
+
+  departures
+}
+
+// `charges` has what the service's bills come to for each last day, beginning with `soonest`.
+fn shares_of(id: Str, leaving: Service, today: Day, soonest: Day, charges: [Int]) -> List<Share> {
+  proved require leaving.earliest_last_day(today) <= soonest
+  claim result.size == charges.size and every at, share in result {
+    share.service == id
+      and share.charges_cents == charges[at]
+      and share.exit_fee_cents == owed.exit_fee(leaving, today, soonest + at)
+      and holds_until_its_deadline(share, leaving, today, soonest + at)
+  }
+
+  var shares = List<Share>(), latest_notice = today
+  for last_day in soonest..soonest + charges.size {
+    invariant latest_notice >= today
+      and every given in today..=latest_notice { leaving.allows(given, last_day) }
+
+    while leaving.earliest_last_day(latest_notice + 1) <= last_day {
+      invariant latest_notice >= today
+        and every given in today..=latest_notice { leaving.allows(given, last_day) }
+
+      latest_notice += 1
+    }
+
+    prove every given in today..=latest_notice { leaving.allows(given, last_day + 1) }
+    notice = Notice { given: today, last_day }
+    shares.push(Share {
+      service: id,
+      give_notice_by: date_of(deadline(leaving, notice, latest_notice)),
+      charges_cents: charges[last_day - soonest],
+      exit_fee_cents: leaving.exit_fee(notice),
+    })
+  }
+
+  shares
 }
 
 // If it's a free window that waives the fee, notice can't wait until that has closed.
@@ -253,33 +334,29 @@ fn deadline(leaving: Service, notice: Notice, latest_notice: Day) -> Day {
   if is_waived { min(closes, latest_notice) } else { latest_notice }
 }
 
-// Each list has an item for each day of the months: what a service's bills for all those months
-// come to, if that's the leaving service's last day. So its last item is what they come to if it
-// stays.
-data Costs { own: List<Int>, others: List<(Text, List<Int>)> }
+// Each list has an item for each day of the months: what a remaining service's bills for all those
+// months come to, if that's the last day of the leaving ones. So its last item is what they come to
+// if nothing leaves.
+fn bills_of_remaining(
+  switch: Switch,
+  kept_before: [rate.Kept],
+  months: [Month],
+) -> List<(Text, List<Int>)> {
+  proved require months.size >= 1, are_consecutive(months)
+  proved require counts_each_day(kept_before, switch, months)
+  claim show_all_losses(result, switch, months)
 
-fn costs_of_dropping(household: Household, which: Size, months: [Month]) -> Costs {
-  proved require which < household.services.size, months.size >= 1, are_consecutive(months)
-  claim are_right(result, household.services, which, months)
-
-  (first, days) = (months[0].first, months[months.size - 1].end - months[0].first)
-  var remaining = copy household
-  (_, leaving) = remaining.services.remove(which)
-  (kept_before, kept_after) = (household.kept_from(first, days), remaining.kept_from(first, days))
-  (own_rates, no_rates) = (daily_rates(leaving, first, kept_before), List.filled(days, 0))
-  own = bills_by_last_day(months, own_rates, no_rates)
-  proof rates_follow_counts(household.services, leaving, first, kept_before, own_rates)
-  proof own_bills_are_right(household.services, leaving, months, own_rates, no_rates, own)
-
+  (first, remaining) = (months[0].first, switch.remaining.services)
+  kept_after = switch.remaining.kept_from(first, kept_before.size)
   var others = List<(Text, List<Int>)>()
-  for done, (id, other) in remaining.services {
+  for done, (id, other) in remaining {
     invariant others.size == done and every at in 0..done {
-      others[at].0 == remaining.services[at].0
+      others[at].0 == remaining[at].0
         and shows_losses(
           others[at].1,
-          household.services,
-          remaining.services,
-          remaining.services[at].1,
+          switch.household.services,
+          remaining,
+          remaining[at].1,
           months,
         )
     }
@@ -288,12 +365,20 @@ fn costs_of_dropping(household: Household, which: Size, months: [Month]) -> Cost
       (daily_rates(other, first, kept_before), daily_rates(other, first, kept_after))
     bills = bills_by_last_day(months, before, after)
     proof other_bills_are_right(
-      household.services, remaining.services, other, months, before, after, bills,
+      switch.household.services, remaining, other, months, before, after, bills,
     )
     others.push((id, bills))
   }
 
-  Costs { own, others }
+  others
+}
+
+fn losses_at(others: [(Text, List<Int>)], at: Size) -> List<Loss> {
+  claim are_losses_at(result, others, at)
+
+  others
+    .map(((service, bills)) => Loss { service, cents: bills[at] - bills[bills.size - 1] })
+    .filter(loss => loss.cents != 0)
 }
 
 fn daily_rates(service: Service, first: Day, kept: [rate.Kept]) -> List<Int> {

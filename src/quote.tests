@@ -1,16 +1,18 @@
+import random
 import ./model
 import ./offer { Offer }
-import ./samples { broadband, day, household_of, increase, notice, phone, started }
+import ./quote_view { ComparisonView, QuoteView }
+import ./samples { broadband, day, increase, notice, phone, started, switch_of }
 import ./service { Deal }
 
 const today = day("2027-03-01")
 
 // The quotes for dropping the first of the services.
-fn dropping(services: [Service], months: Size = 24) -> Comparison {
-  compare(household_of(services), 0, today, calendar.month_of(today).onward(months))
+fn dropping(services: [Service], months: Size = 24, on: Day = today) -> ComparisonView {
+  quote_view.of("", compare(switch_of(services, [0]), on, calendar.month_of(on).onward(months)))
 }
 
-fn Comparison.on(self, last_day: Str) -> Quote {
+fn ComparisonView.on(self, last_day: Str) -> QuoteView {
   @quotes.first_where(quote => "{quote.last_day}" == last_day) else panic("there's no such quote")
 }
 
@@ -64,10 +66,18 @@ fn billed_in(months: [Month], services: [Service], which: Int) -> Int {
   months.sum(month => model.billed(services, which, month.first))
 }
 
-// The services once the first has been given notice, or none if that's refused.
-fn after_notice(services: [Service], given: Day, last_day: Day) -> List<Service>? {
+// The services once those that are named have been given notice, or none if any is refused.
+fn after_notice(
+  services: [Service],
+  given: Day,
+  last_day: Day,
+  named: [Int] = [0],
+) -> List<Service>? {
   var changed = copy services
-  changed[0].give_notice(Notice { given, last_day }, given) catch _ { return none }
+  for at in named {
+    changed[at].give_notice(Notice { given, last_day }, given) catch _ { return none }
+  }
+
   changed
 }
 
@@ -78,7 +88,7 @@ test "taking any quote leads to just the bills that it promised, by the model" (
   var services = model.any_services(seed)
   if services[0].notice is not none { services[0].withdraw_notice() }
   months = calendar.month_of(model.today).onward(8)
-  found = compare(household_of(services), 0, model.today, months)
+  found = dropping(services, months.size, model.today)
   expect found.staying_cents == billed_in(months, services, 0)
 
   // There's a quote for every day on which the service could end.
@@ -112,7 +122,7 @@ test "staying costs least just when no leaving date lowers the household's bills
   var services = model.any_services(seed)
   if services[0].notice is not none { services[0].withdraw_notice() }
   months = calendar.month_of(model.today).onward(3)
-  found = compare(household_of(services), 0, model.today, months)
+  found = dropping(services, months.size, model.today)
 
   staying = household_bills(months, services)
   var can_save = false
@@ -128,4 +138,70 @@ fn household_bills(months: [Month], services: [Service]) -> Int {
   var total = 0
   for which in 0..services.size { total += billed_in(months, services, which) }
   total
+}
+
+// A random household, and the positions of some of its services that have no notice, in any order.
+fn any_switch(seed: u64) -> (List<Service>, List<Int>) {
+  var services = model.any_services(seed), rng = random.new(~seed)
+  var named = List.filled_by(services.size, at => Int(at))
+  rng.shuffle(edit named)
+  named.truncate(1 + rng.below(services.size))
+  for at in named {
+    if services[at].notice is not none { services[at].withdraw_notice() }
+  }
+
+  (services, named)
+}
+
+test "taking any switch quote leads to just the bills that it promised, by the model" (
+  seed: u64,
+  pick: u8,
+) {
+  (services, named) = any_switch(seed)
+  months = calendar.month_of(model.today).onward(8)
+  found = compare(switch_of(services, named), model.today, months)
+  expect found.staying_cents == named.sum(at => billed_in(months, services, at))
+  others_cents = household_bills(months, services) - found.staying_cents
+
+  // There's a quote for every day on which they could all end.
+  earliest = found.quotes[0].last_day.day_number()
+  expect after_notice(services, model.today, earliest - 1, named) is none
+  expect found.quotes.map(quote => quote.last_day) == date_of(earliest).through(found.costs_through)
+
+  for quote in [found.quotes[0], found.cheapest, found.quotes[Int(pick) % found.quotes.size]] {
+    (last_day, by) = (quote.last_day.day_number(), quote.give_notice_by.day_number())
+    expect by >= model.today
+    expect by == quote.services.map(share => share.give_notice_by.day_number()).min()
+    expect quote.services.map(share => share.service) == named.map(at => "{at}")
+    for given in [model.today, by] {
+      after = after_notice(services, given, last_day, named) else panic("its notice was refused")
+      expect household_bills(months, after) == others_cents + quote.total_cents
+
+      var losses = List<Loss>()
+      for at in 0..services.size {
+        cents = billed_in(months, after, at) - billed_in(months, services, at)
+        if cents != 0 and not named.has(at) { losses.push(Loss { service: "{at}", cents }) }
+      }
+
+      expect quote.discounts_lost == losses
+    }
+
+    // Each service's own deadline is in time for it, and a day later isn't.
+    for place, share in quote.services {
+      (at, own_by) = (named[place], share.give_notice_by.day_number())
+      after = after_notice(services, own_by, last_day, [at]) else panic("its notice was refused")
+      expect share.exit_fee_cents == model.exit_fee(after[at])
+      expect share.charges_cents + share.exit_fee_cents == billed_in(months, after, at)
+      if after_notice(services, own_by + 1, last_day, [at]) is some(late) {
+        expect model.exit_fee(late[at]) > share.exit_fee_cents
+      }
+    }
+  }
+}
+
+test "two lines that each keep a discount alive lose it once when both go" {
+  services = [started(phone()), started(broadband()), started(phone())]
+  found = compare(switch_of(services, [2, 0]), today, calendar.month_of(today).onward(2))
+  expect "{found.quotes[0].last_day}" == "2027-03-31"
+  expect found.quotes[0].discounts_lost == [Loss { service: "1", cents: 500 }]
 }

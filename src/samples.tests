@@ -5,6 +5,7 @@ import ./commitment { Suspension }
 import ./household { Household }
 import ./offer { Condition, Discount, Offer }
 import ./service { Deal, Notice, PriceIncrease, Service }
+import ./switch { Switch }
 
 pub fn day(date: Str) -> Day {
   (Date.parse(date) else panic("that's not a date")).day_number()
@@ -35,6 +36,12 @@ pub fn started(offer: Offer, on: Str = "2027-01-01") -> Service {
 // Each service's id is its position.
 pub fn household_of(services: [Service]) -> Household {
   Household { services: List.filled_by(services.size, at => ("{at}", services[at])) }
+}
+
+// The services at the `named` positions are leaving.
+pub fn switch_of(services: [Service], named: [Int]) -> Switch {
+  Switch.named(household_of(services), named.map(at => "{at}"))
+    else panic("there's no such service")
 }
 
 // 20.00 a month for 12 months, with 30 days' notice and an exit fee of 15.00 a month.

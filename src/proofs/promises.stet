@@ -1,13 +1,6 @@
 // How a notice changes what's owed: on a day, then in a month, and then for the whole household.
 part of promises
 
-proof fn notice_is_in_time(quote: Quote, leaving: Service, today: Day, given: Day) {
-  require holds_until_its_deadline(quote, leaving, today), leaving.has_no_announcement_after(today)
-  require today <= given <= quote.give_notice_by.day_number()
-  claim leaving.allows(given, quote.last_day.day_number())
-  claim owed.exit_fee(leaving, given, quote.last_day.day_number()) == quote.exit_fee_cents
-}
-
 spec fn gains_notice(was: Service, now: Service, notice: Notice) -> Bool {
   was.notice is none
     and now.notice == notice

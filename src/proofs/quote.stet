@@ -237,52 +237,47 @@ proof fn other_bills_are_right(
   }
 }
 
-spec fn are_right(costs: Costs, services: [(Text, Service)], which: Int, months: [Month]) -> Bool {
-  if not (0 <= which < services.size) { return false }
-  remaining = services.without(which)
-  shows_charges(costs.own, services, services[which].1, months)
-    and costs.others.size == remaining.size
-    and every at in 0..remaining.size {
-      costs.others[at].0 == remaining[at].0
-        and shows_losses(costs.others[at].1, services, remaining, remaining[at].1, months)
+spec fn counts_each_day(kept: [rate.Kept], switch: Switch, months: [Month]) -> Bool {
+  months.size >= 1
+    and kept.size == months[months.size - 1].end - months[0].first
+    and are_kept_from(switch.household.services, months[0].first, kept)
+}
+
+spec fn is_right_departure(
+  departure: Departure,
+  services: [(Text, Service)],
+  leaving: (Text, Service),
+  today: Int,
+  months: [Month],
+  soonest: Int,
+) -> Bool {
+  opaque
+  months.size >= 1
+    and departure.staying_cents == owed.charges(services, leaving.1, months)
+    and departure.shares.size == months[months.size - 1].end - soonest
+    and every at, share in departure.shares {
+      is_right_share(share, services, leaving, today, months, soonest + at)
     }
+}
+
+spec fn show_all_losses(others: [(Text, List<Int>)], switch: Switch, months: [Month]) -> Bool {
+  remaining = switch.remaining.services
+  others.size == remaining.size and every at in 0..remaining.size {
+    others[at].0 == remaining[at].0
+      and shows_losses(others[at].1, switch.household.services, remaining, remaining[at].1, months)
+  }
 }
 
 spec fn loss_at(bills: [Int], at: Int) -> Int { (bills.get(at) else 0) - (bills.last() else 0) }
 
-spec fn are_losses_at(losses: [Loss], costs: Costs, at: Int) -> Bool {
+spec fn are_losses_at(losses: [Loss], others: [(Text, List<Int>)], at: Int) -> Bool {
   opaque
-  losses.sum(loss => loss.cents) == costs.others.sum(((_, bills)) => loss_at(bills, at))
-    and every (id, bills) in costs.others {
+  losses.sum(loss => loss.cents) == others.sum(((_, bills)) => loss_at(bills, at))
+    and every (id, bills) in others {
       loss_at(bills, at) == 0
         or any loss in losses { loss.service == id and loss.cents == loss_at(bills, at) }
     }
     and every loss in losses {
-      any (id, bills) in costs.others { loss.service == id and loss.cents == loss_at(bills, at) }
+      any (id, bills) in others { loss.service == id and loss.cents == loss_at(bills, at) }
     }
-}
-
-spec fn is_read_from(quote: Quote, costs: Costs, at: Int) -> Bool {
-  costs.own.get(at) == quote.charges_cents
-    and are_losses_at(quote.discounts_lost, costs, at)
-    and quote.discounts_lost_cents == quote.discounts_lost.sum(loss => loss.cents)
-}
-
-proof fn right_costs_make_a_right_quote(
-  quote: Quote,
-  costs: Costs,
-  household: Household,
-  which: Int,
-  months: [Month],
-) {
-  require are_right(costs, household.services, which, months)
-  require is_read_from(quote, costs, quote.last_day.day_number() - months[0].first)
-  claim has_right_costs(quote, household.services, which, months)
-
-  (last_day, remaining) = (quote.last_day.day_number(), household.services.without(which))
-  prove 0 <= last_day - months[0].first < costs.own.size
-  prove every at in 0..remaining.size {
-    loss_at(costs.others[at].1, last_day - months[0].first)
-      == owed.discounts_lost(household.services, remaining, remaining[at].1, months, last_day)
-  }
 }
