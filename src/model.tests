@@ -153,6 +153,13 @@ pub fn billed(services: [Service], which: Int, first: Int) -> Int {
   (sum.mul_div(1, end - first, :half_up) else panic("too large")) + fee
 }
 
+// What another provider bills for the month that begins on `first`, if it starts after `last_day`.
+pub fn billed_elsewhere(monthly_cents: Int, last_day: Int, first: Int) -> Int {
+  end = plus_months(first, 1)
+  days = max(end - max(first, last_day + 1), 0)
+  monthly_cents.mul_div(days, end - first, :half_up) else panic("too large")
+}
+
 // Something that moves a monthly rate by `cents`. Its explanation has to have the `words`.
 pub data Event { cause: Cause, cents: Int, words: Text }
 

@@ -3,6 +3,7 @@
 import ./calendar { Month }
 import ./commitment
 import ./offer { Discount, Kind }
+import ./quote { Replacement }
 import ./service { Deal, Service, is_in_window }
 
 pub spec fn is_kept(service: Service, day: Int) -> Bool {
@@ -156,4 +157,14 @@ pub spec fn discounts_lost(
   opaque
   months.sum(month => charge_if_left(services, remaining, other, month, last_day))
     - charges(services, other, months)
+}
+
+// What another provider is paid over the months, if it takes over on the day after `last_day`.
+pub spec fn replacement(price: Replacement, months: [Month], last_day: Int) -> Int {
+  opaque
+  price.setup_cents + months.sum(month => {
+    month.average(
+      price.monthly_cents * range_list(month.first, month.end).count(day => day > last_day)
+    )
+  })
 }

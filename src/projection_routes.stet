@@ -9,7 +9,7 @@ import ./access
 import ./bill
 import ./calendar { SentMonth, day_of, month_of }
 import ./household { MonthCount }
-import ./quote
+import ./quote { Replacement }
 import ./quote_view
 import ./state { database }
 import ./switch { Switch }
@@ -60,7 +60,10 @@ fn list_quotes(
     home = access.household(state, access.viewer_for(caller, members, household))
     months = home.months_from(month_of(today), wanted.months)
     switch = error.found(Switch.named(home, [copy id]))
-    found = quote.compare(switch, today, months) catch refusal { fail refusal.to_error() }
+    found = quote.compare(switch, Replacement {}, today, months) catch refusal {
+      fail refusal.to_error()
+    }
+
     http.json_of(200, quote_view.of(switch.leaving[0].1.label, found))
   })
 }

@@ -4,7 +4,7 @@ part proofs/promises
 import ./calendar { Day, Month, are_consecutive }
 import ./offer { Kind }
 import ./owed
-import ./quote { Quote, compare, has_right_losses }
+import ./quote { Quote, Replacement, compare, has_right_losses }
 import ./quote_view
 import ./rate
 import ./service { Deal, Notice, Service }
@@ -27,7 +27,7 @@ pub fn a_quote_is_honored(
   proved require are_consecutive(months), switch.leaving[0].1.has_no_announcement_after(today)
   claim result
 
-  found = compare(switch, today, months) catch _ { return proof_only(true) }
+  found = compare(switch, Replacement {}, today, months) catch _ { return proof_only(true) }
   shown = quote_view.of("", found)
   quote = shown.quotes.get(choice) else return proof_only(true)
   if not (today <= given <= quote.give_notice_by.day_number()) { return proof_only(true) }

@@ -5,10 +5,14 @@ import json { Json }
 import time { Date }
 import ./calendar { Day, Month, are_consecutive, date_of }
 import ./household { are_kept_from }
+import ./offer { Cents }
 import ./owed
 import ./rate
 import ./service { Notice, Refusal, Service }
 import ./switch { Switch, earliest_last_day }
+
+// What another provider charges for replacing all of the services that are leaving.
+pub data Replacement { monthly_cents: Cents = 0, setup_cents: Cents = 0 }
 
 // How much more one of the remaining services will cost.
 pub data Loss { service: Text, cents: Int }
@@ -27,6 +31,7 @@ pub data Quote {
   discounts_lost_cents: Int,
   discounts_lost: List<Loss>,
   services: List<Share>,
+  replacement_cents: Int,
 }
 
 pub Quote is Json
@@ -114,7 +119,11 @@ pub spec fn has_right_losses(quote: Quote, switch: Switch, months: [Month]) -> B
 pub spec fn adds_up(quote: Quote) -> Bool {
   opaque
   latest = quote.give_notice_by.day_number()
-  quote.total_cents == quote.charges_cents + quote.exit_fee_cents + quote.discounts_lost_cents
+  quote.total_cents
+      == quote.charges_cents
+        + quote.exit_fee_cents
+        + quote.discounts_lost_cents
+        + quote.replacement_cents
     and quote.charges_cents == quote.services.sum(share => share.charges_cents)
     and quote.exit_fee_cents == quote.services.sum(share => share.exit_fee_cents)
     and quote.discounts_lost_cents == quote.discounts_lost.sum(loss => loss.cents)
@@ -123,7 +132,12 @@ pub spec fn adds_up(quote: Quote) -> Bool {
 }
 
 // Quotes for dropping the services that are leaving. `months` begins with today's month.
-pub fn compare(switch: Switch, today: Day, months: [Month]) -> Comparison {
+pub fn compare(
+  switch: Switch,
+  replacement: Replacement,
+  today: Day,
+  months: [Month],
+) -> Comparison {
   require months.size >= 1, months[0].first <= today
   proved require are_consecutive(months)
 
@@ -131,6 +145,8 @@ pub fn compare(switch: Switch, today: Day, months: [Month]) -> Comparison {
     every quote in result.quotes {
       has_right_shares(quote, switch, today, months)
         and has_right_losses(quote, switch, months)
+        and quote.replacement_cents
+          == owed.replacement(replacement, months, quote.last_day.day_number())
         and adds_up(quote)
     }
   }
@@ -204,10 +220,12 @@ pub fn compare(switch: Switch, today: Day, months: [Month]) -> Comparison {
   kept = switch.household.kept_from(first, end - first)
   departures = departures_of(switch, kept, today, months, soonest)
   others = bills_of_remaining(switch, kept, months)
+  replacement_costs = costs_of_replacing(replacement, months)
   var quotes = List<Quote>()
   for last_day in soonest..end {
     shares = departures.map(departure => departure.shares[last_day - soonest])
-    quotes.push(quote_for(last_day, shares, losses_at(others, last_day - first)))
+    losses = losses_at(others, last_day - first)
+    quotes.push(quote_for(last_day, shares, losses, replacement_costs[last_day - first]))
   }
 
   cheapest = quotes.min_by(quote => quote.total_cents) else panic("there's at least one last day")
@@ -223,9 +241,15 @@ pub fn compare(switch: Switch, today: Day, months: [Month]) -> Comparison {
   }
 }
 
-fn quote_for(last_day: Day, take shares: List<Share>, take losses: List<Loss>) -> Quote {
+fn quote_for(
+  last_day: Day,
+  take shares: List<Share>,
+  take losses: List<Loss>,
+  replacement_cents: Int,
+) -> Quote {
   claim result.last_day.day_number() == last_day and adds_up(result)
   claim result.services == old shares and result.discounts_lost == old losses
+  claim result.replacement_cents == replacement_cents
 
   latest = shares.map(share => share.give_notice_by.day_number()).min()
     else panic("a switch has at least one service")
@@ -235,12 +259,13 @@ fn quote_for(last_day: Day, take shares: List<Share>, take losses: List<Loss>) -
   Quote {
     last_day: date_of(last_day),
     give_notice_by: date_of(latest),
-    total_cents: charges_cents + exit_fee_cents + discounts_lost_cents,
+    total_cents: charges_cents + exit_fee_cents + discounts_lost_cents + replacement_cents,
     charges_cents,
     exit_fee_cents,
     discounts_lost_cents,
     discounts_lost: losses,
     services: shares,
+    replacement_cents,
   }
 }
 
@@ -379,6 +404,18 @@ fn losses_at(others: [(Text, List<Int>)], at: Size) -> List<Loss> {
   others
     .map(((service, bills)) => Loss { service, cents: bills[at] - bills[bills.size - 1] })
     .filter(loss => loss.cents != 0)
+}
+
+// For each day of the months, what the replacement costs if it takes over on the next.
+fn costs_of_replacing(replacement: Replacement, months: [Month]) -> List<Int> {
+  proved require months.size >= 1, are_consecutive(months)
+  claim has_each_day(result, months) and every at, cents in result {
+    cents == owed.replacement(replacement, months, months[0].first + at)
+  }
+
+  days = months[months.size - 1].end - months[0].first
+  (before, after) = (List.filled(days, 0), List.filled(days, Int(replacement.monthly_cents)))
+  bills_by_last_day(months, before, after).map(cents => replacement.setup_cents + cents)
 }
 
 fn daily_rates(service: Service, first: Day, kept: [rate.Kept]) -> List<Int> {

@@ -9,7 +9,8 @@ const today = day("2027-03-01")
 
 // The quotes for dropping the first of the services.
 fn dropping(services: [Service], months: Size = 24, on: Day = today) -> ComparisonView {
-  quote_view.of("", compare(switch_of(services, [0]), on, calendar.month_of(on).onward(months)))
+  counted = calendar.month_of(on).onward(months)
+  quote_view.of("", compare(switch_of(services, [0]), Replacement {}, on, counted))
 }
 
 fn ComparisonView.on(self, last_day: Str) -> QuoteView {
@@ -156,10 +157,11 @@ fn any_switch(seed: u64) -> (List<Service>, List<Int>) {
 test "taking any switch quote leads to just the bills that it promised, by the model" (
   seed: u64,
   pick: u8,
+  replacement: Replacement,
 ) {
   (services, named) = any_switch(seed)
   months = calendar.month_of(model.today).onward(8)
-  found = compare(switch_of(services, named), model.today, months)
+  found = compare(switch_of(services, named), replacement, model.today, months)
   expect found.staying_cents == named.sum(at => billed_in(months, services, at))
   others_cents = household_bills(months, services) - found.staying_cents
 
@@ -173,9 +175,13 @@ test "taking any switch quote leads to just the bills that it promised, by the m
     expect by >= model.today
     expect by == quote.services.map(share => share.give_notice_by.day_number()).min()
     expect quote.services.map(share => share.service) == named.map(at => "{at}")
+    elsewhere = replacement.setup_cents + months.sum(
+      month => model.billed_elsewhere(replacement.monthly_cents, last_day, month.first)
+    )
+    expect quote.replacement_cents == elsewhere
     for given in [model.today, by] {
       after = after_notice(services, given, last_day, named) else panic("its notice was refused")
-      expect household_bills(months, after) == others_cents + quote.total_cents
+      expect household_bills(months, after) + elsewhere == others_cents + quote.total_cents
 
       var losses = List<Loss>()
       for at in 0..services.size {
@@ -201,7 +207,18 @@ test "taking any switch quote leads to just the bills that it promised, by the m
 
 test "two lines that each keep a discount alive lose it once when both go" {
   services = [started(phone()), started(broadband()), started(phone())]
-  found = compare(switch_of(services, [2, 0]), today, calendar.month_of(today).onward(2))
+  months = calendar.month_of(today).onward(2)
+  found = compare(switch_of(services, [2, 0]), Replacement {}, today, months)
   expect "{found.quotes[0].last_day}" == "2027-03-31"
   expect found.quotes[0].discounts_lost == [Loss { service: "1", cents: 500 }]
+}
+
+test "a replacement starts the day after the last day, and its setup is in every quote" {
+  replacement = Replacement { monthly_cents: 15, setup_cents: 1000 }
+  months = calendar.month_of(today).onward(2)
+  quotes = compare(switch_of([started(phone())], [0]), replacement, today, months).quotes
+
+  // They're for March 31 to April 30, and each day of April costs half a cent.
+  expect quotes.first_items(3).map(quote => quote.replacement_cents) == [1015, 1015, 1014]
+  expect quotes.last_items(2).map(quote => quote.replacement_cents) == [1001, 1000]
 }

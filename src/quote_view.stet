@@ -1,4 +1,5 @@
-// One service's quotes, as replies show them. They're those of a switch of that service alone.
+// One service's quotes, as replies show them. They're those of a switch of that service alone, with
+// no replacement.
 import json { Json }
 import time { Date }
 import ./quote { Comparison, Loss, Quote }
