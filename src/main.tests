@@ -7,6 +7,8 @@ import server/scenarios {
   Reply, TestClient, anonymous, as_user, day, move_clock, served_routes, wait,
 }
 import ./offer { Condition, Discount, Offer }
+import ./quote
+import ./quote_view { ComparisonView }
 import ./samples
 
 fn with_server(scene: fn()) {
@@ -165,7 +167,8 @@ test "a household is shown to its customer and to agents, and only agents change
   with_server(() => {
     shop = open_shop()
     (line, bo) = (shop.sell(samples.phone()), sign_up("bo"))
-    for path in ["{shop.home}/services", "{shop.home}/bills", "{line}/quotes"] {
+    switch_quotes = line.replace("/services/", "/switch-quotes?services=")
+    for path in ["{shop.home}/services", "{shop.home}/bills", "{line}/quotes", switch_quotes] {
       shown = shop.customer.get(path)
       expect shown.status() == 200 and shop.agent.get(path).body == shown.body
       for other in [bo, shop.product] { expect other.get(path).status() == 404 }
@@ -543,6 +546,203 @@ test "the quotes are for the service in the path" with scenarios {
   })
 }
 
+const switch_fiber = Offer {
+  name: "Fiber",
+  kind: :broadband,
+  monthly_cents: 5500,
+  minimum_term_months: 24,
+  notice_days: 30,
+  exit_fee_per_month_cents: 2500,
+  discounts: [
+    Discount { name: "Welcome", monthly_cents: 2000, months: 12 },
+    Discount { name: "Bundle", monthly_cents: 500, requires: Condition { kind: :phone } },
+  ],
+}
+
+const switch_talk = Offer {
+  name: "Talk",
+  kind: :phone,
+  monthly_cents: 2500,
+  minimum_term_months: 12,
+  notice_days: 14,
+  exit_fee_per_month_cents: 2000,
+  discounts: [
+    Discount { name: "Bundle", monthly_cents: 1000, requires: Condition { kind: :broadband } },
+  ],
+}
+
+// The ids of a household's broadband and its two phones.
+data Family { home: Text, ann: Text, kid: Text }
+
+fn Shop.sell_to_family(self) -> Family {
+  (fiber, talk, path) = (@define(switch_fiber), @define(switch_talk), "{@home}/services")
+  Family {
+    home: @agent.post(path, new_service("Home", fiber, "2026-04-01")).text_at("id"),
+    ann: @agent.post(path, new_service("Ann", talk, "2026-10-01")).text_at("id"),
+    kid: @agent.post(path, new_service("Kid", talk, "2025-12-01")).text_at("id"),
+  }
+}
+
+fn with_family(scene: fn(Shop, Family)) {
+  on_january_8(() => {
+    shop = open_shop()
+    scene(shop, shop.sell_to_family())
+  })
+}
+
+fn Shop.switch_quotes(self, ids: [Text], query: Str = "", months: Int = 24) -> Reply {
+  @customer.get("{@home}/switch-quotes?services={ids.join(",")}&months={months}{query}")
+}
+
+// The path of one day's quote in a reply.
+fn path_of_quote(found: Reply, last_day: Str) -> Text {
+  "quotes.{samples.day(last_day) - samples.day(found.text_at("quotes.0.last_day"))}"
+}
+
+// A quote's last day, deadline and total, and then its charges, fee, losses and replacement.
+fn summary(found: Reply, path: Str) -> Text {
+  quote = json.decode<quote.Quote>(found.json_at(path))
+  "{quote.last_day} by {quote.give_notice_by}: {quote.total_cents} = {quote.charges_cents}"
+    + " + {quote.exit_fee_cents} + {quote.discounts_lost_cents} + {quote.replacement_cents}"
+}
+
+fn shares(found: Reply, path: Str) -> List<Text> {
+  json.decode<quote.Quote>(found.json_at(path)).services.map(
+    each => "{each.service} by {each.give_notice_by}: {each.charges_cents} + {each.exit_fee_cents}"
+  )
+}
+
+fn losses(found: Reply, path: Str) -> List<Text> {
+  json.decode<quote.Quote>(found.json_at(path)).discounts_lost
+    .map(each => "{each.service}: {each.cents}")
+}
+
+test "a switch of one service with no replacement has the figures of its own quotes"
+    with scenarios {
+  with_family((shop, ids) => {
+    own = shop.customer.get("{shop.home}/services/{ids.home}/quotes?months=24")
+    found = shop.switch_quotes([ids.home])
+    expect json.decode<ComparisonView>(
+      found.body.replace(`"costs_from"`, `"label":"Home","costs_from"`)
+    ) == json.decode_strict<ComparisonView>(own.body)
+    expect not found.contains("label")
+    expect found.int_at("staying_cents") == 114000
+    expect summary(found, "cheapest")
+      == "2027-03-31 by 2027-03-01: 81041 = 9000 + 30041 + 42000 + 0"
+  })
+}
+
+test "a replacement's price can make it cheaper to see out the term" with scenarios {
+  with_family((shop, ids) => {
+    found = shop.switch_quotes([ids.home], "&new_monthly_cents=2000")
+    expect summary(found, "cheapest")
+      == "2028-03-31 by 2028-03-01: 105000 = 69000 + 0 + 18000 + 18000"
+    expect losses(found, "cheapest") == ["{ids.ann}: 9000", "{ids.kid}: 9000"]
+  })
+}
+
+test "dropping both phones loses a discount that dropping either doesn't" with scenarios {
+  with_family((shop, ids) => {
+    (found, free) = (shop.switch_quotes([ids.ann, ids.kid]), "first_without_exit_fee")
+    expect found.int_at("quotes.size") == 710 and found.text_at("quotes.0.last_day") == "2027-01-22"
+    expect found.int_at("staying_cents") == 72000
+    expect summary(found, free) == "2027-09-30 by 2027-09-16: 34500 = 27000 + 0 + 7500 + 0"
+    expect shares(found, free) == [ids.ann, ids.kid].map(id => "{id} by 2027-09-16: 13500 + 0")
+    expect losses(found, free) == ["{ids.home}: 7500"]
+
+    for id in [ids.ann, ids.kid] {
+      alone = shop.switch_quotes([id])
+      path = path_of_quote(alone, "2027-09-30")
+      expect alone.int_at("{path}.total_cents") == 13500 and losses(alone, path).is_empty()
+    }
+  })
+}
+
+test "a whole household's switch loses no discount, and weighs the replacement against staying"
+    with scenarios {
+  with_family((shop, ids) => {
+    everything = [ids.home, ids.ann, ids.kid]
+    found = shop.switch_quotes(everything, "&new_monthly_cents=6000&new_setup_cents=2000")
+    expect found.int_at("quotes.size") == 694 and found.text_at("quotes.0.last_day") == "2027-02-07"
+    expect json.decode<quote.Comparison>(found.body).quotes
+      .all(each => each.discounts_lost.is_empty())
+    expect found.int_at("staying_cents") == 186000
+      and found.json_at("staying_costs_least") == "false"
+    expect summary(found, "cheapest") == "2028-03-31 by 2028-03-01: 170000 = 114000 + 0 + 0 + 56000"
+
+    path = path_of_quote(found, "2027-06-10")
+    expect summary(found, path) == "2027-06-10 by 2027-05-11: 182244 = 36667 + 31577 + 0 + 114000"
+    expect shares(found, path) == [
+      "{ids.home} by 2027-05-11: 20667 + 24213",
+      "{ids.ann} by 2027-05-27: 8000 + 7364",
+      "{ids.kid} by 2027-05-27: 8000 + 0",
+    ]
+
+    dearer = shop.switch_quotes(everything, "&new_monthly_cents=9000&new_setup_cents=2000")
+    expect summary(dearer, "cheapest") == "2028-12-31 by 2028-12-01: 188000 = 186000 + 0 + 0 + 2000"
+    expect dearer.json_at("staying_costs_least") == "true"
+  })
+}
+
+test "a free window on one service frees no other, and sets the switch's deadline" with scenarios {
+  with_family((shop, ids) => {
+    rise = rise_from_march(400, "2027-01-05")
+    raised = shop.agent.post("{shop.home}/services/{ids.home}/price-increases", rise)
+    expect raised.text_at("free_to_cancel_through") == "2027-02-04"
+
+    found = shop.switch_quotes([ids.ann, ids.home])
+    path = path_of_quote(found, "2027-06-30")
+    expect summary(found, path) == "2027-06-30 by 2027-02-04: 58649 = 34600 + 6049 + 18000 + 0"
+    expect shares(found, path)
+      == ["{ids.ann} by 2027-06-16: 9000 + 6049", "{ids.home} by 2027-02-04: 25600 + 0"]
+    expect losses(found, path) == ["{ids.kid}: 18000"]
+    expect found.text_at("first_without_exit_fee.last_day") == "2027-09-30"
+    expect found.int_at("first_without_exit_fee.total_cents") == 70300
+  })
+}
+
+test "one service's suspension puts off the first free day of a switch" with scenarios {
+  with_family((shop, ids) => {
+    ten_days = `{"first_day":"2027-03-01","last_day":"2027-03-10"}`
+    expect shop.agent.post("{shop.home}/services/{ids.ann}/suspensions", ten_days).status() == 200
+
+    (found, free) = (shop.switch_quotes([ids.ann, ids.kid]), "first_without_exit_fee")
+    expect found.int_at("staying_cents") == 71516
+    expect summary(found, free) == "2027-10-10 by 2027-09-26: 34823 = 27484 + 0 + 7339 + 0"
+    expect shares(found, free)
+      == ["{ids.ann} by 2027-09-26: 13500 + 0", "{ids.kid} by 2027-09-26: 13984 + 0"]
+  })
+}
+
+test "switch quotes are refused with 400, then 404, then under_notice, then too_few_months"
+    with scenarios {
+  with_family((shop, ids) => {
+    bo = open_shop("bo")
+    foreign = bo.sell_to_family().ann
+    expect shop.customer.get("{shop.home}/switch-quotes").status() == 400
+    expect shop.switch_quotes([]).status() == 400
+    expect shop.switch_quotes([ids.ann, ids.ann]).status() == 400
+    expect shop.switch_quotes([foreign, ids.ann, foreign]).status() == 400
+    for amount in ["new_monthly_cents", "new_setup_cents"] {
+      expect shop.switch_quotes([ids.ann], "&{amount}=100000000").status() == 200
+      for bad in ["-1", "100000001", "1.5", "free"] {
+        expect shop.switch_quotes([ids.ann], "&{amount}={bad}").status() == 400
+      }
+    }
+
+    expect shop.switch_quotes([ids.ann, foreign]).status() == 404
+    expect shop.switch_quotes([ids.ann, ""]).status() == 404
+    expect bo.customer.get("{shop.home}/switch-quotes?services={ids.ann}").status() == 404
+    expect refusal(shop.switch_quotes([ids.ann, ids.home], months: 1)) == "409 too_few_months"
+    expect shop.switch_quotes([ids.ann, ids.kid], months: 1).int_at("quotes.size") == 10
+
+    expect shop.agent.post("{shop.home}/services/{ids.kid}/notice", `{}`).status() == 200
+    expect refusal(shop.switch_quotes([ids.ann, ids.kid])) == "409 under_notice"
+    expect refusal(shop.switch_quotes([ids.home, ids.kid], months: 1)) == "409 under_notice"
+    expect shop.switch_quotes([ids.kid, foreign]).status() == 404
+  })
+}
+
 // This runs many times, with a crash, a power loss or a bad disk at each write in turn.
 test "whatever fails, an acknowledged record is kept and a retry doesn't save it twice"
     with scenarios {
@@ -598,6 +798,7 @@ fn set_up_customer(name: Str) -> Customer {
     == 200
   expect shop.customer.get("{shop.home}/bills?from=2027-02&months=2").status() == 200
   expect shop.customer.get("{line}/quotes?months=2").status() == 200
+  expect shop.switch_quotes([id], "&new_monthly_cents=500", months: 2).status() == 200
 
   spare = log_in(name)
   Customer {
@@ -642,6 +843,7 @@ fn paths_for(route: Str, asked: Ids, own: Ids) -> List<Text> {
     values: List<Text> = match segment {
       ":household" => [asked.household, own.household]
       ":on" => ["2027-03-01"]
+      "switch-quotes" => [asked.service, own.service].map(id => "{segment}?services={id}&months=2")
       _ if segment.starts_with(":") => [asked.service, asked.household, own.service]
       else => [segment]
     }

@@ -9,14 +9,16 @@ import ./access
 import ./bill
 import ./calendar { SentMonth, day_of, month_of }
 import ./household { MonthCount }
+import ./offer { Cents }
 import ./quote { Replacement }
 import ./quote_view
 import ./state { database }
-import ./switch { Switch }
+import ./switch { ServiceIds, Switch }
 
 pub fn add_routes(edit router: http.Router<Text>) {
   router.stream("GET /households/:household/bills", list_bills)
   router.read("GET /households/:household/services/:id/quotes", list_quotes)
+  router.read("GET /households/:household/switch-quotes", list_switch_quotes)
 }
 
 data WantedBills is http.Query { from: SentMonth? = none, months: MonthCount? = none }
@@ -65,5 +67,41 @@ fn list_quotes(
     }
 
     http.json_of(200, quote_view.of(switch.leaving[0].1.label, found))
+  })
+}
+
+data WantedSwitch is http.Query {
+  services: Text,
+  new_monthly_cents: Cents = 0,
+  new_setup_cents: Cents = 0,
+  months: MonthCount? = none,
+}
+
+fn WantedSwitch.ids(self) -> ServiceIds {
+  ids: List<Text> = if @services.is_empty() { [] } else { @services.split(',').map(id => copy id) }
+  error.check_field("services", ServiceIds.of(ids), "must name one or more services, each once")
+}
+
+fn list_switch_quotes(
+  caller: SignedIn<Text>,
+  request: Request,
+  household: Str,
+  wanted: WantedSwitch,
+) -> Response {
+  (members, today, ids) = (database.members(), day_of(Clock.now()), wanted.ids())
+  replacement = Replacement {
+    monthly_cents: wanted.new_monthly_cents,
+    setup_cents: wanted.new_setup_cents,
+  }
+
+  database.read(request, state => {
+    home = access.household(state, access.viewer_for(caller, members, household))
+    months = home.months_from(month_of(today), wanted.months)
+    switch = error.found(Switch.named(home, ids))
+    found = quote.compare(switch, replacement, today, months) catch refusal {
+      fail refusal.to_error()
+    }
+
+    http.json_of(200, found)
   })
 }

@@ -3,6 +3,9 @@ import ./calendar { Day }
 import ./household { Household }
 import ./service { Service }
 
+pub type ServiceIds = List<Text>
+  where it.size >= 1 and Set.of(it).size == it.size, "must name one or more services, each once"
+
 pub type Switch {
   pub readonly household: Household,
   pub readonly leaving: List<(Text, Service)>,
