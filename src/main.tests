@@ -4,12 +4,13 @@ import tasks
 import server/access_test { Customer }
 import server/request_search
 import server/scenarios {
-  Reply, TestClient, anonymous, as_user, day, move_clock, served_routes, wait,
+  Reply, TestClient, anonymous, as_user, day, kill, move_clock, served_routes, start, wait,
 }
 import ./offer { Condition, Discount, Offer }
 import ./quote
 import ./quote_view { ComparisonView }
 import ./samples
+import ./service_view { ServiceView }
 
 fn with_server(scene: fn()) {
   scenarios.run(main, settings: ["ADMIN_NAME=boss", "ADMIN_PASSWORD=boss password"], scene)
@@ -389,6 +390,7 @@ test "a write to a household by anyone but an agent gets 403, whatever else is w
       ("{line}/suspensions", fortnight.replace("2027-07-14", "2027-06-30"), 400),
       ("{line}/price-increases", increase.replace("2027-04-01", "2027-02-01"), 400),
       ("{line}/notice", `{"last_day":"soon"}`, 400),
+      ("{shop.home}/notice", switch_notice([]), 400),
     ]
 
     for (path, body, status_for_agent) in mistakes {
@@ -743,6 +745,147 @@ test "switch quotes are refused with 400, then 404, then under_notice, then too_
   })
 }
 
+fn switch_notice(ids: [Text], last_day: Str? = none, given_on: Str? = none) -> Text {
+  json.object().put("services", ids).put("last_day", last_day).put("given_on", given_on).finish()
+}
+
+fn Shop.give_notice(self, ids: [Text], last_day: Str? = none, given_on: Str? = none) -> Reply {
+  @agent.post("{@home}/notice", switch_notice(ids, last_day, given_on))
+}
+
+// The labels of the services that are under notice.
+fn Shop.under_notice(self) -> List<Text> {
+  json.decode<List<ServiceView>>(@services().json_at("services"))
+    .filter(each => each.notice is not none)
+    .map(each => each.label)
+}
+
+test "a customer who takes a switch quote is billed just what it said" with scenarios {
+  with_family((shop, ids) => {
+    found = shop.switch_quotes([ids.home, ids.ann])
+    expect shop.two_years_of_bills() == 186000 and found.int_at("staying_cents") == 150000
+    expect found.int_at("{path_of_quote(found, "2027-06-30")}.total_cents") == 79620
+
+    given = shop.give_notice([ids.home, ids.ann], "2027-06-30")
+    expect given.status() == 200 and given.int_at("services.size") == 2
+    expect given.int_at("services.0.notice.exit_fee_cents") == 22571
+    expect given.int_at("services.1.notice.exit_fee_cents") == 6049
+    expect shop.two_years_of_bills() == 115620
+
+    kill()
+    start([])
+    expect shop.two_years_of_bills() == 115620
+    expect shop.agent.delete("{shop.home}/services/{ids.ann}/notice").status() == 200
+    expect shop.under_notice() == ["Home"]
+  })
+}
+
+test "if one service refuses a switch's notice, none gets it, and the reply says which"
+    with scenarios {
+  with_family((shop, ids) => {
+    early = shop.give_notice([ids.ann, ids.home], "2027-01-31")
+    expect refusal(early) == "409 too_soon" and early.text_at("message").starts_with("Home: ")
+    expect shop.under_notice().is_empty()
+
+    expect shop.give_notice([ids.kid]).text_at("services.0.notice.last_day") == "2027-01-22"
+    expect refusal(shop.switch_quotes([ids.ann, ids.kid])) == "409 under_notice"
+    expect refusal(shop.give_notice([ids.ann, ids.kid])) == "409 under_notice"
+    expect shop.under_notice() == ["Kid"]
+
+    // The reply is in the order asked, which isn't the household's.
+    (given, listed) = (shop.give_notice([ids.ann, ids.home]), shop.services())
+    expect given.json_at("services.0") == listed.json_at("services.1")
+    expect given.json_at("services.1") == listed.json_at("services.0")
+    expect given.json_at("services.0.notice")
+      == `{"given_on":"2027-01-08","last_day":"2027-02-07","exit_fee_cents":15452}`
+    expect given.json_at("services.1.notice")
+      == `{"given_on":"2027-01-08","last_day":"2027-02-07","exit_fee_cents":34309}`
+  })
+}
+
+test "a switch's notice gets the refusal of the first service in its list that has one"
+    with scenarios {
+  with_family((shop, ids) => {
+    expect shop.give_notice([ids.kid]).status() == 200
+    orders: List<(List<Text>, Text, Text)> = [
+      ([ids.ann, ids.home, ids.kid], "409 too_soon", "Home: "),
+      ([ids.ann, ids.kid, ids.home], "409 under_notice", "Kid: "),
+    ]
+
+    for (order, expected, label) in orders {
+      refused = shop.give_notice(order, "2027-01-31")
+      expect refusal(refused) == expected and refused.text_at("message").starts_with(label)
+    }
+
+    tomorrow = shop.give_notice([ids.ann, ids.home], given_on: "2027-01-09")
+    expect refusal(tomorrow) == "409 in_the_future"
+    expect tomorrow.text_at("message") == "Ann: that can't be recorded before it has happened"
+    expect shop.under_notice() == ["Kid"]
+  })
+}
+
+test "a switch's backdated notice is free only for the service whose window was open"
+    with scenarios {
+  with_family((shop, ids) => {
+    rise = rise_from_march(400, "2026-12-01")
+    expect shop.agent.post("{shop.home}/services/{ids.home}/price-increases", rise).status() == 200
+    given = shop.give_notice([ids.ann, ids.home], given_on: "2026-12-31")
+
+    // 240.00 * 243 / 365
+    expect given.json_at("services.0.notice")
+      == `{"given_on":"2026-12-31","last_day":"2027-01-30","exit_fee_cents":15978}`
+    expect given.json_at("services.1.notice")
+      == `{"given_on":"2026-12-31","last_day":"2027-01-30","exit_fee_cents":0}`
+  })
+}
+
+test "a switch's notice needs an agent, and a list of that household's services" with scenarios {
+  with_family((shop, ids) => {
+    (foreign, path) = (open_shop("bo").sell_to_family().ann, "{shop.home}/notice")
+    expect shop.give_notice([ids.kid]).status() == 200
+    expect shop.agent.post(path, `{}`).status() == 400
+    expect shop.give_notice([]).status() == 400
+    expect shop.give_notice([ids.ann, ids.ann]).status() == 400
+    expect shop.give_notice([ids.ann, foreign]).status() == 404
+    expect shop.give_notice([ids.kid, foreign]).status() == 404
+
+    expect refusal(shop.customer.post(path, switch_notice([ids.ann]))) == "403 forbidden"
+    expect give_role(log_in("boss"), shop.customer, "agent") == 200
+    expect refusal(shop.customer.post(path, switch_notice([ids.ann]))) == "403 not_allowed"
+    expect shop.under_notice() == ["Kid"]
+  })
+}
+
+test "when two agents give notice for overlapping switches at once, just one is recorded"
+    with scenarios {
+  with_family((shop, ids) => {
+    agents = [shop.agent, hire("al", "agent")]
+    bodies = [switch_notice([ids.home, ids.ann]), switch_notice([ids.kid, ids.ann])]
+    replies = simulate(
+      only: [],
+      () => tasks.map_index(2, i => agents[i].post("{shop.home}/notice", bodies[i])),
+    )
+
+    won = if replies[0].status() == 200 { 0 } else { 1 }
+    expect replies[won].status() == 200 and refusal(replies[1 - won]) == "409 under_notice"
+    expect shop.under_notice() == if won == 0 { ["Home", "Ann"] } else { ["Ann", "Kid"] }
+  })
+}
+
+test "whatever fails, a switch's notice is recorded for all of its services or for none"
+    with scenarios {
+  set_time_limit(5m)
+  with_family((shop, ids) => {
+    requests = [("{shop.home}/notice", switch_notice([ids.home, ids.ann, ids.kid]))]
+    replies = simulate(() => send_at_once(shop.agent, requests))
+    recorded = shop.under_notice().size
+    expect recorded == 3 or (recorded == 0 and replies[0].end is not :status(200))
+
+    expect send_at_once(shop.agent, requests)[0].status() == 200
+    expect shop.under_notice().size == 3
+  })
+}
+
 // This runs many times, with a crash, a power loss or a bad disk at each write in turn.
 test "whatever fails, an acknowledged record is kept and a retry doesn't save it twice"
     with scenarios {
@@ -794,8 +937,11 @@ fn set_up_customer(name: Str) -> Customer {
   }
 
   expect agent.post("{line}/price-increases", increase).status() == 200
-  expect agent.post("{shop.sell(samples.broadband())}/notice", `{"given_on":"2027-02-27"}`).status()
+  fiber = shop.sell(samples.broadband())
+  expect shop.give_notice([id, fiber.trim_prefix("{shop.home}/services/")], "2027-06-30").status()
     == 200
+  for each in [line, fiber] { expect agent.delete("{each}/notice").status() == 200 }
+  expect agent.post("{fiber}/notice", `{"given_on":"2027-02-27"}`).status() == 200
   expect shop.customer.get("{shop.home}/bills?from=2027-02&months=2").status() == 200
   expect shop.customer.get("{line}/quotes?months=2").status() == 200
   expect shop.switch_quotes([id], "&new_monthly_cents=500", months: 2).status() == 200
@@ -868,15 +1014,20 @@ fn replies_to(clients: [TestClient], method: Str, paths: [Text], bodies: [Text])
   replies
 }
 
-fn sample_bodies(offer_id: Str) -> List<Text> {
+fn sample_bodies(offer_id: Str, service_id: Str) -> List<Text> {
   [
     new_service("New", offer_id),
     new_upgrade(offer_id, "2027-04-01"),
     fortnight,
     increase,
+    switch_notice([copy service_id]),
     `{"role":"agent"}`,
     `{}`,
   ]
+}
+
+fn bodies_for(method: Str, offer_id: Str, asked: Ids) -> List<Text> {
+  if method is "GET" | "DELETE" { [""] } else { sample_bodies(offer_id, asked.service) }
 }
 
 // This finds each route by itself. server/two_worlds would too, but with three ids in a path it
@@ -892,20 +1043,20 @@ test "an outsider can't tell a real household or service from a made-up or delet
     outsiders = [bo.customer, ann.product, anonymous()]
     made_up = Ids { household: "nobody", service: "nothing" }
     offer_id = ann.define(samples.phone())
-    samples_to_send = sample_bodies(offer_id)
 
     for (method, route) in served_routes() {
       if method != "GET" and not route.has(':') { continue }
-      bodies: List<Text> = if method is "GET" | "DELETE" { [""] } else { samples_to_send }
       real = ann.sell_with_history(samples.phone(), has_notice)
+      bodies = bodies_for(method, offer_id, real)
+      made_up_bodies = bodies_for(method, offer_id, made_up)
       (real_paths, made_up_paths) = (paths_for(route, real, own), paths_for(route, made_up, own))
       seen = replies_to(outsiders, method, real_paths, bodies)
-      expect replies_to(outsiders, method, made_up_paths, bodies) == seen
+      expect replies_to(outsiders, method, made_up_paths, made_up_bodies) == seen
 
       // An agent can tell. If this fails for a new route, add a body for it to `sample_bodies`.
       if route.contains(":household") {
         expect replies_to([ann.agent], method, real_paths[..1], bodies)
-          != replies_to([ann.agent], method, made_up_paths[..1], bodies)
+          != replies_to([ann.agent], method, made_up_paths[..1], made_up_bodies)
       }
 
       while ann.services().int_at("services.size") > 0 {
@@ -925,7 +1076,8 @@ test "every well-formed write to an agent's or an admin's own household gets 403
   with_server(() => {
     shop = open_shop_for(role)
     own = shop.sell_with_history(samples.phone(), has_notice)
-    samples_to_send = sample_bodies(shop.define(samples.phone())) + sample_bodies("unknown")
+    samples_to_send =
+      sample_bodies(shop.define(samples.phone()), own.service) + sample_bodies("unknown", "unknown")
     before = shop.services().body
 
     for (method, route) in served_routes() {

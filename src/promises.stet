@@ -9,7 +9,7 @@ import ./quote_view
 import ./rate
 import ./service { Deal, Notice, Service }
 import ./service_view
-import ./switch { Switch }
+import ./switch { Switch, gains_notice }
 
 // If I take any of a service's quotes, and give notice on any day until its deadline, the notice is
 // accepted. My household's bills then have the quote's total in place of the cost of staying, to

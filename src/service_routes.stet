@@ -13,6 +13,7 @@ import ./offer { Name, Offer, PositiveCents }
 import ./service { Deal, Notice, PriceIncrease, Refusal, Service }
 import ./service_view { ServiceView }
 import ./state { State, database, is_as_signed }
+import ./switch { Refused, ServiceIds }
 
 pub fn add_routes(edit router: http.Router<Text>) {
   router.read("GET /households/:household/services", list)
@@ -26,6 +27,7 @@ pub fn add_routes(edit router: http.Router<Text>) {
   router.write("DELETE /households/:household/services/:id/price-increases/:on", remove_increase)
   router.write("POST /households/:household/services/:id/notice", give_notice)
   router.write("DELETE /households/:household/services/:id/notice", withdraw_notice)
+  router.write("POST /households/:household/notice", give_switch_notice)
 }
 
 data ServicesView is Json { services: List<ServiceView> }
@@ -202,4 +204,45 @@ fn withdraw_notice(agent: Agent, request: Request, household: Str, id: Str) -> R
   database.write(request, agent.staff, (state, tx) => {
     record(edit state, tx, household, id, service => service.withdraw_notice())
   })
+}
+
+data NewSwitchNotice is Json {
+  services: ServiceIds,
+  given_on: SentDate? = none,
+  last_day: SentDate? = none,
+}
+
+// This is one change to the store, so all of its notices are saved or none is.
+fn give_switch_notice(
+  agent: Agent,
+  request: Request,
+  household: Str,
+  new: NewSwitchNotice,
+) -> Response {
+  database.write(request, agent.staff, (state, tx) => {
+    viewer = access.writer_for(tx, household)
+    leaving = new.services.map(id => (id, access.service(state, viewer, id)))
+    today = day_of(tx.now)
+    given = new.given_on?.day_number() else today
+    last_day = new.last_day?.day_number() else switch.earliest_last_day(leaving, given)
+    changed = switch.with_notice(leaving, Notice { given, last_day }, today) catch refused {
+      return naming_the_service(refused)
+    }
+
+    for (id, service) in changed {
+      state.services.put(viewer.key(id), Private(household, service))
+    }
+
+    views = changed.map(((id, service)) => service_view.of(id, service, today))
+    http.json_of(200, ServicesView { services: views })
+  })
+}
+
+data RefusalView is Json { error: Text, message: Text }
+
+// The label stays out of the Error, whose message is logged, since it may be someone's name.
+fn naming_the_service(refused: Refused) -> Response {
+  failure = refused.refusal.to_error()
+  message = "{refused.label}: {failure.public_message()}"
+  http.json(failure.status, json.encode(RefusalView { error: failure.client_code(), message }))
 }

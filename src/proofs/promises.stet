@@ -1,14 +1,6 @@
 // How a notice changes what's owed: on a day, then in a month, and then for the whole household.
 part of promises
 
-spec fn gains_notice(was: Service, now: Service, notice: Notice) -> Bool {
-  was.notice is none
-    and now.notice == notice
-    and now.deals == was.deals
-    and now.suspensions == was.suspensions
-    and now.increases == was.increases
-}
-
 spec fn differ_by_notice(
   before: [(Text, Service)],
   after: [(Text, Service)],
