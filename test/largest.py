@@ -22,16 +22,17 @@ def start():
     return server
 
 
-def send(token, path, body=None):
+def send(token, path, body=None, method=None):
     headers = {"Content-Type": "application/json"}
     if token:
         headers["Authorization"] = f"Bearer {token}"
     data = None if body is None else json.dumps(body).encode()
     began = time.monotonic()
-    with opener.open(urllib.request.Request(os.environ["URL"] + path, data, headers), timeout=60) as reply:
+    request = urllib.request.Request(os.environ["URL"] + path, data, headers, method=method)
+    with opener.open(request, timeout=60) as reply:
         text = reply.read()
     if len(text) > 1_000_000:
-        print(f"{path.split('/')[-1]}: {len(text) / 1e6:.0f} MB in {time.monotonic() - began:.1f} s")
+        print(f"{path.split('/')[-1].split('?')[0]}: {len(text) / 1e6:.0f} MB in {time.monotonic() - began:.1f} s")
     return text
 
 
@@ -89,6 +90,12 @@ def total_billed(token, home):
     return sum(bill["total_cents"] for bill in bills)
 
 
+def restart(server):
+    server.kill()
+    server.wait()
+    return start()
+
+
 server = start()
 try:
     admin = call(None, "/login", {"name": "boss", "password": "a long password"})["token"]
@@ -109,14 +116,31 @@ try:
 
     # The two are compared over the same months, unless a new month has begun since the start.
     is_same_month = found["costs_from"] == f"{TODAY:%Y-%m}-01"
-    others = total_billed(ann, home) - found["staying_cents"]
+    billed = total_billed(ann, home)
+    others = billed - found["staying_cents"]
     call(admin, f"{leaving}/notice", {"last_day": quote["last_day"]})
 
-    server.kill()
-    server.wait()
-    server = start()
-    assert len(call(ann, f"{home}/services")["services"]) == SERVICES
+    server = restart(server)
+    ids = [service["id"] for service in call(ann, f"{home}/services")["services"]]
+    assert len(ids) == SERVICES
     assert total_billed(ann, home) == others + quote["total_cents"] or not is_same_month
+
+    # A switch of half of the services has both shares and losses, and one of all has the largest notice.
+    send(admin, f"{leaving}/notice", method="DELETE")
+    for named in [ids[:SERVICES // 2], ids]:
+        prices = f"new_monthly_cents={MOST_CENTS}&new_setup_cents={MOST_CENTS}"
+        found = call(ann, f"{home}/switch-quotes?services={','.join(named)}&{prices}&months={MONTHS}")
+        quote = found["quotes"][1000]
+        assert [share["service"] for share in quote["services"]] == named
+        assert len(quote["discounts_lost"]) == SERVICES - len(named)
+
+    is_same_month = found["costs_from"] == f"{TODAY:%Y-%m}-01"
+    given = call(admin, f"{home}/notice", {"services": ids, "last_day": quote["last_day"]})["services"]
+    assert sum(service["notice"]["exit_fee_cents"] for service in given) == quote["exit_fee_cents"]
+
+    server = restart(server)
+    assert found["staying_cents"] == billed or not is_same_month
+    assert total_billed(ann, home) + quote["replacement_cents"] == quote["total_cents"] or not is_same_month
 
     server.terminate()
     assert server.wait(10) == 0, "the server didn't stop cleanly"
