@@ -116,6 +116,8 @@ pub fn writer_for(tx: Tx, household: Str) -> Viewer {
   Viewer { reader: private_rows.read_as(household) }
 }
 
+pub fn Viewer.household(self) -> Str { @reader.owner }
+
 pub fn Viewer.key(self, id: Str) -> (Text, Text) { (@reader.owner, id) }
 
 // Returns none for another household's service.
@@ -124,6 +126,22 @@ pub fn Viewer.open(self, stored: Private<Service>) -> read Service? { stored.rea
 pub fn service(state: State, viewer: Viewer, id: Str) -> Service {
   stored = error.found(state.services.get(viewer.key(id)))
   viewer.open(stored) else panic("a service is kept under its owner")
+}
+
+pub spec fn Viewer.finds(self, state: State, id: Str, service: Service) -> Bool {
+  state.services.row(@key(id)) is some(stored) and @open(stored) == service
+}
+
+// Fails with 404 unless the household has all of them.
+pub fn services(state: State, viewer: Viewer, ids: [Text]) -> List<(Text, Service)> {
+  claim if succeeds {
+    result.size == ids.size
+      and every at, (id, found) in result { id == ids[at] and viewer.finds(state, id, found) }
+  }
+
+  var named = List<(Text, Service)>()
+  for id in ids { named.push((id, service(state, viewer, id))) }
+  named
 }
 
 // Its services are in the order that they were recorded.

@@ -4,17 +4,53 @@ part proofs/promises
 import ./calendar { Day, Month, are_consecutive }
 import ./offer { Kind }
 import ./owed
-import ./quote { Quote, Replacement, compare, has_right_losses }
+import ./quote {
+  Quote, Replacement, Share, adds_up, compare, has_right_losses, has_right_shares,
+  holds_until_its_deadline,
+}
 import ./quote_view
 import ./rate
 import ./service { Deal, Notice, Service }
 import ./service_view
-import ./switch { Switch, gains_notice }
+import ./switch { Switch, all_gain_notice, gains_notice, with_notice }
 
-// If I take any of a service's quotes, and give notice on any day until its deadline, the notice is
-// accepted. My household's bills then have the quote's total in place of the cost of staying, to
-// the cent. `bill.for_month` claims that each month's total is `owed.total`. `after` is the
-// household's services once notice has been given, in any order.
+// If I take any switch quote, and give notice on any day until its deadline, the notice is
+// accepted. My household's bills and the replacement then have the quote's total in place of the
+// cost of staying, to the cent. `bill.for_month` claims that each month's total is `owed.total`.
+// `after` is the household's services once notice has been given, in any order.
+pub fn a_switch_quote_is_honored(
+  switch: Switch,
+  replacement: Replacement,
+  today: Day,
+  months: [Month],
+  choice: Size,
+  given: Day,
+  after: [(Text, Service)],
+) -> ProofOnly<Bool> fails nothing {
+  require months.size >= 1, months[0].first <= today
+  proved require are_consecutive(months),
+    every (_, service) in switch.leaving { service.has_no_announcement_after(today) }
+  claim result
+
+  found = compare(switch, replacement, today, months) catch _ { return proof_only(true) }
+  quote = found.quotes.get(choice) else return proof_only(true)
+  if not (today <= given <= quote.give_notice_by.day_number()) { return proof_only(true) }
+
+  notice = Notice { given, last_day: quote.last_day.day_number() }
+  proof notice_is_in_time(quote, switch, today, months, notice)
+  left = with_notice(switch.leaving, notice, given) catch _ { return proof_only(false) }
+
+  proof notice_changes_the_bills(switch, left, after, notice, quote, months)
+  proof_only(
+    not is_permutation(after, left + switch.remaining.services)
+      or owed.total_over(after, months) + owed.replacement(replacement, months, notice.last_day)
+        == owed.total_over(switch.household.services, months)
+          - found.staying_cents
+          + quote.total_cents
+  )
+}
+
+// The same goes for one service's own quotes, and its own notice.
 pub fn a_quote_is_honored(
   switch: Switch,
   today: Day,
@@ -28,13 +64,18 @@ pub fn a_quote_is_honored(
   claim result
 
   found = compare(switch, Replacement {}, today, months) catch _ { return proof_only(true) }
+  spec full_quotes = found.quotes
   shown = quote_view.of("", found)
   quote = shown.quotes.get(choice) else return proof_only(true)
   if not (today <= given <= quote.give_notice_by.day_number()) { return proof_only(true) }
 
   notice = Notice { given, last_day: quote.last_day.day_number() }
+  proof notice_is_in_time(full_quotes[choice], switch, today, months, notice)
   var left = copy switch.leaving
   left[0].1.give_notice(notice, given) catch _ { return proof_only(false) }
+
+  proof notice_changes_the_bills(switch, left, after, notice, full_quotes[choice], months)
+  proof no_replacement_costs_nothing(months, notice.last_day)
   proof_only(
     not is_permutation(after, left + switch.remaining.services)
       or owed.total_over(after, months)
@@ -44,10 +85,25 @@ pub fn a_quote_is_honored(
   )
 }
 
+// The total of one service's own quote is just its charges, its fee and the discounts lost.
+pub proof fn no_replacement_costs_nothing(months: [Month], last_day: Int) {
+  claim owed.replacement(Replacement {}, months, last_day) == 0
+
+  prove every month in months { month.average(0) == 0 }
+}
+
 // Dropping services never makes another cheaper, so no loss in a quote is really a gain.
 pub proof fn each_loss_is_a_cost(quote: Quote, switch: Switch, months: [Month]) {
   require has_right_losses(quote, switch, months)
   claim every loss in quote.discounts_lost { loss.cents >= 0 }
+
+  (services, remaining) = (switch.household.services, switch.remaining.services)
+  last_day = quote.last_day.day_number()
+  prove every (_, other) in remaining {
+    owed.discounts_lost(services, remaining, other, months, last_day) >= 0
+  } by {
+    no_discount_is_gained(switch, other, months, last_day)
+  }
 }
 
 // If I stay through the `committed_through` that I'm shown, or I'm shown none, I pay no exit fee.

@@ -131,6 +131,29 @@ pub spec fn adds_up(quote: Quote) -> Bool {
     and every share in quote.services { latest <= share.give_notice_by.day_number() }
 }
 
+// A service that's in a free window has no fee.
+pub spec fn is_free_in_windows(quote: Quote, switch: Switch, today: Int) -> Bool {
+  opaque
+  quote.services.size == switch.leaving.size and every at, (_, each) in switch.leaving {
+    if service.is_in_window(each.increases, today) { quote.services[at].exit_fee_cents == 0 }
+  }
+}
+
+pub spec fn is_right(
+  quote: Quote,
+  switch: Switch,
+  replacement: Replacement,
+  today: Int,
+  months: [Month],
+) -> Bool {
+  has_right_shares(quote, switch, today, months)
+    and is_free_in_windows(quote, switch, today)
+    and has_right_losses(quote, switch, months)
+    and quote.replacement_cents
+      == owed.replacement(replacement, months, quote.last_day.day_number())
+    and adds_up(quote)
+}
+
 // Quotes for dropping the services that are leaving. `months` begins with today's month.
 pub fn compare(
   switch: Switch,
@@ -142,26 +165,12 @@ pub fn compare(
   proved require are_consecutive(months)
 
   claim if succeeds {
-    every quote in result.quotes {
-      has_right_shares(quote, switch, today, months)
-        and has_right_losses(quote, switch, months)
-        and quote.replacement_cents
-          == owed.replacement(replacement, months, quote.last_day.day_number())
-        and adds_up(quote)
-    }
+    every quote in result.quotes { is_right(quote, switch, replacement, today, months) }
   }
 
   claim if succeeds {
     result.staying_cents
       == switch.leaving.sum(((_, each)) => owed.charges(switch.household.services, each, months))
-  }
-
-  claim if succeeds {
-    every quote in result.quotes {
-      quote.services.size == switch.leaving.size and every at, (_, each) in switch.leaving {
-        if service.is_in_window(each.increases, today) { quote.services[at].exit_fee_cents == 0 }
-      }
-    }
   }
 
   claim if succeeds {
@@ -223,13 +232,21 @@ pub fn compare(
   replacement_costs = costs_of_replacing(replacement, months)
   var quotes = List<Quote>()
   for last_day in soonest..end {
+    invariant quotes.size == last_day - soonest
+      and every at, quote in quotes { quote.last_day.day_number() == soonest + at }
+    invariant every quote in quotes { is_right(quote, switch, replacement, today, months) }
+
     shares = departures.map(departure => departure.shares[last_day - soonest])
     losses = losses_at(others, last_day - first)
-    quotes.push(quote_for(last_day, shares, losses, replacement_costs[last_day - first]))
+    quote = quote_for(last_day, shares, losses, replacement_costs[last_day - first])
+    proof departures_make_right_shares(quote, departures, switch, today, months, soonest)
+    proof right_bills_make_right_losses(quote, others, switch, months)
+    quotes.push(quote)
   }
 
   cheapest = quotes.min_by(quote => quote.total_cents) else panic("there's at least one last day")
   staying_cents = departures.sum(departure => departure.staying_cents)
+  proof departures_add_up_to_staying(departures, switch, today, months, soonest)
   Comparison {
     costs_from: date_of(first),
     costs_through: date_of(end - 1),
@@ -283,17 +300,8 @@ fn departures_of(
 ) -> List<Departure> {
   proved require months.size >= 1, are_consecutive(months), counts_each_day(kept, switch, months)
   proved require months[0].first <= soonest < months[months.size - 1].end
-  proved require every (_, each) in switch.leaving { each.earliest_last_day(today) <= soonest }
-  claim result.size == switch.leaving.size and every at, departure in result {
-    is_right_departure(
-      departure,
-      switch.household.services,
-      switch.leaving[at],
-      today,
-      months,
-      soonest,
-    )
-  }
+  proved require every (_, each) in switch.leaving { each.allows(today, soonest) }
+  claim are_right_departures(result, switch, today, months, soonest)
 
   (first, no_rates) = (months[0].first, List.filled(kept.size, 0))
   var departures = List<Departure>()
@@ -311,7 +319,7 @@ fn departures_of(
 
 // `charges` has what the service's bills come to for each last day, beginning with `soonest`.
 fn shares_of(id: Str, leaving: Service, today: Day, soonest: Day, charges: [Int]) -> List<Share> {
-  proved require leaving.earliest_last_day(today) <= soonest
+  proved require leaving.allows(today, soonest)
   claim result.size == charges.size and every at, share in result {
     share.service == id
       and share.charges_cents == charges[at]
@@ -415,7 +423,9 @@ fn costs_of_replacing(replacement: Replacement, months: [Month]) -> List<Int> {
 
   days = months[months.size - 1].end - months[0].first
   (before, after) = (List.filled(days, 0), List.filled(days, Int(replacement.monthly_cents)))
-  bills_by_last_day(months, before, after).map(cents => replacement.setup_cents + cents)
+  bills = bills_by_last_day(months, before, after)
+  proof replacement_bills_are_right(replacement, months, before, after, bills)
+  bills.map(cents => replacement.setup_cents + cents)
 }
 
 fn daily_rates(service: Service, first: Day, kept: [rate.Kept]) -> List<Int> {

@@ -6,7 +6,7 @@ import server/http { Created, Reply, Request, Response, SignedIn }
 import server/private_rows { Private }
 import server/saved_state { Tx }
 import server/verbs { Verbs }
-import ./access { Agent }
+import ./access { Agent, Viewer }
 import ./calendar { Day, SentDate, day_of }
 import ./commitment { Suspension }
 import ./offer { Name, Offer, PositiveCents }
@@ -221,21 +221,65 @@ fn give_switch_notice(
 ) -> Response {
   database.write(request, agent.staff, (state, tx) => {
     viewer = access.writer_for(tx, household)
-    leaving = new.services.map(id => (id, access.service(state, viewer, id)))
+    leaving = access.services(state, viewer, new.services)
     today = day_of(tx.now)
     given = new.given_on?.day_number() else today
     last_day = new.last_day?.day_number() else switch.earliest_last_day(leaving, given)
-    changed = switch.with_notice(leaving, Notice { given, last_day }, today) catch refused {
+    notice = Notice { given, last_day }
+    changed = record_notices(edit state, viewer, leaving, notice, today) catch refused {
       return naming_the_service(refused)
-    }
-
-    for (id, service) in changed {
-      state.services.put(viewer.key(id), Private(household, service))
     }
 
     views = changed.map(((id, service)) => service_view.of(id, service, today))
     http.json_of(200, ServicesView { services: views })
   })
+}
+
+// Returns the services as they were saved.
+fn record_notices(
+  edit state: State,
+  viewer: Viewer,
+  leaving: [(Text, Service)],
+  notice: Notice,
+  today: Day,
+) -> List<(Text, Service)> {
+  proved require every (id, service) in leaving { viewer.finds(state, id, service) }
+
+  // It's recorded for all of them, or for none.
+  claim if fails { identical(state, old state) }
+  claim if succeeds {
+    every (id, _) in leaving { has_notice(state, viewer, id, notice) }
+  }
+
+  claim identical(state.offers, (old state).offers) and keeps_the_deals(old state, state, viewer)
+
+  changed = switch.with_notice(leaving, notice, today)
+  for done, (id, service) in changed {
+    invariant every at in 0..done { has_notice(state, viewer, changed[at].0, notice) }
+    invariant keeps_the_deals(old state, state, viewer)
+
+    row = Private(viewer.household(), service)
+    prove viewer.finds(old state, id, leaving[done].1) and service.deals == leaving[done].1.deals
+    prove (old state).services.row(viewer.key(id)) is some(saved) and is_as_signed(saved, row)
+    state.services.put(viewer.key(id), row)
+  }
+
+  changed
+}
+
+spec fn has_notice(state: State, viewer: Viewer, id: Str, notice: Notice) -> Bool {
+  state.services.row(viewer.key(id)) is some(row) and viewer.open(row)?.notice == notice
+}
+
+// What `State.rules` needs: only this household's rows differ, and they have the same deals.
+spec fn keeps_the_deals(before: State, after: State, viewer: Viewer) -> Bool {
+  every key: (Text, Text) {
+    identical(after.services.row(key), before.services.row(key))
+      or (before.services.row(key) is some(was)
+        and after.services.row(key) is some(now)
+        and key.0 == now.owner == viewer.household()
+        and is_as_signed(was, now))
+  }
 }
 
 data RefusalView is Json { error: Text, message: Text }

@@ -38,8 +38,8 @@ pub fn Switch.named(take household: Household, ids: [Text]) -> Switch? {
 pub fn earliest_last_day(leaving: [(Text, Service)], given: Day) -> Day {
   require leaving.size >= 1
   claim result >= given
-  claim every (_, service) in leaving { service.earliest_last_day(given) <= result }
-  claim any (_, service) in leaving { service.earliest_last_day(given) == result }
+  claim every (_, service) in leaving { service.allows(given, result) }
+  claim any (_, service) in leaving { not service.allows(given, result - 1) }
 
   leaving.map(((_, service)) => service.earliest_last_day(given)).max()
     else panic("there's at least one service")

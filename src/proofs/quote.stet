@@ -260,6 +260,73 @@ spec fn is_right_departure(
     }
 }
 
+spec fn are_right_departures(
+  departures: [Departure],
+  switch: Switch,
+  today: Int,
+  months: [Month],
+  soonest: Int,
+) -> Bool {
+  departures.size == switch.leaving.size and every at, departure in departures {
+    is_right_departure(
+      departure,
+      switch.household.services,
+      switch.leaving[at],
+      today,
+      months,
+      soonest,
+    )
+  }
+}
+
+proof fn departures_add_up_to_staying(
+  departures: [Departure],
+  switch: Switch,
+  today: Int,
+  months: [Month],
+  soonest: Int,
+) {
+  require are_right_departures(departures, switch, today, months, soonest)
+  claim departures.sum(departure => departure.staying_cents)
+    == switch.leaving.sum(((_, each)) => owed.charges(switch.household.services, each, months))
+
+  prove every at, departure in departures {
+    departure.staying_cents == owed.charges(switch.household.services, switch.leaving[at].1, months)
+  }
+}
+
+proof fn departures_make_right_shares(
+  quote: Quote,
+  departures: [Departure],
+  switch: Switch,
+  today: Int,
+  months: [Month],
+  soonest: Int,
+) {
+  require are_right_departures(departures, switch, today, months, soonest)
+  require quote.services.size == departures.size,
+    every at, departure in departures {
+      departure.shares.get(quote.last_day.day_number() - soonest) == quote.services[at]
+    }
+
+  claim has_right_shares(quote, switch, today, months) and is_free_in_windows(quote, switch, today)
+
+  last_day = quote.last_day.day_number()
+  prove every at, share in quote.services {
+    is_right_share(share, switch.household.services, switch.leaving[at], today, months, last_day)
+  } by {
+    prove is_right_departure(
+      departures[at],
+      switch.household.services,
+      switch.leaving[at],
+      today,
+      months,
+      soonest,
+    )
+    prove departures[at].shares.get(last_day - soonest) == share
+  }
+}
+
 spec fn show_all_losses(others: [(Text, List<Int>)], switch: Switch, months: [Month]) -> Bool {
   remaining = switch.remaining.services
   others.size == remaining.size and every at in 0..remaining.size {
@@ -280,4 +347,70 @@ spec fn are_losses_at(losses: [Loss], others: [(Text, List<Int>)], at: Int) -> B
     and every loss in losses {
       any (id, bills) in others { loss.service == id and loss.cents == loss_at(bills, at) }
     }
+}
+
+proof fn right_bills_make_right_losses(
+  quote: Quote,
+  others: [(Text, List<Int>)],
+  switch: Switch,
+  months: [Month],
+) {
+  require months.size >= 1, show_all_losses(others, switch, months), adds_up(quote)
+  require months[0].first <= quote.last_day.day_number() < months[months.size - 1].end
+  require are_losses_at(quote.discounts_lost, others, quote.last_day.day_number() - months[0].first)
+  claim has_right_losses(quote, switch, months)
+
+  (last_day, remaining) = (quote.last_day.day_number(), switch.remaining.services)
+  prove every at in 0..remaining.size {
+    loss_at(others[at].1, last_day - months[0].first) == owed.discounts_lost(
+      switch.household.services,
+      remaining,
+      remaining[at].1,
+      months,
+      last_day,
+    )
+  }
+}
+
+proof fn a_flat_price_adds_up(from: Int, to: Int, last_day: Int, price: Int) {
+  require from <= to
+  claim range_list(from, to).sum(day => if day > last_day { price } else { 0 })
+    == price * range_list(from, to).count(day => day > last_day)
+  decreases to - from
+
+  if from < to { a_flat_price_adds_up(from, to - 1, last_day, price) }
+}
+
+proof fn replacement_bills_are_right(
+  price: Replacement,
+  months: [Month],
+  before: [Int],
+  after: [Int],
+  bills: [Int],
+) {
+  require are_consecutive(months), are_bills_by_last_day(bills, months, before, after)
+  require every cents in before { cents == 0 },
+    every cents in after { cents == price.monthly_cents }
+  claim every at, cents in bills {
+    price.setup_cents + cents == owed.replacement(price, months, months[0].first + at)
+  }
+
+  first = months[0].first
+  calendar.consecutive_months_are_in_order(months)
+  prove every at, cents in bills {
+    price.setup_cents + cents == owed.replacement(price, months, first + at)
+  } by {
+    last_day = first + at
+    prove every month in months {
+      rate_days_in(month, first, before, after, last_day)
+        == price.monthly_cents * range_list(month.first, month.end).count(day => day > last_day)
+    } by {
+      sum_same(
+        range_list(month.first, month.end),
+        day => rate_on(day, first, before, after, last_day),
+        day => if day > last_day { price.monthly_cents } else { 0 },
+      )
+      a_flat_price_adds_up(month.first, month.end, last_day, price.monthly_cents)
+    }
+  }
 }
