@@ -88,8 +88,6 @@ pub fn a_quote_is_honored(
 // The total of one service's own quote is just its charges, its fee and the discounts lost.
 pub proof fn no_replacement_costs_nothing(months: [Month], last_day: Int) {
   claim owed.replacement(Replacement {}, months, last_day) == 0
-
-  prove every month in months { month.average(0) == 0 }
 }
 
 // Dropping services never makes another cheaper, so no loss in a quote is really a gain.

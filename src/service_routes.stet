@@ -256,7 +256,6 @@ fn record_notices(
   changed = switch.with_notice(leaving, notice, today)
   for done, (id, service) in changed {
     invariant every at in 0..done { has_notice(state, viewer, changed[at].0, notice) }
-    invariant keeps_the_deals(old state, state, viewer)
 
     row = Private(viewer.household(), service)
     prove viewer.finds(old state, id, leaving[done].1) and service.deals == leaving[done].1.deals

@@ -73,6 +73,7 @@ proof fn notice_changes_a_count(
   spec remaining = switch.remaining.services
   claim counts_change(before, after, remaining, notice.last_day, kind, day)
 
+  // Both counts have the same part for the services that remain.
   a_count_has_two_parts(before, switch.leaving, remaining, kind, day)
   a_count_has_two_parts(after, left, remaining, kind, day)
   leaving_services_count_until_they_end(switch.leaving, left, notice, kind, day)
@@ -254,7 +255,6 @@ proof fn notice_changes_the_leaving_bills(
   claim left.sum(((_, now)) => billed_over(after, now, months))
     == shares.sum(share => share.charges_cents) + shares.sum(share => share.exit_fee_cents)
 
-  prove all_gain_notice(switch.leaving, left, notice)
   prove every at in 0..left.size {
     billed_over(before, switch.leaving[at].1, months)
         == owed.charges(before, switch.leaving[at].1, months)
@@ -324,15 +324,6 @@ proof fn notice_is_in_time(
   require notice.last_day == quote.last_day.day_number()
   claim every (_, service) in switch.leaving { service.allows(notice.given, notice.last_day) }
   claim are_due(quote.services, switch, notice, months)
-
-  prove quote.services.size == switch.leaving.size
-  prove every at, (_, service) in switch.leaving {
-    service.allows(notice.given, notice.last_day)
-      and owed.exit_fee(service, notice.given, notice.last_day) == quote.services[at].exit_fee_cents
-  } by {
-    prove holds_until_its_deadline(quote.services[at], service, today, notice.last_day)
-    prove notice.given <= quote.services[at].give_notice_by.day_number()
-  }
 }
 
 proof fn notice_changes_the_bills(
@@ -358,6 +349,7 @@ proof fn notice_changes_the_bills(
   }
 
   if is_permutation(after, left + remaining) {
+    // Each total is split into the leaving services' bills and the others', which are compared.
     total_by_service(before, switch.leaving, remaining, months)
     total_by_service(after, left, remaining, months)
     notice_changes_the_leaving_bills(switch, left, after, notice, quote.services, months)

@@ -289,10 +289,6 @@ proof fn departures_add_up_to_staying(
   require are_right_departures(departures, switch, today, months, soonest)
   claim departures.sum(departure => departure.staying_cents)
     == switch.leaving.sum(((_, each)) => owed.charges(switch.household.services, each, months))
-
-  prove every at, departure in departures {
-    departure.staying_cents == owed.charges(switch.household.services, switch.leaving[at].1, months)
-  }
 }
 
 proof fn departures_make_right_shares(
@@ -310,21 +306,6 @@ proof fn departures_make_right_shares(
     }
 
   claim has_right_shares(quote, switch, today, months) and is_free_in_windows(quote, switch, today)
-
-  last_day = quote.last_day.day_number()
-  prove every at, share in quote.services {
-    is_right_share(share, switch.household.services, switch.leaving[at], today, months, last_day)
-  } by {
-    prove is_right_departure(
-      departures[at],
-      switch.household.services,
-      switch.leaving[at],
-      today,
-      months,
-      soonest,
-    )
-    prove departures[at].shares.get(last_day - soonest) == share
-  }
 }
 
 spec fn show_all_losses(others: [(Text, List<Int>)], switch: Switch, months: [Month]) -> Bool {
@@ -372,15 +353,6 @@ proof fn right_bills_make_right_losses(
   }
 }
 
-proof fn a_flat_price_adds_up(from: Int, to: Int, last_day: Int, price: Int) {
-  require from <= to
-  claim range_list(from, to).sum(day => if day > last_day { price } else { 0 })
-    == price * range_list(from, to).count(day => day > last_day)
-  decreases to - from
-
-  if from < to { a_flat_price_adds_up(from, to - 1, last_day, price) }
-}
-
 proof fn replacement_bills_are_right(
   price: Replacement,
   months: [Month],
@@ -410,7 +382,6 @@ proof fn replacement_bills_are_right(
         day => rate_on(day, first, before, after, last_day),
         day => if day > last_day { price.monthly_cents } else { 0 },
       )
-      a_flat_price_adds_up(month.first, month.end, last_day, price.monthly_cents)
     }
   }
 }
