@@ -29,17 +29,29 @@ fiber=$(api $boss /offers '{"name":"Fiber","kind":"broadband","monthly_cents":40
   {"name":"Bundle","monthly_cents":500,"requires":{"kind":"phone"}}]}' | field id)
 
 line=$(api $boss $home/services '{"label":"Mobile","offer":"'$talk'","starts_on":"2027-01-01"}' | field id)
-api $boss $home/services '{"label":"Home","offer":"'$fiber'","starts_on":"2026-10-19"}'
+net=$(api $boss $home/services '{"label":"Home","offer":"'$fiber'","starts_on":"2026-10-19"}' | field id)
 
 api $ann "$home/bills?from=2027-04&months=2"             # the Welcome discount runs out
 api $ann $home/services/$line/quotes | field cheapest    # includes the lost Bundle discount
+```
+
+Ann is offered both services elsewhere, for 45.00 a month and 20.00 to set up. She asks what
+switching would cost, picks a last day, and has an agent give notice by its `give_notice_by`:
+
+```sh
+switch="$home/switch-quotes?services=$line,$net&new_monthly_cents=4500&new_setup_cents=2000"
+api $ann "$switch" | field staying_costs_least
+api $ann "$switch" | field cheapest                      # has a last_day and a give_notice_by
+
+api $boss $home/notice '{"services":["'$line'","'$net'"],"last_day":"2028-04-18"}'
 ```
 
 ## Routes
 
 Money is in whole cents, dates are like 2027-03-01, and a range includes both of its ends. A field
 with `?` may be left out. A refusal looks like `{"error":"too_soon","message":"…"}`. A write that
-repeats an `Idempotency-Key` header gets the first reply.
+repeats an `Idempotency-Key` header gets the first reply, or 409 `already_done` if that was over 1
+MiB.
 
 Whoever joins is a `customer`, with a household whose id is their own. An `admin` can make them an
 `agent`, `product` staff or another admin, and can change anyone's role but their own. An admin may
@@ -57,11 +69,13 @@ also do all that agents and product staff can. Below, `H` stands for `/household
 | `GET H/services` | its customer, agents | |
 | `GET H/bills` | its customer, agents | `from?` (this month), `months?` |
 | `GET S/quotes` | its customer, agents | `months?` |
+| `GET H/switch-quotes` | its customer, agents | `services` (ids, separated by commas), `new_monthly_cents?` (0), `new_setup_cents?` (0), `months?` |
 | `POST H/services` | agents | `label`, `offer`, `starts_on` |
 | `POST S/upgrades` | agents | `offer`, `starts_on` |
 | `POST S/suspensions` | agents | `first_day`, `last_day` |
 | `POST S/price-increases` | agents | `monthly_cents` (the rise), `effective_on`, `announced_on?` (today), `free_through?` (30 days after that) |
 | `POST S/notice` | agents | `given_on?` (today), `last_day?` (the earliest allowed) |
+| `POST H/notice` | agents | `services` (a list of ids), `given_on?` (today), `last_day?` (the earliest that all allow) |
 
 To undo a mistake, an agent sends `DELETE` to `S`, `S/notice`, `S/upgrades/:starts_on`,
 `S/suspensions/:first_day` or `S/price-increases/:announced_on`.
@@ -90,6 +104,22 @@ by its `give_notice_by`. Its `total_cents` is the service's own `charges_cents`,
 start of this month) to `costs_through`. `staying_costs_least` is true just when no quote's total is
 below `staying_cents`. Look at it first, since `cheapest` names a leaving date even then.
 
+**A switch** ends several services together, and pays another provider for them afterwards. It has
+two limits: the services share one last day, and the replacement has one flat monthly price. Its
+quotes are like a service's, without the `label`, and there's one for each last day that all of the
+services allow. `staying_cents` is for keeping them all, and `discounts_lost` is what the others
+lose with all of them gone. Each quote has two more fields:
+- `services` has each one's id as `service`, with its own `give_notice_by`, `charges_cents` and
+  `exit_fee_cents`, in the order asked. The quote has their sums, and their earliest deadline.
+- `replacement_cents` is the setup charge, plus the monthly price from the day after the last day
+  through `costs_through`. It's part of `total_cents`.
+
+They get 409 `under_notice` if any of the services is, or `too_few_months` if no last day fits.
+
+`POST H/notice` records an ordinary notice on each service, which can be withdrawn by itself, and
+replies with those `services`. If any refuses, none is recorded. The reply is then the first such
+service's refusal, with its label at the start of the message.
+
 Without `months`, bills and quotes run for two years, or until a month after the household's last
 known change if that's later, up to 120 months. NOTES.md has the finer rules.
 
@@ -113,11 +143,17 @@ different ways, and both are proved to match it.
   accepted, and the household's bills have the quote's total in place of `staying_cents`, to the
   cent (src/promises.stet). That's if nothing else is recorded meanwhile, and the clock hasn't been
   set back past the announcement of a price increase.
-- *Dates.* There's a quote for every last day in the months that notice given today could name.
-  Quotes are refused only if there's no such day, or notice has been given. `cheapest` is the
-  earliest of those that cost least, and `first_without_exit_fee` the earliest with no fee, if any.
-- *Staying.* `staying_cents` is the service's own charges if it's kept, and `staying_costs_least` is
-  true just when no quote's total is below that. It says nothing of costs after `costs_through`.
+- *Switches.* The same goes for a switch, where the bills and the replacement together have the
+  quote's total, so no lost discount is counted twice. Each service's fee is the one that it would
+  have alone. Notice is accepted just when each of the services would accept it, and then all of
+  them have it. Otherwise nothing is changed. That a crash can't save part of it is only tested.
+- *Dates.* There's a quote for every last day in the months that notice given today could name, for
+  all of a switch's services. Quotes are refused only if there's no such day, or one of them has
+  been given notice. `cheapest` is the earliest of those that cost least, and
+  `first_without_exit_fee` the earliest with no fee, if any.
+- *Staying.* `staying_cents` is the leaving services' own charges if they're kept, and
+  `staying_costs_least` is true just when no quote's total is below that. It says nothing of costs
+  after `costs_through`.
 - *Bills.* A bill's total is what's owed for the month, and is the sum of its lines. Its change is
   the difference from the month before. Discounts never take a service's rate below zero. The months
   that are picked for a projection have no gap.
@@ -140,8 +176,9 @@ standard library's calendar, and say nothing of a call that panics.
 services.
 
 **Only tested:**
-- That a route finds all of a household's services, passes on the right service, date and months,
-  and writes the answer as JSON, with a bill for each month.
+- That a route finds all of a household's services, passes on the right services, prices, date and
+  months, and writes the answer as JSON, with a bill for each month.
+- Which refusal a switch gets, and which service its message names.
 - That src/owed.stet has the rules in NOTES.md. On random households, bills and quotes match a
   separate plain model.
 - How a bill's total is split into lines, and each reason's cause, date and amount. Each service's
@@ -150,7 +187,7 @@ services.
   last change.
 - That an outsider learns nothing from a reply's status or body. Every GET, and every write with an
   id in its path, answers them the same for a real household or service as for a made-up or deleted
-  one. That leaves out query strings, headers and timing.
+  one. That takes in a switch's `services`, and leaves out other query strings, headers and timing.
 - Who may give roles, that any role can be taken away, and that one admin is always left.
 - That a write to a household by any other member than an agent or an admin gets 403, as does a
   well-formed one to the caller's own.

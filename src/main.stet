@@ -17,6 +17,10 @@
 // - A customer is told to stay when leaving costs less, or isn't when it doesn't. See the claims on
 //   `quote.compare`.
 // - A customer who takes a quote is billed something else. promises.stet rules that out.
+// - A switch costs something other than its quote, or a lost discount is counted twice. See the
+//   claims on `Switch`, and promises.stet.
+// - A switch's notice is recorded for only some of its services. It's one change to the store, and
+//   see the claims on `service_routes.record_notices`.
 // - Someone reads a household that isn't theirs, and isn't an agent. The claim below rules that
 //   out.
 
