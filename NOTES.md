@@ -1,10 +1,14 @@
 # Notes
 
 ## Open questions about the spec
-None.
+- Should moving a notice ever cost a customer their free window? The ticket for moves has `given_on`
+  become today and the fee worked out again, which by itself would charge someone who gave notice in
+  a window that has since closed. Rule 1 forbids that, so `given_on` changes and the notice stays
+  free. A move in a window counts as giving notice in it, so later moves leave that free too.
 
 ## Rules that must always hold
-1. If I give notice within a free cancellation window, I never pay an exit fee.
+1. If I give notice within a free cancellation window, I never pay an exit fee, however its last day
+   is moved afterwards.
 2. A suspension extends my commitment by exactly the days suspended.
 3. A quote includes the discounts that I'd lose on my other services, and adds up to the cent: if I
    leave on that date, my bills come to just what it said.
@@ -20,6 +24,9 @@ None.
 11. If I take a switch quote, my bills and the replacement come to just what it said, with each lost
     discount counted once.
 12. Notice for a switch is recorded for all of its services, or for none.
+13. After a move, my service is billed through its new last day and no further, and I'm never billed
+    two exit fees for it.
+14. A move that's refused leaves my notice just as it was.
 
 ## Other rules
 - Today is the date in UTC. There's one currency, and prices include any tax.
@@ -32,6 +39,10 @@ None.
   served. It's that of the deal in force on the last day. An upgrade that's due later is ignored.
 - Notice in a free window is free for any leaving date, even if the customer has upgraded since the
   window opened. The notice period still applies.
+- A notice is free if any day on which it was given or moved is in a window, even one that's
+  recorded later. Replies show only the latest of those days. Withdrawing it gives them all up.
+- A move past the start of a booked upgrade brings that upgrade into force, so the exit fee is then
+  the new deal's, and can go up.
 - An upgrade replaces the old commitment, with no fee, even if the new term ends sooner.
 - A service is committed through the last day of its latest term, counting upgrades that are still
   to start. If an upgrade with no term cuts that term short, it's through that upgrade's first day.
