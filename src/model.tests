@@ -53,7 +53,12 @@ fn record_anything(edit rng: random.Rng, edit line: Service) {
 
       line.raise_price(increase, today)
     }
-    else => line.give_notice(Notice { given: past, last_day: past + rng.below(120) }, today)
+    else => {
+      line.give_notice(Notice { given: past, last_day: past + rng.below(120) }, today)
+      for moved_on in [(past + today) / 2, today] {
+        if rng.below(2) == 0 { line.move_notice(moved_on + rng.below(120), moved_on) }
+      }
+    }
   }
 }
 
@@ -131,7 +136,10 @@ fn monthly_rate(services: [Service], which: Int, day: Int) -> Int {
 
 pub fn exit_fee(line: Service) -> Int {
   notice = line.notice else return 0
-  if line.increases.any(rise => rise.announced <= notice.given <= rise.free_through) { return 0 }
+  for given in notice.given_before + [notice.given] {
+    if line.increases.any(rise => rise.announced <= given <= rise.free_through) { return 0 }
+  }
+
   deal = deal_of(line, notice.last_day)
   term = plus_months(deal.start, deal.offer.minimum_term_months) - deal.start
   var left = term

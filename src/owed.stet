@@ -4,7 +4,7 @@ import ./calendar { Month }
 import ./commitment
 import ./offer { Discount, Kind }
 import ./quote { Replacement }
-import ./service { Deal, Service, is_in_window }
+import ./service { Deal, Notice, Service }
 
 pub spec fn is_kept(service: Service, day: Int) -> Bool {
   service.deals[0].start <= day and not (service.notice is some(notice) and notice.last_day < day)
@@ -70,22 +70,18 @@ pub spec fn charge(services: [(Text, Service)], service: Service, month: Month) 
   month.average(range_list(month.first, month.end).sum(day => rate_among(services, service, day)))
 }
 
-pub spec fn exit_fee(service: Service, given: Int, last_day: Int) -> Int {
+pub spec fn exit_fee(service: Service, notice: Notice) -> Int {
   opaque
-  deal = deal_in_force(service, last_day)
+  deal = deal_in_force(service, notice.last_day)
   term = calendar.months_later(deal.start, deal.offer.minimum_term_months) - deal.start
-  unserved = term - commitment.served_in(service.suspensions, deal.start, last_day + 1)
-  if is_in_window(service.increases, given) or unserved <= 0 { return 0 }
+  unserved = term - commitment.served_in(service.suspensions, deal.start, notice.last_day + 1)
+  if notice.is_free_under(service.increases) or unserved <= 0 { return 0 }
   deal.offer.exit_fee_per_month_cents * deal.offer.minimum_term_months * unserved / term
 }
 
 pub spec fn exit_fee_in(service: Service, month: Month) -> Int {
   notice = service.notice else return 0
-  if month.first <= notice.last_day < month.end {
-    exit_fee(service, notice.given, notice.last_day)
-  } else {
-    0
-  }
+  if month.first <= notice.last_day < month.end { exit_fee(service, notice) } else { 0 }
 }
 
 // All that a month's bill has for one of `services`.

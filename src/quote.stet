@@ -61,7 +61,7 @@ pub spec fn holds_until_its_deadline(
   today <= latest and every given in today..=latest {
     leaving.allows(given, last_day)
       and if leaving.has_no_announcement_after(today) {
-        owed.exit_fee(leaving, given, last_day) == share.exit_fee_cents
+        owed.exit_fee(leaving, Notice { given, last_day }) == share.exit_fee_cents
       } else {
         true
       }
@@ -80,7 +80,7 @@ pub spec fn is_right_share(
   (id, service) = leaving
   share.service == id
     and share.charges_cents == owed.charges_through(services, service, months, last_day)
-    and share.exit_fee_cents == owed.exit_fee(service, today, last_day)
+    and share.exit_fee_cents == owed.exit_fee(service, Notice { given: today, last_day })
     and holds_until_its_deadline(share, service, today, last_day)
 }
 
@@ -323,7 +323,8 @@ fn shares_of(id: Str, leaving: Service, today: Day, soonest: Day, charges: [Int]
   claim result.size == charges.size and every at, share in result {
     share.service == id
       and share.charges_cents == charges[at]
-      and share.exit_fee_cents == owed.exit_fee(leaving, today, soonest + at)
+      and share.exit_fee_cents
+        == owed.exit_fee(leaving, Notice { given: today, last_day: soonest + at })
       and holds_until_its_deadline(share, leaving, today, soonest + at)
   }
 
@@ -357,8 +358,7 @@ fn deadline(leaving: Service, notice: Notice, latest_notice: Day) -> Day {
   claim min(notice.given, latest_notice) <= result <= latest_notice
   claim if leaving.has_no_announcement_after(notice.given) {
     every given in notice.given..=result {
-      owed.exit_fee(leaving, given, notice.last_day)
-        == owed.exit_fee(leaving, notice.given, notice.last_day)
+      owed.exit_fee(leaving, Notice { ..notice, given }) == owed.exit_fee(leaving, notice)
     }
   }
 

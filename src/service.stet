@@ -21,6 +21,7 @@ pub table Refusal   | message: Literal {
   already_announced | "a price increase was already announced on that date"
   too_soon          | "that last day is inside the notice period, or before the service starts"
   under_notice      | "notice has been given, and has to be withdrawn first"
+  already_ended     | "the service has already ended"
   relied_on         | "notice was given in that price increase's free window"
   too_many          | "the service has too many records of that kind"
   too_few_months    | "the service can't end within those months"
@@ -55,8 +56,18 @@ pub data PriceIncrease {
 
 fn PriceIncrease.is_open_on(self, day: Day) -> Bool { @announced <= day <= @free_through }
 
-// The service runs, and is billed, through `last_day`.
-pub data Notice { given: Day, last_day: Day }
+// The service runs, and is billed, through `last_day`. A move renews the notice, so `given` is when
+// that day was agreed. The days that it replaced are kept, since any of them may be in a free
+// window, even one that's still to be recorded.
+pub data Notice { given: Day, last_day: Day, given_before: List<Day> = [] }
+
+pub spec fn Notice.is_free_under(self, increases: [PriceIncrease]) -> Bool {
+  is_in_window(increases, @given) or any day in @given_before { is_in_window(increases, day) }
+}
+
+fn Notice.was_given_during(self, increase: PriceIncrease) -> Bool {
+  increase.is_open_on(@given) or @given_before.any(day => increase.is_open_on(day))
+}
 
 pub type Service {
   pub readonly label: Name,
@@ -78,7 +89,7 @@ pub type Service {
   claim every method except [upgrade, remove_upgrade] { @deals == old @deals }
   claim every method except [suspend, remove_suspension] { @suspensions == old @suspensions }
   claim every method except [raise_price, remove_increase] { @increases == old @increases }
-  claim every method except [give_notice, withdraw_notice] { @notice == old @notice }
+  claim every method except [give_notice, move_notice, withdraw_notice] { @notice == old @notice }
 
   // An increase belongs to the deal in force on the day that it's announced, and stays with it.
   claim every method {
@@ -88,12 +99,10 @@ pub type Service {
     }
   }
 
-  // Nothing that's recorded or removed later takes a free window from a notice that was given in
-  // it.
-  claim every method {
-    if @notice is some(notice) and @notice == old @notice {
-      if is_in_window(old @increases, notice.given) { is_in_window(@increases, notice.given) }
-    }
+  // Nothing that's recorded, moved or removed later takes a free window from a notice that was
+  // given in it.
+  claim every method except [withdraw_notice] {
+    if (old self).has_free_notice() { @has_free_notice() }
   }
 
 // Upgrades may come and go, but the first deal stays, and no deal gets other terms.
@@ -107,7 +116,7 @@ pub spec fn is_in_window(increases: [PriceIncrease], day: Int) -> Bool {
 }
 
 pub spec fn Service.has_free_notice(self) -> Bool {
-  @notice is some(notice) and is_in_window(@increases, notice.given)
+  @notice is some(notice) and notice.is_free_under(@increases)
 }
 
 // `raise_price` sees to this, unless the clock is set back.
@@ -234,24 +243,24 @@ pub fn Service.earliest_last_day(self, given: Day) -> Day {
 // The fee for the whole term, in proportion to the days that are left of it, rounded down.
 pub fn Service.exit_fee(self, notice: Notice) -> Int {
   spec last_deal = @deal_on(notice.last_day)
-  claim if is_in_window(@increases, notice.given) { result == 0 }
+  claim if notice.is_free_under(@increases) { result == 0 }
   claim if notice.last_day + 1 >= @commitment_end(last_deal) { result == 0 }
   claim 0
     <= result
     <= last_deal.offer.exit_fee_per_month_cents * last_deal.offer.minimum_term_months
-  claim result == owed.exit_fee(self, notice.given, notice.last_day)
+  claim result == owed.exit_fee(self, notice)
 
-  if @free_through(notice.given) is not none { return 0 }
+  if @increases.any(increase => notice.was_given_during(increase)) { return 0 }
   deal = @deal_on(notice.last_day)
   term_days = deal.term_days()
   days_left = commitment.days_left(deal.start, term_days, @suspensions, notice.last_day)
   prove deal == owed.deal_in_force(self, notice.last_day)
   if days_left == 0 { return 0 }
   prove days_left == term_days - commitment.served_in(@suspensions, deal.start, notice.last_day + 1)
-  prove owed.exit_fee(self, notice.given, notice.last_day)
+  prove owed.exit_fee(self, notice)
       == deal.offer.exit_fee_per_month_cents * deal.offer.minimum_term_months * days_left
         / term_days by {
-    unfold owed.exit_fee(self, notice.given, notice.last_day) 1
+    unfold owed.exit_fee(self, notice) 1
   }
 
   deal.offer.exit_fee_per_month_cents * deal.offer.minimum_term_months * days_left / term_days
@@ -352,8 +361,8 @@ pub fn Service.remove_increase(edit self, announced: Day) {
   var remaining = copy @increases
   _ = remaining.remove(at)
   if @notice is some(notice)
-      and @free_through(notice.given) is not none
-      and not remaining.any(other => other.is_open_on(notice.given)) {
+      and notice.was_given_during(@increases[at])
+      and not remaining.any(other => notice.was_given_during(other)) {
     fail Refusal.relied_on
   }
 
@@ -371,6 +380,24 @@ pub fn Service.give_notice(edit self, new: Notice, today: Day) {
   if new.given > today { fail Refusal.in_the_future }
   if new.last_day < @earliest_last_day(new.given) { fail Refusal.too_soon }
   @notice = new
+}
+
+// Only an earlier last day needs a notice period.
+pub fn Service.move_notice(edit self, last_day: Day, today: Day) {
+  claim succeeds
+    == (old @notice is some(was)
+      and was.last_day >= today
+      and (last_day >= was.last_day or (old self).allows(today, last_day)))
+  claim if fails { identical(self, old self) }
+  claim if succeeds { @notice?.given == today and @notice?.last_day == last_day }
+
+  earliest = @earliest_last_day(today)
+  edit notice = @notice else fail Refusal.not_recorded
+  if notice.last_day < today { fail Refusal.already_ended }
+  if last_day < notice.last_day and last_day < earliest { fail Refusal.too_soon }
+  notice.given_before.push_unique(notice.given)
+  notice.given = today
+  notice.last_day = last_day
 }
 
 pub fn Service.withdraw_notice(edit self) {

@@ -183,3 +183,84 @@ test "the deals stay as they are until notice is withdrawn" {
   expect line.end_of_latest() == day("2028-09-01")
   expect line.withdraw_notice() fails :not_recorded
 }
+
+test "a move can name the recorded last day or a later one, however near it is" {
+  var line = started(phone())
+  line.give_notice(notice("2027-05-01", "2027-06-01"), today)
+  last_day = day(each("2027-06-01", "2027-06-02", "2999-12-31"))
+  line.move_notice(last_day, today)
+  expect line.notice?.given == today and line.notice?.last_day == last_day
+}
+
+test "a move to an earlier day needs the notice that would be needed today" {
+  var line = started(phone())
+  line.upgrade(Deal { start: day("2027-06-10"), offer: Offer { ..phone(), notice_days: 2 } })
+  line.give_notice(notice("2027-03-01", "2027-09-30"), today)
+  expect line.move_notice(day("2027-06-11"), today) fails :too_soon
+  expect line.notice == notice("2027-03-01", "2027-09-30")
+  line.move_notice(day("2027-06-12"), today)
+
+  var booked = started(phone(), on: "2027-08-01")
+  booked.give_notice(notice("2027-06-01", "2027-09-30"), today)
+  expect booked.move_notice(day("2027-07-31"), today) fails :too_soon
+  booked.move_notice(day("2027-08-01"), today)
+}
+
+test "only a notice whose last day hasn't passed can be moved" {
+  var line = started(phone())
+  last_day = day(each("2027-05-30", "2027-05-31", "2027-12-31"))
+  expect line.move_notice(last_day, today) fails :not_recorded
+  line.give_notice(notice("2027-03-01", "2027-05-31"), today)
+  expect line.move_notice(last_day, today) fails :already_ended
+  expect line.notice == notice("2027-03-01", "2027-05-31")
+}
+
+fn Service.fee(self) -> Int { @exit_fee(@notice else panic("it has no notice")) }
+
+test "a move past a booked upgrade has that deal's exit fee" {
+  var line = started(phone())
+  line.upgrade(Deal { start: day("2028-01-01"), offer: phone() })
+  line.give_notice(notice("2027-03-01", "2027-12-31"), today)
+  expect line.fee() == 0
+  line.move_notice(day("2028-01-01"), today)
+  expect line.fee() == 17950  // 180.00 * 365 / 366
+}
+
+// Given on March 1, and moved on April 1, May 1 and June 1.
+fn Service.give_notice_and_move_it(edit self) {
+  @give_notice(notice("2027-03-01", "2027-07-31"), today)
+  for on in ["2027-04-01", "2027-05-01", "2027-06-01"] { @move_notice(day("2027-08-31"), day(on)) }
+}
+
+test "a notice that was given or moved in a window stays free, whenever the window is recorded" {
+  on = each("2027-03-01", "2027-04-01", "2027-05-01", "2027-06-01")
+  var line = started(phone())
+  is_recorded_first = each(true, false)
+  if is_recorded_first { line.raise_price(increase(on, on), today) }
+  line.give_notice_and_move_it()
+  if not is_recorded_first { line.raise_price(increase(on, on), today) }
+  expect line.fee() == 0
+  expect line.remove_increase(day(on)) fails :relied_on
+
+  line.withdraw_notice()
+  line.give_notice(notice("2027-05-15", "2027-08-31"), today)
+  expect line.fee() == 6016  // 180.00 * 122 / 365
+}
+
+test "a window that falls between a notice's moves doesn't free it" {
+  var line = started(phone())
+  line.raise_price(increase("2027-03-02", "2027-03-31"), today)
+  line.give_notice_and_move_it()
+  expect line.fee() == 6016
+  line.remove_increase(day("2027-03-02"))
+}
+
+test "a moved notice that has two windows needs only one of them" {
+  var line = started(phone())
+  line.give_notice_and_move_it()
+  (first, second) = each(("2027-03-01", "2027-06-01"), ("2027-06-01", "2027-03-01"))
+  for on in [first, second] { line.raise_price(increase(on, on), today) }
+  line.remove_increase(day(first))
+  expect line.fee() == 0
+  expect line.remove_increase(day(second)) fails :relied_on
+}

@@ -139,14 +139,9 @@ proof fn a_fee_is_billed_once(was: Service, now: Service, notice: Notice, months
   require gains_notice(was, now, notice), are_consecutive(months), months.size >= 1
   require months[0].first <= notice.last_day
   claim months.sum(month => owed.exit_fee_in(now, month))
-    == if notice.last_day < months[months.size - 1].end {
-      owed.exit_fee(was, notice.given, notice.last_day)
-    } else {
-      0
-    }
+    == if notice.last_day < months[months.size - 1].end { owed.exit_fee(was, notice) } else { 0 }
 
-  prove owed.exit_fee(now, notice.given, notice.last_day)
-    == owed.exit_fee(was, notice.given, notice.last_day)
+  prove owed.exit_fee(now, notice) == owed.exit_fee(was, notice)
 
   if months.size > 1 {
     a_fee_is_billed_once(was, now, notice, months[..months.size - 1])
@@ -199,8 +194,7 @@ proof fn notice_changes_its_own_bills(
   spec before = switch.household.services
   claim billed_over(before, was, months) == owed.charges(before, was, months)
   claim billed_over(after, now, months)
-    == owed.charges_through(before, was, months, notice.last_day)
-      + owed.exit_fee(was, notice.given, notice.last_day)
+    == owed.charges_through(before, was, months, notice.last_day) + owed.exit_fee(was, notice)
 
   a_fee_is_billed_once(was, now, notice, months)
   prove every month in months {
@@ -307,7 +301,7 @@ spec fn are_due(shares: [Share], switch: Switch, notice: Notice, months: [Month]
       switch.leaving[at].1,
       months,
       notice.last_day,
-    ) and share.exit_fee_cents == owed.exit_fee(switch.leaving[at].1, notice.given, notice.last_day)
+    ) and share.exit_fee_cents == owed.exit_fee(switch.leaving[at].1, notice)
   }
 }
 
