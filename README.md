@@ -75,6 +75,7 @@ also do all that agents and product staff can. Below, `H` stands for `/household
 | `POST S/suspensions` | agents | `first_day`, `last_day` |
 | `POST S/price-increases` | agents | `monthly_cents` (the rise), `effective_on`, `announced_on?` (today), `free_through?` (30 days after that) |
 | `POST S/notice` | agents | `given_on?` (today), `last_day?` (the earliest allowed) |
+| `PUT S/notice` | agents | `last_day` |
 | `POST H/notice` | agents | `services` (a list of ids), `given_on?` (today), `last_day?` (the earliest that all allow) |
 
 To undo a mistake, an agent sends `DELETE` to `S`, `S/notice`, `S/upgrades/:starts_on`,
@@ -119,6 +120,13 @@ They get 409 `under_notice` if any of the services is, or `too_few_months` if no
 `POST H/notice` records an ordinary notice on each service, which can be withdrawn by itself, and
 replies with those `services`. If any refuses, none is recorded. The reply is then the first such
 service's refusal, with its label at the start of the message.
+
+**Moving a notice.** `PUT S/notice` moves one service's last day, even if its notice was given in a
+switch, and replies with the service. The recorded day or any later one is allowed, however near. An
+earlier one gets 409 `too_soon` unless notice given today could name it. `given_on` becomes today,
+and the exit fee is worked out for the new last day, but a notice that was given or moved in a free
+window stays free. A service with no notice gets 404, and once its last day has passed, any move
+gets 409 `already_ended`.
 
 Without `months`, bills and quotes run for two years, or until a month after the household's last
 known change if that's later, up to 120 months. NOTES.md has the finer rules.

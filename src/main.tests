@@ -6,6 +6,7 @@ import server/request_search
 import server/scenarios {
   Reply, TestClient, anonymous, as_user, day, kill, move_clock, served_routes, start, wait,
 }
+import ./bill { Bill }
 import ./offer { Condition, Discount, Offer }
 import ./quote
 import ./quote_view { ComparisonView }
@@ -886,6 +887,152 @@ test "whatever fails, a switch's notice is recorded for all of its services or f
   })
 }
 
+fn ending_on(last_day: Str) -> Text { json.object().put("last_day", last_day).finish() }
+
+fn Shop.notice_path(self, id: Str) -> Text { "{@home}/services/{id}/notice" }
+
+fn Shop.give_notice_for(self, id: Str, given_on: Str, last_day: Str) -> Reply {
+  notice = json.object().put("given_on", given_on).put("last_day", last_day).finish()
+  @agent.post(@notice_path(id), notice)
+}
+
+fn Shop.move_notice(self, id: Str, last_day: Str) -> Reply {
+  @agent.put(@notice_path(id), ending_on(last_day))
+}
+
+fn Shop.bill(self, month: Str) -> Bill {
+  json.decode<Bill>(@customer.get("{@home}/bills?from={month}&months=1").json_at("bills.0"))
+}
+
+// A notice's date, last day and fee.
+fn notice_in(reply: Reply, path: Str = "notice") -> Text {
+  ["given_on", "last_day", "exit_fee_cents"].map(field => reply.text_at("{path}.{field}")).join(" ")
+}
+
+test "a last day can be put off by a week inside the notice period, which renews the notice"
+    with scenarios {
+  with_family((shop, ids) => {
+    expect notice_in(shop.give_notice_for(ids.home, "2026-12-15", "2027-01-14"))
+      == "2026-12-15 2027-01-14 36279"
+    expect shop.bill("2027-01").total_cents == 41730
+
+    moved = shop.move_notice(ids.home, "2027-01-21")
+    expect moved.status() == 200 and moved.body == shop.services().json_at("services.0")
+    expect moved.json_at("notice")
+      == `{"given_on":"2027-01-08","last_day":"2027-01-21","exit_fee_cents":35704}`
+    expect shop.bill("2027-01").total_cents == 41382
+
+    kill()
+    start([])
+    expect shop.services().json_at("services.0") == moved.body
+    expect shop.bill("2027-01").total_cents == 41382
+  })
+}
+
+test "a last day can only be brought forward as far as notice given today could name"
+    with scenarios {
+  with_family((shop, ids) => {
+    expect shop.give_notice_for(ids.home, "2026-12-15", "2027-06-30").status() == 200
+    expect refusal(shop.move_notice(ids.home, "2027-02-06")) == "409 too_soon"
+    expect notice_in(shop.services(), "services.0.notice") == "2026-12-15 2027-06-30 22571"
+
+    expect notice_in(shop.move_notice(ids.home, "2027-02-07")) == "2027-01-08 2027-02-07 34309"
+    expect shop.bill("2027-02").total_cents == 39559 and shop.bill("2027-06").total_cents == 5000
+  })
+}
+
+test "a moved notice's fee counts suspensions, and it can be moved again or withdrawn"
+    with scenarios {
+  with_family((shop, ids) => {
+    ten_days = `{"first_day":"2027-03-01","last_day":"2027-03-10"}`
+    expect shop.agent.post("{shop.home}/services/{ids.ann}/suspensions", ten_days).status() == 200
+    given = shop.agent.post(shop.notice_path(ids.ann), ending_on("2027-06-30"))
+    expect notice_in(given) == "2027-01-08 2027-06-30 6706"
+    expect shop.bill("2027-06").total_cents == 14706
+
+    expect notice_in(shop.move_notice(ids.ann, "2027-09-30")) == "2027-01-08 2027-09-30 657"
+    expect shop.bill("2027-06").total_cents == 8000
+    expect notice_in(shop.move_notice(ids.ann, "2027-10-10")) == "2027-01-08 2027-10-10 0"
+    expect shop.agent.delete(shop.notice_path(ids.ann)).json_at("notice") == "null"
+  })
+}
+
+test "one service of a switch moves alone, and the others' discounts follow it" with scenarios {
+  with_family((shop, ids) => {
+    expect shop.give_notice([ids.home, ids.ann], "2027-06-30").status() == 200
+    expect shop.bill("2027-06").total_cents == 36620 and shop.bill("2027-07").total_cents == 2500
+
+    expect notice_in(shop.move_notice(ids.home, "2027-07-10")) == "2027-01-08 2027-07-10 21751"
+    expect notice_in(shop.services(), "services.1.notice") == "2027-01-08 2027-06-30 6049"
+    july = shop.bill("2027-07")
+    expect shop.bill("2027-06").total_cents == 14049 and july.total_cents == 25541
+    expect july.lines.filter(line => line.service == ids.kid).sum(line => line.cents) == 2177
+  })
+}
+
+test "a notice can be moved on its last day, but not once that has passed" with scenarios {
+  with_family((shop, ids) => {
+    expect shop.give_notice_for(ids.kid, "2026-12-20", "2027-01-08").status() == 200
+    expect refusal(shop.move_notice(ids.kid, "2027-01-07")) == "409 too_soon"
+    expect notice_in(shop.move_notice(ids.kid, "2027-01-08")) == "2027-01-08 2027-01-08 0"
+    expect notice_in(shop.move_notice(ids.kid, "2027-01-09")) == "2027-01-08 2027-01-09 0"
+
+    expect shop.agent.delete(shop.notice_path(ids.kid)).status() == 200
+    expect shop.give_notice_for(ids.kid, "2026-12-20", "2027-01-07").status() == 200
+    for last_day in ["2027-01-06", "2027-02-28"] {
+      expect refusal(shop.move_notice(ids.kid, last_day)) == "409 already_ended"
+    }
+
+    expect notice_in(shop.services(), "services.2.notice") == "2026-12-20 2027-01-07 0"
+  })
+}
+
+test "a move needs a notice, just a last day, and an agent from another household" with scenarios {
+  with_family((shop, ids) => {
+    (no_notice, path) = (shop.move_notice(ids.ann, "2027-06-30"), shop.notice_path(ids.home))
+    expect no_notice.status() == 404
+    expect no_notice.body == shop.agent.delete(shop.notice_path(ids.ann)).body
+
+    expect shop.give_notice_for(ids.home, "2026-12-15", "2027-01-14").status() == 200
+    (before, good) = (shop.services().body, ending_on("2027-06-30"))
+    dated = good.replace("}", `,"given_on":"2027-01-08"}`)
+    for bad in [
+      `{}`,
+      `{"last_day":null}`,
+      ending_on("2027-02-30"),
+      ending_on("3000-01-01"),
+      dated,
+    ] {
+      expect shop.agent.put(path, bad).status() == 400
+    }
+
+    expect refusal(shop.customer.put(path, good)) == "403 forbidden"
+    expect refusal(shop.product.put(path, good)) == "403 not_allowed"
+    expect give_role(log_in("boss"), shop.customer, "agent") == 200
+    expect refusal(shop.customer.put(path, good)) == "403 not_allowed"
+    expect shop.services().body == before
+  })
+}
+
+test "notice given in a window is still free when it's moved after the window has closed"
+    with scenarios {
+  is_recorded_first = each(true, false)
+  with_family((shop, ids) => {
+    increases = "{shop.home}/services/{ids.home}/price-increases"
+    rise = rise_from_march(400, "2026-12-01")
+    if is_recorded_first { expect shop.agent.post(increases, rise).status() == 200 }
+    expect shop.give_notice_for(ids.home, "2026-12-15", "2027-01-14").status() == 200
+    expect shop.move_notice(ids.home, "2027-01-21").status() == 200
+
+    kill()
+    start([])
+    if not is_recorded_first { expect shop.agent.post(increases, rise).status() == 200 }
+    expect notice_in(shop.services(), "services.0.notice") == "2027-01-08 2027-01-21 0"
+    expect shop.bill("2027-01").total_cents == 41382 - 35704
+    expect refusal(shop.agent.delete("{increases}/2026-12-01")) == "409 relied_on"
+  })
+}
+
 // This runs many times, with a crash, a power loss or a bad disk at each write in turn.
 test "whatever fails, an acknowledged record is kept and a retry doesn't save it twice"
     with scenarios {
@@ -942,6 +1089,7 @@ fn set_up_customer(name: Str) -> Customer {
     == 200
   for each in [line, fiber] { expect agent.delete("{each}/notice").status() == 200 }
   expect agent.post("{fiber}/notice", `{"given_on":"2027-02-27"}`).status() == 200
+  expect agent.put("{fiber}/notice", ending_on("2027-07-31")).status() == 200
   expect shop.customer.get("{shop.home}/bills?from=2027-02&months=2").status() == 200
   expect shop.customer.get("{line}/quotes?months=2").status() == 200
   expect shop.switch_quotes([id], "&new_monthly_cents=500", months: 2).status() == 200
@@ -950,7 +1098,7 @@ fn set_up_customer(name: Str) -> Customer {
   Customer {
     people: [shop.customer],
     staff: [log_in("boss"), agent, shop.product],
-    staff_only: ["/members/*", "POST DELETE /offers/*", "POST DELETE /households/*"],
+    staff_only: ["/members/*", "POST DELETE /offers/*", "POST PUT DELETE /households/*"],
     refused: [(shop.product, "/households/*"), (agent, "POST DELETE /offers/*")],
     leavers: [(spare, spare.new_request("POST", "/logout", ""))],
   }
@@ -1021,6 +1169,7 @@ fn sample_bodies(offer_id: Str, service_id: Str) -> List<Text> {
     fortnight,
     increase,
     switch_notice([copy service_id]),
+    ending_on("2027-07-31"),
     `{"role":"agent"}`,
     `{}`,
   ]

@@ -26,6 +26,7 @@ pub fn add_routes(edit router: http.Router<Text>) {
   router.write("POST /households/:household/services/:id/price-increases", raise_price)
   router.write("DELETE /households/:household/services/:id/price-increases/:on", remove_increase)
   router.write("POST /households/:household/services/:id/notice", give_notice)
+  router.write("PUT /households/:household/services/:id/notice", move_notice)
   router.write("DELETE /households/:household/services/:id/notice", withdraw_notice)
   router.write("POST /households/:household/notice", give_switch_notice)
 }
@@ -197,6 +198,21 @@ fn give_notice(
       last_day = new.last_day?.day_number() else service.earliest_last_day(given)
       service.give_notice(Notice { given, last_day }, today)
     })
+  })
+}
+
+data NoticeMove is Json { last_day: SentDate }
+
+fn move_notice(
+  agent: Agent,
+  request: Request,
+  household: Str,
+  id: Str,
+  new: NoticeMove,
+) -> Response {
+  database.write(request, agent.staff, (state, tx) => {
+    (last_day, today) = (new.last_day.day_number(), day_of(tx.now))
+    record(edit state, tx, household, id, service => service.move_notice(last_day, today))
   })
 }
 
