@@ -1033,6 +1033,49 @@ test "notice given in a window is still free when it's moved after the window ha
   })
 }
 
+// The months of 2027 whose bills have an exit fee.
+fn Shop.months_with_a_fee(self) -> List<Text> {
+  json.decode<List<Bill>>(@customer.get("{@home}/bills?months=12").json_at("bills"))
+    .filter(bill => bill.lines.any(line => line.kind is :exit_fee))
+    .map(bill => "{bill.month}")
+}
+
+test "when two agents move a notice at once, the second move is judged against the first"
+    with scenarios {
+  with_family((shop, ids) => {
+    expect shop.give_notice_for(ids.home, "2026-12-15", "2027-01-14").status() == 200
+    agents = [shop.agent, hire("al", "agent")]
+    bodies = [ending_on("2027-01-21"), ending_on("2027-03-31")]
+    replies = simulate(
+      only: [],
+      () => tasks.map_index(2, i => agents[i].put(shop.notice_path(ids.home), bodies[i])),
+    )
+
+    // January 21 is too soon once the last day is in March, so March wins in either order.
+    expect replies[0].status() == 200 or refusal(replies[0]) == "409 too_soon"
+    expect replies[1].body == shop.services().json_at("services.0")
+    expect shop.months_with_a_fee() == ["2027-03"]
+  })
+}
+
+test "whatever fails, a move leaves the old notice or the new one, and one exit fee"
+    with scenarios {
+  set_time_limit(5m)
+  with_family((shop, ids) => {
+    expect shop.give_notice_for(ids.home, "2026-12-15", "2027-01-14").status() == 200
+    (agent, path) = (shop.agent.with_header("idempotency-key", "move"), shop.notice_path(ids.home))
+    reply = simulate(() => agent.put(path, ending_on("2027-02-07")))
+
+    (saved, moved) =
+      (notice_in(shop.services(), "services.0.notice"), "2027-01-08 2027-02-07 34309")
+    expect saved == moved
+      or (saved == "2026-12-15 2027-01-14 36279" and reply.end is not :status(200))
+    expect shop.months_with_a_fee() == if saved == moved { ["2027-02"] } else { ["2027-01"] }
+
+    expect notice_in(agent.put(path, ending_on("2027-02-07"))) == moved
+  })
+}
+
 // This runs many times, with a crash, a power loss or a bad disk at each write in turn.
 test "whatever fails, an acknowledged record is kept and a retry doesn't save it twice"
     with scenarios {

@@ -120,6 +120,12 @@ try:
     others = billed - found["staying_cents"]
     call(admin, f"{leaving}/notice", {"last_day": quote["last_day"]})
 
+    # Moving it as far as it can go, and then back, leaves the bills as they were quoted.
+    for last_day in ["2999-12-31", quote["last_day"]]:
+        moved = json.loads(send(admin, f"{leaving}/notice", {"last_day": last_day}, "PUT"))
+        assert moved["notice"]["last_day"] == last_day
+    assert moved["notice"]["exit_fee_cents"] == quote["exit_fee_cents"]
+
     server = restart(server)
     ids = [service["id"] for service in call(ann, f"{home}/services")["services"]]
     assert len(ids) == SERVICES
