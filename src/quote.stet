@@ -53,8 +53,8 @@ pub Comparison is Json { writes_null = true }
 pub spec fn holds_until_its_deadline(
   share: Share,
   leaving: Service,
-  today: Int,
-  last_day: Int,
+  today: Day,
+  last_day: Day,
 ) -> Bool {
   opaque
   latest = share.give_notice_by.day_number()
@@ -73,9 +73,9 @@ pub spec fn is_right_share(
   share: Share,
   services: [(Text, Service)],
   leaving: (Text, Service),
-  today: Int,
+  today: Day,
   months: [Month],
-  last_day: Int,
+  last_day: Day,
 ) -> Bool {
   (id, service) = leaving
   share.service == id
@@ -84,7 +84,7 @@ pub spec fn is_right_share(
     and holds_until_its_deadline(share, service, today, last_day)
 }
 
-pub spec fn has_right_shares(quote: Quote, switch: Switch, today: Int, months: [Month]) -> Bool {
+pub spec fn has_right_shares(quote: Quote, switch: Switch, today: Day, months: [Month]) -> Bool {
   opaque
   (services, last_day) = (switch.household.services, quote.last_day.day_number())
   quote.services.size == switch.leaving.size and every at, share in quote.services {
@@ -132,7 +132,7 @@ pub spec fn adds_up(quote: Quote) -> Bool {
 }
 
 // A service that's in a free window has no fee.
-pub spec fn is_free_in_windows(quote: Quote, switch: Switch, today: Int) -> Bool {
+pub spec fn is_free_in_windows(quote: Quote, switch: Switch, today: Day) -> Bool {
   opaque
   quote.services.size == switch.leaving.size and every at, (_, each) in switch.leaving {
     if service.is_in_window(each.increases, today) { quote.services[at].exit_fee_cents == 0 }
@@ -143,7 +143,7 @@ pub spec fn is_right(
   quote: Quote,
   switch: Switch,
   replacement: Replacement,
-  today: Int,
+  today: Day,
   months: [Month],
 ) -> Bool {
   has_right_shares(quote, switch, today, months)

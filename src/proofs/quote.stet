@@ -247,9 +247,9 @@ spec fn is_right_departure(
   departure: Departure,
   services: [(Text, Service)],
   leaving: (Text, Service),
-  today: Int,
+  today: Day,
   months: [Month],
-  soonest: Int,
+  soonest: Day,
 ) -> Bool {
   opaque
   months.size >= 1
@@ -263,9 +263,9 @@ spec fn is_right_departure(
 spec fn are_right_departures(
   departures: [Departure],
   switch: Switch,
-  today: Int,
+  today: Day,
   months: [Month],
-  soonest: Int,
+  soonest: Day,
 ) -> Bool {
   departures.size == switch.leaving.size and every at, departure in departures {
     is_right_departure(
@@ -282,9 +282,9 @@ spec fn are_right_departures(
 proof fn departures_add_up_to_staying(
   departures: [Departure],
   switch: Switch,
-  today: Int,
+  today: Day,
   months: [Month],
-  soonest: Int,
+  soonest: Day,
 ) {
   require are_right_departures(departures, switch, today, months, soonest)
   claim departures.sum(departure => departure.staying_cents)
@@ -295,9 +295,9 @@ proof fn departures_make_right_shares(
   quote: Quote,
   departures: [Departure],
   switch: Switch,
-  today: Int,
+  today: Day,
   months: [Month],
-  soonest: Int,
+  soonest: Day,
 ) {
   require are_right_departures(departures, switch, today, months, soonest)
   require quote.services.size == departures.size,
