@@ -138,14 +138,15 @@ different ways, and both are proved to match it.
 
 **Proved:**
 - *Free windows.* Notice given in a free window has no exit fee, whether in a quote, on the service
-  as it's shown, or on any bill. While such a notice stands, no edit to the service takes its window
-  away. Any other fee is in proportion to the days of the term that weren't served.
+  as it's shown, or on any bill. The same goes for a notice that's moved in one. While such a notice
+  stands, no move or other edit to the service takes its window away. A window that's recorded after
+  a move still counts. Any other fee is in proportion to the days of the term that weren't served.
 - *Suspensions.* A commitment lasts for its term plus exactly the days suspended before it ends.
   Removing a suspension removes just that one. It shortens the commitment by just its own days,
   provided that it and the others all begin within the shortened commitment.
 - *Commitments.* Leaving on or after `committed_through`, or on any day if it's null, has no exit
   fee. If the latest deal has a term, it's the day on which that term's last day is served.
-  Recording or removing an upgrade, a suspension or a notice can move it.
+  Recording or removing an upgrade, a suspension or a notice can move it, as can moving a notice.
 - *Quotes.* Each has the right charges and exit fee, lists what each other service would lose, and
   adds up. No loss is negative. If notice is given on any day through `give_notice_by`, it's
   accepted, and the household's bills have the quote's total in place of `staying_cents`, to the
@@ -155,6 +156,11 @@ different ways, and both are proved to match it.
   quote's total, so no lost discount is counted twice. Each service's fee is the one that it would
   have alone. Notice is accepted just when each of the services would accept it, and then all of
   them have it. Otherwise nothing is changed. That a crash can't save part of it is only tested.
+- *Moves.* A move is accepted just when the recorded last day hasn't passed, and the new one is no
+  earlier or is one that notice given today could name. The notice then has today's date and the new
+  last day. The service is billed through that day as if it had no notice, and for no day after it.
+  Only that day's bill can have its exit fee, and no move adds a fee to a month that's over, or
+  takes one from it. A refused move changes nothing in the service.
 - *Dates.* There's a quote for every last day in the months that notice given today could name, for
   all of a switch's services. Quotes are refused only if there's no such day, or one of them has
   been given notice. `cheapest` is the earliest of those that cost least, and
@@ -186,7 +192,8 @@ services.
 **Only tested:**
 - That a route finds all of a household's services, passes on the right services, prices, date and
   months, and writes the answer as JSON, with a bill for each month.
-- Which refusal a switch gets, and which service its message names.
+- Which refusal a move or a switch gets, and which service a switch's message names.
+- That a move leaves the other services' notices alone.
 - That src/owed.stet has the rules in NOTES.md. On random households, bills and quotes match a
   separate plain model.
 - How a bill's total is split into lines, and each reason's cause, date and amount. Each service's

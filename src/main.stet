@@ -9,6 +9,10 @@
 // - A signed deal is rewritten. `State.rules` refuses that, and see the claims on `Service`.
 // - A price increase moves to another deal. See the claims on `Service`, and promises.stet.
 // - Notice in a free window incurs an exit fee. See the claims on `Service` and `bill.for_month`.
+// - Moving a notice takes away its free window. See the claims on `Service`, and promises.stet.
+// - A moved service is billed past its last day, or for two exit fees. promises.stet rules that
+//   out.
+// - A refused move changes the notice. See the claims on `Service.move_notice`.
 // - A suspension extends a commitment by more or less than its days. See `commitment.end_of`.
 // - A customer is shown as free to leave, and is charged an exit fee. promises.stet rules that out.
 // - A bill jumps with no reason given. A `Bill` can't be made unless its reasons add up.

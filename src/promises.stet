@@ -10,7 +10,7 @@ import ./quote {
 }
 import ./quote_view
 import ./rate
-import ./service { Deal, Notice, Service }
+import ./service { Deal, Notice, PriceIncrease, Service }
 import ./service_view
 import ./switch { Switch, all_gain_notice, gains_notice, with_notice }
 
@@ -144,4 +144,64 @@ pub fn an_upgrade_has_its_own_price(
 
   service.upgrade(deal) catch _ { return proof_only(true) }
   proof_only(owed.rate_with(service, day, kept.phones, kept.broadband) <= deal.offer.monthly_cents)
+}
+
+// After a move, my service is billed through its new last day just as if it had no notice, and for
+// no day after that.
+pub fn a_moved_service_is_billed_through_its_last_day(
+  edit service: Service,
+  last_day: Day,
+  today: Day,
+  day: Day,
+  kept: rate.Kept,
+) -> ProofOnly<Bool> fails nothing {
+  claim result
+
+  var staying = copy service
+  service.move_notice(last_day, today) catch _ { return proof_only(true) }
+  staying.withdraw_notice() catch _ { return proof_only(false) }
+  proof_only(
+    owed.rate_with(service, day, kept.phones, kept.broadband)
+      == if day <= last_day { owed.rate_with(staying, day, kept.phones, kept.broadband) } else { 0 }
+  )
+}
+
+// I'm never billed two exit fees. After a move, only the bill for the new last day can have one,
+// and no bill for a month that's over had one before the move, or has one after it.
+pub fn a_move_leaves_one_exit_fee(
+  edit service: Service,
+  last_day: Day,
+  today: Day,
+  month: Month,
+) -> ProofOnly<Bool> fails nothing {
+  claim result
+
+  before = service.exit_fee_in(month)
+  service.move_notice(last_day, today) catch _ { return proof_only(true) }
+  after = service.exit_fee_in(month)
+  proof_only(
+    (after == 0 or month.first <= last_day < month.end)
+      and (today < month.end or before == after == 0)
+  )
+}
+
+// If I gave notice in a free window, or moved it in one, no later move brings me an exit fee.
+// That's so even if the window is only recorded after the move.
+pub fn a_move_keeps_a_free_window(
+  edit service: Service,
+  last_day: Day,
+  today: Day,
+  late: PriceIncrease?,
+  recorded_on: Day,
+  month: Month,
+) -> ProofOnly<Bool> fails nothing {
+  claim result
+
+  unmoved = copy service.notice else return proof_only(true)
+  service.move_notice(last_day, today) catch _ { return proof_only(true) }
+  if late is some(increase) {
+    service.raise_price(increase, recorded_on) catch _ { return proof_only(true) }
+  }
+
+  proof_only(not unmoved.is_free_under(service.increases) or service.exit_fee_in(month) == 0)
 }

@@ -391,6 +391,13 @@ pub fn Service.move_notice(edit self, last_day: Day, today: Day) {
   claim if fails { identical(self, old self) }
   claim if succeeds { @notice?.given == today and @notice?.last_day == last_day }
 
+  // No day on which it was given is forgotten, and none is made up.
+  claim if succeeds and old @notice is some(was) and @notice is some(now) {
+    every day: Day {
+      now.given_before.has(day) == (day == was.given or was.given_before.has(day))
+    }
+  }
+
   earliest = @earliest_last_day(today)
   edit notice = @notice else fail Refusal.not_recorded
   if notice.last_day < today { fail Refusal.already_ended }
