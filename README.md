@@ -139,32 +139,36 @@ different ways, and both are proved to match it.
 **Proved:**
 - *Free windows.* Notice given in a free window has no exit fee, whether in a quote, on the service
   as it's shown, or on any bill. The same goes for a notice that's moved in one. While such a notice
-  stands, no move or other edit to the service takes its window away. A window that's recorded after
-  a move still counts. Any other fee is in proportion to the days of the term that weren't served.
+  stands, no move or other edit takes its window away, though withdrawing the notice does. A window
+  that's recorded after a move still counts. Outside a window, the fee is in proportion to the days
+  of the term that weren't served.
 - *Suspensions.* A commitment lasts for its term plus exactly the days suspended before it ends.
-  Removing a suspension removes just that one. It shortens the commitment by just its own days,
-  provided that it and the others all begin within the shortened commitment.
-- *Commitments.* Leaving on or after `committed_through`, or on any day if it's null, has no exit
-  fee. If the latest deal has a term, it's the day on which that term's last day is served.
-  Recording or removing an upgrade, a suspension or a notice can move it, as can moving a notice.
+  Removing a suspension leaves the others alone, and takes just its own days off the commitment.
+  That's if it began within the term, and every suspension begins before the commitment's new end.
+- *Commitments.* If a service has no notice, leaving on or after `committed_through`, or on any day
+  if that's null, has no exit fee. Under notice, this holds only up to the recorded last day, since
+  `committed_through` then leaves out any upgrade that's booked for later. So moving the last day
+  into such an upgrade can bring a fee, even if no commitment was shown. If the latest deal that
+  counts has a term, `committed_through` is that term's last day, after suspensions.
 - *Quotes.* Each has the right charges and exit fee, lists what each other service would lose, and
-  adds up. No loss is negative. If notice is given on any day through `give_notice_by`, it's
-  accepted, and the household's bills have the quote's total in place of `staying_cents`, to the
-  cent (src/promises.stet). That's if nothing else is recorded meanwhile, and the clock hasn't been
-  set back past the announcement of a price increase.
-- *Switches.* The same goes for a switch, where the bills and the replacement together have the
-  quote's total, so no lost discount is counted twice. Each service's fee is the one that it would
-  have alone. Notice is accepted just when each of the services would accept it, and then all of
-  them have it. Otherwise nothing is changed. That a crash can't save part of it is only tested.
-- *Moves.* A move is accepted just when the recorded last day hasn't passed, and the new one is no
-  earlier or is one that notice given today could name. The notice then has today's date and the new
-  last day. The service is billed through that day as if it had no notice, and for no day after it.
-  Only that day's bill can have its exit fee, and no move adds a fee to a month that's over, or
-  takes one from it. A refused move changes nothing in the service.
-- *Dates.* There's a quote for every last day in the months that notice given today could name, for
-  all of a switch's services. Quotes are refused only if there's no such day, or one of them has
-  been given notice. `cheapest` is the earliest of those that cost least, and
-  `first_without_exit_fee` the earliest with no fee, if any.
+  adds up. No loss is negative. Notice given on any day from today through `give_notice_by` is
+  accepted. The household's bills for the quoted months then change by the quote's total less
+  `staying_cents`, to the cent (src/promises.stet). That's if nothing else is recorded or moved, and
+  the clock hasn't been set back past the announcement of a price increase.
+- *Switches.* The same goes for a switch, counting the replacement along with the bills, so no lost
+  discount is counted twice. Each service's fee is the one that it would have alone. Notice is
+  accepted just when each of the services would accept it, and then all of them have it. Otherwise
+  nothing is changed. That a crash can't save part of it is only tested.
+- *Moves.* A move is refused only if there's no notice, its last day has passed, or the new day is
+  both earlier than that and too soon for notice given today. It's always refused then, and nothing
+  in the service changes. After a move, the notice has today's date and the new last day. The
+  service is billed through that day as if it had no notice, and for no day after it. Only that
+  month's bill can have its exit fee, and no move adds a fee to a month that's over, or takes one
+  from it.
+- *Dates.* There's a quote for every last day through `costs_through` that notice given today could
+  name. In a switch, every service has to allow the day. Quotes are refused only if there's no such
+  day, or a leaving service is already under notice. `cheapest` is the earliest of those that cost
+  least, and `first_without_exit_fee` the earliest with no fee, if any.
 - *Staying.* `staying_cents` is the leaving services' own charges if they're kept, and
   `staying_costs_least` is true just when no quote's total is below that. It says nothing of costs
   after `costs_through`.
@@ -176,11 +180,12 @@ different ways, and both are proved to match it.
   remove an upgrade or a whole service, and record another. Nothing recorded before an upgrade
   makes it cost more than its offer's price.
 - *Price increases.* No edit to a service changes which deal was in force when a recorded increase
-  was announced. An upgrade, or its removal, is refused just when it would, or when it breaks
+  was announced. Adding or removing an upgrade is refused only if it would change that, or break
   another rule in NOTES.md. That an increase is billed on that deal alone is only tested.
 - *Access.* Only product staff and admins change offers, and only agents and admins change services.
-  No account changes its own household's services, whatever its role. Only agents, admins and the
-  household's own customer can read a saved service.
+  No account changes its own household's services, whatever its role, though an admin could make a
+  second account that does. Only agents, admins and the household's own customer can read a saved
+  service.
 
 The proofs stop at the functions that the routes call, except those of signed deals and access,
 which cover every route and trust the server library's sign-in and storage. They rely on the
@@ -191,7 +196,7 @@ services.
 
 **Only tested:**
 - That a route finds all of a household's services, passes on the right services, prices, date and
-  months, and writes the answer as JSON, with a bill for each month.
+  months, saves the changed service, and writes the answer as JSON, with a bill for each month.
 - Which refusal a move or a switch gets, and which service a switch's message names.
 - That a move leaves the other services' notices alone.
 - That src/owed.stet has the rules in NOTES.md. On random households, bills and quotes match a
