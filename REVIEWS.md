@@ -1,5 +1,64 @@
 # Reviews
 
+## 2027-01-08, at c7931f3: one bug
+
+This review looked where the one below didn't.
+
+### Bug: staff can't find anyone who joined with an email address as their name
+**Input.** Send `POST /join` with `{"name":"ann@example.com","password":"her own password"}`. It gets
+200, she can log in, and `GET /me` shows that name. Then, as the admin, send
+`GET /members?name=ann%40example.com`.
+
+**The right answer** is 200 with her id, name and role, as for a member called `ann`. README.md lets
+anyone join, says nothing against such a name, and has staff look members up by `name`. That's the
+only route by which they can learn someone's id, which every household route and every change of
+role needs. If such names aren't wanted, it's the join that should be refused.
+
+**What it did.** It replied 404 `not_found`, just as for a name that nobody has, while joining with
+that name again got 409 `taken`. It still does after she's given a service or a role, and after a
+restart. So when she rings, an agent is told that she doesn't exist, and can't give or move her
+notice unless she logs in and reads out her id, or someone kept it. Likewise an admin can't look up
+an agent called `sam@example.com` to take their role away, though that agent can read every household.
+
+`a@b` and `Ann.Lee@Example.com` fail too. `@ann`, `a+b`, `ann lee` and `José` are found, and so is an
+admin whose address came from `ADMIN_NAME`.
+
+### What else was tried
+All of it went through the built server, except the changes of date, which were simulated.
+- 250 random households, many with several changes on one day. About 32,000 bill lines matched a
+  model written for this review in name and days, and to within a cent. About 4,000 reasons had the
+  right sign, where their cause fixes one, and the right prices and discounts in their wording. No
+  bill changed after a projection's default length.
+- Days passing while a free notice stands: the window closing, a new month, a restart, a move on the
+  last day and one after it. The notice stayed free.
+- Data saved by three earlier builds (70327db, 93cfa4d and 1d395a8), opened by this one. Sessions,
+  records and bill totals were kept, and old free notices stayed free when moved.
+- A disk that refuses writes: a move got 507, the notice was kept, and a retry after a restart
+  worked. A data folder reached through a link worked too.
+- 100 stalled readers of 38 MB of bills. Nobody else was held up, and one that read on after 35
+  seconds got the bills as they were before an agent's changes.
+- Other spellings of one's own id, misspelled fields inside a discount, repeated query names, one
+  idempotency key on two routes, withdrawing an offer between pages, and the README's example.
+
+### For the owner to decide
+Each was seen, and the project's own rules allow it or leave it open. Today and Fiber are as in the
+review below.
+
+1. **Cancelling before a service starts costs nearly the whole term's fee.** Fiber is booked for
+   2027-03-01, and notice given today costs 599.17. Only deleting the service, which is meant for
+   mistakes, avoids that. Should there be a way to cancel an order?
+2. **A suspension can put a fee on a notice that had none.** On Fiber since 2026-04-01, notice for
+   2028-03-31 is free. Suspending June through August 2027 then makes it cost 75.51, since the term
+   moves and the last day doesn't. Should the agent be warned, or the last day move too?
+3. **An unrelated line can reverse the advice to stay.** For that Fiber, switch quotes with 50.00 a
+   month and 100.00 to set up say that staying costs least. Once a phone with no discounts is given
+   notice for 2030-06-30, they say that leaving saves 45.00, since the default cut-off moves from
+   2028-12-31 to 2030-08-31. Should it depend only on the services that the switch affects?
+4. **A free window can be kept open for good.** Notice given in a window in June 2026, for
+   2999-12-31, was moved today to 2027-02-07 with no fee. Should a free notice have a latest day?
+5. **A password can't be changed or reset.** A household belongs to one account, so a customer who
+   forgets theirs can't see it again, and one whose password leaks can't shut anyone out.
+
 ## 2027-01-08, at 662d6db: no bug found
 
 ### What was tried
