@@ -50,6 +50,36 @@ test "only an admin gives roles, and they apply at once" with scenarios {
   })
 }
 
+fn send_login(path: Str, name: Str, password: Str = "her own password") -> Reply {
+  anonymous().post(path, json.object().put("name", name).put("password", password).finish())
+}
+
+fn look_up(client: TestClient, name: Str) -> Reply {
+  client.get("/members?name={name.percent_encode()}")
+}
+
+test "staff find a member whose name is an email address" with scenarios {
+  name = each("ann@example.com", "Ann.Lee@Example.com", "a@b")
+  with_server(() => {
+    (agent, bo) = (hire("al", "agent"), sign_up("bo"))
+    shown = as_user(name).with_login(send_login("/join", name)).get("/me")
+    expect shown.text_at("name") == name
+    for is_restarted in [false, true] {
+      if is_restarted {
+        kill()
+        start([])
+      }
+
+      for spelling in [copy name, name.upper_ascii(), name.lower_ascii()] {
+        expect look_up(agent, spelling).body == shown.body
+      }
+    }
+
+    expect look_up(agent, "nobody@example.com").status() == 404
+    expect look_up(bo, name).status() == 403
+  })
+}
+
 test "an admin who was made by mistake can be removed" with scenarios {
   with_server(() => {
     (shop, al) = (open_shop(), hire("al", "admin"))
