@@ -27,6 +27,7 @@
 13. After a move, my service is billed through its new last day and no further, and I'm never billed
     two exit fees for it.
 14. A move that's refused leaves my notice just as it was.
+15. If I can log in with a name, staff can find me by it.
 
 ## Other rules
 - Today is the date in UTC. There's one currency, and prices include any tax.

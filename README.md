@@ -81,6 +81,9 @@ also do all that agents and product staff can. Below, `H` stands for `/household
 To undo a mistake, an agent sends `DELETE` to `S`, `S/notice`, `S/upgrades/:starts_on`,
 `S/suspensions/:first_day` or `S/price-increases/:announced_on`.
 
+Staff find a member by the name that they log in with, in upper or lower case. A name may be an
+email address, but nobody checks that the address belongs to whoever joined with it.
+
 Nobody can change their own household. An agent or an admin can read theirs, but every well-formed
 write to it gets 403 `not_allowed`, so another agent or admin has to make the change.
 
@@ -208,6 +211,7 @@ services.
 - That an outsider learns nothing from a reply's status or body. Every GET, and every write with an
   id in its path, answers them the same for a real household or service as for a made-up or deleted
   one. That takes in a switch's `services`, and leaves out other query strings, headers and timing.
+- That staff find a member by any name that they can log in with.
 - Who may give roles, that any role can be taken away, and that one admin is always left.
 - That a write to a household by any other member than an agent or an admin gets 403, as does a
   well-formed one to the caller's own.

@@ -46,9 +46,10 @@ fn show_caller(caller: SignedIn<Text>) -> MemberView {
 
 data Named is http.Query { name: Text }
 
+// `by_name` only finds an email address once it's confirmed, and this server confirms none.
 fn find_member(caller: Staff<Text>, wanted: Named) -> MemberView {
   access.permit(caller.role, :find_members)
-  view_of(error.found(database.members().by_name(wanted.name)))
+  view_of(error.found(database.members().any_by_name(wanted.name)))
 }
 
 data NewRole is Json { role: Role }

@@ -80,6 +80,29 @@ test "staff find a member whose name is an email address" with scenarios {
   })
 }
 
+test "staff find a member by just the spellings that they can log in with" with scenarios {
+  name = each("ann", "José", "Straße", "İpek", "ann lee", "@ann", "a&b=c%20")
+    + each("", "@example.com", "+1@Müller.de")
+  with_server(() => {
+    agent = hire("al", "agent")
+    id = send_login("/join", name).text_at("id")
+    for spelling in [
+      copy name,
+      name.upper_ascii(),
+      name.replace("é", "e\u{301}"),
+      " {name} ",
+      "{name}.",
+    ] {
+      (login, found) = (send_login("/login", spelling), look_up(agent, spelling))
+      if login.status() == 200 {
+        expect login.text_at("id") == id and found.text_at("id") == id
+      } else {
+        expect spelling != name and login.status() == 401 and found.status() == 404
+      }
+    }
+  })
+}
+
 test "an admin who was made by mistake can be removed" with scenarios {
   with_server(() => {
     (shop, al) = (open_shop(), hire("al", "admin"))
