@@ -1086,6 +1086,78 @@ test "notice given in a window is still free when it's moved after the window ha
   })
 }
 
+const plain_fiber = Offer { ..switch_fiber, discounts: [] }
+
+const basic = Offer {
+  ..plain_fiber,
+  name: "Basic",
+  monthly_cents: 3000,
+  minimum_term_months: 0,
+  exit_fee_per_month_cents: 0,
+}
+
+// The scene is given the id of the household's only service, which began on 2026-04-01.
+fn with_home_on(offer: Offer, scene: fn(Shop, Text)) {
+  on_january_8(() => {
+    shop = open_shop()
+    scene(shop, shop.sell(offer, "2026-04-01").trim_prefix("{shop.home}/services/"))
+  })
+}
+
+// Home is due to end on January 28, just before its upgrade to Fiber.
+fn with_booked_upgrade(scene: fn(Shop, Text)) {
+  with_home_on(basic, (shop, id) => {
+    upgrade = new_upgrade(shop.define(plain_fiber), "2027-02-01")
+    expect shop.agent.post("{shop.home}/services/{id}/upgrades", upgrade).status() == 200
+    expect shop.give_notice_for(id, "2026-12-20", "2027-01-28").int_at("notice.exit_fee_cents") == 0
+    scene(shop, id)
+  })
+}
+
+test "a later last day that would bring in a booked upgrade's exit fee is refused" with scenarios {
+  with_booked_upgrade((shop, id) => {
+    before = shop.services().body
+    for last_day in ["2027-02-04", "2027-02-01", "2029-01-30"] {
+      refused = shop.move_notice(id, last_day)
+      expect notice_in(shop.services(), "services.0.notice") == "2026-12-20 2027-01-28 0"
+      expect refusal(refused) == "409 raises_fee" and shop.services().body == before
+      expect refused.contains("remove the booked upgrade first")
+    }
+  })
+}
+
+test "an upgrade that starts after the last day can be removed, which lets that day be put off"
+    with scenarios {
+  with_booked_upgrade((shop, id) => {
+    moved = shop.move_notice(id, "2027-01-31")
+    expect notice_in(moved) == "2027-01-08 2027-01-31 0"
+    removed = shop.agent.delete("{shop.home}/services/{id}/upgrades/2027-02-01")
+    expect removed.status() == 200 and removed.int_at("deals.size") == 1
+    expect removed.json_at("notice") == moved.json_at("notice")
+
+    expect notice_in(shop.move_notice(id, "2027-02-04")) == "2027-01-08 2027-02-04 0"
+    expect shop.bill("2027-02").total_cents == 429
+  })
+}
+
+test "a last day can be put off to the end of a booked upgrade's term, which then has to stay"
+    with scenarios {
+  with_booked_upgrade((shop, id) => {
+    expect notice_in(shop.move_notice(id, "2029-01-31")) == "2027-01-08 2029-01-31 0"
+    expect refusal(shop.agent.delete("{shop.home}/services/{id}/upgrades/2027-02-01"))
+      == "409 under_notice"
+  })
+}
+
+test "a notice that was given in a window, or is moved in one, can be put off into an upgrade"
+    with scenarios {
+  rise = rise_from_march(400, each("2026-12-01", "2027-01-08"))
+  with_booked_upgrade((shop, id) => {
+    expect shop.agent.post("{shop.home}/services/{id}/price-increases", rise).status() == 200
+    expect notice_in(shop.move_notice(id, "2027-02-04")) == "2027-01-08 2027-02-04 0"
+  })
+}
+
 // The months of 2027 whose bills have an exit fee.
 fn Shop.months_with_a_fee(self) -> List<Text> {
   json.decode<List<Bill>>(@customer.get("{@home}/bills?months=12").json_at("bills"))
