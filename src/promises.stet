@@ -205,3 +205,18 @@ pub fn a_move_keeps_a_free_window(
 
   proof_only(not unmoved.is_free_under(service.increases) or service.exit_fee_in(month) == 0)
 }
+
+// Asking to stay longer never raises my exit fee, whether or not the move is allowed.
+pub fn a_later_last_day_never_raises_the_fee(
+  edit service: Service,
+  last_day: Day,
+  today: Day,
+) -> ProofOnly<Bool> fails nothing {
+  claim result
+
+  was = copy service.notice else return proof_only(true)
+  if last_day < was.last_day { return proof_only(true) }
+  spec agreed = owed.exit_fee(service, was)
+  service.move_notice(last_day, today) catch _ {}
+  proof_only(service.notice is some(now) and owed.exit_fee(service, now) <= agreed)
+}

@@ -1,3 +1,4 @@
+import ./model
 import ./samples { day, increase, notice, phone, started, suspension }
 
 fn Service.end_of_latest(self) -> Int { @commitment_end(@latest_deal()) }
@@ -263,4 +264,27 @@ test "a moved notice that has two windows needs only one of them" {
   line.remove_increase(day(first))
   expect line.fee() == 0
   expect line.remove_increase(day(second)) fails :relied_on
+}
+
+test "a later last day is refused just when it would cost more in the model" (seed: u64) {
+  for recorded in model.any_services(seed) {
+    was = recorded.notice
+      else Notice { given: model.today - 40, last_day: max(model.today, recorded.start()) }
+    if was.last_day < model.today { continue }
+    unmoved = Service { ..recorded, notice: was }
+    for last_day in was.last_day..was.last_day + 300 by 7 {
+      renewed = Notice {
+        given: model.today,
+        last_day,
+        given_before: was.given_before + [was.given],
+      }
+
+      (agreed, asked) =
+        (model.exit_fee(unmoved), model.exit_fee(Service { ..recorded, notice: renewed }))
+      var line = copy unmoved
+      line.move_notice(last_day, model.today) catch _ {}
+      expect line.fee() == min(agreed, asked)
+      expect if asked > agreed { line == unmoved } else { line.notice?.last_day == last_day }
+    }
+  }
 }
