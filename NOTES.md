@@ -1,14 +1,11 @@
 # Notes
 
 ## Open questions about the spec
-- Should moving a notice ever cost a customer their free window? The ticket for moves has `given_on`
-  become today and the fee worked out again, which by itself would charge someone who gave notice in
-  a window that has since closed. Rule 1 forbids that, so `given_on` changes and the notice stays
-  free. A move in a window counts as giving notice in it, so later moves leave that free too.
+None.
 
 ## Rules that must always hold
 1. If I give notice within a free cancellation window, I never pay an exit fee, however its last day
-   is moved afterwards.
+   is moved afterwards. A move that's made in a window counts as notice given in it.
 2. A suspension extends my commitment by exactly the days suspended.
 3. A quote includes the discounts that I'd lose on my other services, and adds up to the cent: if I
    leave on that date, my bills come to just what it said.
@@ -28,6 +25,7 @@
     two exit fees for it.
 14. A move that's refused leaves my notice just as it was.
 15. If I can log in with a name, staff can find me by it.
+16. Moving my last day later never raises my exit fee.
 
 ## Other rules
 - Today is the date in UTC. There's one currency, and prices include any tax.
@@ -42,8 +40,8 @@
   window opened. The notice period still applies.
 - A notice is free if any day on which it was given or moved is in a window, even one that's
   recorded later. Replies show only the latest of those days. Withdrawing it gives them all up.
-- A move past the start of a booked upgrade brings that upgrade into force, so the exit fee is then
-  the new deal's, and can go up.
+- A move that's allowed past the start of a booked upgrade brings that upgrade into force, so the
+  exit fee is then the new deal's. A move to an earlier day can still raise the fee.
 - An upgrade replaces the old commitment, with no fee, even if the new term ends sooner.
 - A service is committed through the last day of its latest term, counting upgrades that are still
   to start. If an upgrade with no term cuts that term short, it's through that upgrade's first day.
@@ -80,8 +78,8 @@
   ended doesn't bring the commitment back.
 - Suspensions can't overlap, and need an end date. To change one, remove it and record it again.
 - An upgrade is to an offer of the same kind that's on sale, and starts after the latest deal did.
-- While a notice stands, the service gets no quotes, its upgrades can't be added or removed, and a
-  price increase can't be removed if the notice needs its window.
+- While a notice stands, the service gets no quotes, and a price increase can't be removed if the
+  notice needs its window.
 - Offers can't be edited. Product staff withdraw one and define another.
 - Admins can demote each other.
 - A customer's write to any household, their own included, gets 403 `forbidden`. For staff, a 403 is

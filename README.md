@@ -125,11 +125,15 @@ replies with those `services`. If any refuses, none is recorded. The reply is th
 service's refusal, with its label at the start of the message.
 
 **Moving a notice.** `PUT S/notice` moves one service's last day, even if its notice was given in a
-switch, and replies with the service. The recorded day or any later one is allowed, however near. An
+switch, and replies with the service. The recorded day or a later one needs no notice period. An
 earlier one gets 409 `too_soon` unless notice given today could name it. `given_on` becomes today,
 and the exit fee is worked out for the new last day, but a notice that was given or moved in a free
 window stays free. A service with no notice gets 404, and once its last day has passed, any move
 gets 409 `already_ended`.
+
+A later day that would raise the fee, by bringing in a booked upgrade, gets 409 `raises_fee`. Remove
+the upgrade first. While notice stands, an upgrade that starts after its last day can be removed,
+though `has_increase` still applies. Removing any other, or adding one, gets 409 `under_notice`.
 
 Without `months`, bills and quotes run for two years, or until a month after the household's last
 known change if that's later, up to 120 months. NOTES.md has the finer rules.
@@ -150,8 +154,7 @@ different ways, and both are proved to match it.
   That's if it began within the term, and every suspension begins before the commitment's new end.
 - *Commitments.* If a service has no notice, leaving on or after `committed_through`, or on any day
   if that's null, has no exit fee. Under notice, this holds only up to the recorded last day, since
-  `committed_through` then leaves out any upgrade that's booked for later. So moving the last day
-  into such an upgrade can bring a fee, even if no commitment was shown. If the latest deal that
+  `committed_through` then leaves out any upgrade that's booked for later. If the latest deal that
   counts has a term, `committed_through` is that term's last day, after suspensions.
 - *Quotes.* Each has the right charges and exit fee, lists what each other service would lose, and
   adds up. No loss is negative. Notice given on any day from today through `give_notice_by` is
@@ -162,12 +165,15 @@ different ways, and both are proved to match it.
   discount is counted twice. Each service's fee is the one that it would have alone. Notice is
   accepted just when each of the services would accept it, and then all of them have it. Otherwise
   nothing is changed. That a crash can't save part of it is only tested.
-- *Moves.* A move is refused only if there's no notice, its last day has passed, or the new day is
-  both earlier than that and too soon for notice given today. It's always refused then, and nothing
-  in the service changes. After a move, the notice has today's date and the new last day. The
-  service is billed through that day as if it had no notice, and for no day after it. Only that
-  month's bill can have its exit fee, and no move adds a fee to a month that's over, or takes one
-  from it.
+- *Moves.* A move is refused only if there's no notice, its last day has passed, the new day is both
+  earlier than that and too soon for notice given today, or it's later and would raise the exit fee.
+  It's always refused then, and nothing in the service changes. After a move, the notice has today's
+  date and the new last day. The service is billed through that day as if it had no notice, and for
+  no day after it. Only that month's bill can have its exit fee, and no move adds a fee to a month
+  that's over, or takes one from it.
+- *Later last days.* Moving a last day later never raises the exit fee. Until the service has ended,
+  such a move is refused only if an upgrade starts in the days that it adds. Removing an upgrade
+  while notice stands changes neither the fee nor the service's rate on any day.
 - *Dates.* There's a quote for every last day through `costs_through` that notice given today could
   name. In a switch, every service has to allow the day. Quotes are refused only if there's no such
   day, or a leaving service is already under notice. `cheapest` is the earliest of those that cost
@@ -184,7 +190,7 @@ different ways, and both are proved to match it.
   makes it cost more than its offer's price.
 - *Price increases.* No edit to a service changes which deal was in force when a recorded increase
   was announced. Adding or removing an upgrade is refused only if it would change that, or break
-  another rule in NOTES.md. That an increase is billed on that deal alone is only tested.
+  another rule here or in NOTES.md. That an increase is billed on that deal alone is only tested.
 - *Access.* Only product staff and admins change offers, and only agents and admins change services.
   No account changes its own household's services, whatever its role, though an admin could make a
   second account that does. Only agents, admins and the household's own customer can read a saved

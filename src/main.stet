@@ -13,6 +13,7 @@
 // - Moving a notice takes away its free window. See the claims on `Service`, and promises.stet.
 // - A moved service is billed past its last day, or for two exit fees. promises.stet rules that
 //   out.
+// - A later last day raises the exit fee. promises.stet rules that out.
 // - A refused move changes the notice. See the claims on `Service.move_notice`.
 // - A suspension extends a commitment by more or less than its days. See `commitment.end_of`.
 // - A customer is shown as free to leave, and is charged an exit fee. promises.stet rules that out.

@@ -220,3 +220,41 @@ pub fn a_later_last_day_never_raises_the_fee(
   service.move_notice(last_day, today) catch _ {}
   proof_only(service.notice is some(now) and owed.exit_fee(service, now) <= agreed)
 }
+
+// Only a booked upgrade can stop me from staying longer, so removing it lets the move through.
+pub fn only_an_upgrade_stops_a_later_last_day(
+  edit service: Service,
+  last_day: Day,
+  today: Day,
+) -> ProofOnly<Bool> fails nothing {
+  claim result
+
+  was = copy service.notice else return proof_only(true)
+  if not (today <= was.last_day <= last_day) { return proof_only(true) }
+  if service.deals[1..].any(deal => was.last_day < deal.start <= last_day) {
+    return proof_only(true)
+  }
+
+  proof the_fee_shrinks_on_one_deal(service, was, Notice { given: today, last_day })
+  service.move_notice(last_day, today) catch _ { return proof_only(false) }
+  proof_only(true)
+}
+
+// Removing an upgrade while my notice stands changes neither my rate on any day nor my exit fee.
+pub fn a_removal_under_notice_costs_nothing(
+  edit service: Service,
+  start: Day,
+  day: Day,
+  kept: rate.Kept,
+) -> ProofOnly<Bool> fails nothing {
+  claim result
+
+  notice = copy service.notice else return proof_only(true)
+  spec booked = service
+  service.remove_upgrade(start) catch _ { return proof_only(true) }
+  proof_only(
+    owed.exit_fee(service, notice) == owed.exit_fee(booked, notice)
+      and owed.rate_with(service, day, kept.phones, kept.broadband)
+        == owed.rate_with(booked, day, kept.phones, kept.broadband)
+  )
+}

@@ -22,6 +22,7 @@ pub table Refusal   | message: Literal {
   too_soon          | "that last day is inside the notice period, or before the service starts"
   under_notice      | "notice has been given, and has to be withdrawn first"
   already_ended     | "the service has already ended"
+  raises_fee        | "that last day would raise the exit fee, so remove the booked upgrade first"
   relied_on         | "notice was given in that price increase's free window"
   too_many          | "the service has too many records of that kind"
   too_few_months    | "the service can't end within those months"
@@ -297,17 +298,18 @@ pub fn Service.upgrade(edit self, deal: Deal) {
   @deals.push(deal)
 }
 
+// Under notice, only an upgrade that would start after the last day can go.
 pub fn Service.remove_upgrade(edit self, start: Day) {
   claim @deals[0] == (old @deals)[0]
   claim @deals
     == if succeeds { (old @deals).filter(deal => deal.start != start) } else { old @deals }
   claim succeeds
-    == (@notice is none
+    == ((@notice is none or @notice is some(notice) and notice.last_day < start)
       and (old @deals)[1..].any(deal => deal.start == start)
       and @increases.all(each => owed.deal_in_force(old self, each.announced).start != start))
 
   at = @deals[1..].find_where(deal => deal.start == start) else fail Refusal.not_recorded
-  if @notice is not none { fail Refusal.under_notice }
+  if @notice is some(notice) and start <= notice.last_day { fail Refusal.under_notice }
   if @increases.any(each => @deal_on(each.announced).start == start) { fail Refusal.has_increase }
   _ = @deals.remove(at + 1)
 }
@@ -382,12 +384,19 @@ pub fn Service.give_notice(edit self, new: Notice, today: Day) {
   @notice = new
 }
 
-// Only an earlier last day needs a notice period.
+// Whether a notice would cost more if it were moved to `last_day` today.
+pub spec fn Service.would_cost_more(self, notice: Notice, last_day: Day, today: Day) -> Bool {
+  not notice.is_free_under(@increases)
+    and owed.exit_fee(self, Notice { given: today, last_day }) > owed.exit_fee(self, notice)
+}
+
+// An earlier last day needs a notice period, and a later one mustn't raise the exit fee.
 pub fn Service.move_notice(edit self, last_day: Day, today: Day) {
   claim succeeds
     == (old @notice is some(was)
       and was.last_day >= today
-      and (last_day >= was.last_day or (old self).allows(today, last_day)))
+      and (last_day >= was.last_day or (old self).allows(today, last_day))
+      and (last_day <= was.last_day or not (old self).would_cost_more(was, last_day, today)))
   claim if fails { identical(self, old self) }
   claim if succeeds { @notice?.given == today and @notice?.last_day == last_day }
 
@@ -398,13 +407,14 @@ pub fn Service.move_notice(edit self, last_day: Day, today: Day) {
     }
   }
 
-  earliest = @earliest_last_day(today)
-  edit notice = @notice else fail Refusal.not_recorded
+  notice = @notice else fail Refusal.not_recorded
   if notice.last_day < today { fail Refusal.already_ended }
-  if last_day < notice.last_day and last_day < earliest { fail Refusal.too_soon }
-  notice.given_before.push_unique(notice.given)
-  notice.given = today
-  notice.last_day = last_day
+  if last_day < notice.last_day and last_day < @earliest_last_day(today) { fail Refusal.too_soon }
+
+  var moved = Notice { ..notice, given: today, last_day }
+  moved.given_before.push_unique(notice.given)
+  if last_day > notice.last_day and @exit_fee(moved) > @exit_fee(notice) { fail Refusal.raises_fee }
+  @notice = moved
 }
 
 pub fn Service.withdraw_notice(edit self) {

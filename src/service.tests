@@ -172,17 +172,30 @@ test "notice is given once, for a date after the notice period" {
   expect line.suspend(suspension("2027-04-01", "2027-04-02")) fails :not_running
 }
 
-test "the deals stay as they are until notice is withdrawn" {
+test "no upgrade is added until notice is withdrawn, and a booked one then counts again" {
   var line = started(phone())
   line.upgrade(Deal { start: day("2027-09-01"), offer: phone() })
   line.give_notice(notice("2027-03-01", "2027-03-31"), today)
   expect line.end_of_latest() == day("2028-01-01")
   expect line.upgrade(Deal { start: day("2027-10-01"), offer: phone() }) fails :under_notice
-  expect line.remove_upgrade(day("2027-09-01")) fails :under_notice
 
   line.withdraw_notice()
   expect line.end_of_latest() == day("2028-09-01")
   expect line.withdraw_notice() fails :not_recorded
+}
+
+test "under notice, an upgrade can be removed if it starts after the last day and has no increase" {
+  var line = started(phone())
+  for start in ["2027-03-30", "2027-03-31", "2027-04-01", "2027-05-01"] {
+    line.upgrade(Deal { start: day(start), offer: phone() })
+  }
+
+  line.raise_price(increase("2027-05-01", "2027-05-31"), today)
+  line.give_notice(notice("2027-03-01", "2027-03-31"), today)
+  expect line.remove_upgrade(day(each("2027-03-30", "2027-03-31"))) fails :under_notice
+  expect line.remove_upgrade(day("2027-05-01")) fails :has_increase
+  line.remove_upgrade(day("2027-04-01"))
+  expect line.deals.size == 4 and line.notice == notice("2027-03-01", "2027-03-31")
 }
 
 test "a move can name the recorded last day or a later one, however near it is" {
@@ -218,11 +231,17 @@ test "only a notice whose last day hasn't passed can be moved" {
 
 fn Service.fee(self) -> Int { @exit_fee(@notice else panic("it has no notice")) }
 
-test "a move past a booked upgrade has that deal's exit fee" {
+test "a move past a booked upgrade has that deal's exit fee, unless that's more" {
   var line = started(phone())
   line.upgrade(Deal { start: day("2028-01-01"), offer: phone() })
-  line.give_notice(notice("2027-03-01", "2027-12-31"), today)
-  expect line.fee() == 0
+  line.give_notice(notice("2027-03-01", "2027-09-30"), today)
+  expect line.fee() == 4536  // 180.00 * 92 / 365
+  expect line.move_notice(day(each("2028-01-01", "2028-09-29")), today) fails :raises_fee
+  expect line.move_notice(day("2028-01-01"), day("2027-10-01")) fails :already_ended
+  line.move_notice(day("2028-09-30"), today)
+  expect line.fee() == 4524  // 180.00 * 92 / 366
+
+  // An earlier day may still cost more.
   line.move_notice(day("2028-01-01"), today)
   expect line.fee() == 17950  // 180.00 * 365 / 366
 }

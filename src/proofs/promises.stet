@@ -1,6 +1,8 @@
 // How a notice changes what's owed: on a day, then in a month, and then for the whole household.
 part of promises
 
+import ../commitment
+
 // `left` is the leaving services once they have the notice, and `after` is the whole household.
 spec fn differ_by_notice(
   switch: Switch,
@@ -403,5 +405,23 @@ proof fn no_discount_is_gained(switch: Switch, other: Service, months: [Month], 
         owed.rate_among(remaining, other, day)
       }),
     )
+  }
+}
+
+// On one deal, the fee only shrinks as the last day is put off.
+proof fn the_fee_shrinks_on_one_deal(service: Service, was: Notice, now: Notice) {
+  require was.last_day <= now.last_day
+  require owed.deal_in_force(service, now.last_day) == owed.deal_in_force(service, was.last_day)
+  claim was.is_free_under(service.increases)
+    or owed.exit_fee(service, now) <= owed.exit_fee(service, was)
+
+  deal = owed.deal_in_force(service, was.last_day)
+  prove commitment.served_in(service.suspensions, deal.start, was.last_day + 1)
+    <= commitment.served_in(service.suspensions, deal.start, now.last_day + 1)
+  prove if not was.is_free_under(service.increases) {
+    owed.exit_fee(service, now) <= owed.exit_fee(service, was)
+  } by {
+    unfold owed.exit_fee(service, now) 1
+    unfold owed.exit_fee(service, was) 1
   }
 }
