@@ -1158,6 +1158,27 @@ test "a notice that was given in a window, or is moved in one, can be put off in
   })
 }
 
+// The status, the code and the field at fault.
+fn field_refusal(reply: Reply) -> Text { "{refusal(reply)} {reply.text_at("field")}" }
+
+test "a misspelled price is refused, and isn't quoted as a free replacement" with scenarios {
+  with_home_on(plain_fiber, (shop, id) => {
+    (ann, switch) = (shop.customer, "{shop.home}/switch-quotes?services={id}")
+    for ending in ["", "&"] {
+      expect ann.get("{switch}&new_monthly_cents=9000{ending}").json_at("staying_costs_least")
+        == "true"
+    }
+
+    misspelled = ann.get("{switch}&new_monthly=9000")
+    expect misspelled.status() == 400
+    expect field_refusal(misspelled) == "400 unknown_name new_monthly"
+    expect field_refusal(ann.get("{shop.home}/services/{id}/quotes?from=2027-02"))
+      == "400 unknown_name from"
+    expect field_refusal(ann.get("{shop.home}/bills?month=3")) == "400 unknown_name month"
+    expect ann.get("{shop.home}/bills?from=2027-02&months=3").int_at("bills.size") == 3
+  })
+}
+
 // The months of 2027 whose bills have an exit fee.
 fn Shop.months_with_a_fee(self) -> List<Text> {
   json.decode<List<Bill>>(@customer.get("{@home}/bills?months=12").json_at("bills"))
