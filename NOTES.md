@@ -64,6 +64,8 @@ None.
 - A switch is refused with 400 for no services, a repeated id or a bad amount, then with 404 for an
   id that isn't in the household, and only then with a 409. A blank id, as after a stray comma, is
   one that isn't in the household. For quotes, `under_notice` comes before `too_few_months`.
+- Of several unknown names in a query for bills or quotes, the first is reported, even if it has no
+  value. It comes ahead of a missing name or a bad value.
 - Among dates that cost the same, the earliest is the cheapest. If staying costs the same as that,
   staying costs least. `cheapest` names a leaving date either way.
 - A price increase belongs to the deal in force on the day that it's announced, and ends with it.

@@ -135,6 +135,9 @@ A later day that would raise the fee, by bringing in a booked upgrade, gets 409 
 the upgrade first. While notice stands, an upgrade that starts after its last day can be removed,
 though `has_increase` still applies. Removing any other, or adding one, gets 409 `under_notice`.
 
+Bills, a service's quotes and switch quotes refuse a query name that they don't take with 400
+`unknown_name`, and give it as `field`. That comes ahead of any 404 or 409. Other routes ignore one.
+
 Without `months`, bills and quotes run for two years, or until a month after the household's last
 known change if that's later, up to 120 months. NOTES.md has the finer rules.
 
@@ -207,6 +210,7 @@ services.
 - That a route finds all of a household's services, passes on the right services, prices, date and
   months, saves the changed service, and writes the answer as JSON, with a bill for each month.
 - Which refusal a move or a switch gets, and which service a switch's message names.
+- That bills and quotes refuse an unknown query name, in the same way for a made-up household.
 - That a move leaves the other services' notices alone.
 - That src/owed.stet has the rules in NOTES.md. On random households, bills and quotes match a
   separate plain model.

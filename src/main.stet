@@ -25,6 +25,7 @@
 // - A customer who takes a quote is billed something else. promises.stet rules that out.
 // - A switch costs something other than its quote, or a lost discount is counted twice. See the
 //   claims on `Switch`, and promises.stet.
+// - A misspelled price is quoted as free. See `projection_routes.read_strictly`.
 // - A switch's notice is recorded for only some of its services. It's one change to the store, and
 //   see the claims on `service_routes.record_notices`.
 // - Someone reads a household that isn't theirs, and isn't an agent. The claim below rules that

@@ -2,8 +2,10 @@
 // inside `database.read` or `request.compute`, which share the core. Outside those, they could pass
 // the limit on CPU time.
 import error
+import format
 import json
-import server/http { Request, Response, SignedIn }
+import url
+import server/http { Later, Request, Response, SignedIn }
 import server/verbs { Verbs }
 import ./access
 import ./bill
@@ -21,6 +23,22 @@ pub fn add_routes(edit router: http.Router<Text>) {
   router.read("GET /households/:household/switch-quotes", list_switch_quotes)
 }
 
+// The library skips a name that T doesn't have, so a misspelled one would get its default. That's
+// refused before the values are read, or a misspelled `services` would only be called missing.
+fn read_strictly<T: http.Query + http.Input>(query: Later<T>, request: Request) -> T {
+  names = format.names_of<T, http.InQuery>() catch _ { panic("a query is a record") }
+  for param in url.parse_query(request.target().cut('?').1 else "") {
+    if not names.has(param.name) {
+      fail error.with_field(
+        error.bad_request("isn't a known field", code: "unknown_name"),
+        param.name,
+      )
+    }
+  }
+
+  query.read()
+}
+
 data WantedBills is http.Query { from: SentMonth? = none, months: MonthCount? = none }
 
 // Bills are sent one at a time, since all of them together may not fit in a request's memory.
@@ -29,8 +47,9 @@ fn list_bills(
   edit out: http.Stream,
   request: Request,
   household: Str,
-  wanted: WantedBills,
+  query: Later<WantedBills>,
 ) {
+  wanted = read_strictly(query, request)
   (members, today) = (database.members(), day_of(Clock.now()))
   first = month_of(wanted.from?.first_day().day_number() else today)
   home = database.read(request, state => {
@@ -55,8 +74,9 @@ fn list_quotes(
   request: Request,
   household: Str,
   id: Str,
-  wanted: WantedQuotes,
+  query: Later<WantedQuotes>,
 ) -> Response {
+  wanted = read_strictly(query, request)
   (members, today) = (database.members(), day_of(Clock.now()))
   database.read(request, state => {
     home = access.household(state, access.viewer_for(caller, members, household))
@@ -86,8 +106,9 @@ fn list_switch_quotes(
   caller: SignedIn<Text>,
   request: Request,
   household: Str,
-  wanted: WantedSwitch,
+  query: Later<WantedSwitch>,
 ) -> Response {
+  wanted = read_strictly(query, request)
   (members, today, ids) = (database.members(), day_of(Clock.now()), wanted.ids())
   replacement = Replacement {
     monthly_cents: wanted.new_monthly_cents,
