@@ -1158,6 +1158,36 @@ test "a notice that was given in a window, or is moved in one, can be put off in
   })
 }
 
+test "a moved notice still shows the date that made it free" with scenarios {
+  with_home_on(plain_fiber, (shop, id) => {
+    raised = shop.agent.post(
+      "{shop.home}/services/{id}/price-increases",
+      rise_from_march(400, "2026-11-20"),
+    )
+    expect raised.text_at("price_increases.0.free_through") == "2026-12-20"
+    given = shop.give_notice_for(id, "2026-12-15", "2027-01-14")
+
+    for last_day in ["2027-02-07", "2027-02-14"] {
+      moved = shop.move_notice(id, last_day)
+      expect moved.json_at("notice")
+        == `{"given_on":"2027-01-08","given_before":["2026-12-15"],"last_day":"`
+          + last_day
+          + `","exit_fee_cents":0}`
+      expect shop.services().json_at("services.0.notice") == moved.json_at("notice")
+    }
+
+    expect given.json_at("notice.given_before") == "[]"
+    expect shop.agent.delete(shop.notice_path(id)).status() == 200
+    again = shop.give_notice_for(id, "2026-12-15", "2027-02-14")
+    expect again.json_at("notice.given_before") == "[]"
+      and again.int_at("notice.exit_fee_cents") == 0
+
+    expect shop.agent.delete(shop.notice_path(id)).status() == 200
+    expect shop.give_notice([copy id]).json_at("services.0.notice.given_before") == "[]"
+    expect shop.move_notice(id, "2027-02-14").json_at("notice.given_before") == "[]"
+  })
+}
+
 // The status, the code and the field at fault.
 fn field_refusal(reply: Reply) -> Text { "{refusal(reply)} {reply.text_at("field")}" }
 
