@@ -39,7 +39,7 @@ None.
 - Notice in a free window is free for any leaving date, even if the customer has upgraded since the
   window opened. The notice period still applies.
 - A notice is free if any day on which it was given or moved is in a window, even one that's
-  recorded later. Replies show only the latest of those days. Withdrawing it gives them all up.
+  recorded later. Withdrawing it gives them all up.
 - A move that's allowed past the start of a booked upgrade brings that upgrade into force, so the
   exit fee is then the new deal's. A move to an earlier day can still raise the fee.
 - An upgrade replaces the old commitment, with no fee, even if the new term ends sooner.

@@ -131,6 +131,10 @@ and the exit fee is worked out for the new last day, but a notice that was given
 window stays free. A service with no notice gets 404, and once its last day has passed, any move
 gets 409 `already_ended`.
 
+Every notice that's shown has `given_before`, which lists the other days on which it was given or
+moved, oldest first and once each. It leaves out `given_on`, and is `[]` if there are none. A window
+on any of those days makes the notice free, so look at them before you withdraw one.
+
 A later day that would raise the fee, by bringing in a booked upgrade, gets 409 `raises_fee`. Remove
 the upgrade first. While notice stands, an upgrade that starts after its last day can be removed,
 though `has_increase` still applies. Removing any other, or adding one, gets 409 `under_notice`.
@@ -211,6 +215,7 @@ services.
   months, saves the changed service, and writes the answer as JSON, with a bill for each month.
 - Which refusal a move or a switch gets, and which service a switch's message names.
 - That bills and quotes refuse an unknown query name, in the same way for a made-up household.
+- That a notice shows each day on which it was given or moved.
 - That a move leaves the other services' notices alone.
 - That src/owed.stet has the rules in NOTES.md. On random households, bills and quotes match a
   separate plain model.

@@ -11,6 +11,7 @@
 // - A price increase moves to another deal. See the claims on `Service`, and promises.stet.
 // - Notice in a free window incurs an exit fee. See the claims on `Service` and `bill.for_month`.
 // - Moving a notice takes away its free window. See the claims on `Service`, and promises.stet.
+// - A move hides the day that made a notice free. service_view.tests works out fees from replies.
 // - A moved service is billed past its last day, or for two exit fees. promises.stet rules that
 //   out.
 // - A later last day raises the exit fee. promises.stet rules that out.

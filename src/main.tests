@@ -486,7 +486,7 @@ test "notice given in a window is free, even if the increase is recorded afterwa
     shop = open_shop()
     (agent, line) = (shop.agent, shop.sell(samples.phone()))
     expect agent.post("{line}/notice", `{}`).json_at("notice")
-      == `{"given_on":"2027-03-01","last_day":"2027-03-31","exit_fee_cents":13561}`
+      == `{"given_on":"2027-03-01","given_before":[],"last_day":"2027-03-31","exit_fee_cents":13561}`
     expect agent.post("{line}/price-increases", increase).int_at("notice.exit_fee_cents") == 0
     expect agent.delete("{line}/price-increases/2027-03-01").text_at("error") == "relied_on"
     expect agent.delete("{line}/notice").json_at("notice") == "null"
@@ -851,9 +851,9 @@ test "if one service refuses a switch's notice, none gets it, and the reply says
     expect given.json_at("services.0") == listed.json_at("services.1")
     expect given.json_at("services.1") == listed.json_at("services.0")
     expect given.json_at("services.0.notice")
-      == `{"given_on":"2027-01-08","last_day":"2027-02-07","exit_fee_cents":15452}`
+      == `{"given_on":"2027-01-08","given_before":[],"last_day":"2027-02-07","exit_fee_cents":15452}`
     expect given.json_at("services.1.notice")
-      == `{"given_on":"2027-01-08","last_day":"2027-02-07","exit_fee_cents":34309}`
+      == `{"given_on":"2027-01-08","given_before":[],"last_day":"2027-02-07","exit_fee_cents":34309}`
   })
 }
 
@@ -887,9 +887,9 @@ test "a switch's backdated notice is free only for the service whose window was 
 
     // 240.00 * 243 / 365
     expect given.json_at("services.0.notice")
-      == `{"given_on":"2026-12-31","last_day":"2027-01-30","exit_fee_cents":15978}`
+      == `{"given_on":"2026-12-31","given_before":[],"last_day":"2027-01-30","exit_fee_cents":15978}`
     expect given.json_at("services.1.notice")
-      == `{"given_on":"2026-12-31","last_day":"2027-01-30","exit_fee_cents":0}`
+      == `{"given_on":"2026-12-31","given_before":[],"last_day":"2027-01-30","exit_fee_cents":0}`
   })
 }
 
@@ -972,7 +972,7 @@ test "a last day can be put off by a week inside the notice period, which renews
     moved = shop.move_notice(ids.home, "2027-01-21")
     expect moved.status() == 200 and moved.body == shop.services().json_at("services.0")
     expect moved.json_at("notice")
-      == `{"given_on":"2027-01-08","last_day":"2027-01-21","exit_fee_cents":35704}`
+      == `{"given_on":"2027-01-08","given_before":["2026-12-15"],"last_day":"2027-01-21","exit_fee_cents":35704}`
     expect shop.bill("2027-01").total_cents == 41382
 
     kill()
@@ -1123,6 +1123,8 @@ test "a later last day that would bring in a booked upgrade's exit fee is refuse
       expect refusal(refused) == "409 raises_fee" and shop.services().body == before
       expect refused.contains("remove the booked upgrade first")
     }
+
+    expect shop.services().json_at("services.0.notice.given_before") == "[]"
   })
 }
 

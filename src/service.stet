@@ -62,6 +62,10 @@ fn PriceIncrease.is_open_on(self, day: Day) -> Bool { @announced <= day <= @free
 // window, even one that's still to be recorded.
 pub data Notice { given: Day, last_day: Day, given_before: List<Day> = [] }
 
+// `given_before` has `given` too after two moves in a day, and is out of order if the clock was set
+// back. This is the days apart from `given`, oldest first.
+pub fn Notice.other_days(self) -> List<Day> { @given_before.filter(day => day != @given).sorted() }
+
 pub spec fn Notice.is_free_under(self, increases: [PriceIncrease]) -> Bool {
   is_in_window(increases, @given) or any day in @given_before { is_in_window(increases, day) }
 }

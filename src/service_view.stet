@@ -9,7 +9,7 @@ import ./service { Service }
 data DealView { starts_on: Date, offer: Offer }
 data SuspensionView { first_day: Date, last_day: Date }
 data IncreaseView { announced_on: Date, effective_on: Date, free_through: Date, monthly_cents: Int }
-data NoticeView { given_on: Date, last_day: Date, exit_fee_cents: Int }
+data NoticeView { given_on: Date, given_before: List<Date>, last_day: Date, exit_fee_cents: Int }
 
 pub data ServiceView {
   id: Text,
@@ -63,6 +63,7 @@ pub fn of(id: Str, service: Service, today: Day) -> ServiceView {
     }),
     notice: service.notice.map(notice => NoticeView {
       given_on: date_of(notice.given),
+      given_before: notice.other_days().map(day => date_of(day)),
       last_day: date_of(notice.last_day),
       exit_fee_cents: service.exit_fee(notice),
     }),

@@ -2,7 +2,7 @@ import ./model
 import ./samples { day, notice, phone, started }
 import ./service { Notice }
 
-data ShownDates is Json { given_on: Date, given_before: List<Date> = [] }
+data ShownDates is Json { given_on: Date, given_before: List<Date> }
 
 // What an agent can read of when a notice was given, with `given_on` last.
 fn days_shown(line: Service) -> List<Day> {
