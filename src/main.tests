@@ -140,6 +140,43 @@ test "one admin is always left, even when two demote each other at once" with sc
   })
 }
 
+fn password_change(old_password: Str, new_password: Str) -> Text {
+  json.object().put("old_password", old_password).put("new_password", new_password).finish()
+}
+
+fn change_password(client: TestClient, old_password: Str, new_password: Str) -> Reply {
+  client.put("/me/password", password_change(old_password, new_password))
+}
+
+test "a new password shuts out the old one, and every earlier token" with scenarios {
+  with_server(() => {
+    shop = open_shop()
+    _ = shop.sell(samples.phone())
+    (ann, elsewhere) = (shop.customer, log_in("ann"))
+    (me, services) = (ann.get("/me").body, shop.services().body)
+    expect refusal(change_password(ann, "a wrong guess", "a fresh secret")) == "403 bad_password"
+    expect change_password(ann, "ann password", "short").status() == 400
+    expect change_password(anonymous(), "ann password", "a fresh secret").status() == 401
+    for client in [ann, elsewhere, log_in("ann")] { expect client.get("/me").body == me }
+
+    changed = change_password(ann, "ann password", "a fresh secret")
+    expect changed.status() == 200
+    renewed = as_user("ann").with_header("authorization", "Bearer {changed.text_at("token")}")
+    for is_restarted in [false, true] {
+      if is_restarted {
+        kill()
+        start([])
+      }
+
+      for client in [ann, elsewhere] { expect client.get("/me").status() == 401 }
+      expect renewed.get("/me").body == me and renewed.get("{shop.home}/services").body == services
+      expect send_login("/login", "ann", "ann password").status() == 401
+      expect send_login("/login", "ann", "a fresh secret").status() == 200
+      expect shop.agent.get("/me").status() == 200
+    }
+  })
+}
+
 test "an offer is listed until product staff withdraw it" with scenarios {
   with_server(() => {
     (agent, product, ann) = (hire("al", "agent"), hire("pat", "product"), sign_up("ann"))
