@@ -177,6 +177,80 @@ test "a new password shuts out the old one, and every earlier token" with scenar
   })
 }
 
+// A restart mustn't bring back the admin's ADMIN_PASSWORD.
+type Person = boss | ann
+
+// Two members may have the same password, and a new one may be the same as the old.
+table Secret | text: Str {
+  first      | "boss password"
+  second     | "a fresh secret"
+  third      | "A fresh secret"
+}
+
+type AccountStep = log_in(Person, Secret) | change(Person, from: Secret, to: Secret) | restart
+type AccountSteps = List<AccountStep> where it.size <= 8
+
+data Token { person: Person, client: TestClient, is_live: Bool = true }
+
+fn token_in(reply: Reply, person: Person) -> Token {
+  Token { person, client: as_user(person.name).with_login(reply) }
+}
+
+test "only a member's latest password, and tokens issued under it, let anyone in" (
+  steps: AccountSteps,
+) with scenarios {
+  with_server(() => {
+    var secrets = Map.of(Person.all, person => (person, Secret.first))
+    var tokens: List<Token> = [
+      token_in(send_login("/login", "boss", Secret.first.text), :boss),
+      token_in(send_login("/join", "ann", Secret.first.text), :ann),
+    ]
+
+    for step in steps {
+      match step {
+        :log_in(person, secret) => {
+          reply = send_login("/login", person.name, secret.text)
+          expect reply.status() == if secrets.get(person) == secret { 200 } else { 401 }
+          if reply.status() == 200 { tokens.push(token_in(reply, person)) }
+        }
+        :change(person, from, to) => {
+          own = tokens.last_where(token => token.person == person) else panic("each has a token")
+          reply = change_password(own.client, from.text, to.text)
+          expect reply.status() == if secrets.get(person) == from { 200 } else { 403 }
+          if reply.status() == 200 {
+            for edit token in tokens {
+              if token.person == person { token.is_live = false }
+            }
+
+            tokens.push(token_in(reply, person))
+            secrets[person] = to
+          }
+        }
+        :restart => {
+          kill()
+          start([])
+        }
+      }
+
+      for token in tokens {
+        me = token.client.get("/me")
+        expect if token.is_live {
+          me.text_at("name") == token.person.name
+        } else {
+          me.status() == 401
+        }
+      }
+    }
+
+    for person, latest in secrets {
+      for secret in Secret.all {
+        expect send_login("/login", person.name, secret.text).status()
+          == if secret == latest { 200 } else { 401 }
+      }
+    }
+  })
+}
+
 test "an offer is listed until product staff withdraw it" with scenarios {
   with_server(() => {
     (agent, product, ann) = (hire("al", "agent"), hire("pat", "product"), sign_up("ann"))
