@@ -1,7 +1,10 @@
 # Notes
 
 ## Open questions about the spec
-None.
+- Should guesses at an old password be slowed exactly as logins are? The first ten are. After that,
+  the accounts library allows a member one every 30 seconds and gives the rest 429, where a login
+  would wait. That's kept, as the stricter limit. But someone with a stolen token could use up those
+  tries, and hold off the change for as long as they kept guessing.
 
 ## Rules that must always hold
 1. If I give notice within a free cancellation window, I never pay an exit fee, however its last day
@@ -26,6 +29,7 @@ None.
 14. A move that's refused leaves my notice just as it was.
 15. If I can log in with a name, staff can find me by it.
 16. Moving my last day later never raises my exit fee.
+17. Once I've changed my password, neither the old one nor an earlier token lets anyone in.
 
 ## Other rules
 - Today is the date in UTC. There's one currency, and prices include any tax.
@@ -83,6 +87,7 @@ None.
 - While a notice stands, the service gets no quotes, and a price increase can't be removed if the
   notice needs its window.
 - Offers can't be edited. Product staff withdraw one and define another.
+- A new password may be the same as the old one. The change still ends every earlier token.
 - Admins can demote each other.
 - A customer's write to any household, their own included, gets 403 `forbidden`. For staff, a 403 is
   `not_allowed`.

@@ -10,8 +10,8 @@ happens to each service, and customers see their coming bills and ask for quotes
     ADMIN_NAME=boss ADMIN_PASSWORD='a long password' tmp/main
 
 It listens on `HOST` (127.0.0.1) and `PORT` (8080), and keeps its data in the folder `DATA` (data).
-The admin is added on the first start, and starting with a new name adds another, who can demote the
-first. Then, in another shell:
+The admin is added on the first start, so `ADMIN_PASSWORD` doesn't undo a later change of password.
+Starting with a new name adds another admin, who can demote the first. Then, in another shell:
 
 ```sh
 api() { curl -s "127.0.0.1:8080$2" -H "Authorization: Bearer $1" ${3:+--json "$3"}; }
@@ -62,6 +62,7 @@ also do all that agents and product staff can. Below, `H` stands for `/household
 |-|-|-|
 | `POST /join`, `POST /login` | anyone | `name`, `password` |
 | `POST /logout`, `GET /me` | members | |
+| `PUT /me/password` | members | `old_password`, `new_password` |
 | `GET /members` | agents | `name` |
 | `PUT /members/:id/role` | admins | `role` |
 | `GET /offers` | members | `limit?`, and `from?`, which is the last page's `next` |
@@ -83,6 +84,12 @@ To undo a mistake, an agent sends `DELETE` to `S`, `S/notice`, `S/upgrades/:star
 
 Staff find a member by the name that they log in with, in upper or lower case. A name may be an
 email address, but nobody checks that the address belongs to whoever joined with it.
+
+**Changing a password** replies as `GET /me` does, with a new `token`. All of the member's earlier
+tokens then get 401, and only the new password logs in. A wrong old password gets 403
+`bad_password`, and a new one that joining would refuse gets 400. Neither changes anything. Wrong
+guesses are slowed as a login's are, and after ten they can get 429. Nobody can change another
+member's password, and a forgotten one can't be reset.
 
 Nobody can change their own household. An agent or an admin can read theirs, but every well-formed
 write to it gets 403 `not_allowed`, so another agent or admin has to make the change.
@@ -227,6 +234,7 @@ services.
   id in its path, answers them the same for a real household or service as for a made-up or deleted
   one. That takes in a switch's `services`, and leaves out other query strings, headers and timing.
 - That staff find a member by any name that they can log in with.
+- All that's said above of changing a password.
 - Who may give roles, that any role can be taken away, and that one admin is always left.
 - That a write to a household by any other member than an agent or an admin gets 403, as does a
   well-formed one to the caller's own.

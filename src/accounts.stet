@@ -1,7 +1,9 @@
-// Signing up, logging in and roles. Nobody can delete their account, since it holds their
-// commitments.
+// Signing up, logging in, passwords and roles. Nobody can delete their account, since it holds
+// their commitments.
 import error
 import json { Json }
+import unicode
+import server/account { Password }
 import server/http { Anyone, NoLimit, Request, Response, SignedIn, Staff }
 import server/members
 import server/verbs { Verbs }
@@ -18,6 +20,7 @@ pub fn add_routes(edit router: http.Router<Text>) {
   router.with(members.slow, group => {
     group.write("POST /join", join)
     group.write("POST /login", log_in)
+    group.write("PUT /me/password", change_password)
   })
 }
 
@@ -42,6 +45,29 @@ fn view_of(member: members.Member) -> MemberView {
 
 fn show_caller(caller: SignedIn<Text>) -> MemberView {
   view_of(error.found(database.members().get(caller.id)))
+}
+
+// The new one is a Text, since a Password can't be compared with a name.
+data PasswordChange is Json { old_password: Password, new_password: Text }
+
+// server/members slows down guesses, ends all of the caller's sessions, and adds the new `token`.
+// It has all of joining's rules for a new password, except that it mustn't be the member's name.
+fn change_password(caller: SignedIn<Text>, request: Request, change: PasswordChange) -> Response {
+  error.check(
+    without_case(change.new_password) != without_case(show_caller(caller).name),
+    "the password can't be the name that you sign in with",
+    code: "bad_password",
+  )
+
+  (was, now) = (change.old_password, Password.new(change.new_password))
+  members.new_password(request, caller, was, now, database, (_, member) => {
+    http.json_of(200, view_of(member))
+  })
+}
+
+// Joining also takes "ß" for "ss" and "İ" for "i" in a password, which `unicode.name_key` doesn't.
+fn without_case(text: Str) -> Text {
+  unicode.upper(unicode.lower_simple(unicode.nfc(unicode.trim(text))))
 }
 
 data Named is http.Query { name: Text }

@@ -7,6 +7,8 @@
 // - Someone keeps a role that they should lose, or no admin is left. See
 //   `access.permit_role_change`.
 // - Staff can't find a member who can log in. main.tests compares the two, for names of all kinds.
+// - An old password, or a token from before it was changed, lets someone in. See
+//   `accounts.change_password`.
 // - A signed deal is rewritten. `State.rules` refuses that, and see the claims on `Service`.
 // - A price increase moves to another deal. See the claims on `Service`, and promises.stet.
 // - Notice in a free window incurs an exit fee. See the claims on `Service` and `bill.for_month`.

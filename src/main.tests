@@ -177,6 +177,81 @@ test "a new password shuts out the old one, and every earlier token" with scenar
   })
 }
 
+test "a new password is refused just when joining would refuse it" with scenarios {
+  name = each("annabel.lee@example.com", "İrène Straße")
+  password: Text = each(
+    "",
+    "7 chars",
+    "8 chars!",
+    "password",
+    "xy".repeat(2048),
+    "xy".repeat(2048) + "z",
+    copy name,
+    "{name}!",
+    " {name.upper_ascii()}\u{a0}",
+    "annabel.lee",
+    "ire\u{300}ne strasse",
+  )
+
+  var refused: Text? = none
+  with_server(() => {
+    joined = send_login("/join", name, password)
+    if joined.status() != 200 { refused = refusal(joined) }
+  })
+
+  with_server(() => {
+    member = as_user(name).with_login(send_login("/join", name))
+    changed = change_password(member, "her own password", password)
+    expect if refused is some(why) { refusal(changed) == why } else { changed.status() == 200 }
+    for old_way_in in [member.get("/me"), send_login("/login", name)] {
+      expect old_way_in.status() == if refused is none { 401 } else { 200 }
+    }
+  })
+}
+
+test "a password change needs the caller's old password, and can't name anyone else"
+    with scenarios {
+  with_server(() => {
+    (boss, ann) = (log_in("boss"), sign_up("ann"))
+    for guess in ["", "ann password"] {
+      expect refusal(change_password(boss, guess, "a fresh secret")) == "403 bad_password"
+    }
+
+    for body in [
+      `{"new_password":"a fresh secret"}`,
+      `{"old_password":null,"new_password":"a fresh secret"}`,
+      `{"old_password":"boss password"}`,
+      `{"old_password":"boss password","new_password":"a fresh secret","name":"ann"}`,
+    ] {
+      expect boss.put("/me/password", body).status() == 400
+    }
+
+    for client in [boss, ann, log_in("boss"), log_in("ann")] {
+      expect client.get("/me").status() == 200
+    }
+  })
+}
+
+// How many whole seconds ten wrong guesses take, one after another.
+fn seconds_to_guess(status: Int, guess: fn(Str) -> Reply) -> Int {
+  began = Clock.monotonic()
+  for number in 0..10 { expect guess("guess number {number}").status() == status }
+  (Clock.monotonic() - began).seconds()
+}
+
+test "guesses at the old password are slowed like those at a login, and then get 429"
+    with scenarios {
+  with_server(() => {
+    (ann, elsewhere) = (sign_up("ann"), log_in("ann"))
+    expect seconds_to_guess(401, guess => send_login("/login", "ann", guess)) == 7
+    expect seconds_to_guess(403, guess => change_password(ann, guess, "a fresh secret")) == 7
+    expect refusal(change_password(elsewhere, "ann password", "a fresh secret")) == "429 too_many"
+
+    wait(30s)
+    expect change_password(ann, "ann password", "a fresh secret").status() == 200
+  })
+}
+
 // A restart mustn't bring back the admin's ADMIN_PASSWORD.
 type Person = boss | ann
 
@@ -1470,7 +1545,9 @@ fn send_at_once(agent: TestClient, requests: [(Text, Text)]) -> List<Reply> {
 
 // The next two tests find each route by themselves, and copy the requests that are sent here.
 fn set_up_customer(name: Str) -> Customer {
-  shop = open_shop(name)
+  opened = open_shop(name)
+  changed = change_password(opened.customer, "{name} password", "{name} password")
+  shop = Shop { ..opened, customer: as_user(name).with_login(changed) }
   (agent, offer_id) = (shop.agent, shop.define(samples.phone()))
   id = agent.post("{shop.home}/services", new_service("{name}'s line", offer_id)).text_at("id")
   line = "{shop.home}/services/{id}"
