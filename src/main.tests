@@ -326,6 +326,66 @@ test "only a member's latest password, and tokens issued under it, let anyone in
   })
 }
 
+test "of two password changes at once just one works, and a login that races them is shut out"
+    with scenarios {
+  with_server(() => {
+    (clients, secrets) = ([sign_up("ann"), log_in("ann")], ["a fresh secret", "another secret"])
+    replies = simulate(only: [], () => tasks.map_index(3, i => {
+      if i < 2 {
+        change_password(clients[i], "ann password", secrets[i])
+      } else {
+        send_login("/login", "ann", "ann password")
+      }
+    }))
+
+    won = if replies[0].status() == 200 { 0 } else { 1 }
+    expect replies[won].status() == 200 and replies[1 - won].status() is 401 | 403
+    for at, reply in replies {
+      if reply.status() != 200 { continue }
+      expect as_user("ann").with_login(reply).get("/me").status()
+        == if at == won { 200 } else { 401 }
+    }
+
+    for client in clients { expect client.get("/me").status() == 401 }
+    for secret in [secrets[1 - won], "ann password"] {
+      expect send_login("/login", "ann", secret).status() == 401
+    }
+
+    expect send_login("/login", "ann", secrets[won]).status() == 200
+  })
+}
+
+test "whatever fails, a password is changed along with its tokens, or neither is" with scenarios {
+  set_time_limit(5m)
+  with_server(() => {
+    (ann, elsewhere) = (sign_up("ann"), log_in("ann"))
+    reply = simulate(() => change_password(ann, "ann password", "a fresh secret"))
+
+    is_changed = send_login("/login", "ann", "a fresh secret").status() == 200
+    expect is_changed or reply.end is not :status(200)
+    for old_way_in in [
+      ann.get("/me"),
+      elsewhere.get("/me"),
+      send_login("/login", "ann", "ann password"),
+    ] {
+      expect old_way_in.status() == if is_changed { 401 } else { 200 }
+    }
+  })
+}
+
+test "repeating an idempotency key gives nobody a token after a password change" with scenarios {
+  with_server(() => {
+    ann = sign_up("ann").with_header("idempotency-key", "change")
+    (thief, old_login) =
+      (anonymous().with_header("idempotency-key", "login"), "name=ann&password=ann+password")
+    expect thief.post("/login", old_login, :form).status() == 200
+    expect change_password(ann, "ann password", "a fresh secret").status() == 200
+
+    expect change_password(ann, "ann password", "a fresh secret").status() == 401
+    expect thief.post("/login", old_login, :form).status() == 401
+  })
+}
+
 test "an offer is listed until product staff withdraw it" with scenarios {
   with_server(() => {
     (agent, product, ann) = (hire("al", "agent"), hire("pat", "product"), sign_up("ann"))
@@ -1487,6 +1547,20 @@ test "when two agents move a notice at once, the second move is judged against t
     expect replies[0].status() == 200 or refusal(replies[0]) == "409 too_soon"
     expect replies[1].body == shop.services().json_at("services.0")
     expect shop.months_with_a_fee() == ["2027-03"]
+  })
+}
+
+test "a move that races the removal of an upgrade never brings a fee" with scenarios {
+  with_booked_upgrade((shop, id) => {
+    (other, upgrade) = (hire("al", "agent"), "{shop.home}/services/{id}/upgrades/2027-02-01")
+    replies = simulate(only: [], () => tasks.map_index(2, i => {
+      if i == 0 { shop.move_notice(id, "2027-02-04") } else { other.delete(upgrade) }
+    }))
+
+    is_moved = replies[0].status() == 200
+    expect replies[1].status() == 200 and (is_moved or refusal(replies[0]) == "409 raises_fee")
+    expect notice_in(shop.services(), "services.0.notice")
+      == if is_moved { "2027-01-08 2027-02-04 0" } else { "2026-12-20 2027-01-28 0" }
   })
 }
 
