@@ -6,6 +6,7 @@ import json
 import os
 import subprocess
 import time
+import urllib.error
 import urllib.request
 
 SERVICES, RECORDS, MONTHS, DISCOUNTS, MOST_CENTS = 50, 100, 120, 10, 100_000_000
@@ -38,6 +39,13 @@ def send(token, path, body=None, method=None):
 
 def call(token, path, body=None):
     return json.loads(send(token, path, body))
+
+
+def refusal(token, path, body=None, method=None):
+    try:
+        send(token, path, body, method)
+    except urllib.error.HTTPError as refused:
+        return refused.code, json.load(refused)["error"]
 
 
 def day(offset):
@@ -126,6 +134,11 @@ try:
         assert moved["notice"]["last_day"] == last_day
     assert moved["notice"]["exit_fee_cents"] == quote["exit_fee_cents"]
 
+    # The next upgrade would raise the fee, and removing the last one leaves the bills as they are.
+    booked = [deal["starts_on"] for deal in moved["deals"] if deal["starts_on"] > quote["last_day"]]
+    assert refusal(admin, f"{leaving}/notice", {"last_day": booked[0]}, "PUT") == (409, "raises_fee")
+    send(admin, f"{leaving}/upgrades/{booked[-1]}", method="DELETE")
+
     server = restart(server)
     ids = [service["id"] for service in call(ann, f"{home}/services")["services"]]
     assert len(ids) == SERVICES
@@ -133,6 +146,7 @@ try:
 
     # A switch of half of the services has both shares and losses, and one of all has the largest notice.
     send(admin, f"{leaving}/notice", method="DELETE")
+    send(admin, f"{leaving}/upgrades", {"offer": broadband, "starts_on": booked[-1]})
     for named in [ids[:SERVICES // 2], ids]:
         prices = f"new_monthly_cents={MOST_CENTS}&new_setup_cents={MOST_CENTS}"
         found = call(ann, f"{home}/switch-quotes?services={','.join(named)}&{prices}&months={MONTHS}")
@@ -147,6 +161,16 @@ try:
     server = restart(server)
     assert found["staying_cents"] == billed or not is_same_month
     assert total_billed(ann, home) + quote["replacement_cents"] == quote["total_cents"] or not is_same_month
+
+    assert refusal(ann, f"{home}/bills?" + "months&" * 1000 + "month") == (400, "unknown_name")
+
+    # Two of the longest passwords fit in one request.
+    password = "another long password"
+    for new in ["\x01" * 4096, "\x02" * 4096]:
+        change = {"old_password": password, "new_password": new}
+        earlier, ann, password = ann, json.loads(send(ann, "/me/password", change, "PUT"))["token"], new
+        assert refusal(earlier, "/me")[0] == 401
+    assert home.endswith(call(None, "/login", {"name": "ann", "password": password})["id"])
 
     server.terminate()
     assert server.wait(10) == 0, "the server didn't stop cleanly"
