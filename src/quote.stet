@@ -234,6 +234,8 @@ pub fn compare(
   for last_day in soonest..end {
     invariant quotes.size == last_day - soonest
       and every at, quote in quotes { quote.last_day.day_number() == soonest + at }
+
+    // Each quote is right as it's made, which is what the claims above rest on.
     invariant every quote in quotes { is_right(quote, switch, replacement, today, months) }
 
     shares = departures.map(departure => departure.shares[last_day - soonest])

@@ -166,11 +166,6 @@ proof fn total_by_service(
     == leaving.sum(((_, service)) => billed_over(services, service, months))
       + remaining.sum(((_, other)) => billed_over(services, other, months))
 
-  permutation_sum(
-    services,
-    leaving + remaining,
-    ((_, service)) => billed_over(services, service, months),
-  )
   sum_by_rows_or_columns(
     months,
     services,
@@ -418,10 +413,4 @@ proof fn the_fee_shrinks_on_one_deal(service: Service, was: Notice, now: Notice)
   deal = owed.deal_in_force(service, was.last_day)
   prove commitment.served_in(service.suspensions, deal.start, was.last_day + 1)
     <= commitment.served_in(service.suspensions, deal.start, now.last_day + 1)
-  prove if not was.is_free_under(service.increases) {
-    owed.exit_fee(service, now) <= owed.exit_fee(service, was)
-  } by {
-    unfold owed.exit_fee(service, now) 1
-    unfold owed.exit_fee(service, was) 1
-  }
 }
