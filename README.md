@@ -89,7 +89,8 @@ email address, but nobody checks that the address belongs to whoever joined with
 tokens then get 401, and only the new password logs in. A wrong old password gets 403
 `bad_password`, and a new one that joining would refuse gets 400. Neither changes anything. Wrong
 guesses are slowed as a login's are, and after ten they can get 429. Nobody can change another
-member's password, and a forgotten one can't be reset.
+member's password, and a forgotten one can't be reset. The reply isn't kept for an
+`Idempotency-Key`, so if it's lost, log in with the new password.
 
 Nobody can change their own household. An agent or an admin can read theirs, but every well-formed
 write to it gets 403 `not_allowed`, so another agent or admin has to make the change.
