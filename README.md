@@ -88,9 +88,10 @@ email address, but nobody checks that the address belongs to whoever joined with
 **Changing a password** replies as `GET /me` does, with a new `token`. All of the member's earlier
 tokens then get 401, and only the new password logs in. A wrong old password gets 403
 `bad_password`, and a new one that joining would refuse gets 400. Neither changes anything. Wrong
-guesses are slowed as a login's are, and after ten they can get 429. Nobody can change another
-member's password, and a forgotten one can't be reset. The reply isn't kept for an
-`Idempotency-Key`, so if it's lost, log in with the new password.
+guesses are slowed as a login's are. After ten, a member gets one try every 30 seconds, and the rest
+get 429. Someone with a stolen token can use those tries up, and so hold off the change for as long
+as they keep guessing. Nobody can change another member's password, and a forgotten one can't be
+reset. The reply isn't kept for an `Idempotency-Key`, so if it's lost, log in with the new password.
 
 Nobody can change their own household. An agent or an admin can read theirs, but every well-formed
 write to it gets 403 `not_allowed`, so another agent or admin has to make the change.
@@ -114,7 +115,9 @@ sent one at a time, so a long reply breaks off if the server stops partway.
 by its `give_notice_by`. Its `total_cents` is the service's own `charges_cents`, its
 `exit_fee_cents` and the other services' `discounts_lost_cents`, all counted from `costs_from` (the
 start of this month) to `costs_through`. `staying_costs_least` is true just when no quote's total is
-below `staying_cents`. Look at it first, since `cheapest` names a leaving date even then.
+below `staying_cents`. Look at it first, since `cheapest` names a leaving date even then. Lost
+discounts count only up to `costs_through`, even those with no end. These quotes leave out the cost
+of any replacement, which favors leaving early.
 
 **A switch** ends several services together, and pays another provider for them afterwards. It has
 two limits: the services share one last day, and the replacement has one flat monthly price. Its
