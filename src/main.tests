@@ -11,30 +11,31 @@ import ./offer { Condition, Discount, Offer }
 import ./quote
 import ./quote_view { ComparisonView }
 import ./samples
+import ./scenes/clients {
+  change_password, field_refusal, give_role, hire, log_in, refusal, send_login, sign_up,
+}
 import ./service_view { ServiceView }
 
-fn with_server(scene: fn()) {
+pub fn with_server(scene: fn()) {
   scenarios.run(main, settings: ["ADMIN_NAME=boss", "ADMIN_PASSWORD=boss password"], scene)
 }
 
-fn sign_up(name: Str) -> TestClient {
-  as_user(name).with_login(anonymous().post("/join", "name={name}&password={name}+password", :form))
+pub fn on_january_8(scene: fn()) {
+  with_server(() => {
+    move_clock(day * -52)
+    scene()
+  })
 }
 
-fn log_in(name: Str) -> TestClient {
-  as_user(name)
-    .with_login(anonymous().post("/login", "name={name}&password={name}+password", :form))
-}
+test "a member can join and log in with a form, as well as with JSON" with scenarios {
+  with_server(() => {
+    for path in ["/join", "/login"] {
+      reply = anonymous().post(path, "name=ann&password=ann+password", :form)
+      expect as_user("ann").with_login(reply).get("/me").text_at("name") == "ann"
+    }
 
-fn give_role(admin: TestClient, member: TestClient, role: Str) -> Int {
-  id = member.get("/me").text_at("id")
-  admin.put("/members/{id}/role", json.object().put("role", role).finish()).status()
-}
-
-fn hire(name: Str, role: Str) -> TestClient {
-  member = sign_up(name)
-  expect give_role(log_in("boss"), member, role) == 200
-  member
+    expect log_in("ann").get("/me").status() == 200
+  })
 }
 
 test "only an admin gives roles, and they apply at once" with scenarios {
@@ -50,10 +51,6 @@ test "only an admin gives roles, and they apply at once" with scenarios {
   })
 }
 
-fn send_login(path: Str, name: Str, password: Str = "her own password") -> Reply {
-  anonymous().post(path, json.object().put("name", name).put("password", password).finish())
-}
-
 fn look_up(client: TestClient, name: Str) -> Reply {
   client.get("/members?name={name.percent_encode()}")
 }
@@ -62,7 +59,7 @@ test "staff find a member whose name is an email address" with scenarios {
   name = each("ann@example.com", "Ann.Lee@Example.com", "a@b")
   with_server(() => {
     (agent, bo) = (hire("al", "agent"), sign_up("bo"))
-    shown = as_user(name).with_login(send_login("/join", name)).get("/me")
+    shown = sign_up(name).get("/me")
     expect shown.text_at("name") == name
     for is_restarted in [false, true] {
       if is_restarted {
@@ -85,7 +82,7 @@ test "staff find a member by just the spellings that they can log in with" with 
     + each("", "@example.com", "+1@Müller.de")
   with_server(() => {
     agent = hire("al", "agent")
-    id = send_login("/join", name).text_at("id")
+    id = send_login("/join", name, "her own password").text_at("id")
     for spelling in [
       copy name,
       name.upper_ascii(),
@@ -93,7 +90,8 @@ test "staff find a member by just the spellings that they can log in with" with 
       " {name} ",
       "{name}.",
     ] {
-      (login, found) = (send_login("/login", spelling), look_up(agent, spelling))
+      (login, found) =
+        (send_login("/login", spelling, "her own password"), look_up(agent, spelling))
       if login.status() == 200 {
         expect login.text_at("id") == id and found.text_at("id") == id
       } else {
@@ -138,14 +136,6 @@ test "one admin is always left, even when two demote each other at once" with sc
     expect statuses.count(status => status == 200) == 1
     expect admins.count(admin => admin.get("/me").text_at("role") == "admin") == 1
   })
-}
-
-fn password_change(old_password: Str, new_password: Str) -> Text {
-  json.object().put("old_password", old_password).put("new_password", new_password).finish()
-}
-
-fn change_password(client: TestClient, old_password: Str, new_password: Str) -> Reply {
-  client.put("/me/password", password_change(old_password, new_password))
 }
 
 test "a new password shuts out the old one, and every earlier token" with scenarios {
@@ -200,10 +190,10 @@ test "a new password is refused just when joining would refuse it" with scenario
   })
 
   with_server(() => {
-    member = as_user(name).with_login(send_login("/join", name))
-    changed = change_password(member, "her own password", password)
+    member = sign_up(name)
+    changed = change_password(member, "{name} password", password)
     expect if refused is some(why) { refusal(changed) == why } else { changed.status() == 200 }
-    for old_way_in in [member.get("/me"), send_login("/login", name)] {
+    for old_way_in in [member.get("/me"), send_login("/login", name, "{name} password")] {
       expect old_way_in.status() == if refused is none { 401 } else { 200 }
     }
   })
@@ -579,13 +569,6 @@ test "a customer who upgrades on hearing of a price increase doesn't pay it on t
   })
 }
 
-fn on_january_8(scene: fn()) {
-  with_server(() => {
-    move_clock(day * -52)
-    scene()
-  })
-}
-
 const plus_offer = Offer {
   ..samples.phone(),
   name: "Plus",
@@ -605,8 +588,6 @@ fn rise_from_march(cents: Int, announced_on: Str) -> Text {
 fn Shop.march_bill(self) -> Int {
   @customer.get("{@home}/bills?from=2027-03&months=1").int_at("bills.0.total_cents")
 }
-
-fn refusal(reply: Reply) -> Text { "{reply.status()} {reply.text_at("error")}" }
 
 test "a backdated upgrade doesn't take over the old deal's price increase" with scenarios {
   on_january_8(() => {
@@ -1435,9 +1416,6 @@ test "a moved notice still shows the date that made it free" with scenarios {
     expect shop.move_notice(id, "2027-02-14").json_at("notice.given_before") == "[]"
   })
 }
-
-// The status, the code and the field at fault.
-fn field_refusal(reply: Reply) -> Text { "{refusal(reply)} {reply.text_at("field")}" }
 
 test "a misspelled price is refused, and isn't quoted as a free replacement" with scenarios {
   with_home_on(plain_fiber, (shop, id) => {
