@@ -14,6 +14,9 @@ import ./samples
 import ./scenes/clients {
   change_password, field_refusal, give_role, hire, log_in, refusal, send_login, sign_up,
 }
+import ./scenes/shop {
+  Shop, Sold, basic, new_service, open_shop, open_shop_for, plain_fiber, with_family, with_home_on,
+}
 import ./service_view { ServiceView }
 
 pub fn with_server(scene: fn()) {
@@ -105,7 +108,7 @@ test "an admin who was made by mistake can be removed" with scenarios {
   with_server(() => {
     (shop, al) = (open_shop(), hire("al", "admin"))
     expect give_role(log_in("boss"), al, "customer") == 200
-    expect al.get("{shop.home}/services").status() == 404
+    expect al.get("{shop.path()}/services").status() == 404
   })
 }
 
@@ -117,7 +120,8 @@ test "an admin can change any other member's role, and their old rights end at o
     expect give_role(log_in("boss"), al, now.name) == 200
     expect al.get("/me").text_at("role") == now.name
 
-    expect al.get("{shop.home}/services").status() == if now is :agent | :admin { 200 } else { 404 }
+    expect al.get("{shop.path()}/services").status()
+      == if now is :agent | :admin { 200 } else { 404 }
     expect al.post("/offers", json.encode(samples.phone())).status()
       == if now is :product | :admin { 201 } else { 403 }
     expect give_role(al, shop.customer, "agent") == if now is :admin { 200 } else { 403 }
@@ -159,7 +163,8 @@ test "a new password shuts out the old one, and every earlier token" with scenar
       }
 
       for client in [ann, elsewhere] { expect client.get("/me").status() == 401 }
-      expect renewed.get("/me").body == me and renewed.get("{shop.home}/services").body == services
+      expect renewed.get("/me").body == me
+        and renewed.get("{shop.path()}/services").body == services
       expect send_login("/login", "ann", "ann password").status() == 401
       expect send_login("/login", "ann", "a fresh secret").status() == 200
       expect shop.agent.get("/me").status() == 200
@@ -407,48 +412,17 @@ test "an offer that's out of range is refused, with the field at fault" with sce
   })
 }
 
-// A customer, the path of their household, and the staff who serve them.
-data Shop { customer: TestClient, home: Text, agent: TestClient, product: TestClient }
-
-fn open_shop(name: Str = "ann") -> Shop {
-  customer = sign_up(name)
-  id = customer.get("/me").text_at("id")
-  Shop {
-    customer,
-    home: "/households/{id}",
-    agent: hire("agent-of-{name}", "agent"),
-    product: hire("product-of-{name}", "product"),
-  }
-}
-
-fn Shop.define(self, offer: Offer) -> Text {
-  @product.post("/offers", json.encode(offer)).text_at("id")
-}
-
-fn new_service(label: Str, offer_id: Str, starts_on: Str = "2027-01-01") -> Text {
-  json.object().put("label", label).put("offer", offer_id).put("starts_on", starts_on).finish()
-}
-
-// Returns the new service's path.
-fn Shop.sell(self, offer: Offer, starts_on: Str = "2027-01-01") -> Text {
-  sale = new_service(offer.name, @define(offer), starts_on)
-  id = @agent.post("{@home}/services", sale).text_at("id")
-  "{@home}/services/{id}"
-}
-
-fn Shop.services(self) -> Reply { @customer.get("{@home}/services") }
-
 test "a deal stays as it was signed when its offer is withdrawn" with scenarios {
   with_server(() => {
     shop = open_shop()
     offer_id = shop.define(samples.phone())
-    expect shop.agent.post("{shop.home}/services", new_service("Mine", offer_id)).status() == 201
+    expect shop.agent.post("{shop.path()}/services", new_service("Mine", offer_id)).status() == 201
     before = shop.services()
     expect before.text_at("services.0.committed_through") == "2027-12-31"
 
     expect shop.product.delete("/offers/{offer_id}").status() == 204
     expect shop.services().body == before.body
-    late = shop.agent.post("{shop.home}/services", new_service("Late", offer_id))
+    late = shop.agent.post("{shop.path()}/services", new_service("Late", offer_id))
     expect late.status() == 409 and late.text_at("error") == "not_on_sale"
   })
 }
@@ -458,8 +432,13 @@ test "a household is shown to its customer and to agents, and only agents change
   with_server(() => {
     shop = open_shop()
     (line, bo) = (shop.sell(samples.phone()), sign_up("bo"))
-    switch_quotes = line.replace("/services/", "/switch-quotes?services=")
-    for path in ["{shop.home}/services", "{shop.home}/bills", "{line}/quotes", switch_quotes] {
+    switch_quotes = "{shop.path()}/switch-quotes?services={line.id}"
+    for path in [
+      "{shop.path()}/services",
+      "{shop.path()}/bills",
+      "{line.path()}/quotes",
+      switch_quotes,
+    ] {
       shown = shop.customer.get(path)
       expect shown.status() == 200 and shop.agent.get(path).body == shown.body
       for other in [bo, shop.product] { expect other.get(path).status() == 404 }
@@ -468,12 +447,11 @@ test "a household is shown to its customer and to agents, and only agents change
     expect shop.agent.get("/households/nobody/services").status() == 404
     sale = new_service("Stray", shop.define(samples.phone()))
     expect shop.agent.post("/households/nobody/services", sale).status() == 404
-    expect bo.get(line.replace(shop.home, "/households/{bo.get("/me").text_at("id")}") + "/quotes")
-        .status()
-      == 404
+    as_his_own = Sold { ..line, household: bo.get("/me").text_at("id") }
+    expect bo.get("{as_his_own.path()}/quotes").status() == 404
 
-    for other in [shop.customer, shop.product] { expect other.delete(line).status() == 403 }
-    expect shop.agent.delete(line).status() == 204
+    for other in [shop.customer, shop.product] { expect other.delete(line.path()).status() == 403 }
+    expect shop.agent.delete(line.path()).status() == 204
     expect shop.services().int_at("services.size") == 0
   })
 }
@@ -488,18 +466,21 @@ test "agents record upgrades and suspensions, and remove mistaken ones" with sce
   with_server(() => {
     shop = open_shop()
     (agent, line) = (shop.agent, shop.sell(samples.phone()))
-    expect agent.post("{line}/suspensions", fortnight).text_at("committed_through") == "2028-01-14"
+    expect agent.post("{line.path()}/suspensions", fortnight).text_at("committed_through")
+      == "2028-01-14"
     upgraded =
-      agent.post("{line}/upgrades", new_upgrade(shop.define(samples.phone()), "2027-04-01"))
+      agent.post("{line.path()}/upgrades", new_upgrade(shop.define(samples.phone()), "2027-04-01"))
     expect upgraded.text_at("committed_through") == "2028-04-14"
 
-    expect agent.delete("{line}/suspensions/2027-07-01").text_at("committed_through")
+    expect agent.delete("{line.path()}/suspensions/2027-07-01").text_at("committed_through")
       == "2028-03-31"
-    expect agent.delete("{line}/upgrades/2027-04-01").text_at("committed_through") == "2027-12-31"
-    expect agent.delete("{line}/upgrades/2027-04-01").status() == 404
+    expect agent.delete("{line.path()}/upgrades/2027-04-01").text_at("committed_through")
+      == "2027-12-31"
+    expect agent.delete("{line.path()}/upgrades/2027-04-01").status() == 404
 
     for last_day in ["2027-06-30", "2027-07-32", "9999-12-31"] {
-      expect agent.post("{line}/suspensions", fortnight.replace("2027-07-14", last_day)).status()
+      expect agent.post("{line.path()}/suspensions", fortnight.replace("2027-07-14", last_day))
+          .status()
         == 400
     }
   })
@@ -512,9 +493,9 @@ test "a customer who's due to move to a plan with no term is shown as committed 
     shop = open_shop()
     line = shop.sell(samples.phone())
     rolling = shop.define(Offer { ..samples.phone(), minimum_term_months: 0 })
-    expect shop.agent.post("{line}/upgrades", new_upgrade(rolling, moves_on)).status() == 200
+    expect shop.agent.post("{line.path()}/upgrades", new_upgrade(rolling, moves_on)).status() == 200
 
-    found = shop.customer.get("{line}/quotes")
+    found = shop.customer.get("{line.path()}/quotes")
     expect found.text_at("first_without_exit_fee.last_day") == committed_through
     expect shop.services().json_at("services.0.committed_through") == json.quote(committed_through)
   })
@@ -526,7 +507,7 @@ test "when two agents record the same suspension at once, it counts once" with s
     (agents, line) = ([shop.agent, hire("al", "agent")], shop.sell(samples.phone()))
     replies = simulate(
       only: [],
-      () => tasks.map_index(2, i => agents[i].post("{line}/suspensions", fortnight)),
+      () => tasks.map_index(2, i => agents[i].post("{line.path()}/suspensions", fortnight)),
     )
     expect replies.count(reply => reply.status() == 200) == 1
     expect replies.any(
@@ -541,7 +522,7 @@ const increase = `{"monthly_cents":300,"effective_on":"2027-04-01"}`
 test "a price increase opens a window for 30 days, unless the agent says otherwise" with scenarios {
   with_server(() => {
     shop = open_shop()
-    path = "{shop.sell(samples.phone())}/price-increases"
+    path = "{shop.sell(samples.phone()).path()}/price-increases"
     expect shop.agent.post(path, increase).text_at("free_to_cancel_through") == "2027-03-31"
     expect shop.agent.delete("{path}/2027-03-01").json_at("free_to_cancel_through") == "null"
 
@@ -560,12 +541,13 @@ test "a customer who upgrades on hearing of a price increase doesn't pay it on t
     shop = open_shop()
     (agent, line) = (shop.agent, shop.sell(samples.phone()))
     plus = shop.define(Offer { ..samples.phone(), monthly_cents: 3000 })
-    expect agent.post("{line}/price-increases", increase).status() == 200
+    expect agent.post("{line.path()}/price-increases", increase).status() == 200
 
-    same_day = agent.post("{line}/upgrades", new_upgrade(plus, "2027-03-01"))
+    same_day = agent.post("{line.path()}/upgrades", new_upgrade(plus, "2027-03-01"))
     expect same_day.status() == 409 and same_day.text_at("error") == "day_of_increase"
-    expect agent.post("{line}/upgrades", new_upgrade(plus, "2027-03-02")).status() == 200
-    expect shop.customer.get("{shop.home}/bills?from=2027-04").int_at("bills.0.total_cents") == 3000
+    expect agent.post("{line.path()}/upgrades", new_upgrade(plus, "2027-03-02")).status() == 200
+    expect shop.customer.get("{shop.path()}/bills?from=2027-04").int_at("bills.0.total_cents")
+      == 3000
   })
 }
 
@@ -586,7 +568,7 @@ fn rise_from_march(cents: Int, announced_on: Str) -> Text {
 }
 
 fn Shop.march_bill(self) -> Int {
-  @customer.get("{@home}/bills?from=2027-03&months=1").int_at("bills.0.total_cents")
+  @customer.get("{@path()}/bills?from=2027-03&months=1").int_at("bills.0.total_cents")
 }
 
 test "a backdated upgrade doesn't take over the old deal's price increase" with scenarios {
@@ -594,16 +576,17 @@ test "a backdated upgrade doesn't take over the old deal's price increase" with 
     shop = open_shop()
     (agent, line) = (shop.agent, shop.sell(samples.phone(), "2026-06-01"))
     plus = shop.define(plus_offer)
-    expect agent.post("{line}/price-increases", rise_from_march(300, "2027-01-05")).status() == 200
+    expect agent.post("{line.path()}/price-increases", rise_from_march(300, "2027-01-05")).status()
+      == 200
 
     for starts_on in ["2027-01-01", "2027-01-05"] {
-      refused = agent.post("{line}/upgrades", new_upgrade(plus, starts_on))
+      refused = agent.post("{line.path()}/upgrades", new_upgrade(plus, starts_on))
       expect shop.march_bill() == 2300
       expect refusal(refused) == "409 day_of_increase"
       expect refused.contains("after that day") and refused.contains("remove the increase first")
     }
 
-    expect agent.post("{line}/upgrades", new_upgrade(plus, "2027-01-06")).status() == 200
+    expect agent.post("{line.path()}/upgrades", new_upgrade(plus, "2027-01-06")).status() == 200
     expect shop.march_bill() == 3000
   })
 }
@@ -614,12 +597,12 @@ test "an increase is moved to a backdated upgrade by removing it and recording i
     shop = open_shop()
     (agent, line) = (shop.agent, shop.sell(samples.phone(), "2026-06-01"))
     (plus, rise) = (shop.define(plus_offer), rise_from_march(300, "2027-01-05"))
-    expect agent.post("{line}/price-increases", rise).status() == 200
-    expect agent.delete("{line}/price-increases/2027-01-05").status() == 200
+    expect agent.post("{line.path()}/price-increases", rise).status() == 200
+    expect agent.delete("{line.path()}/price-increases/2027-01-05").status() == 200
 
-    expect agent.post("{line}/upgrades", new_upgrade(plus, "2027-01-01")).status() == 200
+    expect agent.post("{line.path()}/upgrades", new_upgrade(plus, "2027-01-01")).status() == 200
     expect shop.march_bill() == 3000
-    expect agent.post("{line}/price-increases", rise).status() == 200
+    expect agent.post("{line.path()}/price-increases", rise).status() == 200
     expect shop.march_bill() == 3300
   })
 }
@@ -629,15 +612,16 @@ test "removing an upgrade doesn't hand its price increase to the old deal" with 
     shop = open_shop()
     (agent, line) = (shop.agent, shop.sell(samples.phone(), "2026-06-01"))
     plus = shop.define(plus_offer)
-    expect agent.post("{line}/upgrades", new_upgrade(plus, "2027-01-01")).status() == 200
-    expect agent.post("{line}/price-increases", rise_from_march(500, "2027-01-05")).status() == 200
+    expect agent.post("{line.path()}/upgrades", new_upgrade(plus, "2027-01-01")).status() == 200
+    expect agent.post("{line.path()}/price-increases", rise_from_march(500, "2027-01-05")).status()
+      == 200
 
-    refused = agent.delete("{line}/upgrades/2027-01-01")
+    refused = agent.delete("{line.path()}/upgrades/2027-01-01")
     expect shop.march_bill() == 3500
     expect refusal(refused) == "409 has_increase" and refused.contains("remove the increase first")
 
-    expect agent.delete("{line}/price-increases/2027-01-05").status() == 200
-    expect agent.delete("{line}/upgrades/2027-01-01").status() == 200
+    expect agent.delete("{line.path()}/price-increases/2027-01-05").status() == 200
+    expect agent.delete("{line.path()}/upgrades/2027-01-01").status() == 200
     expect shop.march_bill() == 2000
   })
 }
@@ -647,14 +631,15 @@ test "the upgrades before and after the one that has an increase can be removed"
     shop = open_shop()
     (agent, line) = (shop.agent, shop.sell(samples.phone(), "2026-06-01"))
     (talk, plus) = (shop.define(samples.phone()), shop.define(plus_offer))
-    expect agent.post("{line}/upgrades", new_upgrade(talk, "2026-09-01")).status() == 200
-    expect agent.post("{line}/upgrades", new_upgrade(plus, "2026-12-01")).status() == 200
-    expect agent.post("{line}/price-increases", rise_from_march(500, "2026-12-01")).status() == 200
-    expect agent.post("{line}/upgrades", new_upgrade(talk, "2027-02-01")).status() == 200
+    expect agent.post("{line.path()}/upgrades", new_upgrade(talk, "2026-09-01")).status() == 200
+    expect agent.post("{line.path()}/upgrades", new_upgrade(plus, "2026-12-01")).status() == 200
+    expect agent.post("{line.path()}/price-increases", rise_from_march(500, "2026-12-01")).status()
+      == 200
+    expect agent.post("{line.path()}/upgrades", new_upgrade(talk, "2027-02-01")).status() == 200
 
-    expect agent.delete("{line}/upgrades/2027-02-01").status() == 200
-    expect agent.delete("{line}/upgrades/2026-09-01").status() == 200
-    refused = agent.delete("{line}/upgrades/2026-12-01")
+    expect agent.delete("{line.path()}/upgrades/2027-02-01").status() == 200
+    expect agent.delete("{line.path()}/upgrades/2026-09-01").status() == 200
+    refused = agent.delete("{line.path()}/upgrades/2026-12-01")
     expect shop.march_bill() == 3500
     expect refusal(refused) == "409 has_increase"
   })
@@ -666,12 +651,12 @@ test "a write to a household by anyone but an agent gets 403, whatever else is w
     shop = open_shop()
     line = shop.sell(samples.phone())
     mistakes: List<(Text, Text, Int)> = [
-      ("{shop.home}/services", new_service("Mine", "unknown"), 409),
-      ("{line}/upgrades", new_upgrade("unknown", "2027-04-01"), 409),
-      ("{line}/suspensions", fortnight.replace("2027-07-14", "2027-06-30"), 400),
-      ("{line}/price-increases", increase.replace("2027-04-01", "2027-02-01"), 400),
-      ("{line}/notice", `{"last_day":"soon"}`, 400),
-      ("{shop.home}/notice", switch_notice([]), 400),
+      ("{shop.path()}/services", new_service("Mine", "unknown"), 409),
+      ("{line.path()}/upgrades", new_upgrade("unknown", "2027-04-01"), 409),
+      ("{line.path()}/suspensions", fortnight.replace("2027-07-14", "2027-06-30"), 400),
+      ("{line.path()}/price-increases", increase.replace("2027-04-01", "2027-02-01"), 400),
+      ("{line.path()}/notice", `{"last_day":"soon"}`, 400),
+      ("{shop.path()}/notice", switch_notice([]), 400),
     ]
 
     for (path, body, status_for_agent) in mistakes {
@@ -682,29 +667,23 @@ test "a write to a household by anyone but an agent gets 403, whatever else is w
   })
 }
 
-// The customer is on the staff too.
-fn open_shop_for(role: Str) -> Shop {
-  shop = open_shop()
-  expect give_role(log_in("boss"), shop.customer, role) == 200
-  shop
-}
-
 test "agents and admins can't get out of their own exit fee, and a colleague still serves them"
     with scenarios {
   role = each("agent", "admin")
   on_january_8(() => {
     shop = open_shop_for(role)
     (owner, line) = (shop.customer, shop.sell(samples.phone(), "2026-12-01"))
-    waiver = owner.post("{line}/price-increases", `{"monthly_cents":1,"effective_on":"2999-01-01"}`)
-    found = owner.get("{line}/quotes")
+    waiver =
+      owner.post("{line.path()}/price-increases", `{"monthly_cents":1,"effective_on":"2999-01-01"}`)
+    found = owner.get("{line.path()}/quotes")
     expect found.text_at("quotes.0.last_day") == "2027-02-07"
     expect found.int_at("quotes.0.exit_fee_cents") == 14597
     expect refusal(waiver) == "403 not_allowed"
-    expect refusal(owner.delete(line)) == "403 not_allowed"
+    expect refusal(owner.delete(line.path())) == "403 not_allowed"
 
-    expect owner.get("{shop.home}/bills").status() == 200
-    expect shop.agent.post("{line}/notice", `{}`).int_at("notice.exit_fee_cents") == 14597
-    expect log_in("boss").delete("{line}/notice").status() == 200
+    expect owner.get("{shop.path()}/bills").status() == 200
+    expect shop.agent.post("{line.path()}/notice", `{}`).int_at("notice.exit_fee_cents") == 14597
+    expect log_in("boss").delete("{line.path()}/notice").status() == 200
   })
 }
 
@@ -712,11 +691,12 @@ test "notice given in a window is free, even if the increase is recorded afterwa
   with_server(() => {
     shop = open_shop()
     (agent, line) = (shop.agent, shop.sell(samples.phone()))
-    expect agent.post("{line}/notice", `{}`).json_at("notice")
+    expect agent.post("{line.path()}/notice", `{}`).json_at("notice")
       == `{"given_on":"2027-03-01","given_before":[],"last_day":"2027-03-31","exit_fee_cents":13561}`
-    expect agent.post("{line}/price-increases", increase).int_at("notice.exit_fee_cents") == 0
-    expect agent.delete("{line}/price-increases/2027-03-01").text_at("error") == "relied_on"
-    expect agent.delete("{line}/notice").json_at("notice") == "null"
+    expect agent.post("{line.path()}/price-increases", increase).int_at("notice.exit_fee_cents")
+      == 0
+    expect agent.delete("{line.path()}/price-increases/2027-03-01").text_at("error") == "relied_on"
+    expect agent.delete("{line.path()}/notice").json_at("notice") == "null"
   })
 }
 
@@ -725,22 +705,22 @@ test "a customer sees the coming bills, from this month or from one that they ch
   with_server(() => {
     shop = open_shop()
     for offer in [samples.broadband(), samples.phone()] { _ = shop.sell(offer) }
-    coming = shop.customer.get("{shop.home}/bills")
+    coming = shop.customer.get("{shop.path()}/bills")
     expect coming.int_at("bills.size") == 24
     expect coming.text_at("bills.0.month") == "2027-03"
       and coming.int_at("bills.0.total_cents") == 4500
 
-    july = shop.customer.get("{shop.home}/bills?from=2027-07&months=1")
+    july = shop.customer.get("{shop.path()}/bills?from=2027-07&months=1")
     expect july.int_at("bills.size") == 1 and july.int_at("bills.0.total_cents") == 5500
     expect july.text_at("bills.0.reasons.0.cause") == "discount_expired"
     for query in ["months=0", "months=121", "from=9999-12", "from=July"] {
-      expect shop.customer.get("{shop.home}/bills?{query}").status() == 400
+      expect shop.customer.get("{shop.path()}/bills?{query}").status() == 400
     }
   })
 }
 
 fn Shop.two_years_of_bills(self) -> Int {
-  bills = @customer.get("{@home}/bills?months=24")
+  bills = @customer.get("{@path()}/bills?months=24")
   var total = 0
   for at in 0..24 { total += bills.int_at("bills.{at}.total_cents") }
   total
@@ -750,15 +730,15 @@ test "a customer who takes a quote is billed just what it said" with scenarios {
   with_server(() => {
     shop = open_shop()
     (line, _) = (shop.sell(samples.phone()), shop.sell(samples.broadband()))
-    found = shop.customer.get("{line}/quotes")
+    found = shop.customer.get("{line.path()}/quotes")
     expect found.text_at("costs_through") == "2029-02-28"
     expect found.text_at("quotes.17.last_day") == "2027-04-17"
-    expect shop.customer.get("{shop.home}/services/unknown/quotes").status() == 404
+    expect shop.customer.get("{shop.path()}/services/unknown/quotes").status() == 404
 
     others = shop.two_years_of_bills() - found.int_at("staying_cents")
-    expect shop.agent.post("{line}/notice", `{"last_day":"2027-04-17"}`).status() == 200
+    expect shop.agent.post("{line.path()}/notice", `{"last_day":"2027-04-17"}`).status() == 200
     expect shop.two_years_of_bills() == others + found.int_at("quotes.17.total_cents")
-    expect shop.customer.get("{line}/quotes").text_at("error") == "under_notice"
+    expect shop.customer.get("{line.path()}/quotes").text_at("error") == "under_notice"
   })
 }
 
@@ -770,23 +750,23 @@ test "a window's last day is free in the quotes and on the bill, and the next da
     shop = open_shop()
     line = shop.sell(samples.phone())
     short = increase.replace("}", `,"free_through":"2027-03-11"}`)
-    expect shop.agent.post("{line}/price-increases", short).status() == 200
+    expect shop.agent.post("{line.path()}/price-increases", short).status() == 200
     wait(day * days_waited)
 
-    found = shop.customer.get("{line}/quotes?months=2")
+    found = shop.customer.get("{line.path()}/quotes?months=2")
     expect found.text_at("costs_from") == "2027-03-01"
       and found.text_at("costs_through") == "2027-04-30"
     expect found.text_at("quotes.0.last_day") == last_day
     expect found.int_at("quotes.0.exit_fee_cents") == fee
 
-    expect shop.agent.post("{line}/notice", `{}`).int_at("notice.exit_fee_cents") == fee
+    expect shop.agent.post("{line.path()}/notice", `{}`).int_at("notice.exit_fee_cents") == fee
     expect shop.two_years_of_bills() == found.int_at("quotes.0.charges_cents") + fee
   })
 }
 
 // The cost of staying, the cheapest leaving date and its cost, and whether staying costs least.
-fn Shop.advice(self, line: Str, months: Int = 24) -> Text {
-  found = @customer.get("{line}/quotes?months={months}")
+fn Shop.advice(self, line: Sold, months: Int = 24) -> Text {
+  found = @customer.get("{line.path()}/quotes?months={months}")
   ["staying_cents", "cheapest.last_day", "cheapest.total_cents", "staying_costs_least"]
     .map(path => found.json_at(path))
     .join(" ")
@@ -824,57 +804,14 @@ test "the quotes are for the service in the path" with scenarios {
   with_server(() => {
     shop = open_shop()
     (line, fiber) = (shop.sell(samples.phone()), shop.sell(samples.broadband()))
-    expect shop.customer.get("{line}/quotes?months=1").text_at("label") == "Talk"
-    expect shop.customer.get("{fiber}/quotes?months=1").text_at("label") == "Fiber"
+    expect shop.customer.get("{line.path()}/quotes?months=1").text_at("label") == "Talk"
+    expect shop.customer.get("{fiber.path()}/quotes?months=1").text_at("label") == "Fiber"
   })
 }
 
-const switch_fiber = Offer {
-  name: "Fiber",
-  kind: :broadband,
-  monthly_cents: 5500,
-  minimum_term_months: 24,
-  notice_days: 30,
-  exit_fee_per_month_cents: 2500,
-  discounts: [
-    Discount { name: "Welcome", monthly_cents: 2000, months: 12 },
-    Discount { name: "Bundle", monthly_cents: 500, requires: Condition { kind: :phone } },
-  ],
-}
-
-const switch_talk = Offer {
-  name: "Talk",
-  kind: :phone,
-  monthly_cents: 2500,
-  minimum_term_months: 12,
-  notice_days: 14,
-  exit_fee_per_month_cents: 2000,
-  discounts: [
-    Discount { name: "Bundle", monthly_cents: 1000, requires: Condition { kind: :broadband } },
-  ],
-}
-
-// The ids of a household's broadband and its two phones.
-data Family { home: Text, ann: Text, kid: Text }
-
-fn Shop.sell_to_family(self) -> Family {
-  (fiber, talk, path) = (@define(switch_fiber), @define(switch_talk), "{@home}/services")
-  Family {
-    home: @agent.post(path, new_service("Home", fiber, "2026-04-01")).text_at("id"),
-    ann: @agent.post(path, new_service("Ann", talk, "2026-10-01")).text_at("id"),
-    kid: @agent.post(path, new_service("Kid", talk, "2025-12-01")).text_at("id"),
-  }
-}
-
-fn with_family(scene: fn(Shop, Family)) {
-  on_january_8(() => {
-    shop = open_shop()
-    scene(shop, shop.sell_to_family())
-  })
-}
-
-fn Shop.switch_quotes(self, ids: [Text], query: Str = "", months: Int = 24) -> Reply {
-  @customer.get("{@home}/switch-quotes?services={ids.join(",")}&months={months}{query}")
+fn Shop.switch_quotes(self, leaving: [Sold], query: Str = "", months: Int = 24) -> Reply {
+  ids = leaving.map(line => line.id).join(",")
+  @customer.get("{@path()}/switch-quotes?services={ids}&months={months}{query}")
 }
 
 // The path of one day's quote in a reply.
@@ -902,9 +839,9 @@ fn losses(found: Reply, path: Str) -> List<Text> {
 
 test "a switch of one service with no replacement has the figures of its own quotes"
     with scenarios {
-  with_family((shop, ids) => {
-    own = shop.customer.get("{shop.home}/services/{ids.home}/quotes?months=24")
-    found = shop.switch_quotes([ids.home])
+  with_family((shop, family) => {
+    own = shop.customer.get("{family.home.path()}/quotes?months=24")
+    found = shop.switch_quotes([family.home])
     expect json.decode<ComparisonView>(
       found.body.replace(`"costs_from"`, `"label":"Home","costs_from"`)
     ) == json.decode_strict<ComparisonView>(own.body)
@@ -916,25 +853,26 @@ test "a switch of one service with no replacement has the figures of its own quo
 }
 
 test "a replacement's price can make it cheaper to see out the term" with scenarios {
-  with_family((shop, ids) => {
-    found = shop.switch_quotes([ids.home], "&new_monthly_cents=2000")
+  with_family((shop, family) => {
+    found = shop.switch_quotes([family.home], "&new_monthly_cents=2000")
     expect summary(found, "cheapest")
       == "2028-03-31 by 2028-03-01: 105000 = 69000 + 0 + 18000 + 18000"
-    expect losses(found, "cheapest") == ["{ids.ann}: 9000", "{ids.kid}: 9000"]
+    expect losses(found, "cheapest") == ["{family.ann.id}: 9000", "{family.kid.id}: 9000"]
   })
 }
 
 test "dropping both phones loses a discount that dropping either doesn't" with scenarios {
-  with_family((shop, ids) => {
-    (found, free) = (shop.switch_quotes([ids.ann, ids.kid]), "first_without_exit_fee")
+  with_family((shop, family) => {
+    (found, free) = (shop.switch_quotes([family.ann, family.kid]), "first_without_exit_fee")
     expect found.int_at("quotes.size") == 710 and found.text_at("quotes.0.last_day") == "2027-01-22"
     expect found.int_at("staying_cents") == 72000
     expect summary(found, free) == "2027-09-30 by 2027-09-16: 34500 = 27000 + 0 + 7500 + 0"
-    expect shares(found, free) == [ids.ann, ids.kid].map(id => "{id} by 2027-09-16: 13500 + 0")
-    expect losses(found, free) == ["{ids.home}: 7500"]
+    expect shares(found, free)
+      == [family.ann, family.kid].map(line => "{line.id} by 2027-09-16: 13500 + 0")
+    expect losses(found, free) == ["{family.home.id}: 7500"]
 
-    for id in [ids.ann, ids.kid] {
-      alone = shop.switch_quotes([id])
+    for line in [family.ann, family.kid] {
+      alone = shop.switch_quotes([line])
       path = path_of_quote(alone, "2027-09-30")
       expect alone.int_at("{path}.total_cents") == 13500 and losses(alone, path).is_empty()
     }
@@ -943,8 +881,8 @@ test "dropping both phones loses a discount that dropping either doesn't" with s
 
 test "a whole household's switch loses no discount, and weighs the replacement against staying"
     with scenarios {
-  with_family((shop, ids) => {
-    everything = [ids.home, ids.ann, ids.kid]
+  with_family((shop, family) => {
+    everything = [family.home, family.ann, family.kid]
     found = shop.switch_quotes(everything, "&new_monthly_cents=6000&new_setup_cents=2000")
     expect found.int_at("quotes.size") == 694 and found.text_at("quotes.0.last_day") == "2027-02-07"
     expect json.decode<quote.Comparison>(found.body).quotes
@@ -956,9 +894,9 @@ test "a whole household's switch loses no discount, and weighs the replacement a
     path = path_of_quote(found, "2027-06-10")
     expect summary(found, path) == "2027-06-10 by 2027-05-11: 182244 = 36667 + 31577 + 0 + 114000"
     expect shares(found, path) == [
-      "{ids.home} by 2027-05-11: 20667 + 24213",
-      "{ids.ann} by 2027-05-27: 8000 + 7364",
-      "{ids.kid} by 2027-05-27: 8000 + 0",
+      "{family.home.id} by 2027-05-11: 20667 + 24213",
+      "{family.ann.id} by 2027-05-27: 8000 + 7364",
+      "{family.kid.id} by 2027-05-27: 8000 + 0",
     ]
 
     dearer = shop.switch_quotes(everything, "&new_monthly_cents=9000&new_setup_cents=2000")
@@ -968,70 +906,71 @@ test "a whole household's switch loses no discount, and weighs the replacement a
 }
 
 test "a free window on one service frees no other, and sets the switch's deadline" with scenarios {
-  with_family((shop, ids) => {
+  with_family((shop, family) => {
     rise = rise_from_march(400, "2027-01-05")
-    raised = shop.agent.post("{shop.home}/services/{ids.home}/price-increases", rise)
+    raised = shop.agent.post("{family.home.path()}/price-increases", rise)
     expect raised.text_at("free_to_cancel_through") == "2027-02-04"
 
-    found = shop.switch_quotes([ids.ann, ids.home])
+    found = shop.switch_quotes([family.ann, family.home])
     path = path_of_quote(found, "2027-06-30")
     expect summary(found, path) == "2027-06-30 by 2027-02-04: 58649 = 34600 + 6049 + 18000 + 0"
     expect shares(found, path)
-      == ["{ids.ann} by 2027-06-16: 9000 + 6049", "{ids.home} by 2027-02-04: 25600 + 0"]
-    expect losses(found, path) == ["{ids.kid}: 18000"]
+      == ["{family.ann.id} by 2027-06-16: 9000 + 6049", "{family.home.id} by 2027-02-04: 25600 + 0"]
+    expect losses(found, path) == ["{family.kid.id}: 18000"]
     expect found.text_at("first_without_exit_fee.last_day") == "2027-09-30"
     expect found.int_at("first_without_exit_fee.total_cents") == 70300
   })
 }
 
 test "one service's suspension puts off the first free day of a switch" with scenarios {
-  with_family((shop, ids) => {
+  with_family((shop, family) => {
     ten_days = `{"first_day":"2027-03-01","last_day":"2027-03-10"}`
-    expect shop.agent.post("{shop.home}/services/{ids.ann}/suspensions", ten_days).status() == 200
+    expect shop.agent.post("{family.ann.path()}/suspensions", ten_days).status() == 200
 
-    (found, free) = (shop.switch_quotes([ids.ann, ids.kid]), "first_without_exit_fee")
+    (found, free) = (shop.switch_quotes([family.ann, family.kid]), "first_without_exit_fee")
     expect found.int_at("staying_cents") == 71516
     expect summary(found, free) == "2027-10-10 by 2027-09-26: 34823 = 27484 + 0 + 7339 + 0"
     expect shares(found, free)
-      == ["{ids.ann} by 2027-09-26: 13500 + 0", "{ids.kid} by 2027-09-26: 13984 + 0"]
+      == ["{family.ann.id} by 2027-09-26: 13500 + 0", "{family.kid.id} by 2027-09-26: 13984 + 0"]
   })
 }
 
 test "switch quotes are refused with 400, then 404, then under_notice, then too_few_months"
     with scenarios {
-  with_family((shop, ids) => {
+  with_family((shop, family) => {
     bo = open_shop("bo")
     foreign = bo.sell_to_family().ann
-    expect shop.customer.get("{shop.home}/switch-quotes").status() == 400
+    expect shop.customer.get("{shop.path()}/switch-quotes").status() == 400
     expect shop.switch_quotes([]).status() == 400
-    expect shop.switch_quotes([ids.ann, ids.ann]).status() == 400
-    expect shop.switch_quotes([foreign, ids.ann, foreign]).status() == 400
+    expect shop.switch_quotes([family.ann, family.ann]).status() == 400
+    expect shop.switch_quotes([foreign, family.ann, foreign]).status() == 400
     for amount in ["new_monthly_cents", "new_setup_cents"] {
-      expect shop.switch_quotes([ids.ann], "&{amount}=100000000").status() == 200
+      expect shop.switch_quotes([family.ann], "&{amount}=100000000").status() == 200
       for bad in ["-1", "100000001", "1.5", "free"] {
-        expect shop.switch_quotes([ids.ann], "&{amount}={bad}").status() == 400
+        expect shop.switch_quotes([family.ann], "&{amount}={bad}").status() == 400
       }
     }
 
-    expect shop.switch_quotes([ids.ann, foreign]).status() == 404
-    expect shop.switch_quotes([ids.ann, ""]).status() == 404
-    expect bo.customer.get("{shop.home}/switch-quotes?services={ids.ann}").status() == 404
-    expect refusal(shop.switch_quotes([ids.ann, ids.home], months: 1)) == "409 too_few_months"
-    expect shop.switch_quotes([ids.ann, ids.kid], months: 1).int_at("quotes.size") == 10
+    expect shop.switch_quotes([family.ann, foreign]).status() == 404
+    expect shop.switch_quotes([family.ann, Sold { ..family.kid, id: "" }]).status() == 404
+    expect bo.customer.get("{shop.path()}/switch-quotes?services={family.ann.id}").status() == 404
+    expect refusal(shop.switch_quotes([family.ann, family.home], months: 1)) == "409 too_few_months"
+    expect shop.switch_quotes([family.ann, family.kid], months: 1).int_at("quotes.size") == 10
 
-    expect shop.agent.post("{shop.home}/services/{ids.kid}/notice", `{}`).status() == 200
-    expect refusal(shop.switch_quotes([ids.ann, ids.kid])) == "409 under_notice"
-    expect refusal(shop.switch_quotes([ids.home, ids.kid], months: 1)) == "409 under_notice"
-    expect shop.switch_quotes([ids.kid, foreign]).status() == 404
+    expect shop.agent.post("{family.kid.path()}/notice", `{}`).status() == 200
+    expect refusal(shop.switch_quotes([family.ann, family.kid])) == "409 under_notice"
+    expect refusal(shop.switch_quotes([family.home, family.kid], months: 1)) == "409 under_notice"
+    expect shop.switch_quotes([family.kid, foreign]).status() == 404
   })
 }
 
-fn switch_notice(ids: [Text], last_day: Str? = none, given_on: Str? = none) -> Text {
+fn switch_notice(leaving: [Sold], last_day: Str? = none, given_on: Str? = none) -> Text {
+  ids = leaving.map(line => line.id)
   json.object().put("services", ids).put("last_day", last_day).put("given_on", given_on).finish()
 }
 
-fn Shop.give_notice(self, ids: [Text], last_day: Str? = none, given_on: Str? = none) -> Reply {
-  @agent.post("{@home}/notice", switch_notice(ids, last_day, given_on))
+fn Shop.give_notice(self, leaving: [Sold], last_day: Str? = none, given_on: Str? = none) -> Reply {
+  @agent.post("{@path()}/notice", switch_notice(leaving, last_day, given_on))
 }
 
 // The labels of the services that are under notice.
@@ -1042,12 +981,12 @@ fn Shop.under_notice(self) -> List<Text> {
 }
 
 test "a customer who takes a switch quote is billed just what it said" with scenarios {
-  with_family((shop, ids) => {
-    found = shop.switch_quotes([ids.home, ids.ann])
+  with_family((shop, family) => {
+    found = shop.switch_quotes([family.home, family.ann])
     expect shop.two_years_of_bills() == 186000 and found.int_at("staying_cents") == 150000
     expect found.int_at("{path_of_quote(found, "2027-06-30")}.total_cents") == 79620
 
-    given = shop.give_notice([ids.home, ids.ann], "2027-06-30")
+    given = shop.give_notice([family.home, family.ann], "2027-06-30")
     expect given.status() == 200 and given.int_at("services.size") == 2
     expect given.int_at("services.0.notice.exit_fee_cents") == 22571
     expect given.int_at("services.1.notice.exit_fee_cents") == 6049
@@ -1056,25 +995,25 @@ test "a customer who takes a switch quote is billed just what it said" with scen
     kill()
     start([])
     expect shop.two_years_of_bills() == 115620
-    expect shop.agent.delete("{shop.home}/services/{ids.ann}/notice").status() == 200
+    expect shop.agent.delete("{family.ann.path()}/notice").status() == 200
     expect shop.under_notice() == ["Home"]
   })
 }
 
 test "if one service refuses a switch's notice, none gets it, and the reply says which"
     with scenarios {
-  with_family((shop, ids) => {
-    early = shop.give_notice([ids.ann, ids.home], "2027-01-31")
+  with_family((shop, family) => {
+    early = shop.give_notice([family.ann, family.home], "2027-01-31")
     expect refusal(early) == "409 too_soon" and early.text_at("message").starts_with("Home: ")
     expect shop.under_notice().is_empty()
 
-    expect shop.give_notice([ids.kid]).text_at("services.0.notice.last_day") == "2027-01-22"
-    expect refusal(shop.switch_quotes([ids.ann, ids.kid])) == "409 under_notice"
-    expect refusal(shop.give_notice([ids.ann, ids.kid])) == "409 under_notice"
+    expect shop.give_notice([family.kid]).text_at("services.0.notice.last_day") == "2027-01-22"
+    expect refusal(shop.switch_quotes([family.ann, family.kid])) == "409 under_notice"
+    expect refusal(shop.give_notice([family.ann, family.kid])) == "409 under_notice"
     expect shop.under_notice() == ["Kid"]
 
     // The reply is in the order asked, which isn't the household's.
-    (given, listed) = (shop.give_notice([ids.ann, ids.home]), shop.services())
+    (given, listed) = (shop.give_notice([family.ann, family.home]), shop.services())
     expect given.json_at("services.0") == listed.json_at("services.1")
     expect given.json_at("services.1") == listed.json_at("services.0")
     expect given.json_at("services.0.notice")
@@ -1086,11 +1025,11 @@ test "if one service refuses a switch's notice, none gets it, and the reply says
 
 test "a switch's notice gets the refusal of the first service in its list that has one"
     with scenarios {
-  with_family((shop, ids) => {
-    expect shop.give_notice([ids.kid]).status() == 200
-    orders: List<(List<Text>, Text, Text)> = [
-      ([ids.ann, ids.home, ids.kid], "409 too_soon", "Home: "),
-      ([ids.ann, ids.kid, ids.home], "409 under_notice", "Kid: "),
+  with_family((shop, family) => {
+    expect shop.give_notice([family.kid]).status() == 200
+    orders: List<(List<Sold>, Text, Text)> = [
+      ([family.ann, family.home, family.kid], "409 too_soon", "Home: "),
+      ([family.ann, family.kid, family.home], "409 under_notice", "Kid: "),
     ]
 
     for (order, expected, label) in orders {
@@ -1098,7 +1037,7 @@ test "a switch's notice gets the refusal of the first service in its list that h
       expect refusal(refused) == expected and refused.text_at("message").starts_with(label)
     }
 
-    tomorrow = shop.give_notice([ids.ann, ids.home], given_on: "2027-01-09")
+    tomorrow = shop.give_notice([family.ann, family.home], given_on: "2027-01-09")
     expect refusal(tomorrow) == "409 in_the_future"
     expect tomorrow.text_at("message") == "Ann: that can't be recorded before it has happened"
     expect shop.under_notice() == ["Kid"]
@@ -1107,10 +1046,10 @@ test "a switch's notice gets the refusal of the first service in its list that h
 
 test "a switch's backdated notice is free only for the service whose window was open"
     with scenarios {
-  with_family((shop, ids) => {
+  with_family((shop, family) => {
     rise = rise_from_march(400, "2026-12-01")
-    expect shop.agent.post("{shop.home}/services/{ids.home}/price-increases", rise).status() == 200
-    given = shop.give_notice([ids.ann, ids.home], given_on: "2026-12-31")
+    expect shop.agent.post("{family.home.path()}/price-increases", rise).status() == 200
+    given = shop.give_notice([family.ann, family.home], given_on: "2026-12-31")
 
     // 240.00 * 243 / 365
     expect given.json_at("services.0.notice")
@@ -1121,30 +1060,30 @@ test "a switch's backdated notice is free only for the service whose window was 
 }
 
 test "a switch's notice needs an agent, and a list of that household's services" with scenarios {
-  with_family((shop, ids) => {
-    (foreign, path) = (open_shop("bo").sell_to_family().ann, "{shop.home}/notice")
-    expect shop.give_notice([ids.kid]).status() == 200
+  with_family((shop, family) => {
+    (foreign, path) = (open_shop("bo").sell_to_family().ann, "{shop.path()}/notice")
+    expect shop.give_notice([family.kid]).status() == 200
     expect shop.agent.post(path, `{}`).status() == 400
     expect shop.give_notice([]).status() == 400
-    expect shop.give_notice([ids.ann, ids.ann]).status() == 400
-    expect shop.give_notice([ids.ann, foreign]).status() == 404
-    expect shop.give_notice([ids.kid, foreign]).status() == 404
+    expect shop.give_notice([family.ann, family.ann]).status() == 400
+    expect shop.give_notice([family.ann, foreign]).status() == 404
+    expect shop.give_notice([family.kid, foreign]).status() == 404
 
-    expect refusal(shop.customer.post(path, switch_notice([ids.ann]))) == "403 forbidden"
+    expect refusal(shop.customer.post(path, switch_notice([family.ann]))) == "403 forbidden"
     expect give_role(log_in("boss"), shop.customer, "agent") == 200
-    expect refusal(shop.customer.post(path, switch_notice([ids.ann]))) == "403 not_allowed"
+    expect refusal(shop.customer.post(path, switch_notice([family.ann]))) == "403 not_allowed"
     expect shop.under_notice() == ["Kid"]
   })
 }
 
 test "when two agents give notice for overlapping switches at once, just one is recorded"
     with scenarios {
-  with_family((shop, ids) => {
+  with_family((shop, family) => {
     agents = [shop.agent, hire("al", "agent")]
-    bodies = [switch_notice([ids.home, ids.ann]), switch_notice([ids.kid, ids.ann])]
+    bodies = [switch_notice([family.home, family.ann]), switch_notice([family.kid, family.ann])]
     replies = simulate(
       only: [],
-      () => tasks.map_index(2, i => agents[i].post("{shop.home}/notice", bodies[i])),
+      () => tasks.map_index(2, i => agents[i].post("{shop.path()}/notice", bodies[i])),
     )
 
     won = if replies[0].status() == 200 { 0 } else { 1 }
@@ -1156,8 +1095,8 @@ test "when two agents give notice for overlapping switches at once, just one is 
 test "whatever fails, a switch's notice is recorded for all of its services or for none"
     with scenarios {
   set_time_limit(5m)
-  with_family((shop, ids) => {
-    requests = [("{shop.home}/notice", switch_notice([ids.home, ids.ann, ids.kid]))]
+  with_family((shop, family) => {
+    requests = [("{shop.path()}/notice", switch_notice([family.home, family.ann, family.kid]))]
     replies = simulate(() => send_at_once(shop.agent, requests))
     recorded = shop.under_notice().size
     expect recorded == 3 or (recorded == 0 and replies[0].end is not :status(200))
@@ -1169,19 +1108,17 @@ test "whatever fails, a switch's notice is recorded for all of its services or f
 
 fn ending_on(last_day: Str) -> Text { json.object().put("last_day", last_day).finish() }
 
-fn Shop.notice_path(self, id: Str) -> Text { "{@home}/services/{id}/notice" }
-
-fn Shop.give_notice_for(self, id: Str, given_on: Str, last_day: Str) -> Reply {
+fn Shop.give_notice_for(self, line: Sold, given_on: Str, last_day: Str) -> Reply {
   notice = json.object().put("given_on", given_on).put("last_day", last_day).finish()
-  @agent.post(@notice_path(id), notice)
+  @agent.post("{line.path()}/notice", notice)
 }
 
-fn Shop.move_notice(self, id: Str, last_day: Str) -> Reply {
-  @agent.put(@notice_path(id), ending_on(last_day))
+fn Shop.move_notice(self, line: Sold, last_day: Str) -> Reply {
+  @agent.put("{line.path()}/notice", ending_on(last_day))
 }
 
 fn Shop.bill(self, month: Str) -> Bill {
-  json.decode<Bill>(@customer.get("{@home}/bills?from={month}&months=1").json_at("bills.0"))
+  json.decode<Bill>(@customer.get("{@path()}/bills?from={month}&months=1").json_at("bills.0"))
 }
 
 // A notice's date, last day and fee.
@@ -1191,12 +1128,12 @@ fn notice_in(reply: Reply, path: Str = "notice") -> Text {
 
 test "a last day can be put off by a week inside the notice period, which renews the notice"
     with scenarios {
-  with_family((shop, ids) => {
-    expect notice_in(shop.give_notice_for(ids.home, "2026-12-15", "2027-01-14"))
+  with_family((shop, family) => {
+    expect notice_in(shop.give_notice_for(family.home, "2026-12-15", "2027-01-14"))
       == "2026-12-15 2027-01-14 36279"
     expect shop.bill("2027-01").total_cents == 41730
 
-    moved = shop.move_notice(ids.home, "2027-01-21")
+    moved = shop.move_notice(family.home, "2027-01-21")
     expect moved.status() == 200 and moved.body == shop.services().json_at("services.0")
     expect moved.json_at("notice")
       == `{"given_on":"2027-01-08","given_before":["2026-12-15"],"last_day":"2027-01-21","exit_fee_cents":35704}`
@@ -1211,56 +1148,56 @@ test "a last day can be put off by a week inside the notice period, which renews
 
 test "a last day can only be brought forward as far as notice given today could name"
     with scenarios {
-  with_family((shop, ids) => {
-    expect shop.give_notice_for(ids.home, "2026-12-15", "2027-06-30").status() == 200
-    expect refusal(shop.move_notice(ids.home, "2027-02-06")) == "409 too_soon"
+  with_family((shop, family) => {
+    expect shop.give_notice_for(family.home, "2026-12-15", "2027-06-30").status() == 200
+    expect refusal(shop.move_notice(family.home, "2027-02-06")) == "409 too_soon"
     expect notice_in(shop.services(), "services.0.notice") == "2026-12-15 2027-06-30 22571"
 
-    expect notice_in(shop.move_notice(ids.home, "2027-02-07")) == "2027-01-08 2027-02-07 34309"
+    expect notice_in(shop.move_notice(family.home, "2027-02-07")) == "2027-01-08 2027-02-07 34309"
     expect shop.bill("2027-02").total_cents == 39559 and shop.bill("2027-06").total_cents == 5000
   })
 }
 
 test "a moved notice's fee counts suspensions, and it can be moved again or withdrawn"
     with scenarios {
-  with_family((shop, ids) => {
+  with_family((shop, family) => {
     ten_days = `{"first_day":"2027-03-01","last_day":"2027-03-10"}`
-    expect shop.agent.post("{shop.home}/services/{ids.ann}/suspensions", ten_days).status() == 200
-    given = shop.agent.post(shop.notice_path(ids.ann), ending_on("2027-06-30"))
+    expect shop.agent.post("{family.ann.path()}/suspensions", ten_days).status() == 200
+    given = shop.agent.post("{family.ann.path()}/notice", ending_on("2027-06-30"))
     expect notice_in(given) == "2027-01-08 2027-06-30 6706"
     expect shop.bill("2027-06").total_cents == 14706
 
-    expect notice_in(shop.move_notice(ids.ann, "2027-09-30")) == "2027-01-08 2027-09-30 657"
+    expect notice_in(shop.move_notice(family.ann, "2027-09-30")) == "2027-01-08 2027-09-30 657"
     expect shop.bill("2027-06").total_cents == 8000
-    expect notice_in(shop.move_notice(ids.ann, "2027-10-10")) == "2027-01-08 2027-10-10 0"
-    expect shop.agent.delete(shop.notice_path(ids.ann)).json_at("notice") == "null"
+    expect notice_in(shop.move_notice(family.ann, "2027-10-10")) == "2027-01-08 2027-10-10 0"
+    expect shop.agent.delete("{family.ann.path()}/notice").json_at("notice") == "null"
   })
 }
 
 test "one service of a switch moves alone, and the others' discounts follow it" with scenarios {
-  with_family((shop, ids) => {
-    expect shop.give_notice([ids.home, ids.ann], "2027-06-30").status() == 200
+  with_family((shop, family) => {
+    expect shop.give_notice([family.home, family.ann], "2027-06-30").status() == 200
     expect shop.bill("2027-06").total_cents == 36620 and shop.bill("2027-07").total_cents == 2500
 
-    expect notice_in(shop.move_notice(ids.home, "2027-07-10")) == "2027-01-08 2027-07-10 21751"
+    expect notice_in(shop.move_notice(family.home, "2027-07-10")) == "2027-01-08 2027-07-10 21751"
     expect notice_in(shop.services(), "services.1.notice") == "2027-01-08 2027-06-30 6049"
     july = shop.bill("2027-07")
     expect shop.bill("2027-06").total_cents == 14049 and july.total_cents == 25541
-    expect july.lines.filter(line => line.service == ids.kid).sum(line => line.cents) == 2177
+    expect july.lines.filter(line => line.service == family.kid.id).sum(line => line.cents) == 2177
   })
 }
 
 test "a notice can be moved on its last day, but not once that has passed" with scenarios {
-  with_family((shop, ids) => {
-    expect shop.give_notice_for(ids.kid, "2026-12-20", "2027-01-08").status() == 200
-    expect refusal(shop.move_notice(ids.kid, "2027-01-07")) == "409 too_soon"
-    expect notice_in(shop.move_notice(ids.kid, "2027-01-08")) == "2027-01-08 2027-01-08 0"
-    expect notice_in(shop.move_notice(ids.kid, "2027-01-09")) == "2027-01-08 2027-01-09 0"
+  with_family((shop, family) => {
+    expect shop.give_notice_for(family.kid, "2026-12-20", "2027-01-08").status() == 200
+    expect refusal(shop.move_notice(family.kid, "2027-01-07")) == "409 too_soon"
+    expect notice_in(shop.move_notice(family.kid, "2027-01-08")) == "2027-01-08 2027-01-08 0"
+    expect notice_in(shop.move_notice(family.kid, "2027-01-09")) == "2027-01-08 2027-01-09 0"
 
-    expect shop.agent.delete(shop.notice_path(ids.kid)).status() == 200
-    expect shop.give_notice_for(ids.kid, "2026-12-20", "2027-01-07").status() == 200
+    expect shop.agent.delete("{family.kid.path()}/notice").status() == 200
+    expect shop.give_notice_for(family.kid, "2026-12-20", "2027-01-07").status() == 200
     for last_day in ["2027-01-06", "2027-02-28"] {
-      expect refusal(shop.move_notice(ids.kid, last_day)) == "409 already_ended"
+      expect refusal(shop.move_notice(family.kid, last_day)) == "409 already_ended"
     }
 
     expect notice_in(shop.services(), "services.2.notice") == "2026-12-20 2027-01-07 0"
@@ -1268,12 +1205,12 @@ test "a notice can be moved on its last day, but not once that has passed" with 
 }
 
 test "a move needs a notice, just a last day, and an agent from another household" with scenarios {
-  with_family((shop, ids) => {
-    (no_notice, path) = (shop.move_notice(ids.ann, "2027-06-30"), shop.notice_path(ids.home))
+  with_family((shop, family) => {
+    (no_notice, path) = (shop.move_notice(family.ann, "2027-06-30"), "{family.home.path()}/notice")
     expect no_notice.status() == 404
-    expect no_notice.body == shop.agent.delete(shop.notice_path(ids.ann)).body
+    expect no_notice.body == shop.agent.delete("{family.ann.path()}/notice").body
 
-    expect shop.give_notice_for(ids.home, "2026-12-15", "2027-01-14").status() == 200
+    expect shop.give_notice_for(family.home, "2026-12-15", "2027-01-14").status() == 200
     (before, good) = (shop.services().body, ending_on("2027-06-30"))
     dated = good.replace("}", `,"given_on":"2027-01-08"}`)
     for bad in [
@@ -1297,12 +1234,12 @@ test "a move needs a notice, just a last day, and an agent from another househol
 test "notice given in a window is still free when it's moved after the window has closed"
     with scenarios {
   is_recorded_first = each(true, false)
-  with_family((shop, ids) => {
-    increases = "{shop.home}/services/{ids.home}/price-increases"
+  with_family((shop, family) => {
+    increases = "{family.home.path()}/price-increases"
     rise = rise_from_march(400, "2026-12-01")
     if is_recorded_first { expect shop.agent.post(increases, rise).status() == 200 }
-    expect shop.give_notice_for(ids.home, "2026-12-15", "2027-01-14").status() == 200
-    expect shop.move_notice(ids.home, "2027-01-21").status() == 200
+    expect shop.give_notice_for(family.home, "2026-12-15", "2027-01-14").status() == 200
+    expect shop.move_notice(family.home, "2027-01-21").status() == 200
 
     kill()
     start([])
@@ -1313,39 +1250,22 @@ test "notice given in a window is still free when it's moved after the window ha
   })
 }
 
-const plain_fiber = Offer { ..switch_fiber, discounts: [] }
-
-const basic = Offer {
-  ..plain_fiber,
-  name: "Basic",
-  monthly_cents: 3000,
-  minimum_term_months: 0,
-  exit_fee_per_month_cents: 0,
-}
-
-// The scene is given the id of the household's only service, which began on 2026-04-01.
-fn with_home_on(offer: Offer, scene: fn(Shop, Text)) {
-  on_january_8(() => {
-    shop = open_shop()
-    scene(shop, shop.sell(offer, "2026-04-01").trim_prefix("{shop.home}/services/"))
-  })
-}
-
 // Home is due to end on January 28, just before its upgrade to Fiber.
-fn with_booked_upgrade(scene: fn(Shop, Text)) {
-  with_home_on(basic, (shop, id) => {
+fn with_booked_upgrade(scene: fn(Shop, Sold)) {
+  with_home_on(basic, (shop, home) => {
     upgrade = new_upgrade(shop.define(plain_fiber), "2027-02-01")
-    expect shop.agent.post("{shop.home}/services/{id}/upgrades", upgrade).status() == 200
-    expect shop.give_notice_for(id, "2026-12-20", "2027-01-28").int_at("notice.exit_fee_cents") == 0
-    scene(shop, id)
+    expect shop.agent.post("{home.path()}/upgrades", upgrade).status() == 200
+    expect shop.give_notice_for(home, "2026-12-20", "2027-01-28").int_at("notice.exit_fee_cents")
+      == 0
+    scene(shop, home)
   })
 }
 
 test "a later last day that would bring in a booked upgrade's exit fee is refused" with scenarios {
-  with_booked_upgrade((shop, id) => {
+  with_booked_upgrade((shop, home) => {
     before = shop.services().body
     for last_day in ["2027-02-04", "2027-02-01", "2029-01-30"] {
-      refused = shop.move_notice(id, last_day)
+      refused = shop.move_notice(home, last_day)
       expect notice_in(shop.services(), "services.0.notice") == "2026-12-20 2027-01-28 0"
       expect refusal(refused) == "409 raises_fee" and shop.services().body == before
       expect refused.contains("remove the booked upgrade first")
@@ -1357,47 +1277,43 @@ test "a later last day that would bring in a booked upgrade's exit fee is refuse
 
 test "an upgrade that starts after the last day can be removed, which lets that day be put off"
     with scenarios {
-  with_booked_upgrade((shop, id) => {
-    moved = shop.move_notice(id, "2027-01-31")
+  with_booked_upgrade((shop, home) => {
+    moved = shop.move_notice(home, "2027-01-31")
     expect notice_in(moved) == "2027-01-08 2027-01-31 0"
-    removed = shop.agent.delete("{shop.home}/services/{id}/upgrades/2027-02-01")
+    removed = shop.agent.delete("{home.path()}/upgrades/2027-02-01")
     expect removed.status() == 200 and removed.int_at("deals.size") == 1
     expect removed.json_at("notice") == moved.json_at("notice")
 
-    expect notice_in(shop.move_notice(id, "2027-02-04")) == "2027-01-08 2027-02-04 0"
+    expect notice_in(shop.move_notice(home, "2027-02-04")) == "2027-01-08 2027-02-04 0"
     expect shop.bill("2027-02").total_cents == 429
   })
 }
 
 test "a last day can be put off to the end of a booked upgrade's term, which then has to stay"
     with scenarios {
-  with_booked_upgrade((shop, id) => {
-    expect notice_in(shop.move_notice(id, "2029-01-31")) == "2027-01-08 2029-01-31 0"
-    expect refusal(shop.agent.delete("{shop.home}/services/{id}/upgrades/2027-02-01"))
-      == "409 under_notice"
+  with_booked_upgrade((shop, home) => {
+    expect notice_in(shop.move_notice(home, "2029-01-31")) == "2027-01-08 2029-01-31 0"
+    expect refusal(shop.agent.delete("{home.path()}/upgrades/2027-02-01")) == "409 under_notice"
   })
 }
 
 test "a notice that was given in a window, or is moved in one, can be put off into an upgrade"
     with scenarios {
   rise = rise_from_march(400, each("2026-12-01", "2027-01-08"))
-  with_booked_upgrade((shop, id) => {
-    expect shop.agent.post("{shop.home}/services/{id}/price-increases", rise).status() == 200
-    expect notice_in(shop.move_notice(id, "2027-02-04")) == "2027-01-08 2027-02-04 0"
+  with_booked_upgrade((shop, home) => {
+    expect shop.agent.post("{home.path()}/price-increases", rise).status() == 200
+    expect notice_in(shop.move_notice(home, "2027-02-04")) == "2027-01-08 2027-02-04 0"
   })
 }
 
 test "a moved notice still shows the date that made it free" with scenarios {
-  with_home_on(plain_fiber, (shop, id) => {
-    raised = shop.agent.post(
-      "{shop.home}/services/{id}/price-increases",
-      rise_from_march(400, "2026-11-20"),
-    )
+  with_home_on(plain_fiber, (shop, home) => {
+    raised = shop.agent.post("{home.path()}/price-increases", rise_from_march(400, "2026-11-20"))
     expect raised.text_at("price_increases.0.free_through") == "2026-12-20"
-    given = shop.give_notice_for(id, "2026-12-15", "2027-01-14")
+    given = shop.give_notice_for(home, "2026-12-15", "2027-01-14")
 
     for last_day in ["2027-02-07", "2027-02-14"] {
-      moved = shop.move_notice(id, last_day)
+      moved = shop.move_notice(home, last_day)
       expect moved.json_at("notice")
         == `{"given_on":"2027-01-08","given_before":["2026-12-15"],"last_day":"`
           + last_day
@@ -1406,20 +1322,20 @@ test "a moved notice still shows the date that made it free" with scenarios {
     }
 
     expect given.json_at("notice.given_before") == "[]"
-    expect shop.agent.delete(shop.notice_path(id)).status() == 200
-    again = shop.give_notice_for(id, "2026-12-15", "2027-02-14")
+    expect shop.agent.delete("{home.path()}/notice").status() == 200
+    again = shop.give_notice_for(home, "2026-12-15", "2027-02-14")
     expect again.json_at("notice.given_before") == "[]"
       and again.int_at("notice.exit_fee_cents") == 0
 
-    expect shop.agent.delete(shop.notice_path(id)).status() == 200
-    expect shop.give_notice([copy id]).json_at("services.0.notice.given_before") == "[]"
-    expect shop.move_notice(id, "2027-02-14").json_at("notice.given_before") == "[]"
+    expect shop.agent.delete("{home.path()}/notice").status() == 200
+    expect shop.give_notice([home]).json_at("services.0.notice.given_before") == "[]"
+    expect shop.move_notice(home, "2027-02-14").json_at("notice.given_before") == "[]"
   })
 }
 
 test "a misspelled price is refused, and isn't quoted as a free replacement" with scenarios {
-  with_home_on(plain_fiber, (shop, id) => {
-    (ann, switch) = (shop.customer, "{shop.home}/switch-quotes?services={id}")
+  with_home_on(plain_fiber, (shop, home) => {
+    (ann, switch) = (shop.customer, "{shop.path()}/switch-quotes?services={home.id}")
     for ending in ["", "&"] {
       expect ann.get("{switch}&new_monthly_cents=9000{ending}").json_at("staying_costs_least")
         == "true"
@@ -1428,10 +1344,9 @@ test "a misspelled price is refused, and isn't quoted as a free replacement" wit
     misspelled = ann.get("{switch}&new_monthly=9000")
     expect misspelled.status() == 400
     expect field_refusal(misspelled) == "400 unknown_name new_monthly"
-    expect field_refusal(ann.get("{shop.home}/services/{id}/quotes?from=2027-02"))
-      == "400 unknown_name from"
-    expect field_refusal(ann.get("{shop.home}/bills?month=3")) == "400 unknown_name month"
-    expect ann.get("{shop.home}/bills?from=2027-02&months=3").int_at("bills.size") == 3
+    expect field_refusal(ann.get("{home.path()}/quotes?from=2027-02")) == "400 unknown_name from"
+    expect field_refusal(ann.get("{shop.path()}/bills?month=3")) == "400 unknown_name month"
+    expect ann.get("{shop.path()}/bills?from=2027-02&months=3").int_at("bills.size") == 3
   })
 }
 
@@ -1459,9 +1374,9 @@ fn names_taken_by(route: Str) -> List<Text> {
 test "bills and quotes refuse any name that they don't take, whatever else is wrong"
     with scenarios {
   has_notice = each(false, true)
-  with_home_on(plain_fiber, (shop, id) => {
-    if has_notice { expect shop.give_notice([copy id]).status() == 200 }
-    (params, bo) = (projection_params(id), sign_up("bo"))
+  with_home_on(plain_fiber, (shop, home) => {
+    if has_notice { expect shop.give_notice([home]).status() == 200 }
+    (params, bo) = (projection_params(home.id), sign_up("bo"))
     names = params.flat_map(((name, _)) => {
       [copy name, name.upper_ascii(), copy name[..name.size - 1], "{name}[]", "{name} ", "?{name}"]
     })
@@ -1476,7 +1391,7 @@ test "bills and quotes refuse any name that they don't take, whatever else is wr
         .filter(((name, _)) => taken.has(name))
         .map(((name, value)) => "{name}={value}")
         .join("&")
-      real = route.replace("/households/:household", shop.home).replace(":id", id)
+      real = route.replace(":household", home.household).replace(":id", home.id)
       made_up = route.replace(":household", "nobody").replace(":id", "nothing")
       shown = shop.customer.get("{real}?{good}")
       expect shown.status() == if has_notice and route.ends_with("quotes") { 409 } else { 200 }
@@ -1497,7 +1412,7 @@ test "bills and quotes refuse any name that they don't take, whatever else is wr
 
 test "other routes ignore a query name that they don't take" with scenarios {
   with_home_on(plain_fiber, (shop, _) => {
-    for path in ["/me?", "/members?name=ann&", "/offers?", "{shop.home}/services?"] {
+    for path in ["/me?", "/members?name=ann&", "/offers?", "{shop.path()}/services?"] {
       expect shop.agent.get("{path}month=3").status() == 200
     }
   })
@@ -1505,20 +1420,20 @@ test "other routes ignore a query name that they don't take" with scenarios {
 
 // The months of 2027 whose bills have an exit fee.
 fn Shop.months_with_a_fee(self) -> List<Text> {
-  json.decode<List<Bill>>(@customer.get("{@home}/bills?months=12").json_at("bills"))
+  json.decode<List<Bill>>(@customer.get("{@path()}/bills?months=12").json_at("bills"))
     .filter(bill => bill.lines.any(line => line.kind is :exit_fee))
     .map(bill => "{bill.month}")
 }
 
 test "when two agents move a notice at once, the second move is judged against the first"
     with scenarios {
-  with_family((shop, ids) => {
-    expect shop.give_notice_for(ids.home, "2026-12-15", "2027-01-14").status() == 200
+  with_family((shop, family) => {
+    expect shop.give_notice_for(family.home, "2026-12-15", "2027-01-14").status() == 200
     agents = [shop.agent, hire("al", "agent")]
     bodies = [ending_on("2027-01-21"), ending_on("2027-03-31")]
     replies = simulate(
       only: [],
-      () => tasks.map_index(2, i => agents[i].put(shop.notice_path(ids.home), bodies[i])),
+      () => tasks.map_index(2, i => agents[i].put("{family.home.path()}/notice", bodies[i])),
     )
 
     // January 21 is too soon once the last day is in March, so March wins in either order.
@@ -1529,10 +1444,10 @@ test "when two agents move a notice at once, the second move is judged against t
 }
 
 test "a move that races the removal of an upgrade never brings a fee" with scenarios {
-  with_booked_upgrade((shop, id) => {
-    (other, upgrade) = (hire("al", "agent"), "{shop.home}/services/{id}/upgrades/2027-02-01")
+  with_booked_upgrade((shop, home) => {
+    (other, upgrade) = (hire("al", "agent"), "{home.path()}/upgrades/2027-02-01")
     replies = simulate(only: [], () => tasks.map_index(2, i => {
-      if i == 0 { shop.move_notice(id, "2027-02-04") } else { other.delete(upgrade) }
+      if i == 0 { shop.move_notice(home, "2027-02-04") } else { other.delete(upgrade) }
     }))
 
     is_moved = replies[0].status() == 200
@@ -1545,9 +1460,10 @@ test "a move that races the removal of an upgrade never brings a fee" with scena
 test "whatever fails, a move leaves the old notice or the new one, and one exit fee"
     with scenarios {
   set_time_limit(5m)
-  with_family((shop, ids) => {
-    expect shop.give_notice_for(ids.home, "2026-12-15", "2027-01-14").status() == 200
-    (agent, path) = (shop.agent.with_header("idempotency-key", "move"), shop.notice_path(ids.home))
+  with_family((shop, family) => {
+    expect shop.give_notice_for(family.home, "2026-12-15", "2027-01-14").status() == 200
+    (agent, path) =
+      (shop.agent.with_header("idempotency-key", "move"), "{family.home.path()}/notice")
     reply = simulate(() => agent.put(path, ending_on("2027-02-07")))
 
     (saved, moved) =
@@ -1568,9 +1484,9 @@ test "whatever fails, an acknowledged record is kept and a retry doesn't save it
     shop = open_shop()
     line = shop.sell(samples.phone())
     requests = [
-      ("{line}/suspensions", copy fortnight),
-      ("{line}/price-increases", copy increase),
-      ("{shop.home}/services", new_service("Second", shop.define(samples.phone()))),
+      ("{line.path()}/suspensions", copy fortnight),
+      ("{line.path()}/price-increases", copy increase),
+      ("{shop.path()}/services", new_service("Second", shop.define(samples.phone()))),
     ]
 
     replies = simulate(() => send_at_once(shop.agent, requests))
@@ -1601,27 +1517,25 @@ fn set_up_customer(name: Str) -> Customer {
   changed = change_password(opened.customer, "{name} password", "{name} password")
   shop = Shop { ..opened, customer: as_user(name).with_login(changed) }
   (agent, offer_id) = (shop.agent, shop.define(samples.phone()))
-  id = agent.post("{shop.home}/services", new_service("{name}'s line", offer_id)).text_at("id")
-  line = "{shop.home}/services/{id}"
+  line = shop.sell(samples.phone(), label: "{name}'s line")
   for is_mistake in [true, false] {
-    expect agent.post("{line}/upgrades", new_upgrade(offer_id, "2027-04-01")).status() == 200
-    expect agent.post("{line}/suspensions", fortnight).status() == 200
+    expect agent.post("{line.path()}/upgrades", new_upgrade(offer_id, "2027-04-01")).status() == 200
+    expect agent.post("{line.path()}/suspensions", fortnight).status() == 200
     if is_mistake {
-      expect agent.delete("{line}/upgrades/2027-04-01").status() == 200
-      expect agent.delete("{line}/suspensions/2027-07-01").status() == 200
+      expect agent.delete("{line.path()}/upgrades/2027-04-01").status() == 200
+      expect agent.delete("{line.path()}/suspensions/2027-07-01").status() == 200
     }
   }
 
-  expect agent.post("{line}/price-increases", increase).status() == 200
+  expect agent.post("{line.path()}/price-increases", increase).status() == 200
   fiber = shop.sell(samples.broadband())
-  expect shop.give_notice([id, fiber.trim_prefix("{shop.home}/services/")], "2027-06-30").status()
-    == 200
-  for each in [line, fiber] { expect agent.delete("{each}/notice").status() == 200 }
-  expect agent.post("{fiber}/notice", `{"given_on":"2027-02-27"}`).status() == 200
-  expect agent.put("{fiber}/notice", ending_on("2027-07-31")).status() == 200
-  expect shop.customer.get("{shop.home}/bills?from=2027-02&months=2").status() == 200
-  expect shop.customer.get("{line}/quotes?months=2").status() == 200
-  expect shop.switch_quotes([id], "&new_monthly_cents=500", months: 2).status() == 200
+  expect shop.give_notice([line, fiber], "2027-06-30").status() == 200
+  for each in [line, fiber] { expect agent.delete("{each.path()}/notice").status() == 200 }
+  expect agent.post("{fiber.path()}/notice", `{"given_on":"2027-02-27"}`).status() == 200
+  expect agent.put("{fiber.path()}/notice", ending_on("2027-07-31")).status() == 200
+  expect shop.customer.get("{shop.path()}/bills?from=2027-02&months=2").status() == 200
+  expect shop.customer.get("{line.path()}/quotes?months=2").status() == 200
+  expect shop.switch_quotes([line], "&new_monthly_cents=500", months: 2).status() == 200
 
   spare = log_in(name)
   Customer {
@@ -1643,31 +1557,29 @@ test "no sequence of requests breaks a rule or panics" (seed: request_search.See
   request_search.run(with_server, seed, set_up_customer)
 }
 
-// The ids of a household and of one of its services.
-data Ids { household: Text, service: Text }
-
 // Sells a service that has a record of each kind dated 2027-03-01.
-fn Shop.sell_with_history(self, offer: Offer, has_notice: Bool) -> Ids {
+fn Shop.sell_with_history(self, offer: Offer, has_notice: Bool) -> Sold {
   line = @sell(offer)
-  expect @agent.post("{line}/upgrades", new_upgrade(@define(offer), "2027-03-01")).status() == 200
-  expect @agent.post("{line}/suspensions", fortnight.replace("-07-", "-03-")).status() == 200
-  expect @agent.post("{line}/price-increases", increase).status() == 200
-  if has_notice { expect @agent.post("{line}/notice", `{}`).status() == 200 }
-  Ids {
-    household: @home.trim_prefix("/households/"),
-    service: line.trim_prefix("{@home}/services/"),
+  expect @agent.post("{line.path()}/upgrades", new_upgrade(@define(offer), "2027-03-01")).status()
+    == 200
+  expect @agent.post("{line.path()}/suspensions", fortnight.replace("-07-", "-03-")).status() == 200
+  expect @agent.post("{line.path()}/price-increases", increase).status() == 200
+  if has_notice {
+    expect @agent.post("{line.path()}/notice", `{}`).status() == 200
   }
+
+  line
 }
 
 // Each way to fill in a route with the ids that are asked about, or with the asker's own.
-fn paths_for(route: Str, asked: Ids, own: Ids) -> List<Text> {
+fn paths_for(route: Str, asked: Sold, own: Sold) -> List<Text> {
   var paths: List<Text> = [""]
   for segment in route.trim_prefix("/").split('/') {
     values: List<Text> = match segment {
       ":household" => [asked.household, own.household]
       ":on" => ["2027-03-01"]
-      "switch-quotes" => [asked.service, own.service].map(id => "{segment}?services={id}&months=2")
-      _ if segment.starts_with(":") => [asked.service, asked.household, own.service]
+      "switch-quotes" => [asked.id, own.id].map(id => "{segment}?services={id}&months=2")
+      _ if segment.starts_with(":") => [asked.id, asked.household, own.id]
       else => [segment]
     }
 
@@ -1691,21 +1603,21 @@ fn replies_to(clients: [TestClient], method: Str, paths: [Text], bodies: [Text])
   replies
 }
 
-fn sample_bodies(offer_id: Str, service_id: Str) -> List<Text> {
+fn sample_bodies(offer_id: Str, line: Sold) -> List<Text> {
   [
     new_service("New", offer_id),
     new_upgrade(offer_id, "2027-04-01"),
     fortnight,
     increase,
-    switch_notice([copy service_id]),
+    switch_notice([line]),
     ending_on("2027-07-31"),
     `{"role":"agent"}`,
     `{}`,
   ]
 }
 
-fn bodies_for(method: Str, offer_id: Str, asked: Ids) -> List<Text> {
-  if method is "GET" | "DELETE" { [""] } else { sample_bodies(offer_id, asked.service) }
+fn bodies_for(method: Str, offer_id: Str, asked: Sold) -> List<Text> {
+  if method is "GET" | "DELETE" { [""] } else { sample_bodies(offer_id, asked) }
 }
 
 // This finds each route by itself. server/two_worlds would too, but with three ids in a path it
@@ -1719,7 +1631,7 @@ test "an outsider can't tell a real household or service from a made-up or delet
     (ann, bo) = (open_shop("ann"), open_shop("bo"))
     own = bo.sell_with_history(samples.broadband(), has_notice)
     outsiders = [bo.customer, ann.product, anonymous()]
-    made_up = Ids { household: "nobody", service: "nothing" }
+    made_up = Sold { household: "nobody", id: "nothing" }
     offer_id = ann.define(samples.phone())
 
     for (method, route) in served_routes() {
@@ -1738,8 +1650,8 @@ test "an outsider can't tell a real household or service from a made-up or delet
       }
 
       while ann.services().int_at("services.size") > 0 {
-        id = ann.services().text_at("services.0.id")
-        expect ann.agent.delete("{ann.home}/services/{id}").status() == 204
+        first = Sold { ..real, id: ann.services().text_at("services.0.id") }
+        expect ann.agent.delete(first.path()).status() == 204
       }
 
       expect replies_to(outsiders, method, real_paths, bodies) == seen
@@ -1754,8 +1666,8 @@ test "every well-formed write to an agent's or an admin's own household gets 403
   with_server(() => {
     shop = open_shop_for(role)
     own = shop.sell_with_history(samples.phone(), has_notice)
-    samples_to_send =
-      sample_bodies(shop.define(samples.phone()), own.service) + sample_bodies("unknown", "unknown")
+    samples_to_send = sample_bodies(shop.define(samples.phone()), own)
+      + sample_bodies("unknown", Sold { ..own, id: "unknown" })
     before = shop.services().body
 
     for (method, route) in served_routes() {
