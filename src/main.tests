@@ -6,16 +6,18 @@ import server/request_search
 import server/scenarios {
   Reply, TestClient, anonymous, as_user, day, kill, move_clock, served_routes, start, wait,
 }
-import ./bill { Bill }
 import ./offer { Condition, Discount, Offer }
 import ./quote
 import ./quote_view { ComparisonView }
 import ./samples
 import ./scenes/clients {
-  change_password, field_refusal, give_role, hire, log_in, refusal, send_login, sign_up,
+  change_password, field_refusal, give_role, hire, log_in, refusal, send_at_once, send_login,
+  sign_up,
 }
 import ./scenes/shop {
-  Shop, Sold, basic, new_service, open_shop, open_shop_for, plain_fiber, with_family, with_home_on,
+  Rise, Shop, Sold, april_rise, basic, new_suspension, new_upgrade, notice_for, notice_in,
+  rise_from_march, switch_notice, new_service, open_shop, open_shop_for, plain_fiber, with_family,
+  with_home_on,
 }
 import ./service_view { ServiceView }
 
@@ -456,32 +458,21 @@ test "a household is shown to its customer and to agents, and only agents change
   })
 }
 
-fn new_upgrade(offer_id: Str, starts_on: Str) -> Text {
-  json.object().put("offer", offer_id).put("starts_on", starts_on).finish()
-}
-
-const fortnight = `{"first_day":"2027-07-01","last_day":"2027-07-14"}`
-
 test "agents record upgrades and suspensions, and remove mistaken ones" with scenarios {
   with_server(() => {
     shop = open_shop()
-    (agent, line) = (shop.agent, shop.sell(samples.phone()))
-    expect agent.post("{line.path()}/suspensions", fortnight).text_at("committed_through")
+    line = shop.sell(samples.phone())
+    expect shop.suspend(line, "2027-07-01", "2027-07-14").text_at("committed_through")
       == "2028-01-14"
-    upgraded =
-      agent.post("{line.path()}/upgrades", new_upgrade(shop.define(samples.phone()), "2027-04-01"))
+    upgraded = shop.upgrade(line, shop.define(samples.phone()), "2027-04-01")
     expect upgraded.text_at("committed_through") == "2028-04-14"
 
-    expect agent.delete("{line.path()}/suspensions/2027-07-01").text_at("committed_through")
-      == "2028-03-31"
-    expect agent.delete("{line.path()}/upgrades/2027-04-01").text_at("committed_through")
-      == "2027-12-31"
-    expect agent.delete("{line.path()}/upgrades/2027-04-01").status() == 404
+    expect shop.remove(line, "suspensions/2027-07-01").text_at("committed_through") == "2028-03-31"
+    expect shop.remove(line, "upgrades/2027-04-01").text_at("committed_through") == "2027-12-31"
+    expect shop.remove(line, "upgrades/2027-04-01").status() == 404
 
     for last_day in ["2027-06-30", "2027-07-32", "9999-12-31"] {
-      expect agent.post("{line.path()}/suspensions", fortnight.replace("2027-07-14", last_day))
-          .status()
-        == 400
+      expect shop.suspend(line, "2027-07-01", last_day).status() == 400
     }
   })
 }
@@ -493,9 +484,9 @@ test "a customer who's due to move to a plan with no term is shown as committed 
     shop = open_shop()
     line = shop.sell(samples.phone())
     rolling = shop.define(Offer { ..samples.phone(), minimum_term_months: 0 })
-    expect shop.agent.post("{line.path()}/upgrades", new_upgrade(rolling, moves_on)).status() == 200
+    expect shop.upgrade(line, rolling, moves_on).status() == 200
 
-    found = shop.customer.get("{line.path()}/quotes")
+    found = shop.quotes(line)
     expect found.text_at("first_without_exit_fee.last_day") == committed_through
     expect shop.services().json_at("services.0.committed_through") == json.quote(committed_through)
   })
@@ -507,7 +498,13 @@ test "when two agents record the same suspension at once, it counts once" with s
     (agents, line) = ([shop.agent, hire("al", "agent")], shop.sell(samples.phone()))
     replies = simulate(
       only: [],
-      () => tasks.map_index(2, i => agents[i].post("{line.path()}/suspensions", fortnight)),
+      () => tasks.map_index(
+        2,
+        i => agents[i].post(
+          "{line.path()}/suspensions",
+          new_suspension("2027-07-01", "2027-07-14"),
+        ),
+      ),
     )
     expect replies.count(reply => reply.status() == 200) == 1
     expect replies.any(
@@ -517,19 +514,18 @@ test "when two agents record the same suspension at once, it counts once" with s
   })
 }
 
-const increase = `{"monthly_cents":300,"effective_on":"2027-04-01"}`
-
 test "a price increase opens a window for 30 days, unless the agent says otherwise" with scenarios {
   with_server(() => {
     shop = open_shop()
-    path = "{shop.sell(samples.phone()).path()}/price-increases"
-    expect shop.agent.post(path, increase).text_at("free_to_cancel_through") == "2027-03-31"
-    expect shop.agent.delete("{path}/2027-03-01").json_at("free_to_cancel_through") == "null"
+    line = shop.sell(samples.phone())
+    expect shop.raise_price(line, april_rise).text_at("free_to_cancel_through") == "2027-03-31"
+    expect shop.remove(line, "price-increases/2027-03-01").json_at("free_to_cancel_through")
+      == "null"
 
-    short = increase.replace("}", `,"announced_on":"2027-02-20","free_through":"2027-03-01"}`)
-    expect shop.agent.post(path, short.replace("2027-03-01", "2027-02-19")).status() == 400
-    expect shop.agent.post(path, short.replace("2027-04-01", "2027-02-19")).status() == 400
-    expect shop.agent.post(path, short).text_at("free_to_cancel_through") == "2027-03-01"
+    short = Rise { ..april_rise, announced_on: "2027-02-20", free_through: "2027-03-01" }
+    expect shop.raise_price(line, Rise { ..short, free_through: "2027-02-19" }).status() == 400
+    expect shop.raise_price(line, Rise { ..short, effective_on: "2027-02-19" }).status() == 400
+    expect shop.raise_price(line, short).text_at("free_to_cancel_through") == "2027-03-01"
     wait(day)
     expect shop.services().json_at("services.0.free_to_cancel_through") == "null"
   })
@@ -539,15 +535,14 @@ test "a customer who upgrades on hearing of a price increase doesn't pay it on t
     with scenarios {
   with_server(() => {
     shop = open_shop()
-    (agent, line) = (shop.agent, shop.sell(samples.phone()))
+    line = shop.sell(samples.phone())
     plus = shop.define(Offer { ..samples.phone(), monthly_cents: 3000 })
-    expect agent.post("{line.path()}/price-increases", increase).status() == 200
+    expect shop.raise_price(line, april_rise).status() == 200
 
-    same_day = agent.post("{line.path()}/upgrades", new_upgrade(plus, "2027-03-01"))
+    same_day = shop.upgrade(line, plus, "2027-03-01")
     expect same_day.status() == 409 and same_day.text_at("error") == "day_of_increase"
-    expect agent.post("{line.path()}/upgrades", new_upgrade(plus, "2027-03-02")).status() == 200
-    expect shop.customer.get("{shop.path()}/bills?from=2027-04").int_at("bills.0.total_cents")
-      == 3000
+    expect shop.upgrade(line, plus, "2027-03-02").status() == 200
+    expect shop.bill("2027-04").total_cents == 3000
   })
 }
 
@@ -559,35 +554,22 @@ const plus_offer = Offer {
   exit_fee_per_month_cents: 2500,
 }
 
-fn rise_from_march(cents: Int, announced_on: Str) -> Text {
-  json.object()
-    .put("monthly_cents", cents)
-    .put("announced_on", announced_on)
-    .put("effective_on", "2027-03-01")
-    .finish()
-}
-
-fn Shop.march_bill(self) -> Int {
-  @customer.get("{@path()}/bills?from=2027-03&months=1").int_at("bills.0.total_cents")
-}
-
 test "a backdated upgrade doesn't take over the old deal's price increase" with scenarios {
   on_january_8(() => {
     shop = open_shop()
-    (agent, line) = (shop.agent, shop.sell(samples.phone(), "2026-06-01"))
+    line = shop.sell(samples.phone(), "2026-06-01")
     plus = shop.define(plus_offer)
-    expect agent.post("{line.path()}/price-increases", rise_from_march(300, "2027-01-05")).status()
-      == 200
+    expect shop.raise_price(line, rise_from_march(300, "2027-01-05")).status() == 200
 
     for starts_on in ["2027-01-01", "2027-01-05"] {
-      refused = agent.post("{line.path()}/upgrades", new_upgrade(plus, starts_on))
-      expect shop.march_bill() == 2300
+      refused = shop.upgrade(line, plus, starts_on)
+      expect shop.bill("2027-03").total_cents == 2300
       expect refusal(refused) == "409 day_of_increase"
       expect refused.contains("after that day") and refused.contains("remove the increase first")
     }
 
-    expect agent.post("{line.path()}/upgrades", new_upgrade(plus, "2027-01-06")).status() == 200
-    expect shop.march_bill() == 3000
+    expect shop.upgrade(line, plus, "2027-01-06").status() == 200
+    expect shop.bill("2027-03").total_cents == 3000
   })
 }
 
@@ -595,52 +577,50 @@ test "an increase is moved to a backdated upgrade by removing it and recording i
     with scenarios {
   on_january_8(() => {
     shop = open_shop()
-    (agent, line) = (shop.agent, shop.sell(samples.phone(), "2026-06-01"))
+    line = shop.sell(samples.phone(), "2026-06-01")
     (plus, rise) = (shop.define(plus_offer), rise_from_march(300, "2027-01-05"))
-    expect agent.post("{line.path()}/price-increases", rise).status() == 200
-    expect agent.delete("{line.path()}/price-increases/2027-01-05").status() == 200
+    expect shop.raise_price(line, rise).status() == 200
+    expect shop.remove(line, "price-increases/2027-01-05").status() == 200
 
-    expect agent.post("{line.path()}/upgrades", new_upgrade(plus, "2027-01-01")).status() == 200
-    expect shop.march_bill() == 3000
-    expect agent.post("{line.path()}/price-increases", rise).status() == 200
-    expect shop.march_bill() == 3300
+    expect shop.upgrade(line, plus, "2027-01-01").status() == 200
+    expect shop.bill("2027-03").total_cents == 3000
+    expect shop.raise_price(line, rise).status() == 200
+    expect shop.bill("2027-03").total_cents == 3300
   })
 }
 
 test "removing an upgrade doesn't hand its price increase to the old deal" with scenarios {
   on_january_8(() => {
     shop = open_shop()
-    (agent, line) = (shop.agent, shop.sell(samples.phone(), "2026-06-01"))
+    line = shop.sell(samples.phone(), "2026-06-01")
     plus = shop.define(plus_offer)
-    expect agent.post("{line.path()}/upgrades", new_upgrade(plus, "2027-01-01")).status() == 200
-    expect agent.post("{line.path()}/price-increases", rise_from_march(500, "2027-01-05")).status()
-      == 200
+    expect shop.upgrade(line, plus, "2027-01-01").status() == 200
+    expect shop.raise_price(line, rise_from_march(500, "2027-01-05")).status() == 200
 
-    refused = agent.delete("{line.path()}/upgrades/2027-01-01")
-    expect shop.march_bill() == 3500
+    refused = shop.remove(line, "upgrades/2027-01-01")
+    expect shop.bill("2027-03").total_cents == 3500
     expect refusal(refused) == "409 has_increase" and refused.contains("remove the increase first")
 
-    expect agent.delete("{line.path()}/price-increases/2027-01-05").status() == 200
-    expect agent.delete("{line.path()}/upgrades/2027-01-01").status() == 200
-    expect shop.march_bill() == 2000
+    expect shop.remove(line, "price-increases/2027-01-05").status() == 200
+    expect shop.remove(line, "upgrades/2027-01-01").status() == 200
+    expect shop.bill("2027-03").total_cents == 2000
   })
 }
 
 test "the upgrades before and after the one that has an increase can be removed" with scenarios {
   on_january_8(() => {
     shop = open_shop()
-    (agent, line) = (shop.agent, shop.sell(samples.phone(), "2026-06-01"))
+    line = shop.sell(samples.phone(), "2026-06-01")
     (talk, plus) = (shop.define(samples.phone()), shop.define(plus_offer))
-    expect agent.post("{line.path()}/upgrades", new_upgrade(talk, "2026-09-01")).status() == 200
-    expect agent.post("{line.path()}/upgrades", new_upgrade(plus, "2026-12-01")).status() == 200
-    expect agent.post("{line.path()}/price-increases", rise_from_march(500, "2026-12-01")).status()
-      == 200
-    expect agent.post("{line.path()}/upgrades", new_upgrade(talk, "2027-02-01")).status() == 200
+    expect shop.upgrade(line, talk, "2026-09-01").status() == 200
+    expect shop.upgrade(line, plus, "2026-12-01").status() == 200
+    expect shop.raise_price(line, rise_from_march(500, "2026-12-01")).status() == 200
+    expect shop.upgrade(line, talk, "2027-02-01").status() == 200
 
-    expect agent.delete("{line.path()}/upgrades/2027-02-01").status() == 200
-    expect agent.delete("{line.path()}/upgrades/2026-09-01").status() == 200
-    refused = agent.delete("{line.path()}/upgrades/2026-12-01")
-    expect shop.march_bill() == 3500
+    expect shop.remove(line, "upgrades/2027-02-01").status() == 200
+    expect shop.remove(line, "upgrades/2026-09-01").status() == 200
+    refused = shop.remove(line, "upgrades/2026-12-01")
+    expect shop.bill("2027-03").total_cents == 3500
     expect refusal(refused) == "409 has_increase"
   })
 }
@@ -653,8 +633,12 @@ test "a write to a household by anyone but an agent gets 403, whatever else is w
     mistakes: List<(Text, Text, Int)> = [
       ("{shop.path()}/services", new_service("Mine", "unknown"), 409),
       ("{line.path()}/upgrades", new_upgrade("unknown", "2027-04-01"), 409),
-      ("{line.path()}/suspensions", fortnight.replace("2027-07-14", "2027-06-30"), 400),
-      ("{line.path()}/price-increases", increase.replace("2027-04-01", "2027-02-01"), 400),
+      ("{line.path()}/suspensions", new_suspension("2027-07-01", "2027-06-30"), 400),
+      (
+        "{line.path()}/price-increases",
+        json.encode(Rise { ..april_rise, effective_on: "2027-02-01" }),
+        400,
+      ),
       ("{line.path()}/notice", `{"last_day":"soon"}`, 400),
       ("{shop.path()}/notice", switch_notice([]), 400),
     ]
@@ -682,7 +666,7 @@ test "agents and admins can't get out of their own exit fee, and a colleague sti
     expect refusal(owner.delete(line.path())) == "403 not_allowed"
 
     expect owner.get("{shop.path()}/bills").status() == 200
-    expect shop.agent.post("{line.path()}/notice", `{}`).int_at("notice.exit_fee_cents") == 14597
+    expect shop.give_notice(line).int_at("notice.exit_fee_cents") == 14597
     expect log_in("boss").delete("{line.path()}/notice").status() == 200
   })
 }
@@ -690,13 +674,12 @@ test "agents and admins can't get out of their own exit fee, and a colleague sti
 test "notice given in a window is free, even if the increase is recorded afterward" with scenarios {
   with_server(() => {
     shop = open_shop()
-    (agent, line) = (shop.agent, shop.sell(samples.phone()))
-    expect agent.post("{line.path()}/notice", `{}`).json_at("notice")
+    line = shop.sell(samples.phone())
+    expect shop.give_notice(line).json_at("notice")
       == `{"given_on":"2027-03-01","given_before":[],"last_day":"2027-03-31","exit_fee_cents":13561}`
-    expect agent.post("{line.path()}/price-increases", increase).int_at("notice.exit_fee_cents")
-      == 0
-    expect agent.delete("{line.path()}/price-increases/2027-03-01").text_at("error") == "relied_on"
-    expect agent.delete("{line.path()}/notice").json_at("notice") == "null"
+    expect shop.raise_price(line, april_rise).int_at("notice.exit_fee_cents") == 0
+    expect shop.remove(line, "price-increases/2027-03-01").text_at("error") == "relied_on"
+    expect shop.remove(line, "notice").json_at("notice") == "null"
   })
 }
 
@@ -719,26 +702,19 @@ test "a customer sees the coming bills, from this month or from one that they ch
   })
 }
 
-fn Shop.two_years_of_bills(self) -> Int {
-  bills = @customer.get("{@path()}/bills?months=24")
-  var total = 0
-  for at in 0..24 { total += bills.int_at("bills.{at}.total_cents") }
-  total
-}
-
 test "a customer who takes a quote is billed just what it said" with scenarios {
   with_server(() => {
     shop = open_shop()
     (line, _) = (shop.sell(samples.phone()), shop.sell(samples.broadband()))
-    found = shop.customer.get("{line.path()}/quotes")
+    found = shop.quotes(line)
     expect found.text_at("costs_through") == "2029-02-28"
     expect found.text_at("quotes.17.last_day") == "2027-04-17"
     expect shop.customer.get("{shop.path()}/services/unknown/quotes").status() == 404
 
     others = shop.two_years_of_bills() - found.int_at("staying_cents")
-    expect shop.agent.post("{line.path()}/notice", `{"last_day":"2027-04-17"}`).status() == 200
+    expect shop.give_notice(line, "2027-04-17").status() == 200
     expect shop.two_years_of_bills() == others + found.int_at("quotes.17.total_cents")
-    expect shop.customer.get("{line.path()}/quotes").text_at("error") == "under_notice"
+    expect shop.quotes(line).text_at("error") == "under_notice"
   })
 }
 
@@ -749,24 +725,24 @@ test "a window's last day is free in the quotes and on the bill, and the next da
   with_server(() => {
     shop = open_shop()
     line = shop.sell(samples.phone())
-    short = increase.replace("}", `,"free_through":"2027-03-11"}`)
-    expect shop.agent.post("{line.path()}/price-increases", short).status() == 200
+    short = Rise { ..april_rise, free_through: "2027-03-11" }
+    expect shop.raise_price(line, short).status() == 200
     wait(day * days_waited)
 
-    found = shop.customer.get("{line.path()}/quotes?months=2")
+    found = shop.quotes(line, months: 2)
     expect found.text_at("costs_from") == "2027-03-01"
       and found.text_at("costs_through") == "2027-04-30"
     expect found.text_at("quotes.0.last_day") == last_day
     expect found.int_at("quotes.0.exit_fee_cents") == fee
 
-    expect shop.agent.post("{line.path()}/notice", `{}`).int_at("notice.exit_fee_cents") == fee
+    expect shop.give_notice(line).int_at("notice.exit_fee_cents") == fee
     expect shop.two_years_of_bills() == found.int_at("quotes.0.charges_cents") + fee
   })
 }
 
 // The cost of staying, the cheapest leaving date and its cost, and whether staying costs least.
 fn Shop.advice(self, line: Sold, months: Int = 24) -> Text {
-  found = @customer.get("{line.path()}/quotes?months={months}")
+  found = @quotes(line, months)
   ["staying_cents", "cheapest.last_day", "cheapest.total_cents", "staying_costs_least"]
     .map(path => found.json_at(path))
     .join(" ")
@@ -804,14 +780,9 @@ test "the quotes are for the service in the path" with scenarios {
   with_server(() => {
     shop = open_shop()
     (line, fiber) = (shop.sell(samples.phone()), shop.sell(samples.broadband()))
-    expect shop.customer.get("{line.path()}/quotes?months=1").text_at("label") == "Talk"
-    expect shop.customer.get("{fiber.path()}/quotes?months=1").text_at("label") == "Fiber"
+    expect shop.quotes(line, months: 1).text_at("label") == "Talk"
+    expect shop.quotes(fiber, months: 1).text_at("label") == "Fiber"
   })
-}
-
-fn Shop.switch_quotes(self, leaving: [Sold], query: Str = "", months: Int = 24) -> Reply {
-  ids = leaving.map(line => line.id).join(",")
-  @customer.get("{@path()}/switch-quotes?services={ids}&months={months}{query}")
 }
 
 // The path of one day's quote in a reply.
@@ -840,7 +811,7 @@ fn losses(found: Reply, path: Str) -> List<Text> {
 test "a switch of one service with no replacement has the figures of its own quotes"
     with scenarios {
   with_family((shop, family) => {
-    own = shop.customer.get("{family.home.path()}/quotes?months=24")
+    own = shop.quotes(family.home, months: 24)
     found = shop.switch_quotes([family.home])
     expect json.decode<ComparisonView>(
       found.body.replace(`"costs_from"`, `"label":"Home","costs_from"`)
@@ -908,7 +879,7 @@ test "a whole household's switch loses no discount, and weighs the replacement a
 test "a free window on one service frees no other, and sets the switch's deadline" with scenarios {
   with_family((shop, family) => {
     rise = rise_from_march(400, "2027-01-05")
-    raised = shop.agent.post("{family.home.path()}/price-increases", rise)
+    raised = shop.raise_price(family.home, rise)
     expect raised.text_at("free_to_cancel_through") == "2027-02-04"
 
     found = shop.switch_quotes([family.ann, family.home])
@@ -924,8 +895,7 @@ test "a free window on one service frees no other, and sets the switch's deadlin
 
 test "one service's suspension puts off the first free day of a switch" with scenarios {
   with_family((shop, family) => {
-    ten_days = `{"first_day":"2027-03-01","last_day":"2027-03-10"}`
-    expect shop.agent.post("{family.ann.path()}/suspensions", ten_days).status() == 200
+    expect shop.suspend(family.ann, "2027-03-01", "2027-03-10").status() == 200
 
     (found, free) = (shop.switch_quotes([family.ann, family.kid]), "first_without_exit_fee")
     expect found.int_at("staying_cents") == 71516
@@ -957,20 +927,11 @@ test "switch quotes are refused with 400, then 404, then under_notice, then too_
     expect refusal(shop.switch_quotes([family.ann, family.home], months: 1)) == "409 too_few_months"
     expect shop.switch_quotes([family.ann, family.kid], months: 1).int_at("quotes.size") == 10
 
-    expect shop.agent.post("{family.kid.path()}/notice", `{}`).status() == 200
+    expect shop.give_notice(family.kid).status() == 200
     expect refusal(shop.switch_quotes([family.ann, family.kid])) == "409 under_notice"
     expect refusal(shop.switch_quotes([family.home, family.kid], months: 1)) == "409 under_notice"
     expect shop.switch_quotes([family.kid, foreign]).status() == 404
   })
-}
-
-fn switch_notice(leaving: [Sold], last_day: Str? = none, given_on: Str? = none) -> Text {
-  ids = leaving.map(line => line.id)
-  json.object().put("services", ids).put("last_day", last_day).put("given_on", given_on).finish()
-}
-
-fn Shop.give_notice(self, leaving: [Sold], last_day: Str? = none, given_on: Str? = none) -> Reply {
-  @agent.post("{@path()}/notice", switch_notice(leaving, last_day, given_on))
 }
 
 // The labels of the services that are under notice.
@@ -986,7 +947,7 @@ test "a customer who takes a switch quote is billed just what it said" with scen
     expect shop.two_years_of_bills() == 186000 and found.int_at("staying_cents") == 150000
     expect found.int_at("{path_of_quote(found, "2027-06-30")}.total_cents") == 79620
 
-    given = shop.give_notice([family.home, family.ann], "2027-06-30")
+    given = shop.give_switch_notice([family.home, family.ann], "2027-06-30")
     expect given.status() == 200 and given.int_at("services.size") == 2
     expect given.int_at("services.0.notice.exit_fee_cents") == 22571
     expect given.int_at("services.1.notice.exit_fee_cents") == 6049
@@ -995,7 +956,7 @@ test "a customer who takes a switch quote is billed just what it said" with scen
     kill()
     start([])
     expect shop.two_years_of_bills() == 115620
-    expect shop.agent.delete("{family.ann.path()}/notice").status() == 200
+    expect shop.remove(family.ann, "notice").status() == 200
     expect shop.under_notice() == ["Home"]
   })
 }
@@ -1003,17 +964,18 @@ test "a customer who takes a switch quote is billed just what it said" with scen
 test "if one service refuses a switch's notice, none gets it, and the reply says which"
     with scenarios {
   with_family((shop, family) => {
-    early = shop.give_notice([family.ann, family.home], "2027-01-31")
+    early = shop.give_switch_notice([family.ann, family.home], "2027-01-31")
     expect refusal(early) == "409 too_soon" and early.text_at("message").starts_with("Home: ")
     expect shop.under_notice().is_empty()
 
-    expect shop.give_notice([family.kid]).text_at("services.0.notice.last_day") == "2027-01-22"
+    expect shop.give_switch_notice([family.kid]).text_at("services.0.notice.last_day")
+      == "2027-01-22"
     expect refusal(shop.switch_quotes([family.ann, family.kid])) == "409 under_notice"
-    expect refusal(shop.give_notice([family.ann, family.kid])) == "409 under_notice"
+    expect refusal(shop.give_switch_notice([family.ann, family.kid])) == "409 under_notice"
     expect shop.under_notice() == ["Kid"]
 
     // The reply is in the order asked, which isn't the household's.
-    (given, listed) = (shop.give_notice([family.ann, family.home]), shop.services())
+    (given, listed) = (shop.give_switch_notice([family.ann, family.home]), shop.services())
     expect given.json_at("services.0") == listed.json_at("services.1")
     expect given.json_at("services.1") == listed.json_at("services.0")
     expect given.json_at("services.0.notice")
@@ -1026,18 +988,18 @@ test "if one service refuses a switch's notice, none gets it, and the reply says
 test "a switch's notice gets the refusal of the first service in its list that has one"
     with scenarios {
   with_family((shop, family) => {
-    expect shop.give_notice([family.kid]).status() == 200
+    expect shop.give_switch_notice([family.kid]).status() == 200
     orders: List<(List<Sold>, Text, Text)> = [
       ([family.ann, family.home, family.kid], "409 too_soon", "Home: "),
       ([family.ann, family.kid, family.home], "409 under_notice", "Kid: "),
     ]
 
     for (order, expected, label) in orders {
-      refused = shop.give_notice(order, "2027-01-31")
+      refused = shop.give_switch_notice(order, "2027-01-31")
       expect refusal(refused) == expected and refused.text_at("message").starts_with(label)
     }
 
-    tomorrow = shop.give_notice([family.ann, family.home], given_on: "2027-01-09")
+    tomorrow = shop.give_switch_notice([family.ann, family.home], given_on: "2027-01-09")
     expect refusal(tomorrow) == "409 in_the_future"
     expect tomorrow.text_at("message") == "Ann: that can't be recorded before it has happened"
     expect shop.under_notice() == ["Kid"]
@@ -1048,8 +1010,8 @@ test "a switch's backdated notice is free only for the service whose window was 
     with scenarios {
   with_family((shop, family) => {
     rise = rise_from_march(400, "2026-12-01")
-    expect shop.agent.post("{family.home.path()}/price-increases", rise).status() == 200
-    given = shop.give_notice([family.ann, family.home], given_on: "2026-12-31")
+    expect shop.raise_price(family.home, rise).status() == 200
+    given = shop.give_switch_notice([family.ann, family.home], given_on: "2026-12-31")
 
     // 240.00 * 243 / 365
     expect given.json_at("services.0.notice")
@@ -1062,12 +1024,12 @@ test "a switch's backdated notice is free only for the service whose window was 
 test "a switch's notice needs an agent, and a list of that household's services" with scenarios {
   with_family((shop, family) => {
     (foreign, path) = (open_shop("bo").sell_to_family().ann, "{shop.path()}/notice")
-    expect shop.give_notice([family.kid]).status() == 200
+    expect shop.give_switch_notice([family.kid]).status() == 200
     expect shop.agent.post(path, `{}`).status() == 400
-    expect shop.give_notice([]).status() == 400
-    expect shop.give_notice([family.ann, family.ann]).status() == 400
-    expect shop.give_notice([family.ann, foreign]).status() == 404
-    expect shop.give_notice([family.kid, foreign]).status() == 404
+    expect shop.give_switch_notice([]).status() == 400
+    expect shop.give_switch_notice([family.ann, family.ann]).status() == 400
+    expect shop.give_switch_notice([family.ann, foreign]).status() == 404
+    expect shop.give_switch_notice([family.kid, foreign]).status() == 404
 
     expect refusal(shop.customer.post(path, switch_notice([family.ann]))) == "403 forbidden"
     expect give_role(log_in("boss"), shop.customer, "agent") == 200
@@ -1106,30 +1068,10 @@ test "whatever fails, a switch's notice is recorded for all of its services or f
   })
 }
 
-fn ending_on(last_day: Str) -> Text { json.object().put("last_day", last_day).finish() }
-
-fn Shop.give_notice_for(self, line: Sold, given_on: Str, last_day: Str) -> Reply {
-  notice = json.object().put("given_on", given_on).put("last_day", last_day).finish()
-  @agent.post("{line.path()}/notice", notice)
-}
-
-fn Shop.move_notice(self, line: Sold, last_day: Str) -> Reply {
-  @agent.put("{line.path()}/notice", ending_on(last_day))
-}
-
-fn Shop.bill(self, month: Str) -> Bill {
-  json.decode<Bill>(@customer.get("{@path()}/bills?from={month}&months=1").json_at("bills.0"))
-}
-
-// A notice's date, last day and fee.
-fn notice_in(reply: Reply, path: Str = "notice") -> Text {
-  ["given_on", "last_day", "exit_fee_cents"].map(field => reply.text_at("{path}.{field}")).join(" ")
-}
-
 test "a last day can be put off by a week inside the notice period, which renews the notice"
     with scenarios {
   with_family((shop, family) => {
-    expect notice_in(shop.give_notice_for(family.home, "2026-12-15", "2027-01-14"))
+    expect notice_in(shop.give_notice(family.home, "2027-01-14", given_on: "2026-12-15"))
       == "2026-12-15 2027-01-14 36279"
     expect shop.bill("2027-01").total_cents == 41730
 
@@ -1149,7 +1091,7 @@ test "a last day can be put off by a week inside the notice period, which renews
 test "a last day can only be brought forward as far as notice given today could name"
     with scenarios {
   with_family((shop, family) => {
-    expect shop.give_notice_for(family.home, "2026-12-15", "2027-06-30").status() == 200
+    expect shop.give_notice(family.home, "2027-06-30", given_on: "2026-12-15").status() == 200
     expect refusal(shop.move_notice(family.home, "2027-02-06")) == "409 too_soon"
     expect notice_in(shop.services(), "services.0.notice") == "2026-12-15 2027-06-30 22571"
 
@@ -1161,22 +1103,21 @@ test "a last day can only be brought forward as far as notice given today could 
 test "a moved notice's fee counts suspensions, and it can be moved again or withdrawn"
     with scenarios {
   with_family((shop, family) => {
-    ten_days = `{"first_day":"2027-03-01","last_day":"2027-03-10"}`
-    expect shop.agent.post("{family.ann.path()}/suspensions", ten_days).status() == 200
-    given = shop.agent.post("{family.ann.path()}/notice", ending_on("2027-06-30"))
+    expect shop.suspend(family.ann, "2027-03-01", "2027-03-10").status() == 200
+    given = shop.give_notice(family.ann, "2027-06-30")
     expect notice_in(given) == "2027-01-08 2027-06-30 6706"
     expect shop.bill("2027-06").total_cents == 14706
 
     expect notice_in(shop.move_notice(family.ann, "2027-09-30")) == "2027-01-08 2027-09-30 657"
     expect shop.bill("2027-06").total_cents == 8000
     expect notice_in(shop.move_notice(family.ann, "2027-10-10")) == "2027-01-08 2027-10-10 0"
-    expect shop.agent.delete("{family.ann.path()}/notice").json_at("notice") == "null"
+    expect shop.remove(family.ann, "notice").json_at("notice") == "null"
   })
 }
 
 test "one service of a switch moves alone, and the others' discounts follow it" with scenarios {
   with_family((shop, family) => {
-    expect shop.give_notice([family.home, family.ann], "2027-06-30").status() == 200
+    expect shop.give_switch_notice([family.home, family.ann], "2027-06-30").status() == 200
     expect shop.bill("2027-06").total_cents == 36620 and shop.bill("2027-07").total_cents == 2500
 
     expect notice_in(shop.move_notice(family.home, "2027-07-10")) == "2027-01-08 2027-07-10 21751"
@@ -1189,13 +1130,13 @@ test "one service of a switch moves alone, and the others' discounts follow it" 
 
 test "a notice can be moved on its last day, but not once that has passed" with scenarios {
   with_family((shop, family) => {
-    expect shop.give_notice_for(family.kid, "2026-12-20", "2027-01-08").status() == 200
+    expect shop.give_notice(family.kid, "2027-01-08", given_on: "2026-12-20").status() == 200
     expect refusal(shop.move_notice(family.kid, "2027-01-07")) == "409 too_soon"
     expect notice_in(shop.move_notice(family.kid, "2027-01-08")) == "2027-01-08 2027-01-08 0"
     expect notice_in(shop.move_notice(family.kid, "2027-01-09")) == "2027-01-08 2027-01-09 0"
 
-    expect shop.agent.delete("{family.kid.path()}/notice").status() == 200
-    expect shop.give_notice_for(family.kid, "2026-12-20", "2027-01-07").status() == 200
+    expect shop.remove(family.kid, "notice").status() == 200
+    expect shop.give_notice(family.kid, "2027-01-07", given_on: "2026-12-20").status() == 200
     for last_day in ["2027-01-06", "2027-02-28"] {
       expect refusal(shop.move_notice(family.kid, last_day)) == "409 already_ended"
     }
@@ -1208,16 +1149,16 @@ test "a move needs a notice, just a last day, and an agent from another househol
   with_family((shop, family) => {
     (no_notice, path) = (shop.move_notice(family.ann, "2027-06-30"), "{family.home.path()}/notice")
     expect no_notice.status() == 404
-    expect no_notice.body == shop.agent.delete("{family.ann.path()}/notice").body
+    expect no_notice.body == shop.remove(family.ann, "notice").body
 
-    expect shop.give_notice_for(family.home, "2026-12-15", "2027-01-14").status() == 200
-    (before, good) = (shop.services().body, ending_on("2027-06-30"))
-    dated = good.replace("}", `,"given_on":"2027-01-08"}`)
+    expect shop.give_notice(family.home, "2027-01-14", given_on: "2026-12-15").status() == 200
+    (before, good) = (shop.services().body, notice_for("2027-06-30"))
+    dated = notice_for("2027-06-30", given_on: "2027-01-08")
     for bad in [
       `{}`,
       `{"last_day":null}`,
-      ending_on("2027-02-30"),
-      ending_on("3000-01-01"),
+      notice_for("2027-02-30"),
+      notice_for("3000-01-01"),
       dated,
     ] {
       expect shop.agent.put(path, bad).status() == 400
@@ -1235,27 +1176,26 @@ test "notice given in a window is still free when it's moved after the window ha
     with scenarios {
   is_recorded_first = each(true, false)
   with_family((shop, family) => {
-    increases = "{family.home.path()}/price-increases"
     rise = rise_from_march(400, "2026-12-01")
-    if is_recorded_first { expect shop.agent.post(increases, rise).status() == 200 }
-    expect shop.give_notice_for(family.home, "2026-12-15", "2027-01-14").status() == 200
+    if is_recorded_first { expect shop.raise_price(family.home, rise).status() == 200 }
+    expect shop.give_notice(family.home, "2027-01-14", given_on: "2026-12-15").status() == 200
     expect shop.move_notice(family.home, "2027-01-21").status() == 200
 
     kill()
     start([])
-    if not is_recorded_first { expect shop.agent.post(increases, rise).status() == 200 }
+    if not is_recorded_first { expect shop.raise_price(family.home, rise).status() == 200 }
     expect notice_in(shop.services(), "services.0.notice") == "2027-01-08 2027-01-21 0"
     expect shop.bill("2027-01").total_cents == 41382 - 35704
-    expect refusal(shop.agent.delete("{increases}/2026-12-01")) == "409 relied_on"
+    expect refusal(shop.remove(family.home, "price-increases/2026-12-01")) == "409 relied_on"
   })
 }
 
 // Home is due to end on January 28, just before its upgrade to Fiber.
 fn with_booked_upgrade(scene: fn(Shop, Sold)) {
   with_home_on(basic, (shop, home) => {
-    upgrade = new_upgrade(shop.define(plain_fiber), "2027-02-01")
-    expect shop.agent.post("{home.path()}/upgrades", upgrade).status() == 200
-    expect shop.give_notice_for(home, "2026-12-20", "2027-01-28").int_at("notice.exit_fee_cents")
+    expect shop.upgrade(home, shop.define(plain_fiber), "2027-02-01").status() == 200
+    expect shop.give_notice(home, "2027-01-28", given_on: "2026-12-20")
+        .int_at("notice.exit_fee_cents")
       == 0
     scene(shop, home)
   })
@@ -1280,7 +1220,7 @@ test "an upgrade that starts after the last day can be removed, which lets that 
   with_booked_upgrade((shop, home) => {
     moved = shop.move_notice(home, "2027-01-31")
     expect notice_in(moved) == "2027-01-08 2027-01-31 0"
-    removed = shop.agent.delete("{home.path()}/upgrades/2027-02-01")
+    removed = shop.remove(home, "upgrades/2027-02-01")
     expect removed.status() == 200 and removed.int_at("deals.size") == 1
     expect removed.json_at("notice") == moved.json_at("notice")
 
@@ -1293,7 +1233,7 @@ test "a last day can be put off to the end of a booked upgrade's term, which the
     with scenarios {
   with_booked_upgrade((shop, home) => {
     expect notice_in(shop.move_notice(home, "2029-01-31")) == "2027-01-08 2029-01-31 0"
-    expect refusal(shop.agent.delete("{home.path()}/upgrades/2027-02-01")) == "409 under_notice"
+    expect refusal(shop.remove(home, "upgrades/2027-02-01")) == "409 under_notice"
   })
 }
 
@@ -1301,16 +1241,16 @@ test "a notice that was given in a window, or is moved in one, can be put off in
     with scenarios {
   rise = rise_from_march(400, each("2026-12-01", "2027-01-08"))
   with_booked_upgrade((shop, home) => {
-    expect shop.agent.post("{home.path()}/price-increases", rise).status() == 200
+    expect shop.raise_price(home, rise).status() == 200
     expect notice_in(shop.move_notice(home, "2027-02-04")) == "2027-01-08 2027-02-04 0"
   })
 }
 
 test "a moved notice still shows the date that made it free" with scenarios {
   with_home_on(plain_fiber, (shop, home) => {
-    raised = shop.agent.post("{home.path()}/price-increases", rise_from_march(400, "2026-11-20"))
+    raised = shop.raise_price(home, rise_from_march(400, "2026-11-20"))
     expect raised.text_at("price_increases.0.free_through") == "2026-12-20"
-    given = shop.give_notice_for(home, "2026-12-15", "2027-01-14")
+    given = shop.give_notice(home, "2027-01-14", given_on: "2026-12-15")
 
     for last_day in ["2027-02-07", "2027-02-14"] {
       moved = shop.move_notice(home, last_day)
@@ -1322,13 +1262,13 @@ test "a moved notice still shows the date that made it free" with scenarios {
     }
 
     expect given.json_at("notice.given_before") == "[]"
-    expect shop.agent.delete("{home.path()}/notice").status() == 200
-    again = shop.give_notice_for(home, "2026-12-15", "2027-02-14")
+    expect shop.remove(home, "notice").status() == 200
+    again = shop.give_notice(home, "2027-02-14", given_on: "2026-12-15")
     expect again.json_at("notice.given_before") == "[]"
       and again.int_at("notice.exit_fee_cents") == 0
 
-    expect shop.agent.delete("{home.path()}/notice").status() == 200
-    expect shop.give_notice([home]).json_at("services.0.notice.given_before") == "[]"
+    expect shop.remove(home, "notice").status() == 200
+    expect shop.give_switch_notice([home]).json_at("services.0.notice.given_before") == "[]"
     expect shop.move_notice(home, "2027-02-14").json_at("notice.given_before") == "[]"
   })
 }
@@ -1375,7 +1315,7 @@ test "bills and quotes refuse any name that they don't take, whatever else is wr
     with scenarios {
   has_notice = each(false, true)
   with_home_on(plain_fiber, (shop, home) => {
-    if has_notice { expect shop.give_notice([home]).status() == 200 }
+    if has_notice { expect shop.give_switch_notice([home]).status() == 200 }
     (params, bo) = (projection_params(home.id), sign_up("bo"))
     names = params.flat_map(((name, _)) => {
       [copy name, name.upper_ascii(), copy name[..name.size - 1], "{name}[]", "{name} ", "?{name}"]
@@ -1420,7 +1360,7 @@ test "other routes ignore a query name that they don't take" with scenarios {
 
 // The months of 2027 whose bills have an exit fee.
 fn Shop.months_with_a_fee(self) -> List<Text> {
-  json.decode<List<Bill>>(@customer.get("{@path()}/bills?months=12").json_at("bills"))
+  @bills("months=12")
     .filter(bill => bill.lines.any(line => line.kind is :exit_fee))
     .map(bill => "{bill.month}")
 }
@@ -1428,9 +1368,9 @@ fn Shop.months_with_a_fee(self) -> List<Text> {
 test "when two agents move a notice at once, the second move is judged against the first"
     with scenarios {
   with_family((shop, family) => {
-    expect shop.give_notice_for(family.home, "2026-12-15", "2027-01-14").status() == 200
+    expect shop.give_notice(family.home, "2027-01-14", given_on: "2026-12-15").status() == 200
     agents = [shop.agent, hire("al", "agent")]
-    bodies = [ending_on("2027-01-21"), ending_on("2027-03-31")]
+    bodies = [notice_for("2027-01-21"), notice_for("2027-03-31")]
     replies = simulate(
       only: [],
       () => tasks.map_index(2, i => agents[i].put("{family.home.path()}/notice", bodies[i])),
@@ -1461,10 +1401,10 @@ test "whatever fails, a move leaves the old notice or the new one, and one exit 
     with scenarios {
   set_time_limit(5m)
   with_family((shop, family) => {
-    expect shop.give_notice_for(family.home, "2026-12-15", "2027-01-14").status() == 200
+    expect shop.give_notice(family.home, "2027-01-14", given_on: "2026-12-15").status() == 200
     (agent, path) =
       (shop.agent.with_header("idempotency-key", "move"), "{family.home.path()}/notice")
-    reply = simulate(() => agent.put(path, ending_on("2027-02-07")))
+    reply = simulate(() => agent.put(path, notice_for("2027-02-07")))
 
     (saved, moved) =
       (notice_in(shop.services(), "services.0.notice"), "2027-01-08 2027-02-07 34309")
@@ -1472,7 +1412,7 @@ test "whatever fails, a move leaves the old notice or the new one, and one exit 
       or (saved == "2026-12-15 2027-01-14 36279" and reply.end is not :status(200))
     expect shop.months_with_a_fee() == if saved == moved { ["2027-02"] } else { ["2027-01"] }
 
-    expect notice_in(agent.put(path, ending_on("2027-02-07"))) == moved
+    expect notice_in(agent.put(path, notice_for("2027-02-07"))) == moved
   })
 }
 
@@ -1484,8 +1424,8 @@ test "whatever fails, an acknowledged record is kept and a retry doesn't save it
     shop = open_shop()
     line = shop.sell(samples.phone())
     requests = [
-      ("{line.path()}/suspensions", copy fortnight),
-      ("{line.path()}/price-increases", copy increase),
+      ("{line.path()}/suspensions", new_suspension("2027-07-01", "2027-07-14")),
+      ("{line.path()}/price-increases", json.encode(april_rise)),
       ("{shop.path()}/services", new_service("Second", shop.define(samples.phone()))),
     ]
 
@@ -1505,44 +1445,38 @@ test "whatever fails, an acknowledged record is kept and a retry doesn't save it
   })
 }
 
-fn send_at_once(agent: TestClient, requests: [(Text, Text)]) -> List<Reply> {
-  tasks.map_index(requests.size, i => {
-    agent.with_header("idempotency-key", "key-{i}").post(requests[i].0, requests[i].1)
-  })
-}
-
 // The next two tests find each route by themselves, and copy the requests that are sent here.
 fn set_up_customer(name: Str) -> Customer {
   opened = open_shop(name)
   changed = change_password(opened.customer, "{name} password", "{name} password")
   shop = Shop { ..opened, customer: as_user(name).with_login(changed) }
-  (agent, offer_id) = (shop.agent, shop.define(samples.phone()))
+  offer_id = shop.define(samples.phone())
   line = shop.sell(samples.phone(), label: "{name}'s line")
   for is_mistake in [true, false] {
-    expect agent.post("{line.path()}/upgrades", new_upgrade(offer_id, "2027-04-01")).status() == 200
-    expect agent.post("{line.path()}/suspensions", fortnight).status() == 200
+    expect shop.upgrade(line, offer_id, "2027-04-01").status() == 200
+    expect shop.suspend(line, "2027-07-01", "2027-07-14").status() == 200
     if is_mistake {
-      expect agent.delete("{line.path()}/upgrades/2027-04-01").status() == 200
-      expect agent.delete("{line.path()}/suspensions/2027-07-01").status() == 200
+      expect shop.remove(line, "upgrades/2027-04-01").status() == 200
+      expect shop.remove(line, "suspensions/2027-07-01").status() == 200
     }
   }
 
-  expect agent.post("{line.path()}/price-increases", increase).status() == 200
+  expect shop.raise_price(line, april_rise).status() == 200
   fiber = shop.sell(samples.broadband())
-  expect shop.give_notice([line, fiber], "2027-06-30").status() == 200
-  for each in [line, fiber] { expect agent.delete("{each.path()}/notice").status() == 200 }
-  expect agent.post("{fiber.path()}/notice", `{"given_on":"2027-02-27"}`).status() == 200
-  expect agent.put("{fiber.path()}/notice", ending_on("2027-07-31")).status() == 200
+  expect shop.give_switch_notice([line, fiber], "2027-06-30").status() == 200
+  for each in [line, fiber] { expect shop.remove(each, "notice").status() == 200 }
+  expect shop.give_notice(fiber, given_on: "2027-02-27").status() == 200
+  expect shop.move_notice(fiber, "2027-07-31").status() == 200
   expect shop.customer.get("{shop.path()}/bills?from=2027-02&months=2").status() == 200
-  expect shop.customer.get("{line.path()}/quotes?months=2").status() == 200
+  expect shop.quotes(line, months: 2).status() == 200
   expect shop.switch_quotes([line], "&new_monthly_cents=500", months: 2).status() == 200
 
   spare = log_in(name)
   Customer {
     people: [shop.customer],
-    staff: [log_in("boss"), agent, shop.product],
+    staff: [log_in("boss"), shop.agent, shop.product],
     staff_only: ["/members/*", "POST DELETE /offers/*", "POST PUT DELETE /households/*"],
-    refused: [(shop.product, "/households/*"), (agent, "POST DELETE /offers/*")],
+    refused: [(shop.product, "/households/*"), (shop.agent, "POST DELETE /offers/*")],
     leavers: [(spare, spare.new_request("POST", "/logout", ""))],
   }
 }
@@ -1560,13 +1494,10 @@ test "no sequence of requests breaks a rule or panics" (seed: request_search.See
 // Sells a service that has a record of each kind dated 2027-03-01.
 fn Shop.sell_with_history(self, offer: Offer, has_notice: Bool) -> Sold {
   line = @sell(offer)
-  expect @agent.post("{line.path()}/upgrades", new_upgrade(@define(offer), "2027-03-01")).status()
-    == 200
-  expect @agent.post("{line.path()}/suspensions", fortnight.replace("-07-", "-03-")).status() == 200
-  expect @agent.post("{line.path()}/price-increases", increase).status() == 200
-  if has_notice {
-    expect @agent.post("{line.path()}/notice", `{}`).status() == 200
-  }
+  expect @upgrade(line, @define(offer), "2027-03-01").status() == 200
+  expect @suspend(line, "2027-03-01", "2027-03-14").status() == 200
+  expect @raise_price(line, april_rise).status() == 200
+  if has_notice { expect @give_notice(line).status() == 200 }
 
   line
 }
@@ -1607,10 +1538,10 @@ fn sample_bodies(offer_id: Str, line: Sold) -> List<Text> {
   [
     new_service("New", offer_id),
     new_upgrade(offer_id, "2027-04-01"),
-    fortnight,
-    increase,
+    new_suspension("2027-07-01", "2027-07-14"),
+    json.encode(april_rise),
     switch_notice([line]),
-    ending_on("2027-07-31"),
+    notice_for("2027-07-31"),
     `{"role":"agent"}`,
     `{}`,
   ]

@@ -1,5 +1,6 @@
-// Helpers for every scene: signing people in, and reading a refusal.
+// Helpers for every scene: signing people in, reading a refusal and repeating requests.
 import json
+import tasks
 import server/scenarios { Reply, TestClient, anonymous, as_user }
 
 // `path` is /join or /login.
@@ -37,3 +38,10 @@ pub fn refusal(reply: Reply) -> Text { "{reply.status()} {reply.text_at("error")
 
 // The status, the code and the field at fault.
 pub fn field_refusal(reply: Reply) -> Text { "{refusal(reply)} {reply.text_at("field")}" }
+
+// Each request is a path and a body. Sending them again repeats their idempotency keys.
+pub fn send_at_once(agent: TestClient, requests: [(Text, Text)]) -> List<Reply> {
+  tasks.map_index(requests.size, i => {
+    agent.with_header("idempotency-key", "key-{i}").post(requests[i].0, requests[i].1)
+  })
+}
