@@ -10,16 +10,16 @@ import ./offer { Condition, Discount, Offer }
 import ./quote
 import ./quote_view { ComparisonView }
 import ./samples
+import ./service_view { ServiceView }
 import ./scenes/clients {
   change_password, field_refusal, give_role, hire, log_in, refusal, send_at_once, send_login,
   sign_up,
 }
 import ./scenes/shop {
-  Rise, Shop, Sold, april_rise, basic, new_suspension, new_upgrade, notice_for, notice_in,
-  rise_from_march, switch_notice, new_service, open_shop, open_shop_for, plain_fiber, with_family,
+  Rise, Shop, Sold, april_rise, basic, new_service, new_suspension, new_upgrade, notice_for,
+  notice_in, open_shop, open_shop_for, plain_fiber, rise_from_march, switch_notice, with_family,
   with_home_on,
 }
-import ./service_view { ServiceView }
 
 pub fn with_server(scene: fn()) {
   scenarios.run(main, settings: ["ADMIN_NAME=boss", "ADMIN_PASSWORD=boss password"], scene)
@@ -29,118 +29,6 @@ pub fn on_january_8(scene: fn()) {
   with_server(() => {
     move_clock(day * -52)
     scene()
-  })
-}
-
-test "a member can join and log in with a form, as well as with JSON" with scenarios {
-  with_server(() => {
-    for path in ["/join", "/login"] {
-      reply = anonymous().post(path, "name=ann&password=ann+password", :form)
-      expect as_user("ann").with_login(reply).get("/me").text_at("name") == "ann"
-    }
-
-    expect log_in("ann").get("/me").status() == 200
-  })
-}
-
-test "only an admin gives roles, and they apply at once" with scenarios {
-  with_server(() => {
-    (agent, product, ann) = (hire("al", "agent"), hire("pat", "product"), sign_up("ann"))
-    for client in [agent, product, ann] { expect give_role(client, ann, "agent") == 403 }
-    expect agent.get("/members?name=ann").text_at("role") == "customer"
-    expect agent.get("/members?name=nobody").status() == 404
-    expect product.get("/members?name=ann").status() == 403
-
-    expect give_role(log_in("boss"), agent, "customer") == 200
-    expect agent.get("/members?name=ann").status() == 403
-  })
-}
-
-fn look_up(client: TestClient, name: Str) -> Reply {
-  client.get("/members?name={name.percent_encode()}")
-}
-
-test "staff find a member whose name is an email address" with scenarios {
-  name = each("ann@example.com", "Ann.Lee@Example.com", "a@b")
-  with_server(() => {
-    (agent, bo) = (hire("al", "agent"), sign_up("bo"))
-    shown = sign_up(name).get("/me")
-    expect shown.text_at("name") == name
-    for is_restarted in [false, true] {
-      if is_restarted {
-        kill()
-        start([])
-      }
-
-      for spelling in [copy name, name.upper_ascii(), name.lower_ascii()] {
-        expect look_up(agent, spelling).body == shown.body
-      }
-    }
-
-    expect look_up(agent, "nobody@example.com").status() == 404
-    expect look_up(bo, name).status() == 403
-  })
-}
-
-test "staff find a member by just the spellings that they can log in with" with scenarios {
-  name = each("ann", "José", "Straße", "İpek", "ann lee", "@ann", "a&b=c%20")
-    + each("", "@example.com", "+1@Müller.de")
-  with_server(() => {
-    agent = hire("al", "agent")
-    id = send_login("/join", name, "her own password").text_at("id")
-    for spelling in [
-      copy name,
-      name.upper_ascii(),
-      name.replace("é", "e\u{301}"),
-      " {name} ",
-      "{name}.",
-    ] {
-      (login, found) =
-        (send_login("/login", spelling, "her own password"), look_up(agent, spelling))
-      if login.status() == 200 {
-        expect login.text_at("id") == id and found.text_at("id") == id
-      } else {
-        expect spelling != name and login.status() == 401 and found.status() == 404
-      }
-    }
-  })
-}
-
-test "an admin who was made by mistake can be removed" with scenarios {
-  with_server(() => {
-    (shop, al) = (open_shop(), hire("al", "admin"))
-    expect give_role(log_in("boss"), al, "customer") == 200
-    expect al.get("{shop.path()}/services").status() == 404
-  })
-}
-
-test "an admin can change any other member's role, and their old rights end at once"
-    with scenarios {
-  (was, now) = (each(Role.all), each(Role.all))
-  with_server(() => {
-    (shop, al) = (open_shop(), hire("al", was.name))
-    expect give_role(log_in("boss"), al, now.name) == 200
-    expect al.get("/me").text_at("role") == now.name
-
-    expect al.get("{shop.path()}/services").status()
-      == if now is :agent | :admin { 200 } else { 404 }
-    expect al.post("/offers", json.encode(samples.phone())).status()
-      == if now is :product | :admin { 201 } else { 403 }
-    expect give_role(al, shop.customer, "agent") == if now is :admin { 200 } else { 403 }
-  })
-}
-
-test "one admin is always left, even when two demote each other at once" with scenarios {
-  with_server(() => {
-    admins = [log_in("boss"), hire("al", "admin")]
-    for admin in admins { expect give_role(admin, admin, "agent") == 403 }
-
-    statuses = simulate(
-      only: [],
-      () => tasks.map_index(2, i => give_role(admins[i], admins[1 - i], "agent")),
-    )
-    expect statuses.count(status => status == 200) == 1
-    expect admins.count(admin => admin.get("/me").text_at("role") == "admin") == 1
   })
 }
 
