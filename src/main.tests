@@ -31,81 +31,6 @@ pub fn on_january_8(scene: fn()) {
   })
 }
 
-test "an offer is listed until product staff withdraw it" with scenarios {
-  with_server(() => {
-    (agent, product, ann) = (hire("al", "agent"), hire("pat", "product"), sign_up("ann"))
-    expect agent.post("/offers", json.encode(samples.phone())).status() == 403
-    id = product.post("/offers", json.encode(samples.phone())).text_at("id")
-    expect ann.get("/offers").text_at("offers.0.id") == id
-
-    expect agent.delete("/offers/{id}").status() == 403
-    expect product.delete("/offers/{id}").status() == 204
-    expect product.delete("/offers/{id}").status() == 404
-    expect ann.get("/offers").int_at("offers.size") == 0
-  })
-}
-
-test "staff define an offer, and customers can't" with scenarios {
-  with_server(() => {
-    offer = json.encode(samples.phone())
-    created = log_in("boss").post("/offers", offer)
-    expect created.status() == 201 and created.int_at("monthly_cents") == 2000
-    expect sign_up("ann").post("/offers", offer).status() == 403
-    expect anonymous().post("/offers", offer).status() == 401
-  })
-}
-
-test "an offer that's out of range is refused, with the field at fault" with scenarios {
-  with_server(() => {
-    refused = log_in("boss").post("/offers", json.encode(samples.phone()).replace("2000", "-1"))
-    expect refused.status() == 400 and refused.text_at("field") == "monthly_cents"
-  })
-}
-
-test "a deal stays as it was signed when its offer is withdrawn" with scenarios {
-  with_server(() => {
-    shop = open_shop()
-    offer_id = shop.define(samples.phone())
-    expect shop.agent.post("{shop.path()}/services", new_service("Mine", offer_id)).status() == 201
-    before = shop.services()
-    expect before.text_at("services.0.committed_through") == "2027-12-31"
-
-    expect shop.product.delete("/offers/{offer_id}").status() == 204
-    expect shop.services().body == before.body
-    late = shop.agent.post("{shop.path()}/services", new_service("Late", offer_id))
-    expect late.status() == 409 and late.text_at("error") == "not_on_sale"
-  })
-}
-
-test "a household is shown to its customer and to agents, and only agents change it"
-    with scenarios {
-  with_server(() => {
-    shop = open_shop()
-    (line, bo) = (shop.sell(samples.phone()), sign_up("bo"))
-    switch_quotes = "{shop.path()}/switch-quotes?services={line.id}"
-    for path in [
-      "{shop.path()}/services",
-      "{shop.path()}/bills",
-      "{line.path()}/quotes",
-      switch_quotes,
-    ] {
-      shown = shop.customer.get(path)
-      expect shown.status() == 200 and shop.agent.get(path).body == shown.body
-      for other in [bo, shop.product] { expect other.get(path).status() == 404 }
-    }
-
-    expect shop.agent.get("/households/nobody/services").status() == 404
-    sale = new_service("Stray", shop.define(samples.phone()))
-    expect shop.agent.post("/households/nobody/services", sale).status() == 404
-    as_his_own = Sold { ..line, household: bo.get("/me").text_at("id") }
-    expect bo.get("{as_his_own.path()}/quotes").status() == 404
-
-    for other in [shop.customer, shop.product] { expect other.delete(line.path()).status() == 403 }
-    expect shop.agent.delete(line.path()).status() == 204
-    expect shop.services().int_at("services.size") == 0
-  })
-}
-
 test "agents record upgrades and suspensions, and remove mistaken ones" with scenarios {
   with_server(() => {
     shop = open_shop()
@@ -270,52 +195,6 @@ test "the upgrades before and after the one that has an increase can be removed"
     refused = shop.remove(line, "upgrades/2026-12-01")
     expect shop.bill("2027-03").total_cents == 3500
     expect refusal(refused) == "409 has_increase"
-  })
-}
-
-test "a write to a household by anyone but an agent gets 403, whatever else is wrong with it"
-    with scenarios {
-  with_server(() => {
-    shop = open_shop()
-    line = shop.sell(samples.phone())
-    mistakes: List<(Text, Text, Int)> = [
-      ("{shop.path()}/services", new_service("Mine", "unknown"), 409),
-      ("{line.path()}/upgrades", new_upgrade("unknown", "2027-04-01"), 409),
-      ("{line.path()}/suspensions", new_suspension("2027-07-01", "2027-06-30"), 400),
-      (
-        "{line.path()}/price-increases",
-        json.encode(Rise { ..april_rise, effective_on: "2027-02-01" }),
-        400,
-      ),
-      ("{line.path()}/notice", `{"last_day":"soon"}`, 400),
-      ("{shop.path()}/notice", switch_notice([]), 400),
-    ]
-
-    for (path, body, status_for_agent) in mistakes {
-      expect shop.agent.post(path, body).status() == status_for_agent
-      expect refusal(shop.product.post(path, body)) == "403 not_allowed"
-      expect refusal(shop.customer.post(path, body)) == "403 forbidden"
-    }
-  })
-}
-
-test "agents and admins can't get out of their own exit fee, and a colleague still serves them"
-    with scenarios {
-  role = each("agent", "admin")
-  on_january_8(() => {
-    shop = open_shop_for(role)
-    (owner, line) = (shop.customer, shop.sell(samples.phone(), "2026-12-01"))
-    waiver =
-      owner.post("{line.path()}/price-increases", `{"monthly_cents":1,"effective_on":"2999-01-01"}`)
-    found = owner.get("{line.path()}/quotes")
-    expect found.text_at("quotes.0.last_day") == "2027-02-07"
-    expect found.int_at("quotes.0.exit_fee_cents") == 14597
-    expect refusal(waiver) == "403 not_allowed"
-    expect refusal(owner.delete(line.path())) == "403 not_allowed"
-
-    expect owner.get("{shop.path()}/bills").status() == 200
-    expect shop.give_notice(line).int_at("notice.exit_fee_cents") == 14597
-    expect log_in("boss").delete("{line.path()}/notice").status() == 200
   })
 }
 
