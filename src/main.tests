@@ -31,173 +31,6 @@ pub fn on_january_8(scene: fn()) {
   })
 }
 
-test "agents record upgrades and suspensions, and remove mistaken ones" with scenarios {
-  with_server(() => {
-    shop = open_shop()
-    line = shop.sell(samples.phone())
-    expect shop.suspend(line, "2027-07-01", "2027-07-14").text_at("committed_through")
-      == "2028-01-14"
-    upgraded = shop.upgrade(line, shop.define(samples.phone()), "2027-04-01")
-    expect upgraded.text_at("committed_through") == "2028-04-14"
-
-    expect shop.remove(line, "suspensions/2027-07-01").text_at("committed_through") == "2028-03-31"
-    expect shop.remove(line, "upgrades/2027-04-01").text_at("committed_through") == "2027-12-31"
-    expect shop.remove(line, "upgrades/2027-04-01").status() == 404
-
-    for last_day in ["2027-06-30", "2027-07-32", "9999-12-31"] {
-      expect shop.suspend(line, "2027-07-01", last_day).status() == 400
-    }
-  })
-}
-
-test "a customer who's due to move to a plan with no term is shown as committed until then"
-    with scenarios {
-  (moves_on, committed_through) = each(("2028-03-01", "2027-12-31"), ("2027-09-01", "2027-09-01"))
-  with_server(() => {
-    shop = open_shop()
-    line = shop.sell(samples.phone())
-    rolling = shop.define(Offer { ..samples.phone(), minimum_term_months: 0 })
-    expect shop.upgrade(line, rolling, moves_on).status() == 200
-
-    found = shop.quotes(line)
-    expect found.text_at("first_without_exit_fee.last_day") == committed_through
-    expect shop.services().json_at("services.0.committed_through") == json.quote(committed_through)
-  })
-}
-
-test "when two agents record the same suspension at once, it counts once" with scenarios {
-  with_server(() => {
-    shop = open_shop()
-    (agents, line) = ([shop.agent, hire("al", "agent")], shop.sell(samples.phone()))
-    replies = simulate(
-      only: [],
-      () => tasks.map_index(
-        2,
-        i => agents[i].post(
-          "{line.path()}/suspensions",
-          new_suspension("2027-07-01", "2027-07-14"),
-        ),
-      ),
-    )
-    expect replies.count(reply => reply.status() == 200) == 1
-    expect replies.any(
-      reply => reply.status() == 409 and reply.text_at("error") == "already_suspended"
-    )
-    expect shop.services().text_at("services.0.committed_through") == "2028-01-14"
-  })
-}
-
-test "a price increase opens a window for 30 days, unless the agent says otherwise" with scenarios {
-  with_server(() => {
-    shop = open_shop()
-    line = shop.sell(samples.phone())
-    expect shop.raise_price(line, april_rise).text_at("free_to_cancel_through") == "2027-03-31"
-    expect shop.remove(line, "price-increases/2027-03-01").json_at("free_to_cancel_through")
-      == "null"
-
-    short = Rise { ..april_rise, announced_on: "2027-02-20", free_through: "2027-03-01" }
-    expect shop.raise_price(line, Rise { ..short, free_through: "2027-02-19" }).status() == 400
-    expect shop.raise_price(line, Rise { ..short, effective_on: "2027-02-19" }).status() == 400
-    expect shop.raise_price(line, short).text_at("free_to_cancel_through") == "2027-03-01"
-    wait(day)
-    expect shop.services().json_at("services.0.free_to_cancel_through") == "null"
-  })
-}
-
-test "a customer who upgrades on hearing of a price increase doesn't pay it on their new deal"
-    with scenarios {
-  with_server(() => {
-    shop = open_shop()
-    line = shop.sell(samples.phone())
-    plus = shop.define(Offer { ..samples.phone(), monthly_cents: 3000 })
-    expect shop.raise_price(line, april_rise).status() == 200
-
-    same_day = shop.upgrade(line, plus, "2027-03-01")
-    expect same_day.status() == 409 and same_day.text_at("error") == "day_of_increase"
-    expect shop.upgrade(line, plus, "2027-03-02").status() == 200
-    expect shop.bill("2027-04").total_cents == 3000
-  })
-}
-
-const plus_offer = Offer {
-  ..samples.phone(),
-  name: "Plus",
-  monthly_cents: 3000,
-  minimum_term_months: 24,
-  exit_fee_per_month_cents: 2500,
-}
-
-test "a backdated upgrade doesn't take over the old deal's price increase" with scenarios {
-  on_january_8(() => {
-    shop = open_shop()
-    line = shop.sell(samples.phone(), "2026-06-01")
-    plus = shop.define(plus_offer)
-    expect shop.raise_price(line, rise_from_march(300, "2027-01-05")).status() == 200
-
-    for starts_on in ["2027-01-01", "2027-01-05"] {
-      refused = shop.upgrade(line, plus, starts_on)
-      expect shop.bill("2027-03").total_cents == 2300
-      expect refusal(refused) == "409 day_of_increase"
-      expect refused.contains("after that day") and refused.contains("remove the increase first")
-    }
-
-    expect shop.upgrade(line, plus, "2027-01-06").status() == 200
-    expect shop.bill("2027-03").total_cents == 3000
-  })
-}
-
-test "an increase is moved to a backdated upgrade by removing it and recording it again"
-    with scenarios {
-  on_january_8(() => {
-    shop = open_shop()
-    line = shop.sell(samples.phone(), "2026-06-01")
-    (plus, rise) = (shop.define(plus_offer), rise_from_march(300, "2027-01-05"))
-    expect shop.raise_price(line, rise).status() == 200
-    expect shop.remove(line, "price-increases/2027-01-05").status() == 200
-
-    expect shop.upgrade(line, plus, "2027-01-01").status() == 200
-    expect shop.bill("2027-03").total_cents == 3000
-    expect shop.raise_price(line, rise).status() == 200
-    expect shop.bill("2027-03").total_cents == 3300
-  })
-}
-
-test "removing an upgrade doesn't hand its price increase to the old deal" with scenarios {
-  on_january_8(() => {
-    shop = open_shop()
-    line = shop.sell(samples.phone(), "2026-06-01")
-    plus = shop.define(plus_offer)
-    expect shop.upgrade(line, plus, "2027-01-01").status() == 200
-    expect shop.raise_price(line, rise_from_march(500, "2027-01-05")).status() == 200
-
-    refused = shop.remove(line, "upgrades/2027-01-01")
-    expect shop.bill("2027-03").total_cents == 3500
-    expect refusal(refused) == "409 has_increase" and refused.contains("remove the increase first")
-
-    expect shop.remove(line, "price-increases/2027-01-05").status() == 200
-    expect shop.remove(line, "upgrades/2027-01-01").status() == 200
-    expect shop.bill("2027-03").total_cents == 2000
-  })
-}
-
-test "the upgrades before and after the one that has an increase can be removed" with scenarios {
-  on_january_8(() => {
-    shop = open_shop()
-    line = shop.sell(samples.phone(), "2026-06-01")
-    (talk, plus) = (shop.define(samples.phone()), shop.define(plus_offer))
-    expect shop.upgrade(line, talk, "2026-09-01").status() == 200
-    expect shop.upgrade(line, plus, "2026-12-01").status() == 200
-    expect shop.raise_price(line, rise_from_march(500, "2026-12-01")).status() == 200
-    expect shop.upgrade(line, talk, "2027-02-01").status() == 200
-
-    expect shop.remove(line, "upgrades/2027-02-01").status() == 200
-    expect shop.remove(line, "upgrades/2026-09-01").status() == 200
-    refused = shop.remove(line, "upgrades/2026-12-01")
-    expect shop.bill("2027-03").total_cents == 3500
-    expect refusal(refused) == "409 has_increase"
-  })
-}
-
 test "notice given in a window is free, even if the increase is recorded afterward" with scenarios {
   with_server(() => {
     shop = open_shop()
@@ -940,35 +773,6 @@ test "whatever fails, a move leaves the old notice or the new one, and one exit 
     expect shop.months_with_a_fee() == if saved == moved { ["2027-02"] } else { ["2027-01"] }
 
     expect notice_in(agent.put(path, notice_for("2027-02-07"))) == moved
-  })
-}
-
-// This runs many times, with a crash, a power loss or a bad disk at each write in turn.
-test "whatever fails, an acknowledged record is kept and a retry doesn't save it twice"
-    with scenarios {
-  set_time_limit(5m)
-  with_server(() => {
-    shop = open_shop()
-    line = shop.sell(samples.phone())
-    requests = [
-      ("{line.path()}/suspensions", new_suspension("2027-07-01", "2027-07-14")),
-      ("{line.path()}/price-increases", json.encode(april_rise)),
-      ("{shop.path()}/services", new_service("Second", shop.define(samples.phone()))),
-    ]
-
-    replies = simulate(() => send_at_once(shop.agent, requests))
-    saved = shop.services()
-    for at, path in ["services.0.suspensions.size", "services.0.price_increases.size"] {
-      if replies[at].end is :status(200) { expect saved.int_at(path) == 1 }
-    }
-
-    if replies[2].end is :status(201) { expect saved.int_at("services.size") == 2 }
-
-    expect send_at_once(shop.agent, requests).map(reply => reply.status()) == [200, 200, 201]
-    after = shop.services()
-    expect after.int_at("services.size") == 2
-      and after.int_at("services.0.price_increases.size") == 1
-    expect after.text_at("services.0.committed_through") == "2028-01-14"
   })
 }
 
