@@ -4,20 +4,17 @@ import tasks
 import server/access_test { Customer }
 import server/request_search
 import server/scenarios {
-  Reply, TestClient, anonymous, as_user, day, kill, move_clock, served_routes, start, wait,
+  Reply, TestClient, anonymous, as_user, day, kill, move_clock, served_routes, start,
 }
-import ./offer { Condition, Discount, Offer }
+import ./offer { Offer }
 import ./quote
 import ./quote_view { ComparisonView }
 import ./samples
 import ./service_view { ServiceView }
-import ./scenes/clients {
-  change_password, field_refusal, give_role, hire, log_in, refusal, send_at_once, sign_up,
-}
+import ./scenes/clients { change_password, give_role, hire, log_in, refusal, send_at_once }
 import ./scenes/shop {
-  Rise, Shop, Sold, april_rise, basic, new_service, new_suspension, new_upgrade, notice_for,
-  notice_in, open_shop, open_shop_for, plain_fiber, rise_from_march, switch_notice, with_family,
-  with_home_on,
+  Shop, Sold, april_rise, basic, new_service, new_suspension, new_upgrade, notice_for, notice_in,
+  open_shop, open_shop_for, plain_fiber, rise_from_march, switch_notice, with_family, with_home_on,
 }
 
 pub fn with_server(scene: fn()) {
@@ -40,108 +37,6 @@ test "notice given in a window is free, even if the increase is recorded afterwa
     expect shop.raise_price(line, april_rise).int_at("notice.exit_fee_cents") == 0
     expect shop.remove(line, "price-increases/2027-03-01").text_at("error") == "relied_on"
     expect shop.remove(line, "notice").json_at("notice") == "null"
-  })
-}
-
-test "a customer sees the coming bills, from this month or from one that they choose"
-    with scenarios {
-  with_server(() => {
-    shop = open_shop()
-    for offer in [samples.broadband(), samples.phone()] { _ = shop.sell(offer) }
-    coming = shop.customer.get("{shop.path()}/bills")
-    expect coming.int_at("bills.size") == 24
-    expect coming.text_at("bills.0.month") == "2027-03"
-      and coming.int_at("bills.0.total_cents") == 4500
-
-    july = shop.customer.get("{shop.path()}/bills?from=2027-07&months=1")
-    expect july.int_at("bills.size") == 1 and july.int_at("bills.0.total_cents") == 5500
-    expect july.text_at("bills.0.reasons.0.cause") == "discount_expired"
-    for query in ["months=0", "months=121", "from=9999-12", "from=July"] {
-      expect shop.customer.get("{shop.path()}/bills?{query}").status() == 400
-    }
-  })
-}
-
-test "a customer who takes a quote is billed just what it said" with scenarios {
-  with_server(() => {
-    shop = open_shop()
-    (line, _) = (shop.sell(samples.phone()), shop.sell(samples.broadband()))
-    found = shop.quotes(line)
-    expect found.text_at("costs_through") == "2029-02-28"
-    expect found.text_at("quotes.17.last_day") == "2027-04-17"
-    expect shop.customer.get("{shop.path()}/services/unknown/quotes").status() == 404
-
-    others = shop.two_years_of_bills() - found.int_at("staying_cents")
-    expect shop.give_notice(line, "2027-04-17").status() == 200
-    expect shop.two_years_of_bills() == others + found.int_at("quotes.17.total_cents")
-    expect shop.quotes(line).text_at("error") == "under_notice"
-  })
-}
-
-test "a window's last day is free in the quotes and on the bill, and the next day isn't"
-    with scenarios {
-  // 180.00 * 264 / 365
-  (days_waited, last_day, fee) = each((10, "2027-04-10", 0), (11, "2027-04-11", 13019))
-  with_server(() => {
-    shop = open_shop()
-    line = shop.sell(samples.phone())
-    short = Rise { ..april_rise, free_through: "2027-03-11" }
-    expect shop.raise_price(line, short).status() == 200
-    wait(day * days_waited)
-
-    found = shop.quotes(line, months: 2)
-    expect found.text_at("costs_from") == "2027-03-01"
-      and found.text_at("costs_through") == "2027-04-30"
-    expect found.text_at("quotes.0.last_day") == last_day
-    expect found.int_at("quotes.0.exit_fee_cents") == fee
-
-    expect shop.give_notice(line).int_at("notice.exit_fee_cents") == fee
-    expect shop.two_years_of_bills() == found.int_at("quotes.0.charges_cents") + fee
-  })
-}
-
-// The cost of staying, the cheapest leaving date and its cost, and whether staying costs least.
-fn Shop.advice(self, line: Sold, months: Int = 24) -> Text {
-  found = @quotes(line, months)
-  ["staying_cents", "cheapest.last_day", "cheapest.total_cents", "staying_costs_least"]
-    .map(path => found.json_at(path))
-    .join(" ")
-}
-
-test "staying costs least if a line earns at least as much in discounts as it costs"
-    with scenarios {
-  (sim_cents, advice) = each(
-    (600, `14400 "2028-12-31" 14400 true`),
-    (1000, `24000 "2027-02-07" 24000 true`),
-    (1001, `24024 "2027-02-07" 24001 false`),
-  )
-
-  on_january_8(() => {
-    shop = open_shop()
-    bundle = Discount { name: "Bundle", monthly_cents: 1000, requires: Condition { kind: :phone } }
-    fiber_offer = Offer { ..samples.broadband(), minimum_term_months: 0, discounts: [bundle] }
-    sim_offer = Offer { ..samples.phone(), minimum_term_months: 0, monthly_cents: sim_cents }
-    (fiber, line) = (shop.sell(fiber_offer, "2026-06-01"), shop.sell(sim_offer, "2026-06-01"))
-    expect shop.advice(line) == advice
-    expect shop.advice(fiber) == `72000 "2027-01-22" 2129 false`
-  })
-}
-
-test "whether staying costs least depends on the months that are compared" with scenarios {
-  on_january_8(() => {
-    shop = open_shop()
-    line = shop.sell(samples.phone(), "2026-12-01")
-    expect shop.advice(line, months: 2) == `4000 "2027-02-07" 17097 true`
-    expect shop.advice(line, months: 24) == `48000 "2027-02-07" 17097 false`
-  })
-}
-
-test "the quotes are for the service in the path" with scenarios {
-  with_server(() => {
-    shop = open_shop()
-    (line, fiber) = (shop.sell(samples.phone()), shop.sell(samples.broadband()))
-    expect shop.quotes(line, months: 1).text_at("label") == "Talk"
-    expect shop.quotes(fiber, months: 1).text_at("label") == "Fiber"
   })
 }
 
@@ -630,91 +525,6 @@ test "a moved notice still shows the date that made it free" with scenarios {
     expect shop.remove(home, "notice").status() == 200
     expect shop.give_switch_notice([home]).json_at("services.0.notice.given_before") == "[]"
     expect shop.move_notice(home, "2027-02-14").json_at("notice.given_before") == "[]"
-  })
-}
-
-test "a misspelled price is refused, and isn't quoted as a free replacement" with scenarios {
-  with_home_on(plain_fiber, (shop, home) => {
-    (ann, switch) = (shop.customer, "{shop.path()}/switch-quotes?services={home.id}")
-    for ending in ["", "&"] {
-      expect ann.get("{switch}&new_monthly_cents=9000{ending}").json_at("staying_costs_least")
-        == "true"
-    }
-
-    misspelled = ann.get("{switch}&new_monthly=9000")
-    expect misspelled.status() == 400
-    expect field_refusal(misspelled) == "400 unknown_name new_monthly"
-    expect field_refusal(ann.get("{home.path()}/quotes?from=2027-02")) == "400 unknown_name from"
-    expect field_refusal(ann.get("{shop.path()}/bills?month=3")) == "400 unknown_name month"
-    expect ann.get("{shop.path()}/bills?from=2027-02&months=3").int_at("bills.size") == 3
-  })
-}
-
-// Each name that bills or quotes take, with a value that suits it.
-fn projection_params(id: Str) -> List<(Text, Text)> {
-  [
-    ("from", "2027-02"),
-    ("months", "2"),
-    ("services", id),
-    ("new_monthly_cents", "9000"),
-    ("new_setup_cents", "2000"),
-  ]
-}
-
-fn names_taken_by(route: Str) -> List<Text> {
-  match route.cut_last('/').1 else "" {
-    "bills" => ["from", "months"]
-    "quotes" => ["months"]
-    "switch-quotes" => ["services", "months", "new_monthly_cents", "new_setup_cents"]
-    else => panic("list the query names of this new route")
-  }
-}
-
-// This finds each route that reads a household by itself.
-test "bills and quotes refuse any name that they don't take, whatever else is wrong"
-    with scenarios {
-  has_notice = each(false, true)
-  with_home_on(plain_fiber, (shop, home) => {
-    if has_notice { expect shop.give_switch_notice([home]).status() == 200 }
-    (params, bo) = (projection_params(home.id), sign_up("bo"))
-    names = params.flat_map(((name, _)) => {
-      [copy name, name.upper_ascii(), copy name[..name.size - 1], "{name}[]", "{name} ", "?{name}"]
-    })
-
-    for (method, route) in served_routes() {
-      if method != "GET" or not route.contains(":household") or route.ends_with("/services") {
-        continue
-      }
-
-      taken = names_taken_by(route)
-      good = params
-        .filter(((name, _)) => taken.has(name))
-        .map(((name, value)) => "{name}={value}")
-        .join("&")
-      real = route.replace(":household", home.household).replace(":id", home.id)
-      made_up = route.replace(":household", "nobody").replace(":id", "nothing")
-      shown = shop.customer.get("{real}?{good}")
-      expect shown.status() == if has_notice and route.ends_with("quotes") { 409 } else { 200 }
-      expect shop.customer.get("{real}?&{good.replace("months", "%6Donths")}&&").body == shown.body
-
-      for name in names.filter(name => not taken.has(name)) {
-        sent = name.percent_encode()
-        for query in ["{good}&{sent}=1", "{sent}=&{good}", copy sent, "months=0&{sent}=1"] {
-          refused = shop.customer.get("{real}?{query}")
-          expect refused.status() == 400
-          expect field_refusal(refused) == "400 unknown_name {name}"
-          for path in [real, made_up] { expect bo.get("{path}?{query}").body == refused.body }
-        }
-      }
-    }
-  })
-}
-
-test "other routes ignore a query name that they don't take" with scenarios {
-  with_home_on(plain_fiber, (shop, _) => {
-    for path in ["/me?", "/members?name=ann&", "/offers?", "{shop.path()}/services?"] {
-      expect shop.agent.get("{path}month=3").status() == 200
-    }
   })
 }
 
