@@ -1,4 +1,6 @@
-// These tests run the real server on a simulated network, disk and clock, from 2027-03-01.
+// A scene runs the real server on a simulated network, disk and clock. Those here find every route
+// by themselves. The rest are in scenes/, with a file for each subject, and the helpers that they
+// share are in scenes/clients.tests and scenes/shop.tests.
 import json
 import server/access_test { Customer }
 import server/request_search
@@ -11,6 +13,11 @@ import ./scenes/shop {
   open_shop_for, switch_notice,
 }
 
+with scenarios
+
+// ## Starting the server
+
+// The date is 2027-03-01.
 pub fn with_server(scene: fn()) {
   scenarios.run(main, settings: ["ADMIN_NAME=boss", "ADMIN_PASSWORD=boss password"], scene)
 }
@@ -22,7 +29,9 @@ pub fn on_january_8(scene: fn()) {
   })
 }
 
-// The next two tests find each route by themselves, and copy the requests that are sent here.
+// ## The library's access test and request search
+
+// Both of them copy the requests that are sent here.
 fn set_up_customer(name: Str) -> Customer {
   opened = open_shop(name)
   changed = change_password(opened.customer, "{name} password", "{name} password")
@@ -58,15 +67,17 @@ fn set_up_customer(name: Str) -> Customer {
   }
 }
 
-test "each route keeps customers apart" with scenarios {
+test "each route keeps customers apart" {
   set_time_limit(5m)
   access_test.run(with_server, set_up_customer, [:shared_reply("GET /offers")])
 }
 
-test "no sequence of requests breaks a rule or panics" (seed: request_search.Seed) with scenarios {
+test "no sequence of requests breaks a rule or panics" (seed: request_search.Seed) {
   set_time_limit(10m)
   request_search.run(with_server, seed, set_up_customer)
 }
+
+// ## Outsiders, and staff in their own household
 
 // Sells a service that has a record of each kind dated 2027-03-01.
 fn Shop.sell_with_history(self, offer: Offer, has_notice: Bool) -> Sold {
@@ -75,7 +86,6 @@ fn Shop.sell_with_history(self, offer: Offer, has_notice: Bool) -> Sold {
   expect @suspend(line, "2027-03-01", "2027-03-14").status() == 200
   expect @raise_price(line, april_rise).status() == 200
   if has_notice { expect @give_notice(line).status() == 200 }
-
   line
 }
 
@@ -128,10 +138,9 @@ fn bodies_for(method: Str, offer_id: Str, asked: Sold) -> List<Text> {
   if method is "GET" | "DELETE" { [""] } else { sample_bodies(offer_id, asked) }
 }
 
-// This finds each route by itself. server/two_worlds would too, but with three ids in a path it
-// sends more requests than a test can hold.
-test "an outsider can't tell a real household or service from a made-up or deleted one"
-    with scenarios {
+// server/two_worlds would test this too, but with three ids in a path it sends more requests than a
+// test can hold.
+test "an outsider can't tell a real household or service from a made-up or deleted one" {
   set_time_limit(5m)
   has_notice = each(false, true)
   with_server(() => {
@@ -167,8 +176,8 @@ test "an outsider can't tell a real household or service from a made-up or delet
   })
 }
 
-// This finds each route by itself too, and also tries services and offers that don't exist.
-test "every well-formed write to an agent's or an admin's own household gets 403" with scenarios {
+// This also tries services and offers that don't exist.
+test "every well-formed write to an agent's or an admin's own household gets 403" {
   set_time_limit(5m)
   (role, has_notice) = (each("agent", "admin"), each(false, true))
   with_server(() => {
