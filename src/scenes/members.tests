@@ -14,7 +14,7 @@ fn look_up(client: TestClient, name: Str) -> Reply {
   client.get("/members?name={name.percent_encode()}")
 }
 
-// ## Joining and logging in
+// ## Joining, and logging in and out
 
 test "a member can join and log in with a form, as well as with JSON" {
   with_server(() => {
@@ -24,6 +24,15 @@ test "a member can join and log in with a form, as well as with JSON" {
     }
 
     expect log_in("ann").get("/me").status() == 200
+  })
+}
+
+test "logging out ends just that token, and the health check needs none" {
+  with_server(() => {
+    (ann, elsewhere) = (sign_up("ann"), log_in("ann"))
+    expect ann.post("/logout", "").status() == 204
+    expect ann.get("/me").status() == 401 and elsewhere.get("/me").status() == 200
+    expect anonymous().get("/healthz").status() == 200
   })
 }
 

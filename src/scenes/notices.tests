@@ -1,7 +1,7 @@
 // Giving notice for one service, and moving its last day.
 import tasks
 import server/scenarios { kill, start }
-import ../main { with_server }
+import ../main { on_january_8, with_server }
 import ../samples
 import ./clients { give_role, hire, log_in, refusal }
 import ./shop {
@@ -40,6 +40,25 @@ test "notice given in a window is free, even if the increase is recorded afterwa
     expect shop.raise_price(line, april_rise).int_at("notice.exit_fee_cents") == 0
     expect shop.remove(line, "price-increases/2027-03-01").text_at("error") == "relied_on"
     expect shop.remove(line, "notice").json_at("notice") == "null"
+  })
+}
+
+test "notice before a service starts leaves its first day, and the fee for the rest of the term" {
+  on_january_8(() => {
+    shop = open_shop()
+    home = shop.sell(plain_fiber, "2027-03-01")
+    expect notice_in(shop.give_notice(home)) == "2027-01-08 2027-03-01 59917"
+    expect shop.bills("from=2027-02&months=3").map(bill => bill.total_cents) == [0, 60094, 0]
+  })
+}
+
+test "a suspension can put a fee on a notice that had none, until its last day is moved" {
+  with_home_on(plain_fiber, (shop, home) => {
+    expect notice_in(shop.give_notice(home, "2028-03-31")) == "2027-01-08 2028-03-31 0"
+    suspended = shop.suspend(home, "2027-06-01", "2027-08-31")
+    expect suspended.status() == 200 and suspended.text_at("committed_through") == "2028-07-01"
+    expect notice_in(suspended) == "2027-01-08 2028-03-31 7551"
+    expect notice_in(shop.move_notice(home, "2028-07-01")) == "2027-01-08 2028-07-01 0"
   })
 }
 
@@ -236,7 +255,7 @@ test "a notice that was given in a window, or is moved in one, can be put off in
   })
 }
 
-// ## Races and faults
+// ## Races, faults and repeats
 
 test "when two agents move a notice at once, the second move is judged against the first" {
   with_family((shop, family) => {
@@ -284,5 +303,20 @@ test "whatever fails, a move leaves the old notice or the new one, and one exit 
     expect shop.months_with_a_fee() == if saved == moved { ["2027-02"] } else { ["2027-01"] }
 
     expect notice_in(agent.put(path, notice_for("2027-02-07"))) == moved
+  })
+}
+
+test "a repeated move runs again if it was refused, and gets its first reply if it was saved" {
+  with_home_on(plain_fiber, (shop, home) => {
+    repeating = Shop { ..shop, agent: shop.agent.with_header("idempotency-key", "move") }
+    expect repeating.move_notice(home, "2027-06-30").status() == 404
+    expect shop.give_notice(home).status() == 200
+    moved = repeating.move_notice(home, "2027-06-30")
+    expect moved.status() == 200 and moved.int_at("notice.exit_fee_cents") == 22571
+
+    expect shop.remove(home, "notice").status() == 200
+    again = repeating.move_notice(home, "2027-06-30")
+    expect again.status() == 200 and again.body == moved.body
+    expect shop.services().json_at("services.0.notice") == "null"
   })
 }

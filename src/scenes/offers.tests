@@ -1,12 +1,17 @@
 // Defining, listing and withdrawing offers.
 import json
-import server/scenarios { anonymous }
+import server/scenarios { Reply, anonymous }
 import ../main { with_server }
+import ../offer { Offer }
 import ../samples
 import ./clients { hire, log_in, sign_up }
-import ./shop { new_service, open_shop }
+import ./shop { basic, flex, new_service, open_shop, plain_fiber }
 
 with scenarios
+
+fn names_in(page: Reply) -> List<Text> {
+  json.decode<List<Offer>>(page.json_at("offers")).map(offer => offer.name)
+}
 
 test "staff define an offer, and customers can't" {
   with_server(() => {
@@ -36,6 +41,21 @@ test "an offer is listed until product staff withdraw it" {
     expect product.delete("/offers/{id}").status() == 204
     expect product.delete("/offers/{id}").status() == 404
     expect ann.get("/offers").int_at("offers.size") == 0
+  })
+}
+
+test "offers are listed in the order that they were defined, in pages of 1 to 200" {
+  with_server(() => {
+    shop = open_shop()
+    for offer in [plain_fiber, basic, flex] { _ = shop.define(offer) }
+    first = shop.customer.get("/offers?limit=2")
+    expect names_in(first) == ["Fiber", "Basic"]
+    second = shop.customer.get("/offers?limit=2&from={first.text_at("next").percent_encode()}")
+    expect names_in(second) == ["Flex"] and second.json_at("next") == "null"
+
+    for (limit, status) in [(200, 200), (0, 400), (201, 400)] {
+      expect shop.customer.get("/offers?limit={limit}").status() == status
+    }
   })
 }
 

@@ -3,7 +3,7 @@ import server/scenarios { day, wait }
 import ../main { on_january_8, with_server }
 import ../offer { Condition, Discount, Offer }
 import ../samples
-import ./shop { Rise, Shop, Sold, april_rise, open_shop }
+import ./shop { Rise, Shop, Sold, april_rise, flex, open_shop, plain_fiber, with_home_on }
 
 with scenarios
 
@@ -107,5 +107,15 @@ test "whether staying costs least depends on the months that are compared" {
     line = shop.sell(samples.phone(), "2026-12-01")
     expect shop.advice(line, months: 2) == `4000 "2027-02-07" 17097 true`
     expect shop.advice(line, months: 24) == `48000 "2027-02-07" 17097 false`
+  })
+}
+
+test "another service's distant notice lengthens the quotes, unless the months are given" {
+  with_home_on(plain_fiber, (shop, home) => {
+    kid = shop.sell(flex, "2026-04-01", label: "Kid")
+    expect shop.quotes(home).text_at("costs_through") == "2028-12-31"
+    expect shop.give_notice(kid, "2030-06-30").status() == 200
+    expect shop.quotes(home).text_at("costs_through") == "2030-08-31"
+    expect shop.quotes(home, months: 24).text_at("costs_through") == "2028-12-31"
   })
 }

@@ -1,4 +1,4 @@
-// Recording upgrades, suspensions and price increases.
+// Recording services, and their upgrades, suspensions and price increases.
 import json
 import tasks
 import server/scenarios { day, wait }
@@ -6,7 +6,10 @@ import ../main { on_january_8, with_server }
 import ../offer { Offer }
 import ../samples
 import ./clients { hire, refusal, send_at_once }
-import ./shop { Rise, april_rise, new_service, new_suspension, open_shop, rise_from_march }
+import ./shop {
+  Rise, april_rise, basic, flex, new_service, new_suspension, notice_in, open_shop, plain_fiber,
+  rise_from_march, with_home_on,
+}
 
 with scenarios
 
@@ -16,6 +19,24 @@ const plus_offer = Offer {
   monthly_cents: 3000,
   minimum_term_months: 24,
   exit_fee_per_month_cents: 2500,
+}
+
+// ## Services
+
+test "a service that has ended counts toward a household's 50, until it's deleted" {
+  with_home_on(flex, (shop, ended) => {
+    expect shop.give_notice(ended, "2026-06-01", given_on: "2026-06-01").status() == 200
+    (path, sale) = ("{shop.path()}/services", new_service("Line", shop.define(flex), "2026-04-01"))
+    for _ in 1..50 { expect shop.agent.post(path, sale).status() == 201 }
+
+    refused = shop.agent.post(path, sale)
+    expect refusal(refused) == "409 conflict"
+    expect refused.text_at("message") == "a household can have at most 50 services"
+    expect shop.services().int_at("services.size") == 50
+
+    expect shop.agent.delete(ended.path()).status() == 204
+    expect shop.agent.post(path, sale).status() == 201
+  })
 }
 
 // ## Upgrades and suspensions
@@ -153,6 +174,16 @@ test "the upgrades before and after the one that has an increase can be removed"
     refused = shop.remove(line, "upgrades/2026-12-01")
     expect shop.bill("2027-03").total_cents == 3500
     expect refusal(refused) == "409 has_increase"
+  })
+}
+
+test "a rise that's announced before a booked upgrade ends with it, but its window frees both" {
+  with_home_on(basic, (shop, home) => {
+    expect shop.upgrade(home, shop.define(plain_fiber), "2027-03-01").status() == 200
+    raised = shop.raise_price(home, Rise { monthly_cents: 400, effective_on: "2027-02-01" })
+    expect raised.text_at("free_to_cancel_through") == "2027-02-07"
+    expect shop.bills("months=3").map(bill => bill.total_cents) == [3000, 3400, 5500]
+    expect notice_in(shop.give_notice(home, "2027-06-30")) == "2027-01-08 2027-06-30 0"
   })
 }
 

@@ -191,6 +191,15 @@ pub const basic = Offer {
   exit_fee_per_month_cents: 0,
 }
 
+pub const flex = Offer {
+  name: "Flex",
+  kind: :phone,
+  monthly_cents: 1500,
+  minimum_term_months: 0,
+  notice_days: 0,
+  exit_fee_per_month_cents: 0,
+}
+
 // A household's broadband and its two phones.
 pub data Family { home: Sold, ann: Sold, kid: Sold }
 

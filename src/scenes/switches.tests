@@ -262,7 +262,7 @@ test "a switch's notice needs an agent, and a list of that household's services"
   })
 }
 
-// ## Races and faults
+// ## Races, faults and repeats
 
 test "when two agents give notice for overlapping switches at once, just one is recorded" {
   with_family((shop, family) => {
@@ -289,5 +289,15 @@ test "whatever fails, a switch's notice is recorded for all of its services or f
 
     expect send_at_once(shop.agent, requests)[0].status() == 200
     expect shop.under_notice().size == 3
+  })
+}
+
+test "a switch's notice that a service refused runs again when it's repeated" {
+  with_family((shop, family) => {
+    repeating = Shop { ..shop, agent: shop.agent.with_header("idempotency-key", "switch") }
+    expect shop.give_notice(family.kid).status() == 200
+    expect refusal(repeating.give_switch_notice([family.ann, family.kid])) == "409 under_notice"
+    expect shop.remove(family.kid, "notice").status() == 200
+    expect repeating.give_switch_notice([family.ann, family.kid]).status() == 200
   })
 }
