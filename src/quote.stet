@@ -8,7 +8,8 @@ import ./household { are_kept_from }
 import ./offer { Cents }
 import ./owed
 import ./rate
-import ./service { Notice, Refusal, Service }
+import ./refusal { Refusal }
+import ./service { Notice, Service }
 import ./switch { Switch, earliest_last_day }
 
 // What another provider charges for replacing all of the services that are leaving.
@@ -222,6 +223,7 @@ pub fn compare(
   }
 
   if switch.leaving.any(((_, each)) => each.notice is not none) { fail Refusal.under_notice }
+
   (first, end) = (months[0].first, months[months.size - 1].end)
   soonest = earliest_last_day(switch.leaving, today)
   if soonest >= end { fail Refusal.too_few_months }

@@ -1,38 +1,13 @@
 // A phone line or a broadband connection, and all that has been recorded about it.
-import error
 import server/store
 import ./calendar { Day, Month }
 import ./commitment { Suspension }
 import ./offer { Kind, Name, Offer, PositiveCents }
 import ./owed
+import ./refusal { Refusal }
 
 // How many records of each kind a service can have.
 const max_records = 100
-
-// Why a change or a quote is refused. A client is sent the case's name as its code.
-pub table Refusal   | message: Literal {
-  not_running       | "the service isn't running on that date"
-  already_suspended | "some of those days are already suspended"
-  wrong_kind        | "that offer is for another kind of service"
-  out_of_order      | "an upgrade has to start after the latest deal did"
-  day_of_increase   | "the upgrade would cover the day that a price increase was announced, so start it after that day, or remove the increase first"
-  has_increase      | "a price increase belongs to that upgrade, so remove the increase first"
-  in_the_future     | "that can't be recorded before it has happened"
-  already_announced | "a price increase was already announced on that date"
-  too_soon          | "that last day is inside the notice period, or before the service starts"
-  under_notice      | "notice has been given, and has to be withdrawn first"
-  already_ended     | "the service has already ended"
-  raises_fee        | "that last day would raise the exit fee, so remove the booked upgrade first"
-  relied_on         | "notice was given in that price increase's free window"
-  too_many          | "the service has too many records of that kind"
-  too_few_months    | "the service can't end within those months"
-  not_recorded      | "there is no such record"
-}
-
-pub fn Refusal.to_error(self) -> error.Error {
-  if self is :not_recorded { return error.not_found("{@message}") }
-  error.conflict("{@message}", code: "{self}")
-}
 
 // A deal has its own copy of the offer, so that it stays as it was signed.
 pub data Deal { start: Day, offer: Offer }
@@ -315,6 +290,7 @@ pub fn Service.remove_upgrade(edit self, start: Day) {
   at = @deals[1..].find_where(deal => deal.start == start) else fail Refusal.not_recorded
   if @notice is some(notice) and start <= notice.last_day { fail Refusal.under_notice }
   if @increases.any(each => @deal_on(each.announced).start == start) { fail Refusal.has_increase }
+
   _ = @deals.remove(at + 1)
 }
 
@@ -351,6 +327,7 @@ pub fn Service.raise_price(edit self, new: PriceIncrease, today: Day) {
   if new.announced > today { fail Refusal.in_the_future }
   if not @runs_on(new.announced) { fail Refusal.not_running }
   if @increases.any(other => other.announced == new.announced) { fail Refusal.already_announced }
+
   if @increases.size >= max_records { fail Refusal.too_many }
   @increases.push(new)
 }
@@ -418,6 +395,7 @@ pub fn Service.move_notice(edit self, last_day: Day, today: Day) {
   var moved = Notice { ..notice, given: today, last_day }
   moved.given_before.push_unique(notice.given)
   if last_day > notice.last_day and @exit_fee(moved) > @exit_fee(notice) { fail Refusal.raises_fee }
+
   @notice = moved
 }
 

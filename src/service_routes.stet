@@ -10,7 +10,8 @@ import ./access { Agent, Viewer }
 import ./calendar { Day, SentDate, day_of }
 import ./commitment { Suspension }
 import ./offer { Name, Offer, PositiveCents }
-import ./service { Deal, Notice, PriceIncrease, Refusal, Service }
+import ./refusal { Refusal }
+import ./service { Deal, Notice, PriceIncrease, Service }
 import ./service_view { ServiceView }
 import ./state { State, database, is_as_signed }
 import ./switch { Refused, ServiceIds }

@@ -1,7 +1,8 @@
 // Some of a household's services, which all end on the same last day.
 import ./calendar { Day }
 import ./household { Household }
-import ./service { Notice, Refusal, Service }
+import ./refusal { Refusal }
+import ./service { Notice, Service }
 
 pub type ServiceIds = List<Text>
   where it.size >= 1 and Set.of(it).size == it.size, "must name one or more services, each once"
