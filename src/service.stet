@@ -1,4 +1,7 @@
-// A phone line or a broadband connection, and all that has been recorded about it.
+// A phone line or a broadband connection, and all that has been recorded about it. The rules of
+// notice are in notice.stet.
+part notice
+
 import server/store
 import ./calendar { Day, Month }
 import ./commitment { Suspension }
@@ -8,46 +11,6 @@ import ./refusal { Refusal }
 
 // How many records of each kind a service can have.
 const max_records = 100
-
-// A deal has its own copy of the offer, so that it stays as it was signed.
-pub data Deal { start: Day, offer: Offer }
-
-pub fn Deal.has_term(self) -> Bool { @offer.minimum_term_months > 0 }
-
-// The length of the minimum term, before any suspension.
-pub fn Deal.term_days(self) -> Size {
-  claim @start + result == calendar.months_later(@start, @offer.minimum_term_months)
-  claim if @has_term() { result >= 28 } else { result == 0 }
-
-  calendar.months_after(@start, @offer.minimum_term_months) - @start
-}
-
-// Its free cancellation window is from `announced` through `free_through`.
-pub data PriceIncrease {
-  announced: Day,
-  effective: Day,
-  free_through: Day,
-  monthly_cents: PositiveCents,
-} where announced <= effective, announced <= free_through
-
-fn PriceIncrease.is_open_on(self, day: Day) -> Bool { @announced <= day <= @free_through }
-
-// The service runs, and is billed, through `last_day`. A move renews the notice, so `given` is when
-// that day was agreed. The days that it replaced are kept, since any of them may be in a free
-// window, even one that's still to be recorded.
-pub data Notice { given: Day, last_day: Day, given_before: List<Day> = [] }
-
-// `given_before` has `given` too after two moves in a day, and is out of order if the clock was set
-// back. This is the days apart from `given`, oldest first.
-pub fn Notice.other_days(self) -> List<Day> { @given_before.filter(day => day != @given).sorted() }
-
-pub spec fn Notice.is_free_under(self, increases: [PriceIncrease]) -> Bool {
-  is_in_window(increases, @given) or any day in @given_before { is_in_window(increases, day) }
-}
-
-fn Notice.was_given_during(self, increase: PriceIncrease) -> Bool {
-  increase.is_open_on(@given) or @given_before.any(day => increase.is_open_on(day))
-}
 
 pub type Service {
   pub readonly label: Name,
@@ -85,25 +48,6 @@ pub type Service {
     if (old self).has_free_notice() { @has_free_notice() }
   }
 
-// Upgrades may come and go, but the first deal stays, and no deal gets other terms.
-pub fn are_as_signed(signed: [Deal], deals: [Deal]) -> Bool {
-  deals.first() == signed.first()
-    and deals.all(now => signed.all(was => now.start != was.start or now == was))
-}
-
-pub spec fn is_in_window(increases: [PriceIncrease], day: Int) -> Bool {
-  any increase in increases { increase.announced <= day <= increase.free_through }
-}
-
-pub spec fn Service.has_free_notice(self) -> Bool {
-  @notice is some(notice) and notice.is_free_under(@increases)
-}
-
-// `raise_price` sees to this, unless the clock is set back.
-pub spec fn Service.has_no_announcement_after(self, today: Int) -> Bool {
-  every increase in @increases { increase.announced <= today }
-}
-
 pub Service is store.Row
 
 pub fn Service.new(label: Name, first_deal: Deal) -> Service {
@@ -114,11 +58,29 @@ pub fn Service.kind(self) -> Kind { @deals[0].offer.kind }
 
 pub fn Service.start(self) -> Day { @deals[0].start }
 
-// An upgrade that would start after the service has ended doesn't count.
-pub fn Service.latest_deal(self) -> read Deal {
-  claim result == @deal_on(@notice?.last_day else @deals[@deals.size - 1].start)
+pub fn Service.runs_on(self, day: Day) -> Bool {
+  @start() <= day and not (@notice is some(notice) and notice.last_day < day)
+}
 
-  if @notice is some(notice) { @deal_on(notice.last_day) } else { @deals[@deals.size - 1] }
+// ## Deals and upgrades
+
+// A deal has its own copy of the offer, so that it stays as it was signed.
+pub data Deal { start: Day, offer: Offer }
+
+pub fn Deal.has_term(self) -> Bool { @offer.minimum_term_months > 0 }
+
+// The length of the minimum term, before any suspension.
+pub fn Deal.term_days(self) -> Size {
+  claim @start + result == calendar.months_later(@start, @offer.minimum_term_months)
+  claim if @has_term() { result >= 28 } else { result == 0 }
+
+  calendar.months_after(@start, @offer.minimum_term_months) - @start
+}
+
+// Upgrades may come and go, but the first deal stays, and no deal gets other terms.
+pub fn are_as_signed(signed: [Deal], deals: [Deal]) -> Bool {
+  deals.first() == signed.first()
+    and deals.all(now => signed.all(was => now.start != was.start or now == was))
 }
 
 // Before the service starts, this is its first deal.
@@ -131,128 +93,11 @@ pub fn Service.deal_index_on(self, day: Day) -> Size {
 
 pub fn Service.deal_on(self, day: Day) -> read Deal { @deals[@deal_index_on(day)] }
 
-pub fn Service.is_suspended_on(self, day: Day) -> Bool {
-  @suspensions.any(suspension => suspension.first <= day <= suspension.last)
-}
+// An upgrade that would start after the service has ended doesn't count.
+pub fn Service.latest_deal(self) -> read Deal {
+  claim result == @deal_on(@notice?.last_day else @deals[@deals.size - 1].start)
 
-// Suspensions may follow each other with no day between them.
-pub fn Service.last_unsuspended_before(self, day: Day) -> Day {
-  var last = day - 1
-  for suspension in reverse @suspensions {
-    if suspension.first <= last <= suspension.last { last = suspension.first - 1 }
-  }
-
-  last
-}
-
-pub fn Service.runs_on(self, day: Day) -> Bool {
-  @start() <= day and not (@notice is some(notice) and notice.last_day < day)
-}
-
-// If a free cancellation window is open on `day`, returns the last day of the one that lasts
-// longest.
-pub fn Service.free_through(self, day: Day) -> Day? {
-  claim (result is not none) == is_in_window(@increases, day)
-  claim if result is some(last) {
-    @increases.any(each => each.is_open_on(day) and each.free_through == last)
-      and every each in @increases { not each.is_open_on(day) or each.free_through <= last }
-  }
-
-  @increases
-    .filter(increase => increase.is_open_on(day))
-    .map(increase => increase.free_through)
-    .max()
-}
-
-// The first day on which a deal's commitment no longer applies.
-pub fn Service.commitment_end(self, deal: Deal) -> Int {
-  claim result
-    == deal.start + deal.term_days() + commitment.suspended_in(@suspensions, deal.start, result)
-
-  commitment.end_of(deal.start, deal.term_days(), @suspensions)
-}
-
-// The last day of the latest term. An upgrade that has no term only frees the customer once it has
-// started, so if one cuts that term short, this is the upgrade's first day.
-pub fn Service.committed_through(self) -> Day? {
-  spec signed = @latest_deal()
-  claim (result is none)
-    == every deal in @deals { deal.start > signed.start or not deal.has_term() }
-  claim if signed.has_term() { result == @commitment_end(signed) - 1 }
-
-  // Otherwise too, leaving a day sooner would leave some of a term unserved.
-  claim if not signed.has_term() and result is some(last) {
-    last < @commitment_end(@deal_on(last - 1))
-  }
-
-  latest = @deal_index_on(@latest_deal().start)
-  at = try @deals[..latest + 1].find_last_where(deal => deal.has_term())
-  last_of_term = @commitment_end(@deals[at]) - 1
-  if at == latest { last_of_term } else { min(last_of_term, @deals[at + 1].start) }
-}
-
-// Whether `last_day` leaves enough notice.
-pub spec fn Service.allows(self, given: Int, last_day: Int) -> Bool {
-  opaque
-  at = @deals.find_last_where(deal => deal.start <= given) else 0
-  last_day >= max(given + @deals[at].offer.notice_days, @deals[0].start)
-    or any coming in @deals[at + 1..] { last_day >= coming.start + coming.offer.notice_days }
-}
-
-// The notice period is that of the deal in force on the day that notice is given. But giving it
-// sooner never keeps a customer longer than waiting for an upgrade with a shorter period would.
-pub fn Service.earliest_last_day(self, given: Day) -> Day {
-  claim max(given, @start()) <= result <= max(given + @deal_on(given).offer.notice_days, @start())
-  claim every last_day: Day { (last_day >= result) == @allows(given, last_day) }
-
-  at = @deal_index_on(given)
-  var earliest = max(given + @deals[at].offer.notice_days, @start())
-  spec usual = earliest
-  for done, coming in @deals[at + 1..] {
-    invariant earliest <= usual
-      and every each in @deals[at + 1..][..done] { earliest <= each.start + each.offer.notice_days }
-    invariant earliest == usual
-      or any each in @deals[at + 1..] { earliest == each.start + each.offer.notice_days }
-
-    earliest = min(earliest, coming.start + coming.offer.notice_days)
-  }
-
-  earliest
-}
-
-// The fee for the whole term, in proportion to the days that are left of it, rounded down.
-pub fn Service.exit_fee(self, notice: Notice) -> Int {
-  spec last_deal = @deal_on(notice.last_day)
-  claim if notice.is_free_under(@increases) { result == 0 }
-  claim if notice.last_day + 1 >= @commitment_end(last_deal) { result == 0 }
-  claim 0
-    <= result
-    <= last_deal.offer.exit_fee_per_month_cents * last_deal.offer.minimum_term_months
-  claim result == owed.exit_fee(self, notice)
-
-  if @increases.any(increase => notice.was_given_during(increase)) { return 0 }
-  deal = @deal_on(notice.last_day)
-  term_days = deal.term_days()
-  days_left = commitment.days_left(deal.start, term_days, @suspensions, notice.last_day)
-  prove deal == owed.deal_in_force(self, notice.last_day)
-  if days_left == 0 { return 0 }
-  prove days_left == term_days - commitment.served_in(@suspensions, deal.start, notice.last_day + 1)
-  prove owed.exit_fee(self, notice)
-      == deal.offer.exit_fee_per_month_cents * deal.offer.minimum_term_months * days_left
-        / term_days by {
-    unfold owed.exit_fee(self, notice) 1
-  }
-
-  deal.offer.exit_fee_per_month_cents * deal.offer.minimum_term_months * days_left / term_days
-}
-
-// An exit fee is on the bill for the service's last day.
-pub fn Service.exit_fee_in(self, month: Month) -> Int {
-  claim result == owed.exit_fee_in(self, month) and result >= 0
-  claim if @has_free_notice() { result == 0 }
-
-  notice = @notice else return 0
-  if month.first <= notice.last_day < month.end { @exit_fee(notice) } else { 0 }
+  if @notice is some(notice) { @deal_on(notice.last_day) } else { @deals[@deals.size - 1] }
 }
 
 // The new deal replaces the old one's price, discounts and commitment.
@@ -294,6 +139,49 @@ pub fn Service.remove_upgrade(edit self, start: Day) {
   _ = @deals.remove(at + 1)
 }
 
+// ## Commitments and suspensions
+
+// The first day on which a deal's commitment no longer applies.
+pub fn Service.commitment_end(self, deal: Deal) -> Int {
+  claim result
+    == deal.start + deal.term_days() + commitment.suspended_in(@suspensions, deal.start, result)
+
+  commitment.end_of(deal.start, deal.term_days(), @suspensions)
+}
+
+// The last day of the latest term. An upgrade that has no term only frees the customer once it has
+// started, so if one cuts that term short, this is the upgrade's first day.
+pub fn Service.committed_through(self) -> Day? {
+  spec signed = @latest_deal()
+  claim (result is none)
+    == every deal in @deals { deal.start > signed.start or not deal.has_term() }
+  claim if signed.has_term() { result == @commitment_end(signed) - 1 }
+
+  // Otherwise too, leaving a day sooner would leave some of a term unserved.
+  claim if not signed.has_term() and result is some(last) {
+    last < @commitment_end(@deal_on(last - 1))
+  }
+
+  latest = @deal_index_on(@latest_deal().start)
+  at = try @deals[..latest + 1].find_last_where(deal => deal.has_term())
+  last_of_term = @commitment_end(@deals[at]) - 1
+  if at == latest { last_of_term } else { min(last_of_term, @deals[at + 1].start) }
+}
+
+pub fn Service.is_suspended_on(self, day: Day) -> Bool {
+  @suspensions.any(suspension => suspension.first <= day <= suspension.last)
+}
+
+// Suspensions may follow each other with no day between them.
+pub fn Service.last_unsuspended_before(self, day: Day) -> Day {
+  var last = day - 1
+  for suspension in reverse @suspensions {
+    if suspension.first <= last <= suspension.last { last = suspension.first - 1 }
+  }
+
+  last
+}
+
 pub fn Service.suspend(edit self, new: Suspension) {
   claim if succeeds { is_permutation(@suspensions, old @suspensions + [new]) }
   claim if fails { @suspensions == old @suspensions }
@@ -318,6 +206,21 @@ pub fn Service.remove_suspension(edit self, first: Day) {
 
   at = @suspensions.find_where(other => other.first == first) else fail Refusal.not_recorded
   _ = @suspensions.remove(at)
+}
+
+// ## Price increases
+
+// Its free cancellation window is from `announced` through `free_through`.
+pub data PriceIncrease {
+  announced: Day,
+  effective: Day,
+  free_through: Day,
+  monthly_cents: PositiveCents,
+} where announced <= effective, announced <= free_through
+
+// `raise_price` sees to this, unless the clock is set back.
+pub spec fn Service.has_no_announcement_after(self, today: Int) -> Bool {
+  every increase in @increases { increase.announced <= today }
 }
 
 pub fn Service.raise_price(edit self, new: PriceIncrease, today: Day) {
@@ -350,56 +253,4 @@ pub fn Service.remove_increase(edit self, announced: Day) {
   }
 
   @increases = remaining
-}
-
-pub fn Service.give_notice(edit self, new: Notice, today: Day) {
-  claim if succeeds { @notice == new }
-  claim succeeds
-    == (old @notice is none
-      and new.given <= today
-      and new.last_day >= (old self).earliest_last_day(new.given))
-
-  if @notice is not none { fail Refusal.under_notice }
-  if new.given > today { fail Refusal.in_the_future }
-  if new.last_day < @earliest_last_day(new.given) { fail Refusal.too_soon }
-  @notice = new
-}
-
-// Whether a notice would cost more if it were moved to `last_day` today.
-pub spec fn Service.would_cost_more(self, notice: Notice, last_day: Day, today: Day) -> Bool {
-  not notice.is_free_under(@increases)
-    and owed.exit_fee(self, Notice { given: today, last_day }) > owed.exit_fee(self, notice)
-}
-
-// An earlier last day needs a notice period, and a later one mustn't raise the exit fee.
-pub fn Service.move_notice(edit self, last_day: Day, today: Day) {
-  claim succeeds
-    == (old @notice is some(was)
-      and was.last_day >= today
-      and (last_day >= was.last_day or (old self).allows(today, last_day))
-      and (last_day <= was.last_day or not (old self).would_cost_more(was, last_day, today)))
-  claim if fails { identical(self, old self) }
-  claim if succeeds { @notice?.given == today and @notice?.last_day == last_day }
-
-  // No day on which it was given is forgotten, and none is made up.
-  claim if succeeds and old @notice is some(was) and @notice is some(now) {
-    every day: Day {
-      now.given_before.has(day) == (day == was.given or was.given_before.has(day))
-    }
-  }
-
-  notice = @notice else fail Refusal.not_recorded
-  if notice.last_day < today { fail Refusal.already_ended }
-  if last_day < notice.last_day and last_day < @earliest_last_day(today) { fail Refusal.too_soon }
-
-  var moved = Notice { ..notice, given: today, last_day }
-  moved.given_before.push_unique(notice.given)
-  if last_day > notice.last_day and @exit_fee(moved) > @exit_fee(notice) { fail Refusal.raises_fee }
-
-  @notice = moved
-}
-
-pub fn Service.withdraw_notice(edit self) {
-  if @notice is none { fail Refusal.not_recorded }
-  @notice = none
 }
