@@ -83,6 +83,8 @@ pub fn are_as_signed(signed: [Deal], deals: [Deal]) -> Bool {
     and deals.all(now => signed.all(was => now.start != was.start or now == was))
 }
 
+fn Service.upgrades(self) -> [Deal] { @deals[1..] }
+
 // Before the service starts, this is its first deal.
 pub fn Service.deal_index_on(self, day: Day) -> Size {
   claim result < @deals.size and (result == 0 or @deals[result].start <= day)
@@ -114,11 +116,12 @@ pub fn Service.upgrade(edit self, deal: Deal) {
   if deal.offer.kind != @kind() { fail Refusal.wrong_kind }
   if deal.start <= @latest_deal().start { fail Refusal.out_of_order }
 
-  // The new deal would take over any increase that was announced on or after its first day. These
-  // are two tests so that a full service's backdated upgrade gets `too_many`.
-  if @increases.any(each => each.announced == deal.start) { fail Refusal.day_of_increase }
-  if @deals.size > max_records { fail Refusal.too_many }
-  if @increases.any(each => each.announced > deal.start) { fail Refusal.day_of_increase }
+  // On the very day of an announcement, even a full service gets `day_of_increase`.
+  is_full = @upgrades().size >= max_records
+  if is_full and not @has_announcement_on(deal.start) { fail Refusal.too_many }
+
+  // The new deal would take over any increase that was announced on or after its first day.
+  if @increases.any(each => each.announced >= deal.start) { fail Refusal.day_of_increase }
   @deals.push(deal)
 }
 
@@ -132,7 +135,7 @@ pub fn Service.remove_upgrade(edit self, start: Day) {
       and (old @deals)[1..].any(deal => deal.start == start)
       and @increases.all(each => owed.deal_in_force(old self, each.announced).start != start))
 
-  at = @deals[1..].find_where(deal => deal.start == start) else fail Refusal.not_recorded
+  at = @upgrades().find_where(deal => deal.start == start) else fail Refusal.not_recorded
   if @notice is some(notice) and start <= notice.last_day { fail Refusal.under_notice }
   if @increases.any(each => @deal_on(each.announced).start == start) { fail Refusal.has_increase }
 
@@ -218,6 +221,10 @@ pub data PriceIncrease {
   monthly_cents: PositiveCents,
 } where announced <= effective, announced <= free_through
 
+fn Service.has_announcement_on(self, day: Day) -> Bool {
+  @increases.any(increase => increase.announced == day)
+}
+
 // `raise_price` sees to this, unless the clock is set back.
 pub spec fn Service.has_no_announcement_after(self, today: Int) -> Bool {
   every increase in @increases { increase.announced <= today }
@@ -229,7 +236,7 @@ pub fn Service.raise_price(edit self, new: PriceIncrease, today: Day) {
 
   if new.announced > today { fail Refusal.in_the_future }
   if not @runs_on(new.announced) { fail Refusal.not_running }
-  if @increases.any(other => other.announced == new.announced) { fail Refusal.already_announced }
+  if @has_announcement_on(new.announced) { fail Refusal.already_announced }
 
   if @increases.size >= max_records { fail Refusal.too_many }
   @increases.push(new)
