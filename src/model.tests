@@ -136,7 +136,7 @@ fn monthly_rate(services: [Service], which: Int, day: Int) -> Int {
 
 pub fn exit_fee(line: Service) -> Int {
   notice = line.notice else return 0
-  for given in notice.given_before + [notice.given] {
+  for given in notice.replaced_days + [notice.given] {
     if line.increases.any(rise => rise.announced <= given <= rise.free_through) { return 0 }
   }
 

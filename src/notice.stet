@@ -2,13 +2,18 @@
 part of service
 
 // The service runs, and is billed, through `last_day`. A move renews the notice, so `given` is when
-// that day was agreed. The days that it replaced are kept, since any of them may be in a free
-// window, even one that's still to be recorded.
-pub data Notice { given: Day, last_day: Day, given_before: List<Day> = [] }
+// that day was agreed. `replaced_days` keeps each earlier value of `given`, since any of them may
+// be in a free window, even one that's still to be recorded.
+pub data Notice { given: Day, last_day: Day, replaced_days: List<Day> = [] }
 
-// `given_before` has `given` too after two moves in a day, and is out of order if the clock was set
-// back. This is the days apart from `given`, oldest first.
-pub fn Notice.other_days(self) -> List<Day> { @given_before.filter(day => day != @given).sorted() }
+// Saved data has the field under its first name.
+pub Notice is store.Row { replaced_days as "given_before" }
+
+// The list that replies show: the days apart from `given`, oldest first. `replaced_days` has
+// `given` too after two moves in a day, and is out of order if the clock was set back.
+pub fn Notice.given_before(self) -> List<Day> {
+  @replaced_days.filter(day => day != @given).sorted()
+}
 
 // ## Free windows
 
@@ -34,11 +39,11 @@ pub fn Service.free_through(self, day: Day) -> Day? {
 }
 
 pub spec fn Notice.is_free_under(self, increases: [PriceIncrease]) -> Bool {
-  is_in_window(increases, @given) or any day in @given_before { is_in_window(increases, day) }
+  is_in_window(increases, @given) or any day in @replaced_days { is_in_window(increases, day) }
 }
 
 fn Notice.was_given_during(self, increase: PriceIncrease) -> Bool {
-  increase.is_open_on(@given) or @given_before.any(day => increase.is_open_on(day))
+  increase.is_open_on(@given) or @replaced_days.any(day => increase.is_open_on(day))
 }
 
 pub spec fn Service.has_free_notice(self) -> Bool {
@@ -147,7 +152,7 @@ pub fn Service.move_notice(edit self, last_day: Day, today: Day) {
   // No day on which it was given is forgotten, and none is made up.
   claim if succeeds and old @notice is some(was) and @notice is some(now) {
     every day: Day {
-      now.given_before.has(day) == (day == was.given or was.given_before.has(day))
+      now.replaced_days.has(day) == (day == was.given or was.replaced_days.has(day))
     }
   }
 
@@ -156,7 +161,7 @@ pub fn Service.move_notice(edit self, last_day: Day, today: Day) {
   if last_day < notice.last_day and last_day < @earliest_last_day(today) { fail Refusal.too_soon }
 
   var moved = Notice { ..notice, given: today, last_day }
-  moved.given_before.push_unique(notice.given)
+  moved.replaced_days.push_unique(notice.given)
   if last_day > notice.last_day and @exit_fee(moved) > @exit_fee(notice) { fail Refusal.raises_fee }
 
   @notice = moved

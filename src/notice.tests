@@ -180,7 +180,7 @@ test "a later last day is refused just when it would cost more in the model" (se
       renewed = Notice {
         given: model.today,
         last_day,
-        given_before: was.given_before + [was.given],
+        replaced_days: was.replaced_days + [was.given],
       }
 
       (agreed, asked) =

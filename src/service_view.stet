@@ -63,7 +63,7 @@ pub fn of(id: Str, service: Service, today: Day) -> ServiceView {
     }),
     notice: service.notice.map(notice => NoticeView {
       given_on: date_of(notice.given),
-      given_before: notice.other_days().map(day => date_of(day)),
+      given_before: notice.given_before().map(day => date_of(day)),
       last_day: date_of(notice.last_day),
       exit_fee_cents: service.exit_fee(notice),
     }),

@@ -312,7 +312,7 @@ proof fn notice_is_in_time(
   require has_right_shares(quote, switch, today, months), adds_up(quote)
   require every (_, service) in switch.leaving { service.has_no_announcement_after(today) }
   require today <= notice.given <= quote.give_notice_by.day_number()
-  require notice.last_day == quote.last_day.day_number(), notice.given_before.is_empty()
+  require notice.last_day == quote.last_day.day_number(), notice.replaced_days.is_empty()
   claim every (_, service) in switch.leaving { service.allows(notice.given, notice.last_day) }
   claim are_due(quote.services, switch, notice, months)
 }
