@@ -1,5 +1,7 @@
 // Why a change or a quote is refused, and how a client is told.
 import error
+import json { Json }
+import server/http { Response }
 
 // A client is sent the case's name as its code.
 pub table Refusal   | message: Literal {
@@ -24,4 +26,14 @@ pub table Refusal   | message: Literal {
 pub fn Refusal.to_error(self) -> error.Error {
   if self is :not_recorded { return error.not_found("{@message}") }
   error.conflict("{@message}", code: "{self}")
+}
+
+data RefusalView is Json { error: Text, message: Text }
+
+// The reply that `to_error` would get, with a service's label at the start of its message. An
+// Error can't carry the label: its message is logged, and a label may be someone's name.
+pub fn Refusal.reply_naming(self, label: Str) -> Response {
+  failure = @to_error()
+  message = "{label}: {failure.public_message()}"
+  http.json(failure.status, json.encode(RefusalView { error: failure.client_code(), message }))
 }

@@ -12,9 +12,9 @@ import ./commitment { Suspension }
 import ./offer { Name, Offer, PositiveCents }
 import ./refusal { Refusal }
 import ./service { Deal, Notice, PriceIncrease, Service }
-import ./service_view { ServiceView }
+import ./service_view
 import ./state { State, database, is_as_signed }
-import ./switch { Refused, ServiceIds }
+import ./switch { ServiceIds }
 
 pub fn add_routes(edit router: http.Router<Text>) {
   router.read("GET /households/:household/services", list)
@@ -32,14 +32,11 @@ pub fn add_routes(edit router: http.Router<Text>) {
   router.write("POST /households/:household/notice", give_switch_notice)
 }
 
-data ServicesView is Json { services: List<ServiceView> }
-
 fn list(caller: SignedIn<Text>, request: Request, household: Str) -> Response {
   (members, today) = (database.members(), day_of(Clock.now()))
   database.read(request, state => {
-    services = access.household(state, access.viewer_for(caller, members, household)).services
-    views = services.map(((id, service)) => service_view.of(id, service, today))
-    http.json_of(200, ServicesView { services: views })
+    home = access.household(state, access.viewer_for(caller, members, household))
+    http.json_of(200, service_view.list_of(home.services, today))
   })
 }
 
@@ -244,11 +241,10 @@ fn give_switch_notice(
     last_day = new.last_day?.day_number() else switch.earliest_last_day(leaving, given)
     notice = Notice { given, last_day }
     changed = record_notices(edit state, viewer, leaving, notice, today) catch refused {
-      return naming_the_service(refused)
+      return refused.refusal.reply_naming(refused.label)
     }
 
-    views = changed.map(((id, service)) => service_view.of(id, service, today))
-    http.json_of(200, ServicesView { services: views })
+    http.json_of(200, service_view.list_of(changed, today))
   })
 }
 
@@ -296,13 +292,4 @@ spec fn keeps_the_deals(before: State, after: State, viewer: Viewer) -> Bool {
         and key.0 == now.owner == viewer.household()
         and is_as_signed(was, now))
   }
-}
-
-data RefusalView is Json { error: Text, message: Text }
-
-// The label stays out of the Error, whose message is logged, since it may be someone's name.
-fn naming_the_service(refused: Refused) -> Response {
-  failure = refused.refusal.to_error()
-  message = "{refused.label}: {failure.public_message()}"
-  http.json(failure.status, json.encode(RefusalView { error: failure.client_code(), message }))
 }

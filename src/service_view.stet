@@ -1,4 +1,4 @@
-// A service as replies show it.
+// Services as replies show them.
 import json { Json }
 import time { Date }
 import ./calendar { Day, date_of }
@@ -68,4 +68,12 @@ pub fn of(id: Str, service: Service, today: Day) -> ServiceView {
       exit_fee_cents: service.exit_fee(notice),
     }),
   }
+}
+
+pub data ServicesView { services: List<ServiceView> }
+
+pub ServicesView is Json
+
+pub fn list_of(services: [(Text, Service)], today: Day) -> ServicesView {
+  ServicesView { services: services.map(((id, service)) => of(id, service, today)) }
 }

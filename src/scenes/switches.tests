@@ -231,6 +231,15 @@ test "a switch's notice gets the refusal of the first service in its list that h
   })
 }
 
+test "a switch's refusal is the one that the service would get alone, but for its label" {
+  with_family((shop, family) => {
+    alone = shop.give_notice(family.home, "2027-01-31")
+    together = shop.give_switch_notice([family.ann, family.home], "2027-01-31")
+    expect together.status() == alone.status()
+    expect together.body == alone.body.replace(`"message":"`, `"message":"Home: `)
+  })
+}
+
 test "a switch's backdated notice is free only for the service whose window was open" {
   with_family((shop, family) => {
     rise = rise_from_march(400, "2026-12-01")
