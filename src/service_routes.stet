@@ -6,14 +6,15 @@ import server/http { Created, Reply, Request, Response, SignedIn }
 import server/private_rows { Private }
 import server/saved_state { Tx }
 import server/verbs { Verbs }
-import ./access { Agent, Viewer }
+import ./access { Agent }
 import ./calendar { Day, SentDate, day_of }
 import ./commitment { Suspension }
 import ./offer { Name, Offer, PositiveCents }
 import ./refusal { Refusal }
+import ./saving
 import ./service { Deal, Notice, PriceIncrease, Service }
 import ./service_view
-import ./state { State, database, is_as_signed }
+import ./state { State, database }
 import ./switch { ServiceIds }
 
 pub fn add_routes(edit router: http.Router<Text>) {
@@ -31,6 +32,8 @@ pub fn add_routes(edit router: http.Router<Text>) {
   router.write("DELETE /households/:household/services/:id/notice", withdraw_notice)
   router.write("POST /households/:household/notice", give_switch_notice)
 }
+
+// ## Listing, adding and deleting services
 
 fn list(caller: SignedIn<Text>, request: Request, household: Str) -> Response {
   (members, today) = (database.members(), day_of(Clock.now()))
@@ -67,6 +70,8 @@ fn delete(agent: Agent, request: Request, household: Str, id: Str) -> Response {
   })
 }
 
+// ## Changing one service
+
 // Changes one service, and replies with all of it.
 fn record(
   edit state: State,
@@ -75,16 +80,11 @@ fn record(
   id: Str,
   change: fn(edit Service) fails Refusal,
 ) -> Response {
-  viewer = access.writer_for(tx, household)
-  var service = access.service(state, viewer, id)
-  change(edit service) catch refusal { fail refusal.to_error() }
-  changed = Private(household, service)
-
-  // This shortens the proof of `State.rules`.
-  prove state.services.row(viewer.key(id)) is some(saved) and is_as_signed(saved, changed)
-  state.services.put(viewer.key(id), changed)
-  http.json_of(200, service_view.of(id, service, day_of(tx.now)))
+  changed = saving.record_change(edit state, access.writer_for(tx, household), id, change)
+  http.json_of(200, service_view.of(id, changed, day_of(tx.now)))
 }
+
+// ## Upgrades, suspensions and price increases
 
 data NewUpgrade is Json { offer: Text, starts_on: SentDate }
 
@@ -180,6 +180,8 @@ fn remove_increase(
   })
 }
 
+// ## Notice
+
 data NewNotice is Json { given_on: SentDate? = none, last_day: SentDate? = none }
 
 fn give_notice(
@@ -240,56 +242,10 @@ fn give_switch_notice(
     given = new.given_on?.day_number() else today
     last_day = new.last_day?.day_number() else switch.earliest_last_day(leaving, given)
     notice = Notice { given, last_day }
-    changed = record_notices(edit state, viewer, leaving, notice, today) catch refused {
+    changed = saving.record_notices(edit state, viewer, leaving, notice, today) catch refused {
       return refused.refusal.reply_naming(refused.label)
     }
 
     http.json_of(200, service_view.list_of(changed, today))
   })
-}
-
-// Returns the services as they were saved.
-fn record_notices(
-  edit state: State,
-  viewer: Viewer,
-  leaving: [(Text, Service)],
-  notice: Notice,
-  today: Day,
-) -> List<(Text, Service)> {
-  proved require every (id, service) in leaving { viewer.finds(state, id, service) }
-
-  // It's recorded for all of them, or for none.
-  claim if fails { identical(state, old state) }
-  claim if succeeds {
-    every (id, _) in leaving { has_notice(state, viewer, id, notice) }
-  }
-
-  claim identical(state.offers, (old state).offers) and keeps_the_deals(old state, state, viewer)
-
-  changed = switch.with_notice(leaving, notice, today)
-  for done, (id, service) in changed {
-    invariant every at in 0..done { has_notice(state, viewer, changed[at].0, notice) }
-
-    row = Private(viewer.household(), service)
-    prove viewer.finds(old state, id, leaving[done].1) and service.deals == leaving[done].1.deals
-    prove (old state).services.row(viewer.key(id)) is some(saved) and is_as_signed(saved, row)
-    state.services.put(viewer.key(id), row)
-  }
-
-  changed
-}
-
-spec fn has_notice(state: State, viewer: Viewer, id: Str, notice: Notice) -> Bool {
-  state.services.row(viewer.key(id)) is some(row) and viewer.open(row)?.notice == notice
-}
-
-// What `State.rules` needs: only this household's rows differ, and they have the same deals.
-spec fn keeps_the_deals(before: State, after: State, viewer: Viewer) -> Bool {
-  every key: (Text, Text) {
-    identical(after.services.row(key), before.services.row(key))
-      or (before.services.row(key) is some(was)
-        and after.services.row(key) is some(now)
-        and key.0 == now.owner == viewer.household()
-        and is_as_signed(was, now))
-  }
 }
