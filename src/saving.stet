@@ -4,7 +4,7 @@ import ./access { Viewer }
 import ./calendar { Day }
 import ./refusal { Refusal }
 import ./service { Notice, Service }
-import ./state { State, is_as_signed }
+import ./state { State, row_is_as_signed }
 import ./switch
 
 fn save(edit state: State, viewer: Viewer, id: Str, service: Service) {
@@ -23,7 +23,7 @@ pub fn record_change(
 
   // This shortens the proof of `State.rules`.
   spec row = Private(viewer.household(), service)
-  prove state.services.row(viewer.key(id)) is some(saved) and is_as_signed(saved, row)
+  prove state.services.row(viewer.key(id)) is some(saved) and row_is_as_signed(saved, row)
   save(edit state, viewer, id, service)
   service
 }
@@ -44,7 +44,7 @@ pub fn record_notices(
     every (id, _) in leaving { has_notice(state, viewer, id, notice) }
   }
 
-  claim identical(state.offers, (old state).offers) and keeps_the_deals(old state, state, viewer)
+  claim identical(state.offers, (old state).offers) and table_is_as_signed(old state, state, viewer)
 
   changed = switch.with_notice(leaving, notice, today)
   for done, (id, service) in changed {
@@ -52,7 +52,7 @@ pub fn record_notices(
 
     spec row = Private(viewer.household(), service)
     prove viewer.finds(old state, id, leaving[done].1) and service.deals == leaving[done].1.deals
-    prove (old state).services.row(viewer.key(id)) is some(saved) and is_as_signed(saved, row)
+    prove (old state).services.row(viewer.key(id)) is some(saved) and row_is_as_signed(saved, row)
     save(edit state, viewer, id, service)
   }
 
@@ -63,13 +63,13 @@ spec fn has_notice(state: State, viewer: Viewer, id: Str, notice: Notice) -> Boo
   state.services.row(viewer.key(id)) is some(row) and viewer.open(row)?.notice == notice
 }
 
-// What `State.rules` needs: only this household's rows differ, and they have the same deals.
-spec fn keeps_the_deals(before: State, after: State, viewer: Viewer) -> Bool {
+// What `State.rules` needs: only this household's rows differ, and each is as signed.
+spec fn table_is_as_signed(before: State, after: State, viewer: Viewer) -> Bool {
   every key: (Text, Text) {
     identical(after.services.row(key), before.services.row(key))
       or (before.services.row(key) is some(was)
         and after.services.row(key) is some(now)
         and key.0 == now.owner == viewer.household()
-        and is_as_signed(was, now))
+        and row_is_as_signed(was, now))
   }
 }

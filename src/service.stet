@@ -26,7 +26,7 @@ pub type Service {
   }
   claim commitment.are_in_order(@suspensions)
 
-  claim every method { are_as_signed(old @deals, @deals) }
+  claim every method { deals_are_as_signed(old @deals, @deals) }
 
   // Recording or removing one kind of thing leaves the other kinds alone.
   claim every method except [upgrade, remove_upgrade] { @deals == old @deals }
@@ -78,7 +78,7 @@ pub fn Deal.term_days(self) -> Size {
 }
 
 // Upgrades may come and go, but the first deal stays, and no deal gets other terms.
-pub fn are_as_signed(signed: [Deal], deals: [Deal]) -> Bool {
+pub fn deals_are_as_signed(signed: [Deal], deals: [Deal]) -> Bool {
   deals.first() == signed.first()
     and deals.all(now => signed.all(was => now.start != was.start or now == was))
 }

@@ -46,7 +46,7 @@ pub State is saved_state.Stored {
 
     as_signed = services.all_changes(before.services, (_, was, now) => {
       if was is some(old_row) and now is some(new_row) {
-        keeps_deals(tx, old_row, new_row)
+        may_replace_row(tx, old_row, new_row)
       } else {
         true
       }
@@ -67,22 +67,24 @@ pub State is saved_state.Stored {
   }
 }
 
-pub spec fn is_as_signed(old_row: Private<Service>, new_row: Private<Service>) -> Bool {
+// `service.deals_are_as_signed`, for the services inside two stored rows. It's only for proofs.
+pub spec fn row_is_as_signed(old_row: Private<Service>, new_row: Private<Service>) -> Bool {
   opaque
   reader = private_rows.read_as(new_row.owner)
   old_row.read(reader) is some(was)
     and new_row.read(reader) is some(now)
-    and service.are_as_signed(was.deals, now.deals)
+    and service.deals_are_as_signed(was.deals, now.deals)
 }
 
-fn keeps_deals(tx: Tx, old_row: Private<Service>, new_row: Private<Service>) -> Bool {
+// The test of `row_is_as_signed` that runs. It has to open the rows, which only a writer can.
+fn may_replace_row(tx: Tx, old_row: Private<Service>, new_row: Private<Service>) -> Bool {
   claim result
     == (access.may(tx.role, :serve_households)
       and new_row.owner != tx.user_id
-      and is_as_signed(old_row, new_row))
+      and row_is_as_signed(old_row, new_row))
 
   viewer = access.writer_for(tx, new_row.owner) catch _ { return false }
   was = viewer.open(old_row) else return false
   now = viewer.open(new_row) else return false
-  service.are_as_signed(was.deals, now.deals)
+  service.deals_are_as_signed(was.deals, now.deals)
 }
