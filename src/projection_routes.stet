@@ -12,7 +12,7 @@ import ./bill
 import ./calendar { SentMonth, day_of, month_of }
 import ./household { MonthCount }
 import ./offer { Cents }
-import ./quote { Replacement }
+import ./quote { Comparison, Replacement }
 import ./quote_view
 import ./state { database }
 import ./switch { ServiceIds, Switch }
@@ -67,8 +67,33 @@ fn list_bills(
   })
 }
 
+// Replies with the quotes for dropping the services in `ids`, in the form that `respond` gives
+// them.
+fn send_quotes(
+  caller: SignedIn<Text>,
+  request: Request,
+  household: Str,
+  ids: [Text],
+  replacement: Replacement,
+  count: MonthCount?,
+  respond: fn(Switch, take Comparison) -> Response,
+) -> Response {
+  (members, today) = (database.members(), day_of(Clock.now()))
+  database.read(request, state => {
+    home = access.household(state, access.viewer_for(caller, members, household))
+    months = home.months_from(month_of(today), count)
+    switch = error.found(Switch.named(home, ids))
+    found = quote.compare(switch, replacement, today, months) catch refusal {
+      fail refusal.to_error()
+    }
+
+    respond(switch, found)
+  })
+}
+
 data WantedQuotes is http.Query { months: MonthCount? = none }
 
+// This is a switch of one service, with no replacement.
 fn list_quotes(
   caller: SignedIn<Text>,
   request: Request,
@@ -77,17 +102,17 @@ fn list_quotes(
   query: Later<WantedQuotes>,
 ) -> Response {
   wanted = read_strictly(query, request)
-  (members, today) = (database.members(), day_of(Clock.now()))
-  database.read(request, state => {
-    home = access.household(state, access.viewer_for(caller, members, household))
-    months = home.months_from(month_of(today), wanted.months)
-    switch = error.found(Switch.named(home, [copy id]))
-    found = quote.compare(switch, Replacement {}, today, months) catch refusal {
-      fail refusal.to_error()
-    }
-
-    http.json_of(200, quote_view.of(switch.leaving[0].1.label, found))
-  })
+  send_quotes(
+    caller,
+    request,
+    household,
+    [copy id],
+    Replacement {},
+    wanted.months,
+    (switch, found) => {
+      http.json_of(200, quote_view.of(switch.leaving[0].1.label, found))
+    },
+  )
 }
 
 data WantedSwitch is http.Query {
@@ -97,9 +122,12 @@ data WantedSwitch is http.Query {
   months: MonthCount? = none,
 }
 
+// The list is read as one in a body is, since only a reader gives the message of `ServiceIds`.
 fn WantedSwitch.ids(self) -> ServiceIds {
   ids: List<Text> = if @services.is_empty() { [] } else { @services.split(',').map(id => copy id) }
-  error.check_field("services", ServiceIds.of(ids), "must name one or more services, each once")
+  json.decode<ServiceIds>(json.encode(ids)) catch e {
+    fail error.with_logged_field(error.bad_request(e.reason_as_sentence()), "services")
+  }
 }
 
 fn list_switch_quotes(
@@ -109,20 +137,12 @@ fn list_switch_quotes(
   query: Later<WantedSwitch>,
 ) -> Response {
   wanted = read_strictly(query, request)
-  (members, today, ids) = (database.members(), day_of(Clock.now()), wanted.ids())
   replacement = Replacement {
     monthly_cents: wanted.new_monthly_cents,
     setup_cents: wanted.new_setup_cents,
   }
 
-  database.read(request, state => {
-    home = access.household(state, access.viewer_for(caller, members, household))
-    months = home.months_from(month_of(today), wanted.months)
-    switch = error.found(Switch.named(home, ids))
-    found = quote.compare(switch, replacement, today, months) catch refusal {
-      fail refusal.to_error()
-    }
-
+  send_quotes(caller, request, household, wanted.ids(), replacement, wanted.months, (_, found) => {
     http.json_of(200, found)
   })
 }

@@ -166,6 +166,17 @@ test "switch quotes are refused with 400, then 404, then under_notice, then too_
   })
 }
 
+test "an empty or repeated list of services gets the same refusal in a query as in a body" {
+  count = each(0, 2)
+  with_family((shop, family) => {
+    leaving = List.filled(count, family.ann)
+    refused = shop.switch_quotes(leaving)
+    expect refused.body
+      == `{"error":"bad_request","message":"services: must name one or more services, each once","field":"services"}`
+    expect shop.give_switch_notice(leaving).body == refused.body
+  })
+}
+
 // ## Notice
 
 test "a customer who takes a switch quote is billed just what it said" {
