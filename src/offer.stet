@@ -1,4 +1,5 @@
-// What product staff put on sale. The limits are generous, and keep every sum far from overflow.
+// What product staff put on sale, and what another provider offers instead. The limits are
+// generous, and keep every sum far from overflow.
 import json { Json }
 
 pub type Name = Text
@@ -37,3 +38,6 @@ pub data Offer {
 }
 
 pub Offer is Json
+
+// What another provider charges for replacing all of the services that are leaving.
+pub data Replacement { monthly_cents: Cents = 0, setup_cents: Cents = 0 }

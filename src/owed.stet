@@ -2,8 +2,7 @@
 // in different ways, and each is proved to give these amounts.
 import ./calendar { Month }
 import ./commitment
-import ./offer { Discount, Kind }
-import ./quote { Replacement }
+import ./offer { Discount, Kind, Replacement }
 import ./service { Deal, Notice, Service }
 
 pub spec fn is_kept(service: Service, day: Int) -> Bool {

@@ -11,8 +11,8 @@ import ./access
 import ./bill
 import ./calendar { SentMonth, day_of, month_of }
 import ./household { MonthCount }
-import ./offer { Cents }
-import ./quote { Comparison, Replacement }
+import ./offer { Cents, Replacement }
+import ./quote { Comparison }
 import ./quote_view
 import ./state { database }
 import ./switch { ServiceIds, Switch }

@@ -2,11 +2,10 @@
 part proofs/promises
 
 import ./calendar { Day, Month, are_consecutive }
-import ./offer { Kind }
+import ./offer { Kind, Replacement }
 import ./owed
 import ./quote {
-  Quote, Replacement, Share, adds_up, compare, has_right_losses, has_right_shares,
-  holds_until_its_deadline,
+  Quote, Share, adds_up, compare, has_right_losses, has_right_shares, holds_until_its_deadline,
 }
 import ./quote_view
 import ./rate

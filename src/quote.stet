@@ -5,15 +5,12 @@ import json { Json }
 import time { Date }
 import ./calendar { Day, Month, are_consecutive, date_of }
 import ./household { are_kept_from }
-import ./offer { Cents }
+import ./offer { Replacement }
 import ./owed
 import ./rate
 import ./refusal { Refusal }
 import ./service { Notice, Service }
 import ./switch { Switch, earliest_last_day }
-
-// What another provider charges for replacing all of the services that are leaving.
-pub data Replacement { monthly_cents: Cents = 0, setup_cents: Cents = 0 }
 
 // How much more one of the remaining services will cost.
 pub data Loss { service: Text, cents: Int }
