@@ -10,9 +10,10 @@ import server/verbs { Verbs }
 import ./access
 import ./bill
 import ./calendar { SentMonth, day_of, month_of }
+import ./comparison { Comparison }
 import ./household { MonthCount }
 import ./offer { Cents, Replacement }
-import ./quote { Comparison }
+import ./quote
 import ./quote_view
 import ./state { database }
 import ./switch { ServiceIds, Switch }

@@ -2,11 +2,11 @@
 part proofs/promises
 
 import ./calendar { Day, Month, are_consecutive }
+import ./comparison { Quote, Share }
 import ./offer { Kind, Replacement }
 import ./owed
-import ./quote {
-  Quote, Share, adds_up, compare, has_right_losses, has_right_shares, holds_until_its_deadline,
-}
+import ./quote { compare }
+import ./quote_spec { adds_up, has_right_losses, has_right_shares, holds_until_its_deadline }
 import ./quote_view
 import ./rate
 import ./service { Deal, Notice, PriceIncrease, Service }

@@ -1,156 +1,19 @@
 // What it would cost to drop one or more services, for each day that could be their last.
 part proofs/quote
 
-import json { Json }
-import time { Date }
 import ./calendar { Day, Month, are_consecutive, date_of }
+import ./comparison { Comparison, Loss, Quote, Share }
 import ./household { are_kept_from }
 import ./offer { Replacement }
 import ./owed
+import ./quote_spec {
+  adds_up, has_right_losses, has_right_shares, holds_until_its_deadline, is_free_in_windows,
+  is_right, is_right_share,
+}
 import ./rate
 import ./refusal { Refusal }
 import ./service { Notice, Service }
 import ./switch { Switch, earliest_last_day }
-
-// How much more one of the remaining services will cost.
-pub data Loss { service: Text, cents: Int }
-
-// One leaving service's part of a quote. `charges_cents` is its own bills until it ends, from the
-// start of this month, which hasn't been billed yet.
-pub data Share { service: Text, give_notice_by: Date, charges_cents: Int, exit_fee_cents: Int }
-
-// A quote holds for notice that's given from today through `give_notice_by`.
-pub data Quote {
-  last_day: Date,
-  give_notice_by: Date,
-  total_cents: Int,
-  charges_cents: Int,
-  exit_fee_cents: Int,
-  discounts_lost_cents: Int,
-  discounts_lost: List<Loss>,
-  services: List<Share>,
-  replacement_cents: Int,
-}
-
-pub Quote is Json
-
-// Every quote counts costs over the same days, so that they can be compared.
-pub data Comparison {
-  costs_from: Date,
-  costs_through: Date,
-  staying_cents: Int,
-  staying_costs_least: Bool,
-  cheapest: Quote,
-  first_without_exit_fee: Quote?,
-  quotes: List<Quote>,
-}
-
-pub Comparison is Json { writes_null = true }
-
-// Notice on any day through `give_notice_by` is soon enough, and has the fee that was quoted.
-pub spec fn holds_until_its_deadline(
-  share: Share,
-  leaving: Service,
-  today: Day,
-  last_day: Day,
-) -> Bool {
-  opaque
-  latest = share.give_notice_by.day_number()
-  today <= latest and every given in today..=latest {
-    leaving.allows(given, last_day)
-      and if leaving.has_no_announcement_after(today) {
-        owed.exit_fee(leaving, Notice { given, last_day }) == share.exit_fee_cents
-      } else {
-        true
-      }
-  }
-}
-
-// A service's fee and deadline depend on that service alone, whatever leaves with it.
-pub spec fn is_right_share(
-  share: Share,
-  services: [(Text, Service)],
-  leaving: (Text, Service),
-  today: Day,
-  months: [Month],
-  last_day: Day,
-) -> Bool {
-  (id, service) = leaving
-  share.service == id
-    and share.charges_cents == owed.charges_through(services, service, months, last_day)
-    and share.exit_fee_cents == owed.exit_fee(service, Notice { given: today, last_day })
-    and holds_until_its_deadline(share, service, today, last_day)
-}
-
-pub spec fn has_right_shares(quote: Quote, switch: Switch, today: Day, months: [Month]) -> Bool {
-  opaque
-  (services, last_day) = (switch.household.services, quote.last_day.day_number())
-  quote.services.size == switch.leaving.size and every at, share in quote.services {
-    is_right_share(share, services, switch.leaving[at], today, months, last_day)
-  }
-}
-
-// The quote lists just what each service that stays would lose, with all of the leaving ones gone.
-pub spec fn has_right_losses(quote: Quote, switch: Switch, months: [Month]) -> Bool {
-  opaque
-  (services, remaining) = (switch.household.services, switch.remaining.services)
-  last_day = quote.last_day.day_number()
-  quote.discounts_lost_cents == remaining.sum(
-    ((_, other)) => owed.discounts_lost(services, remaining, other, months, last_day)
-  )
-    and every (id, other) in remaining {
-      owed.discounts_lost(services, remaining, other, months, last_day) == 0
-        or any loss in quote.discounts_lost {
-          loss.service == id
-            and loss.cents == owed.discounts_lost(services, remaining, other, months, last_day)
-        }
-    }
-    and every loss in quote.discounts_lost {
-      any (id, other) in remaining {
-        loss.service == id
-          and loss.cents == owed.discounts_lost(services, remaining, other, months, last_day)
-      }
-    }
-}
-
-// Its amounts are the sums of their parts, and its deadline is the earliest of its services'.
-pub spec fn adds_up(quote: Quote) -> Bool {
-  opaque
-  latest = quote.give_notice_by.day_number()
-  quote.total_cents
-      == quote.charges_cents
-        + quote.exit_fee_cents
-        + quote.discounts_lost_cents
-        + quote.replacement_cents
-    and quote.charges_cents == quote.services.sum(share => share.charges_cents)
-    and quote.exit_fee_cents == quote.services.sum(share => share.exit_fee_cents)
-    and quote.discounts_lost_cents == quote.discounts_lost.sum(loss => loss.cents)
-    and (any share in quote.services { latest == share.give_notice_by.day_number() })
-    and every share in quote.services { latest <= share.give_notice_by.day_number() }
-}
-
-// A service that's in a free window has no fee.
-pub spec fn is_free_in_windows(quote: Quote, switch: Switch, today: Day) -> Bool {
-  opaque
-  quote.services.size == switch.leaving.size and every at, (_, each) in switch.leaving {
-    if service.is_in_window(each.increases, today) { quote.services[at].exit_fee_cents == 0 }
-  }
-}
-
-pub spec fn is_right(
-  quote: Quote,
-  switch: Switch,
-  replacement: Replacement,
-  today: Day,
-  months: [Month],
-) -> Bool {
-  has_right_shares(quote, switch, today, months)
-    and is_free_in_windows(quote, switch, today)
-    and has_right_losses(quote, switch, months)
-    and quote.replacement_cents
-      == owed.replacement(replacement, months, quote.last_day.day_number())
-    and adds_up(quote)
-}
 
 // Quotes for dropping the services that are leaving. `months` begins with today's month.
 pub fn compare(

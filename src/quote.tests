@@ -1,3 +1,4 @@
+import json
 import random
 import ./model
 import ./offer { Offer }

@@ -2,7 +2,7 @@
 // no replacement.
 import json { Json }
 import time { Date }
-import ./quote { Comparison, Loss, Quote }
+import ./comparison { Comparison, Loss, Quote }
 
 pub data QuoteView {
   last_day: Date,

@@ -2,7 +2,7 @@
 import json
 import tasks
 import server/scenarios { Reply, kill, start }
-import ../quote
+import ../comparison { Comparison, Quote }
 import ../quote_view { ComparisonView }
 import ../samples
 import ../service_view { ServiceView }
@@ -18,20 +18,19 @@ fn path_of_quote(found: Reply, last_day: Str) -> Text {
 
 // A quote's last day, deadline and total, and then its charges, fee, losses and replacement.
 fn summary(found: Reply, path: Str) -> Text {
-  quote = json.decode<quote.Quote>(found.json_at(path))
+  quote = json.decode<Quote>(found.json_at(path))
   "{quote.last_day} by {quote.give_notice_by}: {quote.total_cents} = {quote.charges_cents}"
     + " + {quote.exit_fee_cents} + {quote.discounts_lost_cents} + {quote.replacement_cents}"
 }
 
 fn shares(found: Reply, path: Str) -> List<Text> {
-  json.decode<quote.Quote>(found.json_at(path)).services.map(
+  json.decode<Quote>(found.json_at(path)).services.map(
     each => "{each.service} by {each.give_notice_by}: {each.charges_cents} + {each.exit_fee_cents}"
   )
 }
 
 fn losses(found: Reply, path: Str) -> List<Text> {
-  json.decode<quote.Quote>(found.json_at(path)).discounts_lost
-    .map(each => "{each.service}: {each.cents}")
+  json.decode<Quote>(found.json_at(path)).discounts_lost.map(each => "{each.service}: {each.cents}")
 }
 
 // The labels of the services that are under notice.
@@ -89,8 +88,7 @@ test "a whole household's switch loses no discount, and weighs the replacement a
     everything = [family.home, family.ann, family.kid]
     found = shop.switch_quotes(everything, "&new_monthly_cents=6000&new_setup_cents=2000")
     expect found.int_at("quotes.size") == 694 and found.text_at("quotes.0.last_day") == "2027-02-07"
-    expect json.decode<quote.Comparison>(found.body).quotes
-      .all(each => each.discounts_lost.is_empty())
+    expect json.decode<Comparison>(found.body).quotes.all(each => each.discounts_lost.is_empty())
     expect found.int_at("staying_cents") == 186000
       and found.json_at("staying_costs_least") == "false"
     expect summary(found, "cheapest") == "2028-03-31 by 2028-03-01: 170000 = 114000 + 0 + 0 + 56000"
