@@ -89,8 +89,8 @@ pub fn compare(
   if soonest >= end { fail Refusal.too_few_months }
 
   kept = switch.household.kept_from(first, end - first)
-  departures = departures_of(switch, kept, today, months, soonest)
-  others = bills_of_remaining(switch, kept, months)
+  leaving_costs = costs_of_leaving(switch, kept, today, months, soonest)
+  remaining_costs = costs_of_remaining(switch, kept, months)
   replacement_costs = costs_of_replacing(replacement, months)
   var quotes = List<Quote>()
   for last_day in soonest..end {
@@ -100,17 +100,17 @@ pub fn compare(
     // Each quote is right as it's made, which is what the claims above rest on.
     invariant every quote in quotes { is_right(quote, switch, replacement, today, months) }
 
-    shares = departures.map(departure => departure.shares[last_day - soonest])
-    losses = losses_at(others, last_day - first)
+    shares = leaving_costs.map(costs => costs.shares[last_day - soonest])
+    losses = losses_at(remaining_costs, last_day - first)
     quote = quote_for(last_day, shares, losses, replacement_costs[last_day - first])
-    proof departures_make_right_shares(quote, departures, switch, today, months, soonest)
-    proof right_bills_make_right_losses(quote, others, switch, months)
+    proof leaving_costs_make_right_shares(quote, leaving_costs, switch, today, months, soonest)
+    proof remaining_costs_make_right_losses(quote, remaining_costs, switch, months)
     quotes.push(quote)
   }
 
   cheapest = quotes.min_by(quote => quote.total_cents) else panic("there's at least one last day")
-  staying_cents = departures.sum(departure => departure.staying_cents)
-  proof departures_add_up_to_staying(departures, switch, today, months, soonest)
+  staying_cents = leaving_costs.sum(costs => costs.staying_cents)
+  proof leaving_costs_add_up_to_staying(leaving_costs, switch, today, months, soonest)
   Comparison {
     costs_from: date_of(first),
     costs_through: date_of(end - 1),
@@ -150,35 +150,39 @@ fn quote_for(
   }
 }
 
+// ## The services that leave
+
 // A leaving service's charges if it's kept, and its share of the quote for each last day.
-data Departure { staying_cents: Int, shares: List<Share> }
+data LeavingCosts { staying_cents: Int, shares: List<Share> }
 
 // `kept` counts the whole household's services on each day of the months. The last days begin with
 // `soonest`.
-fn departures_of(
+fn costs_of_leaving(
   switch: Switch,
   kept: [rate.Kept],
   today: Day,
   months: [Month],
   soonest: Day,
-) -> List<Departure> {
+) -> List<LeavingCosts> {
   proved require months.size >= 1, are_consecutive(months), counts_each_day(kept, switch, months)
   proved require months[0].first <= soonest < months[months.size - 1].end
   proved require every (_, each) in switch.leaving { each.allows(today, soonest) }
-  claim are_right_departures(result, switch, today, months, soonest)
+  claim cover_all_leaving(result, switch, today, months, soonest)
 
   (first, no_rates) = (months[0].first, List.filled(kept.size, 0))
-  var departures = List<Departure>()
+  var leaving_costs = List<LeavingCosts>()
   for (id, leaving) in switch.leaving {
     rates = daily_rates(leaving, first, kept)
-    bills = bills_by_last_day(months, rates, no_rates)
+    totals = totals_by_last_day(months, rates, no_rates)
     proof rates_follow_counts(switch.household.services, leaving, first, kept, rates)
-    proof own_bills_are_right(switch.household.services, leaving, months, rates, no_rates, bills)
-    shares = shares_of(id, leaving, today, soonest, bills[soonest - first..])
-    departures.push(Departure { staying_cents: bills[bills.size - 1], shares })
+    proof leaving_totals_are_right(
+      switch.household.services, leaving, months, rates, no_rates, totals,
+    )
+    shares = shares_of(id, leaving, today, soonest, totals[soonest - first..])
+    leaving_costs.push(LeavingCosts { staying_cents: totals[totals.size - 1], shares })
   }
 
-  departures
+  leaving_costs
 }
 
 // `charges` has what the service's bills come to for each last day, beginning with `soonest`.
@@ -231,26 +235,29 @@ fn deadline(leaving: Service, notice: Notice, latest_notice: Day) -> Day {
   if is_waived { min(closes, latest_notice) } else { latest_notice }
 }
 
-// Each list has an item for each day of the months: what a remaining service's bills for all those
-// months come to, if that's the last day of the leaving ones. So its last item is what they come to
-// if nothing leaves.
-fn bills_of_remaining(
+// ## The services that remain
+
+// `totals` has an item for each day of the months: what the service's bills for all those months
+// come to, if that's the last day of the leaving ones. So the last item is for nothing leaving.
+data RemainingCosts { service: Text, totals: List<Int> }
+
+fn costs_of_remaining(
   switch: Switch,
   kept_before: [rate.Kept],
   months: [Month],
-) -> List<(Text, List<Int>)> {
+) -> List<RemainingCosts> {
   proved require months.size >= 1, are_consecutive(months)
   proved require counts_each_day(kept_before, switch, months)
-  claim show_all_losses(result, switch, months)
+  claim cover_all_remaining(result, switch, months)
 
   (first, remaining) = (months[0].first, switch.remaining.services)
   kept_after = switch.remaining.kept_from(first, kept_before.size)
-  var others = List<(Text, List<Int>)>()
+  var remaining_costs = List<RemainingCosts>()
   for done, (id, other) in remaining {
-    invariant others.size == done and every at in 0..done {
-      others[at].0 == remaining[at].0
-        and shows_losses(
-          others[at].1,
+    invariant remaining_costs.size == done and every at in 0..done {
+      remaining_costs[at].service == remaining[at].0
+        and give_losses_by_day(
+          remaining_costs[at].totals,
           switch.household.services,
           remaining,
           remaining[at].1,
@@ -260,23 +267,28 @@ fn bills_of_remaining(
 
     (before, after) =
       (daily_rates(other, first, kept_before), daily_rates(other, first, kept_after))
-    bills = bills_by_last_day(months, before, after)
-    proof other_bills_are_right(
-      switch.household.services, remaining, other, months, before, after, bills,
+    totals = totals_by_last_day(months, before, after)
+    proof remaining_totals_are_right(
+      switch.household.services, remaining, other, months, before, after, totals,
     )
-    others.push((id, bills))
+    remaining_costs.push(RemainingCosts { service: id, totals })
   }
 
-  others
+  remaining_costs
 }
 
-fn losses_at(others: [(Text, List<Int>)], at: Size) -> List<Loss> {
-  claim are_losses_at(result, others, at)
+fn losses_at(remaining_costs: [RemainingCosts], at: Size) -> List<Loss> {
+  claim are_losses_at(result, remaining_costs, at)
 
-  others
-    .map(((service, bills)) => Loss { service, cents: bills[at] - bills[bills.size - 1] })
+  remaining_costs
+    .map(costs => Loss {
+      service: costs.service,
+      cents: costs.totals[at] - costs.totals[costs.totals.size - 1],
+    })
     .filter(loss => loss.cents != 0)
 }
+
+// ## The replacement
 
 // For each day of the months, what the replacement costs if it takes over on the next.
 fn costs_of_replacing(replacement: Replacement, months: [Month]) -> List<Int> {
@@ -287,10 +299,12 @@ fn costs_of_replacing(replacement: Replacement, months: [Month]) -> List<Int> {
 
   days = months[months.size - 1].end - months[0].first
   (before, after) = (List.filled(days, 0), List.filled(days, Int(replacement.monthly_cents)))
-  bills = bills_by_last_day(months, before, after)
-  proof replacement_bills_are_right(replacement, months, before, after, bills)
-  bills.map(cents => replacement.setup_cents + cents)
+  totals = totals_by_last_day(months, before, after)
+  proof replacement_totals_are_right(replacement, months, before, after, totals)
+  totals.map(cents => replacement.setup_cents + cents)
 }
+
+// ## Totals for each last day
 
 fn daily_rates(service: Service, first: Day, kept: [rate.Kept]) -> List<Int> {
   claim are_rates_with(result, service, first, kept)
@@ -300,10 +314,10 @@ fn daily_rates(service: Service, first: Day, kept: [rate.Kept]) -> List<Int> {
 
 // For each day, the sum of the months' bills at the rates in `before` through that day, and at
 // those in `after` from then on. Each month is rounded by itself, just as its bill will be.
-fn bills_by_last_day(months: [Month], before: [Int], after: [Int]) -> List<Int> {
+fn totals_by_last_day(months: [Month], before: [Int], after: [Int]) -> List<Int> {
   proved require months.size >= 1, are_consecutive(months)
   proved require before.size == after.size == months[months.size - 1].end - months[0].first
-  claim are_bills_by_last_day(result, months, before, after)
+  claim are_totals_by_last_day(result, months, before, after)
 
   first = months[0].first
   sums_after = months.map(month => after[month.first - first..month.end - first].sum())
@@ -325,16 +339,16 @@ fn bills_by_last_day(months: [Month], before: [Int], after: [Int]) -> List<Int> 
   // Move the last day on by one at a time, which changes only its own month's bill.
   for at, month in months {
     invariant totals.size == if at == 0 { 0 } else { months[at - 1].end - first }
-    invariant total == bills_for(months, first, before, after, first + totals.size - 1)
+    invariant total == total_for(months, first, before, after, first + totals.size - 1)
     invariant every day, each in totals {
-      each == bills_for(months, first, before, after, first + day)
+      each == total_for(months, first, before, after, first + day)
     }
 
     var rate_days = sums_after[at]
     for day in month.first - first..month.end - first {
       invariant totals.size == day
       invariant rate_days == rate_days_in(month, first, before, after, first + day - 1)
-      invariant total == bills_for(months, first, before, after, first + day - 1)
+      invariant total == total_for(months, first, before, after, first + day - 1)
 
       proof one_day_later(months, at, first, before, after, first + day)
       moved = rate_days + before[day] - after[day]

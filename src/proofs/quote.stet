@@ -11,7 +11,7 @@ spec fn rate_days_in(month: Month, first: Int, before: [Int], after: [Int], last
   range_list(month.first, month.end).sum(day => rate_on(day, first, before, after, last_day))
 }
 
-spec fn bills_for(months: [Month], first: Int, before: [Int], after: [Int], last_day: Int) -> Int {
+spec fn total_for(months: [Month], first: Int, before: [Int], after: [Int], last_day: Int) -> Int {
   opaque
   months.sum(month => month.average(rate_days_in(month, first, before, after, last_day)))
 }
@@ -22,11 +22,16 @@ spec fn has_each_day(items: [Int], months: [Month]) -> Bool {
     and items.size == months[months.size - 1].end - months[0].first
 }
 
-spec fn are_bills_by_last_day(bills: [Int], months: [Month], before: [Int], after: [Int]) -> Bool {
-  has_each_day(bills, months)
-    and before.size == after.size == bills.size
-    and every at, cents in bills {
-      cents == bills_for(months, months[0].first, before, after, months[0].first + at)
+spec fn are_totals_by_last_day(
+  totals: [Int],
+  months: [Month],
+  before: [Int],
+  after: [Int],
+) -> Bool {
+  has_each_day(totals, months)
+    and before.size == after.size == totals.size
+    and every at, cents in totals {
+      cents == total_for(months, months[0].first, before, after, months[0].first + at)
     }
 }
 
@@ -56,8 +61,8 @@ proof fn one_day_later(
   spec was = rate_days_in(months[at], first, before, after, day - 1)
   spec now = rate_days_in(months[at], first, before, after, day)
   claim now == was + before[day - first] - after[day - first]
-  claim bills_for(months, first, before, after, day)
-    == bills_for(months, first, before, after, day - 1)
+  claim total_for(months, first, before, after, day)
+    == total_for(months, first, before, after, day - 1)
       + months[at].average(now)
       - months[at].average(was)
 
@@ -108,36 +113,36 @@ proof fn rates_follow_counts(
   claim are_rates_among(rates, services, service, first)
 }
 
-spec fn shows_charges(
-  bills: [Int],
+spec fn give_charges_by_day(
+  totals: [Int],
   services: [(Text, Service)],
   leaving: Service,
   months: [Month],
 ) -> Bool {
-  has_each_day(bills, months)
-    and bills[bills.size - 1] == owed.charges(services, leaving, months)
-    and every at, cents in bills {
+  has_each_day(totals, months)
+    and totals[totals.size - 1] == owed.charges(services, leaving, months)
+    and every at, cents in totals {
       cents == owed.charges_through(services, leaving, months, months[0].first + at)
     }
 }
 
-proof fn own_bills_are_right(
+proof fn leaving_totals_are_right(
   services: [(Text, Service)],
   leaving: Service,
   months: [Month],
   before: [Int],
   after: [Int],
-  bills: [Int],
+  totals: [Int],
 ) {
-  require are_consecutive(months), are_bills_by_last_day(bills, months, before, after)
+  require are_consecutive(months), are_totals_by_last_day(totals, months, before, after)
   require are_rates_among(before, services, leaving, months[0].first),
     every cents in after { cents == 0 }
-  claim shows_charges(bills, services, leaving, months)
+  claim give_charges_by_day(totals, services, leaving, months)
 
   first = months[0].first
   calendar.consecutive_months_are_in_order(months)
-  last_bills_are_for_staying(services, leaving, months, before, after, bills)
-  prove every at, cents in bills {
+  the_last_total_is_for_staying(services, leaving, months, before, after, totals)
+  prove every at, cents in totals {
     cents == owed.charges_through(services, leaving, months, first + at)
   } by {
     prove every month in months {
@@ -159,65 +164,65 @@ proof fn own_bills_are_right(
   }
 }
 
-proof fn last_bills_are_for_staying(
+proof fn the_last_total_is_for_staying(
   services: [(Text, Service)],
   service: Service,
   months: [Month],
   before: [Int],
   after: [Int],
-  bills: [Int],
+  totals: [Int],
 ) {
-  require are_consecutive(months), are_bills_by_last_day(bills, months, before, after)
+  require are_consecutive(months), are_totals_by_last_day(totals, months, before, after)
   require are_rates_among(before, services, service, months[0].first)
-  claim bills[bills.size - 1] == owed.charges(services, service, months)
+  claim totals[totals.size - 1] == owed.charges(services, service, months)
 
   first = months[0].first
   calendar.consecutive_months_are_in_order(months)
   prove every month in months {
-    rate_days_in(month, first, before, after, first + bills.size - 1)
+    rate_days_in(month, first, before, after, first + totals.size - 1)
       == range_list(month.first, month.end).sum(day => owed.rate_among(services, service, day))
   }
 
   sum_same(
     months,
-    month => month.average(rate_days_in(month, first, before, after, first + bills.size - 1)),
+    month => month.average(rate_days_in(month, first, before, after, first + totals.size - 1)),
     month => owed.charge(services, service, month),
   )
 }
 
-spec fn shows_losses(
-  bills: [Int],
+spec fn give_losses_by_day(
+  totals: [Int],
   services: [(Text, Service)],
   remaining: [(Text, Service)],
   other: Service,
   months: [Month],
 ) -> Bool {
   opaque
-  has_each_day(bills, months) and every at, cents in bills {
-    cents - bills[bills.size - 1]
+  has_each_day(totals, months) and every at, cents in totals {
+    cents - totals[totals.size - 1]
       == owed.discounts_lost(services, remaining, other, months, months[0].first + at)
   }
 }
 
-proof fn other_bills_are_right(
+proof fn remaining_totals_are_right(
   services: [(Text, Service)],
   remaining: [(Text, Service)],
   other: Service,
   months: [Month],
   before: [Int],
   after: [Int],
-  bills: [Int],
+  totals: [Int],
 ) {
-  require are_consecutive(months), are_bills_by_last_day(bills, months, before, after)
+  require are_consecutive(months), are_totals_by_last_day(totals, months, before, after)
   require are_rates_among(before, services, other, months[0].first)
   require are_rates_among(after, remaining, other, months[0].first)
-  claim shows_losses(bills, services, remaining, other, months)
+  claim give_losses_by_day(totals, services, remaining, other, months)
 
   first = months[0].first
   calendar.consecutive_months_are_in_order(months)
-  last_bills_are_for_staying(services, other, months, before, after, bills)
-  prove every at, cents in bills {
-    cents - bills[bills.size - 1]
+  the_last_total_is_for_staying(services, other, months, before, after, totals)
+  prove every at, cents in totals {
+    cents - totals[totals.size - 1]
       == owed.discounts_lost(services, remaining, other, months, first + at)
   } by {
     prove every month in months {
@@ -243,8 +248,8 @@ spec fn counts_each_day(kept: [rate.Kept], switch: Switch, months: [Month]) -> B
     and are_kept_from(switch.household.services, months[0].first, kept)
 }
 
-spec fn is_right_departure(
-  departure: Departure,
+spec fn is_right_for_leaving(
+  costs: LeavingCosts,
   services: [(Text, Service)],
   leaving: (Text, Service),
   today: Day,
@@ -253,23 +258,23 @@ spec fn is_right_departure(
 ) -> Bool {
   opaque
   months.size >= 1
-    and departure.staying_cents == owed.charges(services, leaving.1, months)
-    and departure.shares.size == months[months.size - 1].end - soonest
-    and every at, share in departure.shares {
+    and costs.staying_cents == owed.charges(services, leaving.1, months)
+    and costs.shares.size == months[months.size - 1].end - soonest
+    and every at, share in costs.shares {
       is_right_share(share, services, leaving, today, months, soonest + at)
     }
 }
 
-spec fn are_right_departures(
-  departures: [Departure],
+spec fn cover_all_leaving(
+  leaving_costs: [LeavingCosts],
   switch: Switch,
   today: Day,
   months: [Month],
   soonest: Day,
 ) -> Bool {
-  departures.size == switch.leaving.size and every at, departure in departures {
-    is_right_departure(
-      departure,
+  leaving_costs.size == switch.leaving.size and every at, costs in leaving_costs {
+    is_right_for_leaving(
+      costs,
       switch.household.services,
       switch.leaving[at],
       today,
@@ -279,71 +284,88 @@ spec fn are_right_departures(
   }
 }
 
-proof fn departures_add_up_to_staying(
-  departures: [Departure],
+proof fn leaving_costs_add_up_to_staying(
+  leaving_costs: [LeavingCosts],
   switch: Switch,
   today: Day,
   months: [Month],
   soonest: Day,
 ) {
-  require are_right_departures(departures, switch, today, months, soonest)
-  claim departures.sum(departure => departure.staying_cents)
+  require cover_all_leaving(leaving_costs, switch, today, months, soonest)
+  claim leaving_costs.sum(costs => costs.staying_cents)
     == switch.leaving.sum(((_, each)) => owed.charges(switch.household.services, each, months))
 }
 
-proof fn departures_make_right_shares(
+proof fn leaving_costs_make_right_shares(
   quote: Quote,
-  departures: [Departure],
+  leaving_costs: [LeavingCosts],
   switch: Switch,
   today: Day,
   months: [Month],
   soonest: Day,
 ) {
-  require are_right_departures(departures, switch, today, months, soonest)
-  require quote.services.size == departures.size,
-    every at, departure in departures {
-      departure.shares.get(quote.last_day.day_number() - soonest) == quote.services[at]
+  require cover_all_leaving(leaving_costs, switch, today, months, soonest)
+  require quote.services.size == leaving_costs.size,
+    every at, costs in leaving_costs {
+      costs.shares.get(quote.last_day.day_number() - soonest) == quote.services[at]
     }
 
   claim has_right_shares(quote, switch, today, months) and is_free_in_windows(quote, switch, today)
 }
 
-spec fn show_all_losses(others: [(Text, List<Int>)], switch: Switch, months: [Month]) -> Bool {
+spec fn cover_all_remaining(
+  remaining_costs: [RemainingCosts],
+  switch: Switch,
+  months: [Month],
+) -> Bool {
   remaining = switch.remaining.services
-  others.size == remaining.size and every at in 0..remaining.size {
-    others[at].0 == remaining[at].0
-      and shows_losses(others[at].1, switch.household.services, remaining, remaining[at].1, months)
+  remaining_costs.size == remaining.size and every at in 0..remaining.size {
+    remaining_costs[at].service == remaining[at].0
+      and give_losses_by_day(
+        remaining_costs[at].totals,
+        switch.household.services,
+        remaining,
+        remaining[at].1,
+        months,
+      )
   }
 }
 
-spec fn loss_at(bills: [Int], at: Int) -> Int { (bills.get(at) else 0) - (bills.last() else 0) }
+spec fn loss_at(totals: [Int], at: Int) -> Int { (totals.get(at) else 0) - (totals.last() else 0) }
 
-spec fn are_losses_at(losses: [Loss], others: [(Text, List<Int>)], at: Int) -> Bool {
+spec fn are_losses_at(losses: [Loss], remaining_costs: [RemainingCosts], at: Int) -> Bool {
   opaque
-  losses.sum(loss => loss.cents) == others.sum(((_, bills)) => loss_at(bills, at))
-    and every (id, bills) in others {
-      loss_at(bills, at) == 0
-        or any loss in losses { loss.service == id and loss.cents == loss_at(bills, at) }
+  losses.sum(loss => loss.cents) == remaining_costs.sum(costs => loss_at(costs.totals, at))
+    and every costs in remaining_costs {
+      loss_at(costs.totals, at) == 0 or any loss in losses {
+        loss.service == costs.service and loss.cents == loss_at(costs.totals, at)
+      }
     }
     and every loss in losses {
-      any (id, bills) in others { loss.service == id and loss.cents == loss_at(bills, at) }
+      any costs in remaining_costs {
+        loss.service == costs.service and loss.cents == loss_at(costs.totals, at)
+      }
     }
 }
 
-proof fn right_bills_make_right_losses(
+proof fn remaining_costs_make_right_losses(
   quote: Quote,
-  others: [(Text, List<Int>)],
+  remaining_costs: [RemainingCosts],
   switch: Switch,
   months: [Month],
 ) {
-  require months.size >= 1, show_all_losses(others, switch, months), adds_up(quote)
+  require months.size >= 1, cover_all_remaining(remaining_costs, switch, months), adds_up(quote)
   require months[0].first <= quote.last_day.day_number() < months[months.size - 1].end
-  require are_losses_at(quote.discounts_lost, others, quote.last_day.day_number() - months[0].first)
+  require are_losses_at(
+    quote.discounts_lost,
+    remaining_costs,
+    quote.last_day.day_number() - months[0].first,
+  )
   claim has_right_losses(quote, switch, months)
 
   (last_day, remaining) = (quote.last_day.day_number(), switch.remaining.services)
   prove every at in 0..remaining.size {
-    loss_at(others[at].1, last_day - months[0].first) == owed.discounts_lost(
+    loss_at(remaining_costs[at].totals, last_day - months[0].first) == owed.discounts_lost(
       switch.household.services,
       remaining,
       remaining[at].1,
@@ -353,23 +375,23 @@ proof fn right_bills_make_right_losses(
   }
 }
 
-proof fn replacement_bills_are_right(
+proof fn replacement_totals_are_right(
   price: Replacement,
   months: [Month],
   before: [Int],
   after: [Int],
-  bills: [Int],
+  totals: [Int],
 ) {
-  require are_consecutive(months), are_bills_by_last_day(bills, months, before, after)
+  require are_consecutive(months), are_totals_by_last_day(totals, months, before, after)
   require every cents in before { cents == 0 },
     every cents in after { cents == price.monthly_cents }
-  claim every at, cents in bills {
+  claim every at, cents in totals {
     price.setup_cents + cents == owed.replacement(price, months, months[0].first + at)
   }
 
   first = months[0].first
   calendar.consecutive_months_are_in_order(months)
-  prove every at, cents in bills {
+  prove every at, cents in totals {
     price.setup_cents + cents == owed.replacement(price, months, first + at)
   } by {
     last_day = first + at
