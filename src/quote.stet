@@ -7,8 +7,9 @@ import ./household { are_kept_from }
 import ./offer { Replacement }
 import ./owed
 import ./quote_spec {
-  adds_up, has_right_losses, has_right_shares, holds_until_its_deadline, is_free_in_windows,
-  is_right, is_right_share,
+  adds_up, has_each_last_day, has_right_losses, has_right_shares, holds_until_its_deadline,
+  is_free_in_windows, is_right, is_right_about_staying, is_right_share, names_the_cheapest,
+  names_the_first_without_fee,
 }
 import ./rate
 import ./refusal { Refusal }
@@ -30,57 +31,15 @@ pub fn compare(
   }
 
   claim if succeeds {
-    result.staying_cents
-      == switch.leaving.sum(((_, each)) => owed.charges(switch.household.services, each, months))
+    has_each_last_day(result, earliest_last_day(switch.leaving, today), months)
   }
 
-  claim if succeeds {
-    result.quotes.has(result.cheapest)
-      and every quote in result.quotes { result.cheapest.total_cents <= quote.total_cents }
-  }
-
-  // A tie goes to staying.
-  claim if succeeds {
-    result.staying_costs_least
-      == not (any quote in result.quotes { quote.total_cents < result.staying_cents })
-  }
-
-  // There's a quote for every last day that notice given today could name for all of them.
-  spec earliest = earliest_last_day(switch.leaving, today)
+  claim if succeeds { names_the_cheapest(result) }
+  claim if succeeds { names_the_first_without_fee(result) }
+  claim if succeeds { is_right_about_staying(result, switch, months) }
   claim succeeds
-    == (earliest < months[months.size - 1].end
+    == (earliest_last_day(switch.leaving, today) < months[months.size - 1].end
       and every (_, each) in switch.leaving { each.notice is none })
-  claim if succeeds {
-    result.quotes.size == months[months.size - 1].end - earliest
-      and every at, quote in result.quotes { quote.last_day.day_number() == earliest + at }
-  }
-
-  claim if succeeds {
-    result.costs_from.day_number() == months[0].first
-      and result.costs_through.day_number() == months[months.size - 1].end - 1
-  }
-
-  // Of the dates that cost least, it's the earliest.
-  claim if succeeds {
-    every quote in result.quotes {
-      if quote.total_cents == result.cheapest.total_cents {
-        result.cheapest.last_day.day_number() <= quote.last_day.day_number()
-      }
-    }
-  }
-
-  claim if succeeds and result.first_without_exit_fee is some(free) {
-    result.quotes.has(free) and free.exit_fee_cents == 0
-  }
-
-  claim if succeeds {
-    every quote in result.quotes {
-      if quote.exit_fee_cents == 0 {
-        result.first_without_exit_fee is some(free)
-          and free.last_day.day_number() <= quote.last_day.day_number()
-      }
-    }
-  }
 
   if switch.leaving.any(((_, each)) => each.notice is not none) { fail Refusal.under_notice }
 

@@ -1,10 +1,52 @@
 // What makes quotes right, in terms of owed.stet. None of this runs: `quote.compare` claims it.
 import ./calendar { Day, Month }
-import ./comparison { Quote, Share }
+import ./comparison { Comparison, Quote, Share }
 import ./offer { Replacement }
 import ./owed
 import ./service { Notice, Service }
 import ./switch { Switch }
+
+// ## All of a reply's quotes
+
+// There's a quote for every last day from `earliest` to the end of the months, which are the ones
+// that the reply says were counted.
+pub spec fn has_each_last_day(found: Comparison, earliest: Day, months: [Month]) -> Bool {
+  months.size >= 1
+    and found.costs_from.day_number() == months[0].first
+    and found.costs_through.day_number() == months[months.size - 1].end - 1
+    and found.quotes.size == months[months.size - 1].end - earliest
+    and every at, quote in found.quotes { quote.last_day.day_number() == earliest + at }
+}
+
+// Of the dates that cost least, it's the earliest.
+pub spec fn names_the_cheapest(found: Comparison) -> Bool {
+  found.quotes.has(found.cheapest)
+    and every quote in found.quotes { found.cheapest.total_cents <= quote.total_cents }
+    and every quote in found.quotes {
+      if quote.total_cents == found.cheapest.total_cents {
+        found.cheapest.last_day.day_number() <= quote.last_day.day_number()
+      }
+    }
+}
+
+pub spec fn names_the_first_without_fee(found: Comparison) -> Bool {
+  free = found.first_without_exit_fee
+    else return every quote in found.quotes { quote.exit_fee_cents != 0 }
+
+  found.quotes.has(free) and free.exit_fee_cents == 0 and every quote in found.quotes {
+    if quote.exit_fee_cents == 0 { free.last_day.day_number() <= quote.last_day.day_number() }
+  }
+}
+
+// A tie goes to staying.
+pub spec fn is_right_about_staying(found: Comparison, switch: Switch, months: [Month]) -> Bool {
+  found.staying_cents
+      == switch.leaving.sum(((_, each)) => owed.charges(switch.household.services, each, months))
+    and found.staying_costs_least
+      == not (any quote in found.quotes { quote.total_cents < found.staying_cents })
+}
+
+// ## One quote
 
 pub spec fn is_right(
   quote: Quote,
