@@ -44,32 +44,32 @@ pub fn compare(
   if switch.leaving.any(((_, each)) => each.notice is not none) { fail Refusal.under_notice }
 
   (first, end) = (months[0].first, months[months.size - 1].end)
-  soonest = earliest_last_day(switch.leaving, today)
-  if soonest >= end { fail Refusal.too_few_months }
+  earliest = earliest_last_day(switch.leaving, today)
+  if earliest >= end { fail Refusal.too_few_months }
 
   kept = switch.household.kept_from(first, end - first)
-  leaving_costs = costs_of_leaving(switch, kept, today, months, soonest)
+  leaving_costs = costs_of_leaving(switch, kept, today, months, earliest)
   remaining_costs = costs_of_remaining(switch, kept, months)
   replacement_costs = costs_of_replacing(replacement, months)
   var quotes = List<Quote>()
-  for last_day in soonest..end {
-    invariant quotes.size == last_day - soonest
-      and every at, quote in quotes { quote.last_day.day_number() == soonest + at }
+  for last_day in earliest..end {
+    invariant quotes.size == last_day - earliest
+      and every at, quote in quotes { quote.last_day.day_number() == earliest + at }
 
     // Each quote is right as it's made, which is what the claims above rest on.
     invariant every quote in quotes { is_right(quote, switch, replacement, today, months) }
 
-    shares = leaving_costs.map(costs => costs.shares[last_day - soonest])
+    shares = leaving_costs.map(costs => costs.shares[last_day - earliest])
     losses = losses_at(remaining_costs, last_day - first)
     quote = quote_for(last_day, shares, losses, replacement_costs[last_day - first])
-    proof leaving_costs_make_right_shares(quote, leaving_costs, switch, today, months, soonest)
+    proof leaving_costs_make_right_shares(quote, leaving_costs, switch, today, months, earliest)
     proof remaining_costs_make_right_losses(quote, remaining_costs, switch, months)
     quotes.push(quote)
   }
 
   cheapest = quotes.min_by(quote => quote.total_cents) else panic("there's at least one last day")
   staying_cents = leaving_costs.sum(costs => costs.staying_cents)
-  proof leaving_costs_add_up_to_staying(leaving_costs, switch, today, months, soonest)
+  proof leaving_costs_add_up_to_staying(leaving_costs, switch, today, months, earliest)
   Comparison {
     costs_from: date_of(first),
     costs_through: date_of(end - 1),
@@ -91,14 +91,14 @@ fn quote_for(
   claim result.services == old shares and result.discounts_lost == old losses
   claim result.replacement_cents == replacement_cents
 
-  latest = shares.map(share => share.give_notice_by.day_number()).min()
+  give_notice_by = shares.map(share => share.give_notice_by.day_number()).min()
     else panic("a switch has at least one service")
   charges_cents = shares.sum(share => share.charges_cents)
   exit_fee_cents = shares.sum(share => share.exit_fee_cents)
   discounts_lost_cents = losses.sum(loss => loss.cents)
   Quote {
     last_day: date_of(last_day),
-    give_notice_by: date_of(latest),
+    give_notice_by: date_of(give_notice_by),
     total_cents: charges_cents + exit_fee_cents + discounts_lost_cents + replacement_cents,
     charges_cents,
     exit_fee_cents,
@@ -115,18 +115,18 @@ fn quote_for(
 data LeavingCosts { staying_cents: Int, shares: List<Share> }
 
 // `kept` counts the whole household's services on each day of the months. The last days begin with
-// `soonest`.
+// `earliest`.
 fn costs_of_leaving(
   switch: Switch,
   kept: [rate.Kept],
   today: Day,
   months: [Month],
-  soonest: Day,
+  earliest: Day,
 ) -> List<LeavingCosts> {
   proved require months.size >= 1, are_consecutive(months), counts_each_day(kept, switch, months)
-  proved require months[0].first <= soonest < months[months.size - 1].end
-  proved require every (_, each) in switch.leaving { each.allows(today, soonest) }
-  claim cover_all_leaving(result, switch, today, months, soonest)
+  proved require months[0].first <= earliest < months[months.size - 1].end
+  proved require every (_, each) in switch.leaving { each.allows(today, earliest) }
+  claim cover_all_leaving(result, switch, today, months, earliest)
 
   (first, no_rates) = (months[0].first, List.filled(kept.size, 0))
   var leaving_costs = List<LeavingCosts>()
@@ -137,42 +137,43 @@ fn costs_of_leaving(
     proof leaving_totals_are_right(
       switch.household.services, leaving, months, rates, no_rates, totals,
     )
-    shares = shares_of(id, leaving, today, soonest, totals[soonest - first..])
+    shares = shares_of(id, leaving, today, earliest, totals[earliest - first..])
     leaving_costs.push(LeavingCosts { staying_cents: totals[totals.size - 1], shares })
   }
 
   leaving_costs
 }
 
-// `charges` has what the service's bills come to for each last day, beginning with `soonest`.
-fn shares_of(id: Str, leaving: Service, today: Day, soonest: Day, charges: [Int]) -> List<Share> {
-  proved require leaving.allows(today, soonest)
+// `charges` has what the service's bills come to for each last day, beginning with `earliest`.
+fn shares_of(id: Str, leaving: Service, today: Day, earliest: Day, charges: [Int]) -> List<Share> {
+  proved require leaving.allows(today, earliest)
   claim result.size == charges.size and every at, share in result {
     share.service == id
       and share.charges_cents == charges[at]
       and share.exit_fee_cents
-        == owed.exit_fee(leaving, Notice { given: today, last_day: soonest + at })
-      and holds_until_its_deadline(share, leaving, today, soonest + at)
+        == owed.exit_fee(leaving, Notice { given: today, last_day: earliest + at })
+      and holds_until_its_deadline(share, leaving, today, earliest + at)
   }
 
-  var shares = List<Share>(), latest_notice = today
-  for last_day in soonest..soonest + charges.size {
-    invariant latest_notice >= today
-      and every given in today..=latest_notice { leaving.allows(given, last_day) }
+  // Notice given on any day through `in_time_through` leaves enough of a notice period.
+  var shares = List<Share>(), in_time_through = today
+  for last_day in earliest..earliest + charges.size {
+    invariant in_time_through >= today
+      and every given in today..=in_time_through { leaving.allows(given, last_day) }
 
-    while leaving.earliest_last_day(latest_notice + 1) <= last_day {
-      invariant latest_notice >= today
-        and every given in today..=latest_notice { leaving.allows(given, last_day) }
+    while leaving.earliest_last_day(in_time_through + 1) <= last_day {
+      invariant in_time_through >= today
+        and every given in today..=in_time_through { leaving.allows(given, last_day) }
 
-      latest_notice += 1
+      in_time_through += 1
     }
 
-    prove every given in today..=latest_notice { leaving.allows(given, last_day + 1) }
+    prove every given in today..=in_time_through { leaving.allows(given, last_day + 1) }
     notice = Notice { given: today, last_day }
     shares.push(Share {
       service: id,
-      give_notice_by: date_of(deadline(leaving, notice, latest_notice)),
-      charges_cents: charges[last_day - soonest],
+      give_notice_by: date_of(fee_holds_through(leaving, notice, in_time_through)),
+      charges_cents: charges[last_day - earliest],
       exit_fee_cents: leaving.exit_fee(notice),
     })
   }
@@ -180,18 +181,19 @@ fn shares_of(id: Str, leaving: Service, today: Day, soonest: Day, charges: [Int]
   shares
 }
 
-// If it's a free window that waives the fee, notice can't wait until that has closed.
-fn deadline(leaving: Service, notice: Notice, latest_notice: Day) -> Day {
-  claim min(notice.given, latest_notice) <= result <= latest_notice
+// The last day on which notice is still in time, and has the same fee. If it's a free window that
+// waives the fee, notice can't wait until that has closed.
+fn fee_holds_through(leaving: Service, notice: Notice, in_time_through: Day) -> Day {
+  claim min(notice.given, in_time_through) <= result <= in_time_through
   claim if leaving.has_no_announcement_after(notice.given) {
     every given in notice.given..=result {
       owed.exit_fee(leaving, Notice { ..notice, given }) == owed.exit_fee(leaving, notice)
     }
   }
 
-  closes = leaving.free_through(notice.given) else return latest_notice
+  closes = leaving.free_through(notice.given) else return in_time_through
   is_waived = leaving.exit_fee(Notice { ..notice, given: closes + 1 }) > 0
-  if is_waived { min(closes, latest_notice) } else { latest_notice }
+  if is_waived { min(closes, in_time_through) } else { in_time_through }
 }
 
 // ## The services that remain

@@ -95,8 +95,8 @@ pub spec fn holds_until_its_deadline(
   last_day: Day,
 ) -> Bool {
   opaque
-  latest = share.give_notice_by.day_number()
-  today <= latest and every given in today..=latest {
+  give_notice_by = share.give_notice_by.day_number()
+  today <= give_notice_by and every given in today..=give_notice_by {
     leaving.allows(given, last_day)
       and if leaving.has_no_announcement_after(today) {
         owed.exit_fee(leaving, Notice { given, last_day }) == share.exit_fee_cents
@@ -140,7 +140,7 @@ pub spec fn has_right_losses(quote: Quote, switch: Switch, months: [Month]) -> B
 // Its amounts are the sums of their parts, and its deadline is the earliest of its services'.
 pub spec fn adds_up(quote: Quote) -> Bool {
   opaque
-  latest = quote.give_notice_by.day_number()
+  give_notice_by = quote.give_notice_by.day_number()
   quote.total_cents
       == quote.charges_cents
         + quote.exit_fee_cents
@@ -149,6 +149,6 @@ pub spec fn adds_up(quote: Quote) -> Bool {
     and quote.charges_cents == quote.services.sum(share => share.charges_cents)
     and quote.exit_fee_cents == quote.services.sum(share => share.exit_fee_cents)
     and quote.discounts_lost_cents == quote.discounts_lost.sum(loss => loss.cents)
-    and (any share in quote.services { latest == share.give_notice_by.day_number() })
-    and every share in quote.services { latest <= share.give_notice_by.day_number() }
+    and (any share in quote.services { give_notice_by == share.give_notice_by.day_number() })
+    and every share in quote.services { give_notice_by <= share.give_notice_by.day_number() }
 }

@@ -254,14 +254,14 @@ spec fn is_right_for_leaving(
   leaving: (Text, Service),
   today: Day,
   months: [Month],
-  soonest: Day,
+  earliest: Day,
 ) -> Bool {
   opaque
   months.size >= 1
     and costs.staying_cents == owed.charges(services, leaving.1, months)
-    and costs.shares.size == months[months.size - 1].end - soonest
+    and costs.shares.size == months[months.size - 1].end - earliest
     and every at, share in costs.shares {
-      is_right_share(share, services, leaving, today, months, soonest + at)
+      is_right_share(share, services, leaving, today, months, earliest + at)
     }
 }
 
@@ -270,7 +270,7 @@ spec fn cover_all_leaving(
   switch: Switch,
   today: Day,
   months: [Month],
-  soonest: Day,
+  earliest: Day,
 ) -> Bool {
   leaving_costs.size == switch.leaving.size and every at, costs in leaving_costs {
     is_right_for_leaving(
@@ -279,7 +279,7 @@ spec fn cover_all_leaving(
       switch.leaving[at],
       today,
       months,
-      soonest,
+      earliest,
     )
   }
 }
@@ -289,9 +289,9 @@ proof fn leaving_costs_add_up_to_staying(
   switch: Switch,
   today: Day,
   months: [Month],
-  soonest: Day,
+  earliest: Day,
 ) {
-  require cover_all_leaving(leaving_costs, switch, today, months, soonest)
+  require cover_all_leaving(leaving_costs, switch, today, months, earliest)
   claim leaving_costs.sum(costs => costs.staying_cents)
     == switch.leaving.sum(((_, each)) => owed.charges(switch.household.services, each, months))
 }
@@ -302,12 +302,12 @@ proof fn leaving_costs_make_right_shares(
   switch: Switch,
   today: Day,
   months: [Month],
-  soonest: Day,
+  earliest: Day,
 ) {
-  require cover_all_leaving(leaving_costs, switch, today, months, soonest)
+  require cover_all_leaving(leaving_costs, switch, today, months, earliest)
   require quote.services.size == leaving_costs.size,
     every at, costs in leaving_costs {
-      costs.shares.get(quote.last_day.day_number() - soonest) == quote.services[at]
+      costs.shares.get(quote.last_day.day_number() - earliest) == quote.services[at]
     }
 
   claim has_right_shares(quote, switch, today, months) and is_free_in_windows(quote, switch, today)
