@@ -80,12 +80,12 @@ fn Tally.add_day(edit self, monthly_cents: Int) {
 
 // Adds up each part of each deal over the days.
 fn tallies_of(rates: [Rate]) -> Map<(Size, Part), Tally> {
-  claim result.values().sum(tally => tally.rate_days) == rates.sum(rate => rate.exact_cents())
+  claim result.values().sum(tally => tally.rate_days) == rates.sum(rate => rate.spec_cents())
 
   var tallies = Map<(Size, Part), Tally>()
   for done, rate in rates {
     invariant tallies.values().sum(tally => tally.rate_days)
-      == rates[..done].sum(each => each.exact_cents())
+      == rates[..done].sum(each => each.spec_cents())
 
     :billed(price) = rate else continue
     tallies.get_or_insert((price.deal, :plan), Tally {}).add_day(price.plan)
@@ -111,7 +111,7 @@ fn tallies_of(rates: [Rate]) -> Map<(Size, Part), Tally> {
 // cost rounded once, and a line for the whole month is never a cent out.
 fn lines_for(id: Str, service: Service, month: Month, rates: [Rate]) -> List<Line> {
   claim result.sum(line => line.cents)
-    == month.average(rates.sum(rate => rate.exact_cents())) + owed.exit_fee_in(service, month)
+    == month.average(rates.sum(rate => rate.spec_cents())) + owed.exit_fee_in(service, month)
   claim every line in result { line.service == id }
   claim if service.notice is none or service.has_free_notice() {
     every line in result { line.kind is not :exit_fee }
@@ -146,9 +146,9 @@ fn lines_for(id: Str, service: Service, month: Month, rates: [Rate]) -> List<Lin
 proof fn rates_make_the_bill(household: Household, service: Service, month: Month, rates: [Rate]) {
   require rates.size == month.end - month.first
   require every at, rate in rates {
-    rate.exact_cents() == owed.rate_among(household.services, service, month.first + at)
+    rate.spec_cents() == owed.rate_among(household.services, service, month.first + at)
   }
 
-  claim month.average(rates.sum(rate => rate.exact_cents())) + owed.exit_fee_in(service, month)
+  claim month.average(rates.sum(rate => rate.spec_cents())) + owed.exit_fee_in(service, month)
     == owed.billed(household.services, service, month)
 }

@@ -74,7 +74,7 @@ pub fn a_quote_is_honored(
   left[0].1.give_notice(notice, given) catch _ { return proof_only(false) }
 
   proof notice_changes_the_bills(switch, left, after, notice, full_quotes[choice], months)
-  proof no_replacement_costs_nothing(months, notice.last_day)
+  proof an_empty_replacement_is_free(months, notice.last_day)
   proof_only(
     not is_permutation(after, left + switch.remaining.services)
       or owed.total_over(after, months)
@@ -85,7 +85,7 @@ pub fn a_quote_is_honored(
 }
 
 // The total of one service's own quote is just its charges, its fee and the discounts lost.
-pub proof fn no_replacement_costs_nothing(months: [Month], last_day: Int) {
+pub proof fn an_empty_replacement_is_free(months: [Month], last_day: Int) {
   claim owed.replacement(Replacement {}, months, last_day) == 0
 }
 

@@ -31,13 +31,14 @@ pub data Price { deal: Size, plan: Int, increase: Size, savings: List<Saving> }
 
 pub type Rate = not_running | suspended | billed(Price)
 
-pub spec fn Rate.exact_cents(self) -> Int {
+// What `cents` returns, for claims that can't assume that it won't panic.
+pub spec fn Rate.spec_cents(self) -> Int {
   :billed(price) = self else return 0
   price.plan + price.increase - price.savings.sum(saving => saving.cents)
 }
 
 pub fn Rate.cents(self) -> Int {
-  claim result == @exact_cents()
+  claim result == @spec_cents()
 
   price = match self {
     :not_running | :suspended => return 0
@@ -63,8 +64,8 @@ fn standing_of(discount: Discount, deal: Deal, day: Day, others: Kept) -> Standi
 // `kept` includes this service.
 pub fn on(day: Day, service: Service, kept: Kept) -> Rate {
   // However discounts pile up, nobody is paid to have a service.
-  claim result.exact_cents() >= 0
-  claim result.exact_cents() == owed.rate_with(service, day, kept.phones, kept.broadband)
+  claim result.spec_cents() >= 0
+  claim result.spec_cents() == owed.rate_with(service, day, kept.phones, kept.broadband)
 
   if not service.runs_on(day) { return :not_running }
   if service.is_suspended_on(day) { return :suspended }
