@@ -199,7 +199,8 @@ fn fee_holds_through(leaving: Service, notice: Notice, in_time_through: Day) -> 
 // ## The services that remain
 
 // `totals` has an item for each day of the months: what the service's bills for all those months
-// come to, if that's the last day of the leaving ones. So the last item is for nothing leaving.
+// come to, if that's the last day of the leaving ones. So its last item is what they come to if
+// nothing leaves.
 data RemainingCosts { service: Text, totals: List<Int> }
 
 fn costs_of_remaining(
