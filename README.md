@@ -1,21 +1,37 @@
 # When My Deal Ends
 
-An HTTP service that shows phone and broadband customers how their commitments and discounts change
-their bills, and when leaving would cost least. Product staff define offers, agents record what
+This is an HTTP service for a company that sells phone lines and broadband. Each of a household's
+services has its own minimum term, notice period and discounts, and some discounts depend on keeping
+another service. That makes it hard for a customer to see why a bill changed, or when leaving would
+cost least, and this service tells them both. Product staff define the offers, agents record what
 happens to each service, and customers see their coming bills and ask for quotes.
 
 ## Running it
+
+Build the server, and start it with a name and a password for its first admin:
 
     stet build
     ADMIN_NAME=boss ADMIN_PASSWORD='a long password' tmp/main
 
 It listens on `HOST` (127.0.0.1) and `PORT` (8080), and keeps its data in the folder `DATA` (data).
 The admin is added on the first start, so `ADMIN_PASSWORD` doesn't undo a later change of password.
-Starting with a new name adds another admin, who can demote the first. Then, in another shell:
+Starting with a new name adds another admin, who can demote the first.
+
+## An example
+
+Run these commands in another shell, against a server that has no data yet. They need curl and
+Python 3. Amounts are in cents. First Ann joins, and the admin sells her a phone line and broadband:
 
 ```sh
-api() { curl -s "127.0.0.1:8080$2" -H "Authorization: Bearer $1" ${3:+--json "$3"}; }
-field() { python3 -c 'import json, sys; print(json.load(sys.stdin)[sys.argv[1]])' "$1"; }
+api() { curl -s "127.0.0.1:8080$2" -H "Authorization: Bearer $1" ${3:+--json} ${3:+"$3"}; }
+
+# Prints fields of a reply, one on each line. A field is named like id or bills.0.month.
+field() { python3 -c 'import json, sys
+reply = json.load(sys.stdin)
+for path in sys.argv[1:]:
+    value = reply
+    for key in path.split("."): value = value[int(key) if key.isdigit() else key]
+    print(value if isinstance(value, str) else json.dumps(value))' "$@"; }
 
 boss=$(curl -s 127.0.0.1:8080/login --json '{"name":"boss","password":"a long password"}' | field token)
 ann=$(curl -s 127.0.0.1:8080/join --json '{"name":"ann","password":"her own password"}' | field token)
@@ -30,36 +46,81 @@ fiber=$(api $boss /offers '{"name":"Fiber","kind":"broadband","monthly_cents":40
 
 line=$(api $boss $home/services '{"label":"Mobile","offer":"'$talk'","starts_on":"2027-01-01"}' | field id)
 net=$(api $boss $home/services '{"label":"Home","offer":"'$fiber'","starts_on":"2026-10-19"}' | field id)
-
-api $ann "$home/bills?from=2027-04&months=2"             # the Welcome discount runs out
-api $ann $home/services/$line/quotes | field cheapest    # includes the lost Bundle discount
 ```
 
-Ann is offered both services elsewhere, for 45.00 a month and 20.00 to set up. She asks what
-switching would cost, picks a last day, and has an agent give notice by its `give_notice_by`:
+**Why does her bill go up in April 2027?**
+
+```sh
+api $ann "$home/bills?from=2027-04&months=1" |
+  field bills.0.total_cents bills.0.change_cents bills.0.reasons.0.explanation
+```
+```text
+4900
+400
+From 2027-04-19, Home reaches the end of its Welcome discount. The next bill has the rest of this change.
+```
+That bill is 49.00, which is 4.00 more than March's, because a discount runs out partway through the
+month. These figures are the same on whatever day you ask.
+
+**When would dropping the phone line cost least?** A quote is for notice that's given from today,
+and counts costs from the start of this month. So every date and amount from here on depends on
+today's date, and so can the advice. These were printed on 2027-01-08.
+
+```sh
+api $ann $home/services/$line/quotes | field staying_cents staying_costs_least \
+  cheapest.last_day cheapest.total_cents cheapest.exit_fee_cents cheapest.discounts_lost_cents
+```
+```text
+48000
+false
+2027-12-30
+30000
+49
+6016
+```
+Keeping the line for two years costs 480.00, and staying isn't her cheapest choice. Ending it on
+2027-12-30 costs 300.00 in all. Besides the line's own bills, that includes an exit fee of 0.49, and
+the 60.16 of Bundle discount that her broadband would lose.
+
+**Should she move both services to another provider,** who asks 45.00 a month and 20.00 to set up?
 
 ```sh
 switch="$home/switch-quotes?services=$line,$net&new_monthly_cents=4500&new_setup_cents=2000"
-api $ann "$switch" | field staying_costs_least
-api $ann "$switch" | field cheapest                      # has a last_day and a give_notice_by
-
-api $boss $home/notice '{"services":["'$line'","'$net'"],"last_day":"2028-04-18"}'
+api $ann "$switch" | field staying_cents staying_costs_least \
+  cheapest.last_day cheapest.total_cents cheapest.give_notice_by
 ```
+```text
+128400
+false
+2028-04-18
+122000
+2028-03-19
+```
+Keeping both costs 1,284.00. Switching after 2028-04-18 costs 1,220.00, counting the new provider's
+bills, so she saves 64.00 if notice is given by 2028-03-19. She takes that quote, and the admin
+gives notice for its last day:
+
+```sh
+last_day=$(api $ann "$switch" | field cheapest.last_day)
+api $boss $home/notice '{"services":["'$line'","'$net'"],"last_day":"'$last_day'"}' |
+  field services.0.notice services.1.notice
+```
+```text
+{"given_on": "2027-01-08", "given_before": [], "last_day": "2028-04-18", "exit_fee_cents": 0}
+{"given_on": "2027-01-08", "given_before": [], "last_day": "2028-04-18", "exit_fee_cents": 0}
+```
+Both services now end on that day, and neither has an exit fee.
 
 ## Routes
 
 Money is in whole cents, dates are like 2027-03-01, and a range includes both of its ends. A field
-with `?` may be left out. A refusal looks like `{"error":"too_soon","message":"…"}`. A write that
-repeats an `Idempotency-Key` header gets the first reply, or 409 `already_done` if that was over 1
-MiB.
-
-Whoever joins is a `customer`, with a household whose id is their own. An `admin` can make them an
-`agent`, `product` staff or another admin, and can change anyone's role but their own. An admin may
-also do all that agents and product staff can. Below, `H` stands for `/households/:household` and
-`S` for `H/services/:id`.
+with `?` may be left out, and its default is in parentheses. Send the `token` from joining or
+logging in as `Authorization: Bearer`. Below, `H` stands for `/households/:household` and `S` for
+`H/services/:id`.
 
 | Route | Who | Takes |
 |-|-|-|
+| `GET /healthz` | anyone | |
 | `POST /join`, `POST /login` | anyone | `name`, `password` |
 | `POST /logout`, `GET /me` | members | |
 | `PUT /me/password` | members | `old_password`, `new_password` |
@@ -79,89 +140,133 @@ also do all that agents and product staff can. Below, `H` stands for `/household
 | `PUT S/notice` | agents | `last_day` |
 | `POST H/notice` | agents | `services` (a list of ids), `given_on?` (today), `last_day?` (the earliest that all allow) |
 
-To undo a mistake, an agent sends `DELETE` to `S`, `S/notice`, `S/upgrades/:starts_on`,
-`S/suspensions/:first_day` or `S/price-increases/:announced_on`.
+The sections below go by what you want to do. NOTES.md has the finer rules.
 
-Staff find a member by the name that they log in with, in upper or lower case. A name may be an
-email address, but nobody checks that the address belongs to whoever joined with it.
+### Seeing the coming bills
 
-**Changing a password** replies as `GET /me` does, with a new `token`. All of the member's earlier
-tokens then get 401, and only the new password logs in. A wrong old password gets 403
-`bad_password`, and a new one that joining would refuse gets 400. Neither changes anything. Wrong
-guesses are slowed as a login's are. After ten, a member gets one try every 30 seconds, and the rest
-get 429. Someone with a stolen token can use those tries up, and so hold off the change for as long
-as they keep guessing. Nobody can change another member's password, and a forgotten one can't be
-reset. The reply isn't kept for an `Idempotency-Key`, so if it's lost, log in with the new password.
+A bill covers a calendar month, and is charged by the day. It has `lines` that add up to
+`total_cents`, and dated `reasons` that add up to `change_cents`, which is its difference from the
+month before. Bills are sent one at a time, so a long reply breaks off if the server stops partway.
 
-Nobody can change their own household. An agent or an admin can read theirs, but every well-formed
-write to it gets 403 `not_allowed`, so another agent or admin has to make the change.
+Without `months`, bills and quotes run for two years, or until a month after the household's last
+known change if that's later, up to 120 months. A change to any of its services counts.
 
-**A price increase** belongs to the deal in force on the day that it's announced, and stays with it.
+### Finding the cheapest day to leave
+
+A service's quotes are one for each possible last day, along with the `cheapest`, the
+`first_without_exit_fee`, and `staying_cents` for keeping the service. Each holds if notice is given
+by its `give_notice_by`. A service that's already under notice gets 409 `under_notice`, and if no
+last day fits in the months, the reply is 409 `too_few_months`.
+
+A quote's `total_cents` is the service's own `charges_cents`, its `exit_fee_cents` and the other
+services' `discounts_lost_cents`. All of them are counted from `costs_from`, which is the start of
+this month, to `costs_through`, even a lost discount that has no end. These quotes leave out the
+cost of any replacement, which favors leaving early.
+
+`staying_costs_least` is true just when no quote's total is below `staying_cents`. Look at it first,
+since `cheapest` names a leaving date even then.
+
+### Pricing a switch to another provider
+
+A switch ends several services together, and pays another provider for them afterwards. It has two
+limits: the services share one last day, and the replacement has one flat monthly price. Its quotes
+are like a service's, without the `label`, and there's one for each last day that all of the
+services allow. They get `under_notice` if any of the services is. `staying_cents` is for keeping
+them all, and `discounts_lost` is what the others lose with all of them gone. Each quote has two
+more fields:
+- `services` has each one's id as `service`, with its own `give_notice_by`, `charges_cents` and
+  `exit_fee_cents`, in the order asked. The quote has their sums, and their earliest deadline.
+- `replacement_cents` is the setup charge, plus the monthly price from the day after the last day
+  through `costs_through`. It's part of `total_cents`.
+
+### Giving notice, and moving it
+
+`POST S/notice` gives notice for one service. `POST H/notice` does it for a switch: it records an
+ordinary notice on each service, which can be withdrawn by itself, and replies with those
+`services`. If any of them refuses, none is recorded. The reply is then the first such service's
+refusal, with its label at the start of the message.
+
+`PUT S/notice` moves one service's last day, even if its notice was given in a switch, and replies
+with the service. The recorded day or a later one needs no notice period. An earlier one gets 409
+`too_soon` unless notice given today could name it. `given_on` becomes today, and the exit fee is
+worked out for the new last day, but a notice that was given or moved in a free window stays free. A
+service with no notice gets 404, and once its last day has passed, any move gets 409
+`already_ended`.
+
+A later day that would raise the fee, by bringing in a booked upgrade, gets 409 `raises_fee`. Remove
+the upgrade first. While notice stands, an upgrade that starts after its last day can be removed,
+though `has_increase`, below, still applies. Removing any other, or adding one, gets 409
+`under_notice`.
+
+Every notice that's shown has `given_before`, which lists the other days on which it was given or
+moved, oldest first and once each. It leaves out `given_on`, and is `[]` if there are none. A window
+on any of those days makes the notice free, even if it's recorded later. Withdrawing a notice gives
+them all up, so look at them first.
+
+### Defining offers, and recording changes
+
+An offer has the fields that the example shows. A discount lasts for `months?` from the start of the
+deal, and applies while the household keeps `requires?.count` (1) other services of `requires.kind`.
+Offers are listed in the order that they were defined, 50 to a page unless `limit` says 1 to 200.
+
+A price increase belongs to the deal in force on the day that it's announced, and stays with it.
 That puts two limits on upgrades:
 - One that would start on or before the day that any recorded increase was announced gets 409
   `day_of_increase`. Start it after that day, or remove the increase first. If the increase was
   meant for the new deal, record it again after the upgrade.
 - Removing one that an increase belongs to gets 409 `has_increase`. Remove the increase first.
 
-**A discount** lasts for `months?` from the start of the deal, and applies while the household keeps
-`requires?.count` (1 by default) other services of `requires.kind`.
+To undo a mistake, an agent sends `DELETE` to `S`, `S/notice`, `S/upgrades/:starts_on`,
+`S/suspensions/:first_day` or `S/price-increases/:announced_on`.
 
-**A bill** covers a calendar month, charged by the day. It has `lines` that add up to `total_cents`,
-and dated `reasons` that add up to `change_cents`, its difference from the month before. Bills are
-sent one at a time, so a long reply breaks off if the server stops partway.
+### Managing accounts and roles
 
-**The quotes** are one for each possible last day, along with the `cheapest`, the
-`first_without_exit_fee`, and `staying_cents` for keeping the service. Each holds if notice is given
-by its `give_notice_by`. Its `total_cents` is the service's own `charges_cents`, its
-`exit_fee_cents` and the other services' `discounts_lost_cents`, all counted from `costs_from` (the
-start of this month) to `costs_through`. `staying_costs_least` is true just when no quote's total is
-below `staying_cents`. Look at it first, since `cheapest` names a leaving date even then. Lost
-discounts count only up to `costs_through`, even those with no end. These quotes leave out the cost
-of any replacement, which favors leaving early.
+Whoever joins is a `customer`, with a household whose id is their own. An `admin` can make them an
+`agent`, `product` staff or another admin, and can change anyone's role but their own. An admin may
+also do all that agents and product staff can.
 
-**A switch** ends several services together, and pays another provider for them afterwards. It has
-two limits: the services share one last day, and the replacement has one flat monthly price. Its
-quotes are like a service's, without the `label`, and there's one for each last day that all of the
-services allow. `staying_cents` is for keeping them all, and `discounts_lost` is what the others
-lose with all of them gone. Each quote has two more fields:
-- `services` has each one's id as `service`, with its own `give_notice_by`, `charges_cents` and
-  `exit_fee_cents`, in the order asked. The quote has their sums, and their earliest deadline.
-- `replacement_cents` is the setup charge, plus the monthly price from the day after the last day
-  through `costs_through`. It's part of `total_cents`.
+Nobody can change their own household. An agent or an admin can read theirs, but every well-formed
+write to it gets 403 `not_allowed`, so another agent or admin has to make the change.
 
-They get 409 `under_notice` if any of the services is, or `too_few_months` if no last day fits.
+Staff find a member by the name that they log in with, in upper or lower case. A name may be an
+email address, but nobody checks that the address belongs to whoever joined with it.
 
-`POST H/notice` records an ordinary notice on each service, which can be withdrawn by itself, and
-replies with those `services`. If any refuses, none is recorded. The reply is then the first such
-service's refusal, with its label at the start of the message.
+Logging out ends only the token that it's sent with. Changing a password ends all of the member's
+tokens, which then get 401, and only the new password logs in. It replies as `GET /me` does, with a
+new `token`. A wrong old password gets 403 `bad_password`, and a new one that joining would refuse
+gets 400. Neither changes anything. Nobody can change another member's password, and a forgotten one
+can't be reset.
 
-**Moving a notice.** `PUT S/notice` moves one service's last day, even if its notice was given in a
-switch, and replies with the service. The recorded day or a later one needs no notice period. An
-earlier one gets 409 `too_soon` unless notice given today could name it. `given_on` becomes today,
-and the exit fee is worked out for the new last day, but a notice that was given or moved in a free
-window stays free. A service with no notice gets 404, and once its last day has passed, any move
-gets 409 `already_ended`.
+Wrong guesses at the old password are slowed as a login's are. After ten, a member gets one try
+every 30 seconds, and the rest get 429. Someone with a stolen token can use those tries up, and so
+hold off the change for as long as they keep guessing.
 
-Every notice that's shown has `given_before`, which lists the other days on which it was given or
-moved, oldest first and once each. It leaves out `given_on`, and is `[]` if there are none. A window
-on any of those days makes the notice free, so look at them before you withdraw one.
+### Handling refusals and retries
 
-A later day that would raise the fee, by bringing in a booked upgrade, gets 409 `raises_fee`. Remove
-the upgrade first. While notice stands, an upgrade that starts after its last day can be removed,
-though `has_increase` still applies. Removing any other, or adding one, gets 409 `under_notice`.
+A refusal looks like `{"error":"too_soon","message":"…"}`. Bills, a service's quotes and switch
+quotes refuse a query name that they don't take with 400 `unknown_name`, and give it as `field`.
+That comes ahead of any 404 or 409. Other routes ignore one.
 
-Bills, a service's quotes and switch quotes refuse a query name that they don't take with 400
-`unknown_name`, and give it as `field`. That comes ahead of any 404 or 409. Other routes ignore one.
+To retry a change to an offer, a household or a role safely, send it with an `Idempotency-Key`
+header. If the change was saved, the same request with the same key gets the first reply for a day,
+even if the change has since been undone. It gets 409 `already_done` instead if that reply was over
+1 MiB. If the request was refused, nothing was kept, so a repeat runs again and may succeed. The
+reply to a login or a password change is never kept. If you lose the reply to a password change, log
+in with the new password.
 
-Without `months`, bills and quotes run for two years, or until a month after the household's last
-known change if that's later, up to 120 months. NOTES.md has the finer rules.
+`GET /healthz` needs no token, and gets 200 while the server is up.
 
 ## What's proved, and what's only tested
+
+A proof covers every input, while a test covers the ones that it tries. `stet prove` runs the
+proofs, and `stet test --scripts` runs the tests. The top of src/main.stet leads from each of the
+main rules to its claim or its test.
+
+### What's proved
 
 src/owed.stet says in plain terms what a household owes. Bills and quotes are worked out in
 different ways, and both are proved to match it.
 
-**Proved:**
 - *Free windows.* Notice given in a free window has no exit fee, whether in a quote, on the service
   as it's shown, or on any bill. The same goes for a notice that's moved in one. While such a notice
   stands, no move or other edit takes its window away, though withdrawing the notice does. A window
@@ -218,30 +323,36 @@ The proofs stop at the functions that the routes call, except those of signed de
 which cover every route and trust the server library's sign-in and storage. They rely on the
 standard library's calendar, and say nothing of a call that panics.
 
-**Checked as it runs:** each bill's reasons add up to its change, and a household has at most 50
+### What's checked as it runs
+
+The server checks that each bill's reasons add up to its change, and that a household has at most 50
 services.
 
-**Only tested:**
-- That a route finds all of a household's services, passes on the right services, prices, date and
+### What's only tested
+
+- A route finds all of a household's services, passes on the right services, prices, date and
   months, saves the changed service, and writes the answer as JSON, with a bill for each month.
-- Which refusal a move or a switch gets, and which service a switch's message names.
-- That bills and quotes refuse an unknown query name, in the same way for a made-up household.
-- That a notice shows each day on which it was given or moved.
-- That a move leaves the other services' notices alone.
-- That src/owed.stet has the rules in NOTES.md. On random households, bills and quotes match a
-  separate plain model.
-- How a bill's total is split into lines, and each reason's cause, date and amount. Each service's
-  share and each reason are compared with that model. The rest, and the wording, have examples.
-- That `give_notice_by` is as late as it can be, and that a projection's default length takes in the
-  last change.
-- That an outsider learns nothing from a reply's status or body. Every GET, and every write with an
-  id in its path, answers them the same for a real household or service as for a made-up or deleted
-  one. That takes in a switch's `services`, and leaves out other query strings, headers and timing.
-- That staff find a member by any name that they can log in with.
-- All that's said above of changing a password.
-- Who may give roles, that any role can be taken away, and that one admin is always left.
-- That a write to a household by any other member than an agent or an admin gets 403, as does a
+- A move or a switch gets the right refusal, and a switch's message names the right service.
+- Bills and quotes refuse an unknown query name, in the same way for a made-up household.
+- A notice shows each day on which it was given or moved.
+- A move leaves the other services' notices alone.
+- src/owed.stet has the rules given here and in NOTES.md. On random households, bills and quotes
+  match a separate plain model.
+- A bill's total is split into the right lines, and each reason has the right cause, date and
+  amount. Each service's share and each reason are compared with that model. The rest, and the
+  wording, have examples.
+- `give_notice_by` is as late as it can be, and a projection's default length takes in the last
+  change.
+- An outsider learns nothing from a reply's status or body. Every GET, and every write with an id in
+  its path, answers them the same for a real household or service as for a made-up or deleted one.
+  That takes in a switch's `services`, and leaves out other query strings, headers and timing.
+- Staff find a member by any name that they can log in with.
+- Logging out, changing a password and paging through the offers work as described above.
+- Only an admin gives roles, any role can be taken away, and one admin is always left.
+- A write to a household by any other member than an agent or an admin gets 403, as does a
   well-formed one to the caller's own.
-- Crashes, disk faults, retries and agents who act at once, in simulation. test/largest.py runs a
-  household with the most services and records, and the longest names, through the built server. On
-  an idle machine each reply takes under two seconds, though the script doesn't insist on that.
+- In simulation, saved changes survive crashes and disk faults, a retry isn't saved twice, and
+  agents who act at once don't break these rules.
+- The built server handles a household with the most services and records, and the longest names
+  (test/largest.py). On an idle machine each reply takes under two seconds, though the script
+  doesn't insist on that.
